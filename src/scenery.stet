@@ -1,0 +1,24 @@
+// What places look like.
+import ./village { Place }
+
+pub table of_place(place: Place) -> Str {
+  :ridge      => "Three mirrors, each the size of a barn door, and three iron cranks. Behind them is the keeper's hut, which is yours now. Below, the valley is full to the brim with shadow."
+  :cairn      => "Every keeper adds a stone. There are five."
+  :scree      => "The path crosses loose rock. Someone has kept a rope here in good repair."
+  :larches    => "Bare larches. Here the path goes under the shadow, as if wading in."
+  :spring     => "A spring, stopped in mid-sentence."
+  :stile      => "A stile, worn to a shine. You can smell the village's smoke."
+  :sill       => "The west end of the square. The bakehouse has a deep stone sill, and a very small woodpile."
+  :pump       => "An iron pump and a trough. Wash Lane runs off to the south, straight as a rule."
+  :bench      => "The middle of the square. One bench, facing the ridge, worn pale at both ends."
+  :wall       => "A low wall outside the school, scribbled with chalk outlines of where the sun has been."
+  :steps      => "The east end of the square. Beside the chapel, a gate stands open on the churchyard."
+  :wash_lane  => "Narrow and straight, with lines strung across it. Two front doors stand side by side. The snow before each has been swept exactly to the middle."
+  :yard       => "Planks, stacked and greying. The joiner's workshop takes up the east side."
+  :workshop   => "A long room with a door at each end. One workbench, two vices."
+  :churchyard => "Slate crosses, shoulder deep in snow. Close under the wall is a mound too short for anyone."
+  :goat_lane  => "The lane turns a corner here, and runs straight south to a green door. There are no goats."
+  :court      => "The bottom of the village. The keeper's green door is on the latch, and swings wide for you. To the west is the back of the workshop."
+  :kitchen    => "You stoop under the beams. A stove, one chair, and other people's covered dishes. A doorway opens to the east."
+  :bedroom    => "A box bed, a quilt, a window that looks at a rock."
+}
