@@ -1,19 +1,25 @@
 // Turns a typed line into a command. The first word that's a verb says what to do, and the names in
 // the line say to what, in any order.
+import ./hours { Time }
 import ./village { Direction, Place }
 
-pub type Command = look | step(Direction) | go(Place) | help | quit
+pub type Command = look | step(Direction) | go(Place) | wait(Wait) | sleep | help | quit
+
+pub type Minutes = Int where 1 <= it <= hours.whole_day
+pub type Wait = a_while | minutes(Minutes) | until(Time)
 
 // A line that can't be understood or carried out, and what to tell the player.
 pub data Refusal { reason: Text }
 
 pub fn refusal(reason: Str) -> Refusal { Refusal { reason } }
 
-type Verb = look | go | help | quit
+type Verb = look | go | wait | sleep | help | quit
 
 table verb_named(word: Str) -> Verb? {
   "look" or "l" or "examine" or "x" or "inspect" => :look
   "go" or "walk" or "climb" or "visit" or "enter" => :go
+  "wait" or "z" or "sit" or "listen" or "watch" or "stay" => :wait
+  "sleep"              => :sleep
   "help" or "commands" => :help
   "quit" or "q"        => :quit
   else                 => none
@@ -73,6 +79,26 @@ fn Words.journey(self) -> Command? {
   none
 }
 
+fn Words.wait(self) -> Wait {
+  if @has_any(["until", "till"]) {
+    if @has_any(["noon"]) { return :until(12 * hours.hour) }
+    return :until(@named(hours.parse) else fail refusal("Until when? Try WAIT UNTIL 13:00."))
+  }
+
+  unit = if @has_any(["hour", "hours"]) { hours.hour } else { 1 }
+  number = @all.first_where(word => word[0].is_digit()) else {
+    if unit == 1 { return :a_while }
+    return :minutes(if @has_any(["half"]) { unit / 2 } else { unit })
+  }
+
+  if number.contains(":") and hours.parse(number) is some(time) { return :until(time) }
+  if number.to_int() is some(count) and 1 <= count <= hours.whole_day / unit {
+    return :minutes(count * unit)
+  }
+
+  fail refusal("You can wait from a minute to a day. Try WAIT 20.")
+}
+
 pub fn parse(line: Str) -> Command {
   words = Words(line)
   verb = words.named(verb_named) else {
@@ -82,6 +108,8 @@ pub fn parse(line: Str) -> Command {
   match verb {
     :look => :look
     :go => words.journey() else fail refusal("Go where? Name a place or a direction.")
+    :wait => :wait(words.wait())
+    :sleep => :sleep
     :help => :help
     :quit => :quit
   }

@@ -1,7 +1,9 @@
 // The player's side of things: carries out each command, and says what came of it.
-import ./commands { Command, refusal }
+import ./commands { Command, Wait, refusal }
+import ./hours
 import ./view
 import ./village { Direction, Place }
+import ./world { World }
 
 const prologue = """
   SUN FOR THE OLD KEEPER
@@ -17,17 +19,22 @@ const help = """
   LOOK                      look around
   NORTH, SOUTH, EAST, WEST  take a step
   GO TO THE PUMP, UP, DOWN  walk all the way
+  WAIT, WAIT 20             let some minutes pass
+  WAIT UNTIL 13:00
+  SLEEP                     climb to the hut and sleep until morning
   QUIT                      leave the game
   """
 
-pub type Game { you: Place = :ridge, pub readonly is_over: Bool = false }
+const waking_time = hours.sunrise - 30
+
+pub type Game { world: World, you: Place = :ridge, pub readonly is_over: Bool = false }
 
 // What a command prints, as paragraphs.
 type Reply = List<Text>
 
-pub fn Game.new() -> Game { Game {} }
+pub fn Game.new() -> Game { Game { world: World() } }
 
-pub fn Game.opening(self) -> Text { "{prologue}\n\n{view.look(@you, :shut)}" }
+pub fn Game.opening(self) -> Text { "{prologue}\n\n{view.look(@world, @you)}" }
 
 pub fn Game.respond(edit self, line: Str) -> Text {
   reply = @perform(commands.parse(line)) catch e { return e.reason }
@@ -36,9 +43,11 @@ pub fn Game.respond(edit self, line: Str) -> Text {
 
 fn Game.perform(edit self, command: Command) -> Reply {
   match command {
-    :look => [view.look(@you, :shut)]
+    :look => [view.look(@world, @you)]
     :step(direction) => @step(direction)
     :go(place) => @go(place)
+    :wait(wait) => @wait(wait)
+    :sleep => @sleep()
     :help => [help]
     :quit => {
       @is_over = true
@@ -56,10 +65,34 @@ fn Game.step(edit self, direction: Direction) -> Reply {
 
 fn Game.go(edit self, goal: Place) -> Reply {
   if goal == @you { fail refusal("You're there already.") }
-  if village.step_toward(@you, goal, :shut) is none {
+  if village.step_toward(@you, goal, @world.doors()) is none {
     fail refusal("The workshop's doors are barred.")
   }
 
-  while village.step_toward(@you, goal, :shut) is some(next) { @you = next }
-  [view.look(@you, :shut)]
+  @walk_to(goal)
+  [view.look(@world, @you)]
+}
+
+fn Game.walk_to(edit self, goal: Place) {
+  while village.step_toward(@you, goal, @world.doors()) is some(next) {
+    @you = next
+    @world.tick()
+  }
+}
+
+fn Game.wait(edit self, wait: Wait) -> Reply {
+  minutes = match wait {
+    :a_while => 30
+    :minutes(count) => count
+    :until(time) => hours.until(@world.now, time)
+  }
+
+  for _ in 0..minutes.ceil_div(hours.tick) { @world.tick() }
+  ["It's {hours.shown(@world.now)}."]
+}
+
+fn Game.sleep(edit self) -> Reply {
+  @walk_to(:ridge)
+  for _ in 0..hours.until(@world.now, waking_time) / hours.tick { @world.tick() }
+  ["You sleep in the hut, in the hollow that Signe left in the mattress.", view.look(@world, @you)]
 }

@@ -1,7 +1,9 @@
 // Puts into words what the player can see from where they stand.
+import ./hours
 import ./prose
 import ./scenery
 import ./village { Direction, Doors, Place }
+import ./world { World }
 
 fn ways_out(place: Place, doors: Doors) -> Text {
   ways = Direction.all.filter_map(direction => {
@@ -12,6 +14,7 @@ fn ways_out(place: Place, doors: Doors) -> Text {
   if place is :ridge { "The path goes down." } else { "You can go {prose.listed(ways)}." }
 }
 
-pub fn look(you: Place, doors: Doors) -> Text {
-  "{you.title}\n{scenery.of_place(you)}\n{ways_out(you, doors)}"
+pub fn look(world: World, you: Place) -> Text {
+  heading = "{you.title}, {hours.shown(world.now)} on day {world.day}"
+  [heading, scenery.of_place(you), ways_out(you, world.doors())].join("\n")
 }
