@@ -1,28 +1,44 @@
 // Turns a typed line into a command. The first word that's a verb says what to do, and the names in
 // the line say to what, in any order.
 import ./hours { Time }
+import ./mirrors { Mirror, Spot }
 import ./village { Direction, Place }
 
-pub type Command = look | step(Direction) | go(Place) | wait(Wait) | sleep | help | quit
+pub type Command =
+  | look
+  | step(Direction)
+  | go(Place)
+  | wait(Wait)
+  | sleep
+  | aim(Mirror?, Spot)
+  | nudge(Mirror?, Nudge)
+  | hold(Wait)
+  | timetable
+  | help
+  | quit
 
 pub type Minutes = Int where 1 <= it <= hours.whole_day
-pub type Wait = a_while | minutes(Minutes) | until(Time)
+pub type Wait = a_while | minutes(Minutes) | until(Time) | for_sun
+pub type Nudge = east | west
 
 // A line that can't be understood or carried out, and what to tell the player.
 pub data Refusal { reason: Text }
 
 pub fn refusal(reason: Str) -> Refusal { Refusal { reason } }
 
-type Verb = look | go | wait | sleep | help | quit
+type Verb = look | go | wait | sleep | aim | hold | timetable | help | quit
 
 table verb_named(word: Str) -> Verb? {
   "look" or "l" or "examine" or "x" or "inspect" => :look
   "go" or "walk" or "climb" or "visit" or "enter" => :go
   "wait" or "z" or "sit" or "listen" or "watch" or "stay" => :wait
-  "sleep"              => :sleep
-  "help" or "commands" => :help
-  "quit" or "q"        => :quit
-  else                 => none
+  "sleep"                               => :sleep
+  "aim" or "crank" or "turn" or "point" => :aim
+  "hold" or "keep"                      => :hold
+  "mirrors" or "timetable" or "time"    => :timetable
+  "help" or "commands"                  => :help
+  "quit" or "q"                         => :quit
+  else                                  => none
 }
 
 table direction_named(word: Str) -> Direction? {
@@ -45,6 +61,13 @@ table place_named(word: Str) -> Place? {
   "goat"                       => :goat_lane
   "bed" or "bedside"           => :bedroom
   else                         => Place.from_name(word)
+}
+
+table mirror_named(word: Str) -> Mirror? {
+  "early" or "first"               => :morning
+  "midday" or "middle" or "second" => :noon
+  "late" or "evening" or "third"   => :afternoon
+  else                             => Mirror.from_name(word)
 }
 
 // A line's words, in lower case and without punctuation.
@@ -80,6 +103,7 @@ fn Words.journey(self) -> Command? {
 }
 
 fn Words.wait(self) -> Wait {
+  if @has_any(["sun", "light", "patch"]) { return :for_sun }
   if @has_any(["until", "till"]) {
     if @has_any(["noon"]) { return :until(12 * hours.hour) }
     return :until(@named(hours.parse) else fail refusal("Until when? Try WAIT UNTIL 13:00."))
@@ -99,6 +123,27 @@ fn Words.wait(self) -> Wait {
   fail refusal("You can wait from a minute to a day. Try WAIT 20.")
 }
 
+fn Words.spot(self) -> Spot {
+  place = @named(place_named)
+    else fail refusal("Where? The dials are marked SILL, PUMP, BENCH, WALL and STEPS.")
+
+  Spot.at(place) else fail refusal("The ridge mirrors can only reach the square.")
+}
+
+fn Words.aim(self) -> Command {
+  mirror = @named(mirror_named)
+  match (@named(place_named), @named(direction_named)) {
+    (none, some(:east)) => :nudge(mirror, :east)
+    (none, some(:west)) => :nudge(mirror, :west)
+    else => :aim(mirror, @spot())
+  }
+}
+
+// In "hold the light", the light is what's held and not what's waited for.
+fn Words.hold(self) -> Command {
+  :hold(Words { all: @all.filter(word => word is not "sun" | "light" | "patch") }.wait())
+}
+
 pub fn parse(line: Str) -> Command {
   words = Words(line)
   verb = words.named(verb_named) else {
@@ -110,6 +155,9 @@ pub fn parse(line: Str) -> Command {
     :go => words.journey() else fail refusal("Go where? Name a place or a direction.")
     :wait => :wait(words.wait())
     :sleep => :sleep
+    :aim => words.aim()
+    :hold => words.hold()
+    :timetable => :timetable
     :help => :help
     :quit => :quit
   }

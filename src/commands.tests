@@ -11,6 +11,11 @@ test parse {
   "wait 2 hours"            => :wait(:minutes(120))
   "wait half an hour"       => :wait(:minutes(30))
   "wait until 1:30"         => :wait(:until(810))
+  "wait for the sun"        => :wait(:for_sun)
+  "aim at the pump"         => :aim(none, :pump)
+  "aim noon mirror at sill" => :aim(some(:noon), :sill)
+  "turn the crank west"     => :nudge(none, :west)
+  "hold the light an hour"  => :hold(:minutes(60))
 }
 
 test "a line that means nothing is refused" {

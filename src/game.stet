@@ -1,6 +1,7 @@
 // The player's side of things: carries out each command, and says what came of it.
-import ./commands { Command, Wait, refusal }
+import ./commands { Command, Nudge, Wait, refusal }
 import ./hours
+import ./mirrors { Mirror, Spot }
 import ./view
 import ./village { Direction, Place }
 import ./world { World }
@@ -19,10 +20,16 @@ const help = """
   LOOK                      look around
   NORTH, SOUTH, EAST, WEST  take a step
   GO TO THE PUMP, UP, DOWN  walk all the way
-  WAIT, WAIT 20             let some minutes pass
-  WAIT UNTIL 13:00
+  WAIT                      until something happens, or for half an hour
+  WAIT FOR SUN              or WAIT 20, or WAIT UNTIL 13:00
+  MIRRORS                   where the patch will be, and when
   SLEEP                     climb to the hut and sleep until morning
   QUIT                      leave the game
+
+  On the ridge:
+  AIM AT THE PUMP           or CRANK WEST, CRANK EAST
+  AIM NOON AT THE BENCH     set the MORNING, NOON or AFTERNOON mirror ahead
+  HOLD                      work the crank, so that the patch stays put
   """
 
 const waking_time = hours.sunrise - 30
@@ -48,6 +55,10 @@ fn Game.perform(edit self, command: Command) -> Reply {
     :go(place) => @go(place)
     :wait(wait) => @wait(wait)
     :sleep => @sleep()
+    :aim(mirror, spot) => @aim(mirror else mirrors.current(@world.now), spot)
+    :nudge(mirror, way) => @nudge(mirror else mirrors.current(@world.now), way)
+    :hold(wait) => @hold(wait)
+    :timetable => [view.timetable(@world)]
     :help => [help]
     :quit => {
       @is_over = true
@@ -80,19 +91,80 @@ fn Game.walk_to(edit self, goal: Place) {
   }
 }
 
-fn Game.wait(edit self, wait: Wait) -> Reply {
+// The most ticks that a wait can last.
+fn Game.patience(self, wait: Wait) -> Int {
   minutes = match wait {
-    :a_while => 30
+    :a_while => mirrors.dwell
     :minutes(count) => count
     :until(time) => hours.until(@world.now, time)
+    :for_sun => hours.until(@world.now, hours.sunset)
   }
 
-  for _ in 0..minutes.ceil_div(hours.tick) { @world.tick() }
-  ["It's {hours.shown(@world.now)}."]
+  minutes.ceil_div(hours.tick)
+}
+
+// The sunlit place that the player is watching: their own, or from the ridge, the patch.
+fn Game.watched_light(self) -> Place? {
+  if @you is :ridge { return @world.patch()?.place }
+  if @world.is_lit(@you) { @you } else { none }
+}
+
+fn Game.wait(edit self, wait: Wait) -> Reply {
+  before = @watched_light()
+  if wait is :for_sun and before is not none { fail refusal("The sun is there already.") }
+  for _ in 0..@patience(wait) {
+    @world.tick()
+    if wait is :a_while | :for_sun and @watched_light() != before { break }
+  }
+
+  [@time_passed()]
+}
+
+fn Game.time_passed(self) -> Text {
+  "It's {hours.shown(@world.now)}. {view.surroundings(@world, @you)}"
 }
 
 fn Game.sleep(edit self) -> Reply {
   @walk_to(:ridge)
   for _ in 0..hours.until(@world.now, waking_time) / hours.tick { @world.tick() }
   ["You sleep in the hut, in the hollow that Signe left in the mattress.", view.look(@world, @you)]
+}
+
+fn Game.reach_cranks(self) {
+  if @you is not :ridge { fail refusal("The cranks are up on the ridge.") }
+}
+
+fn Game.aim(edit self, mirror: Mirror, spot: Spot) -> Reply {
+  @reach_cranks()
+  @world.aim(mirror, spot)
+  if mirror.has_sun(@world.now) {
+    return ["You lean on the crank. {view.surroundings(@world, @you)}"]
+  }
+
+  ["You wind the {mirror.name} mirror to its chalk mark.\n{view.schedule(@world, mirror)}"]
+}
+
+// Moves the light by one spot, or brings it in from the snow to the nearest one.
+fn Game.nudge(edit self, mirror: Mirror, way: Nudge) -> Reply {
+  @reach_cranks()
+  position = @world.cranks.position(mirror, mirror.aiming_time(@world.now))
+  target = match way {
+    :east => max(position + 1, 0)
+    :west => min(position - 1, Spot.all.size - 1)
+  }
+
+  @aim(mirror, Spot.all.get(target) else fail refusal("There's only snow that way."))
+}
+
+fn Game.hold(edit self, wait: Wait) -> Reply {
+  @reach_cranks()
+  spot = @world.patch() else fail refusal("There's no patch in the square to hold.")
+  mirror = mirrors.current(@world.now)
+  for _ in 0..@patience(wait) {
+    @world.aim(mirror, spot)
+    @world.tick()
+    if not mirror.has_sun(@world.now) { break }
+  }
+
+  ["You keep the light on {spot.place.label}, one tooth of the crank at a time.", @time_passed()]
 }

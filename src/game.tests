@@ -31,3 +31,41 @@ test "waiting and sleeping move the clock" {
   expect reply_to("wait until 2").starts_with("It's 14:00.")
   expect reply_to("down; sleep").contains("The Ridge, 8:30 on day 2")
 }
+
+test "aim where you want to be and you miss it, but aim behind and you meet it" {
+  expect reply_to("aim at bench; down").contains("The sun is on the school wall.")
+  expect reply_to("aim at pump; down").contains("You're standing in the sun.")
+}
+
+test "the patch drifts off the square, and the next mirror takes over" {
+  expect reply_to("wait")
+    .starts_with("It's 9:30. The morning mirror lights one patch of the dark: a low wall")
+  expect reply_to("wait; wait; wait").contains("empty snow, east of the village")
+  expect reply_to("wait 90; wait for sun").starts_with("It's 11:00. The noon mirror")
+  expect reply_to("wait until 15").contains("The sun has gone for today.")
+}
+
+test "a mirror can be aimed ahead, and does the same again the next day" {
+  var game = Game()
+  expect game.play("aim afternoon at sill")
+    .ends_with("sill 13:00, pump 13:30, bench 14:00, wall 14:30")
+  expect game.play("go sill; wait for sun").starts_with("It's 13:00. You're standing in the sun.")
+  expect game.play("sleep; go sill; wait for sun").starts_with("It's 13:00. You're standing")
+}
+
+test "the crank moves the patch a spot at a time, and can fetch it back from the snow" {
+  expect reply_to("crank west").contains("a pump")
+  expect reply_to("crank west; crank west; crank west") == "There's only snow that way."
+  expect reply_to("wait 110; crank west").contains("three steps")
+}
+
+test "you can hold the patch still, until that mirror loses the sun" {
+  expect reply_to("hold 90")
+    .contains("It's 10:30. The morning mirror lights one patch of the dark: a bench")
+  expect reply_to("hold 5 hours").contains("It's 11:00.")
+}
+
+test "the cranks can't be worked from below" {
+  expect reply_to("down; {each("aim at pump", "crank east", "hold")}")
+    == "The cranks are up on the ridge."
+}

@@ -1,4 +1,5 @@
 // What places look like.
+import ./mirrors { Spot }
 import ./village { Place }
 
 pub table of_place(place: Place) -> Str {
@@ -21,4 +22,13 @@ pub table of_place(place: Place) -> Str {
   :court      => "The bottom of the village. The keeper's green door is on the latch, and swings wide for you. To the west is the back of the workshop."
   :kitchen    => "You stoop under the beams. A stove, one chair, and other people's covered dishes. A doorway opens to the east."
   :bedroom    => "A box bed, a quilt, a window that looks at a rock."
+}
+
+// What the patch shows to someone on the ridge.
+pub table from_above(spot: Spot) -> Str {
+  :sill  => "a stone sill and half a shop sign"
+  :pump  => "a pump, and its long blue shadow"
+  :bench => "a bench"
+  :wall  => "a low wall, and a row of small pegs"
+  :steps => "three steps and the foot of a door"
 }

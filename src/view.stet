@@ -1,5 +1,6 @@
 // Puts into words what the player can see from where they stand.
 import ./hours
+import ./mirrors { Mirror }
 import ./prose
 import ./scenery
 import ./village { Direction, Doors, Place }
@@ -14,7 +15,57 @@ fn ways_out(place: Place, doors: Doors) -> Text {
   if place is :ridge { "The path goes down." } else { "You can go {prose.listed(ways)}." }
 }
 
+fn sky(world: World) -> Text {
+  if world.now < 7 * hours.hour or world.now >= 17 * hours.hour { return "It's night." }
+  if world.now < hours.sunrise { "The sun isn't up yet." } else { "The sun has gone for today." }
+}
+
+fn light_from_ridge(world: World) -> Text {
+  mirror = mirrors.in_sun(world.now) else return sky(world)
+  if world.patch() is some(spot) {
+    return "The {mirror.name} mirror lights one patch of the dark: {scenery.from_above(spot)}."
+  }
+
+  side = if world.cranks.position(mirror, world.now) < 0 { "west" } else { "east" }
+  "The {mirror.name} mirror lights empty snow, {side} of the village. You can see nothing else."
+}
+
+fn light_from_below(world: World, you: Place) -> Text {
+  if mirrors.in_sun(world.now) is none { return sky(world) }
+  if you.zone is :mountain { return "The beam passes overhead, full of ice dust." }
+  if world.is_lit(you) { return "You're standing in the sun." }
+  if you.zone is not :square { return "There's no sun here." }
+  spot = world.patch() else return "The whole square is in shadow."
+  "You're in shadow. The sun is on {spot.place.label}."
+}
+
+// What can change from one moment to the next.
+pub fn surroundings(world: World, you: Place) -> Text {
+  if you is :ridge { light_from_ridge(world) } else { light_from_below(world, you) }
+}
+
+// Where one mirror will put the patch, and when, if nobody touches it.
+pub fn schedule(world: World, mirror: Mirror) -> Text {
+  var stops = List<Text>()
+  for time in mirror.opens..mirror.closes() by hours.tick {
+    spot = world.cranks.spot(mirror, time) else continue
+    if time == mirror.opens or world.cranks.spot(mirror, time - hours.tick) != spot {
+      stops.push("{spot.name} {hours.shown(time)}")
+    }
+  }
+
+  shift = "{hours.shown(mirror.opens)}-{hours.shown(mirror.closes())}"
+  "{mirror.name.pad_end(10)}{shift.pad_start(11)}  {stops.join(", ")}"
+}
+
+pub fn timetable(world: World) -> Text {
+  rows = Mirror.all.map(mirror => schedule(world, mirror)).join("\n")
+  "It's {hours.shown(world.now)}. As the cranks stand, every day goes like this:\n{rows}"
+}
+
 pub fn look(world: World, you: Place) -> Text {
   heading = "{you.title}, {hours.shown(world.now)} on day {world.day}"
-  [heading, scenery.of_place(you), ways_out(you, world.doors())].join("\n")
+  [heading, scenery.of_place(you), surroundings(world, you), ways_out(you, world.doors())].join(
+    "\n"
+  )
 }
