@@ -2,10 +2,13 @@
 // the line say to what, in any order.
 import ./hours { Time }
 import ./mirrors { Mirror, Spot }
+import ./people { Person }
 import ./village { Direction, Place }
 
 pub type Command =
   | look
+  | look_at_person(Person)
+  | look_at_place(Place)
   | step(Direction)
   | go(Place)
   | wait(Wait)
@@ -70,6 +73,16 @@ table mirror_named(word: Str) -> Mirror? {
   else                             => Mirror.from_name(word)
 }
 
+table person_named(word: Str) -> Person? {
+  "baker"                                 => :berta
+  "washerwoman"                           => :jorun
+  "sexton"                                => :orm
+  "child" or "girl"                       => :pim
+  "joiner" or "neighbours" or "neighbors" => :aksel
+  "keeper"                                => :signe
+  else                                    => Person.from_name(word)
+}
+
 // A line's words, in lower case and without punctuation.
 type Words { all: List<Text> }
 
@@ -97,6 +110,7 @@ fn Words.has_any(self, words: [Str]) -> Bool { @all.any(word => words.has(word))
 fn Words.journey(self) -> Command? {
   if @named(place_named) is some(place) { return :go(place) }
   if @named(direction_named) is some(direction) { return :step(direction) }
+  if @named(person_named) is some(:signe) { return :go(:bedroom) }
   if @has_any(["up", "u"]) { return :go(:ridge) }
   if @has_any(["down", "d"]) { return :go(:bench) }
   none
@@ -144,6 +158,12 @@ fn Words.hold(self) -> Command {
   :hold(Words { all: @all.filter(word => word is not "sun" | "light" | "patch") }.wait())
 }
 
+fn Words.look(self) -> Command {
+  if @named(place_named) is some(place) { return :look_at_place(place) }
+  if @named(person_named) is some(person) { return :look_at_person(person) }
+  :look
+}
+
 pub fn parse(line: Str) -> Command {
   words = Words(line)
   verb = words.named(verb_named) else {
@@ -151,7 +171,7 @@ pub fn parse(line: Str) -> Command {
   }
 
   match verb {
-    :look => :look
+    :look => words.look()
     :go => words.journey() else fail refusal("Go where? Name a place or a direction.")
     :wait => :wait(words.wait())
     :sleep => :sleep

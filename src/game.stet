@@ -17,7 +17,7 @@ const prologue = """
   """
 
 const help = """
-  LOOK                      look around
+  LOOK, LOOK AT BERTA       look around, or closer
   NORTH, SOUTH, EAST, WEST  take a step
   GO TO THE PUMP, UP, DOWN  walk all the way
   WAIT                      until something happens, or for half an hour
@@ -51,6 +51,8 @@ pub fn Game.respond(edit self, line: Str) -> Text {
 fn Game.perform(edit self, command: Command) -> Reply {
   match command {
     :look => [view.look(@world, @you)]
+    :look_at_person(person) => [view.look_at_person(@world, @you, person)]
+    :look_at_place(place) => [view.look_at_place(@world, @you, place)]
     :step(direction) => @step(direction)
     :go(place) => @go(place)
     :wait(wait) => @wait(wait)

@@ -1,3 +1,5 @@
+import ./people { Person }
+
 // Types each of the commands, which are separated by semicolons, and returns the last reply.
 fn Game.play(edit self, script: Str) -> Text {
   var reply = ""
@@ -68,4 +70,30 @@ test "you can hold the patch still, until that mirror loses the sun" {
 test "the cranks can't be worked from below" {
   expect reply_to("down; {each("aim at pump", "crank east", "hold")}")
     == "The cranks are up on the ridge."
+}
+
+test "the first thing you see is a bench, a cat, and two neighbours who aren't speaking" {
+  expect reply_to("look")
+    .contains("a bench. Aksel and Hedda sit at opposite ends, not speaking. The cat")
+  expect reply_to("look at berta") == "You can't see Berta from here."
+  expect reply_to("look at pump") == "You can't see the pump from here."
+  expect reply_to("aim at sill; look at berta").starts_with("Berta, the baker.")
+}
+
+test "all day long, the view from the ridge names just the people who are in the patch" (
+  aims: List<(Mirror, Spot)>,
+) {
+  var game = Game()
+  for (mirror, spot) in aims { _ = game.play("aim {mirror} at {spot}") }
+  for _ in 0..80 {
+    shown = game.play("wait 5; look").lower_ascii()
+    for person in Person.all {
+      is_in_patch = game.world.patch()?.place == game.world.place_of(person)
+      expect shown.contains(person.label.lower_ascii()) == is_in_patch
+    }
+  }
+}
+
+test "at night the lanes are empty" {
+  expect reply_to("go wash lane; wait until 20").ends_with("It's night.")
 }

@@ -1,5 +1,6 @@
 // What places look like.
 import ./mirrors { Spot }
+import ./people { Person }
 import ./village { Place }
 
 pub table of_place(place: Place) -> Str {
@@ -31,4 +32,24 @@ pub table from_above(spot: Spot) -> Str {
   :bench => "a bench"
   :wall  => "a low wall, and a row of small pegs"
   :steps => "three steps and the foot of a door"
+}
+
+pub table of_person(person: Person) -> Str {
+  :berta => "Berta, the baker. Floury to the elbows, and wearing two cardigans."
+  :jorun => "Jorun, who takes in washing. She keeps her red hands in her armpits."
+  :orm   => "Orm, the sexton. Long and stooped, like something left leaning on a wall."
+  :pim   => "Pim, who is seven, and the whole of the school."
+  :aksel => "Aksel, the joiner. There's no sawdust on him anywhere."
+  :hedda => "Hedda, in a man's overcoat, with the cuffs turned back twice."
+  :cat   => "The cat belongs to nobody. It has never once been late for the sun."
+  :signe => "Signe, the old keeper. Her face is the only brown one in the village, and it's fading."
+}
+
+// What someone does at their haunt, during their working hours.
+pub table at_work(person: Person) -> Str? {
+  :berta => "Berta is kneading, with the hatch open."
+  :jorun => "Jorun is busy with her buckets."
+  :orm   => "Orm is sweeping the steps."
+  :pim   => "Pim is doing sums on the wall."
+  else   => none
 }

@@ -1,8 +1,10 @@
 // Puts into words what the player can see from where they stand.
 import ./hours
 import ./mirrors { Mirror }
+import ./people { Person }
 import ./prose
 import ./scenery
+import ./sight
 import ./village { Direction, Doors, Place }
 import ./world { World }
 
@@ -20,10 +22,43 @@ fn sky(world: World) -> Text {
   if world.now < hours.sunrise { "The sun isn't up yet." } else { "The sun has gone for today." }
 }
 
+fn the_neighbours(place: Place) -> Text {
+  if place is :bench { return "Aksel and Hedda sit at opposite ends, not speaking." }
+  "Aksel and Hedda stand well apart, not speaking."
+}
+
+// A sentence or two about the people that the player can see at a place.
+fn company(world: World, you: Place, place: Place) -> List<Text> {
+  seen = sight.people_at(world, you, place)
+  has_neighbours = seen.has(:aksel) and seen.has(:hedda)
+  var sentences = List<Text>(), idlers = List<Text>()
+  if has_neighbours { sentences.push(the_neighbours(place)) }
+  for person in seen {
+    if has_neighbours and person is :aksel | :hedda { continue }
+    if person is :signe {
+      is_awake = people.is_waking_hour(world.now)
+      sentences.push(
+        if is_awake { "Signe lies propped on two pillows." } else { "Signe is asleep." }
+      )
+    } else if person.is_working(world.now)
+        and place == person.haunt
+        and scenery.at_work(person) is some(work) {
+      sentences.push(work)
+    } else {
+      idlers.push(person.label)
+    }
+  }
+
+  if idlers.is_empty() { return sentences }
+  doing = if world.is_lit(place) { "soaking up the warmth" } else { "here" }
+  sentences + [prose.sentence("{prose.listed(idlers)} {prose.is_or_are(idlers.size)} {doing}.")]
+}
+
 fn light_from_ridge(world: World) -> Text {
   mirror = mirrors.in_sun(world.now) else return sky(world)
   if world.patch() is some(spot) {
-    return "The {mirror.name} mirror lights one patch of the dark: {scenery.from_above(spot)}."
+    lit = "The {mirror.name} mirror lights one patch of the dark: {scenery.from_above(spot)}."
+    return ([lit] + company(world, :ridge, spot.place)).join(" ")
   }
 
   side = if world.cranks.position(mirror, world.now) < 0 { "west" } else { "east" }
@@ -41,7 +76,8 @@ fn light_from_below(world: World, you: Place) -> Text {
 
 // What can change from one moment to the next.
 pub fn surroundings(world: World, you: Place) -> Text {
-  if you is :ridge { light_from_ridge(world) } else { light_from_below(world, you) }
+  light = if you is :ridge { light_from_ridge(world) } else { light_from_below(world, you) }
+  ([light] + company(world, you, you)).join(" ")
 }
 
 // Where one mirror will put the patch, and when, if nobody touches it.
@@ -68,4 +104,18 @@ pub fn look(world: World, you: Place) -> Text {
   [heading, scenery.of_place(you), surroundings(world, you), ways_out(you, world.doors())].join(
     "\n"
   )
+}
+
+pub fn look_at_person(world: World, you: Place, who: Person) -> Text {
+  if sight.sees(world, you, who) {
+    scenery.of_person(who)
+  } else {
+    "You can't see {who.label} from here."
+  }
+}
+
+pub fn look_at_place(world: World, you: Place, asked: Place) -> Text {
+  if asked == you { return look(world, you) }
+  if sight.sees_place(world, you, asked) { return surroundings(world, you) }
+  "You can't see {asked.label} from here."
 }

@@ -2,15 +2,17 @@
 // watching.
 import ./hours { Time }
 import ./mirrors { Cranks, Mirror, Spot }
+import ./people { Crowd, Person }
 import ./village { Doors, Place }
 
 pub type World {
   pub readonly day: Int = 1,
   pub readonly now: Time = hours.sunrise,
   pub readonly cranks: Cranks,
+  crowd: Crowd,
 }
 
-pub fn World.new() -> World { World { cranks: Cranks() } }
+pub fn World.new() -> World { World { cranks: Cranks(), crowd: Crowd() } }
 
 pub fn World.doors(self) -> Doors { :shut }
 
@@ -21,7 +23,21 @@ pub fn World.is_lit(self, place: Place) -> Bool { @patch()?.place == place }
 
 pub fn World.aim(edit self, mirror: Mirror, spot: Spot) { @cranks.aim(mirror, spot, @now) }
 
+pub fn World.place_of(self, person: Person) -> Place { @crowd.place_of(person) }
+
+// Whether someone is behind their own front door for the night.
+pub fn World.has_gone_in(self, person: Person) -> Bool {
+  person is not :signe and not people.is_waking_hour(@now) and @place_of(person) == person.home
+}
+
 pub fn World.tick(edit self) {
+  claim every person: Person {
+    people.has_walked((old self).place_of(person), @place_of(person), @doors())
+  }
+
   @now = hours.next(@now)
   if @now == 0 { @day += 1 }
+  now = @now
+  warmth = @patch()?.place
+  @crowd.walk(@doors(), person => person.goal(now, warmth))
 }

@@ -1,0 +1,24 @@
+// What the player can see from where they stand.
+import ./people { Person }
+import ./village { Place }
+import ./world { World }
+
+// In the village you see the place that you're in. From the ridge you also see what you light.
+pub fn sees_place(world: World, you: Place, place: Place) -> Bool {
+  place == you or (you is :ridge and world.is_lit(place) and place.zone is not :indoors)
+}
+
+pub fn sees(world: World, you: Place, person: Person) -> Bool {
+  // From the ridge, nobody who's down in the shadow can be seen.
+  claim if result and you is :ridge {
+    world.place_of(person) is :ridge or world.is_lit(world.place_of(person))
+  }
+
+  sees_place(world, you, world.place_of(person)) and not world.has_gone_in(person)
+}
+
+pub fn people_at(world: World, you: Place, place: Place) -> List<Person> {
+  claim every person in result { sees(world, you, person) and world.place_of(person) == place }
+
+  Person.all.filter(person => world.place_of(person) == place and sees(world, you, person))
+}
