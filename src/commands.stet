@@ -17,6 +17,7 @@ pub type Command =
   | nudge(Mirror?, Nudge)
   | hold(Wait)
   | timetable
+  | talk(Person?)
   | help
   | quit
 
@@ -29,7 +30,7 @@ pub data Refusal { reason: Text }
 
 pub fn refusal(reason: Str) -> Refusal { Refusal { reason } }
 
-type Verb = look | go | wait | sleep | aim | hold | timetable | help | quit
+type Verb = look | go | wait | sleep | aim | hold | timetable | talk | help | quit
 
 table verb_named(word: Str) -> Verb? {
   "look" or "l" or "examine" or "x" or "inspect" => :look
@@ -39,6 +40,7 @@ table verb_named(word: Str) -> Verb? {
   "aim" or "crank" or "turn" or "point" => :aim
   "hold" or "keep"                      => :hold
   "mirrors" or "timetable" or "time"    => :timetable
+  "talk" or "t" or "speak" or "greet" or "ask" or "pet" or "stroke" => :talk
   "help" or "commands"                  => :help
   "quit" or "q"                         => :quit
   else                                  => none
@@ -53,17 +55,17 @@ table direction_named(word: Str) -> Direction? {
 }
 
 table place_named(word: Str) -> Place? {
-  "ridge" or "hut" or "cranks" => :ridge
-  "bakehouse" or "bakery"      => :sill
-  "square" or "village"        => :bench
-  "school"                     => :wall
-  "chapel" or "church"         => :steps
-  "wash"                       => :wash_lane
-  "timber"                     => :yard
-  "graveyard"                  => :churchyard
-  "goat"                       => :goat_lane
-  "bed" or "bedside"           => :bedroom
-  else                         => Place.from_name(word)
+  "ridge" or "hut" or "cranks"       => :ridge
+  "bakehouse" or "bakery" or "dough" => :sill
+  "square" or "village"              => :bench
+  "school" or "jar" or "bean"        => :wall
+  "chapel" or "church"               => :steps
+  "wash"                             => :wash_lane
+  "timber"                           => :yard
+  "graveyard"                        => :churchyard
+  "goat"                             => :goat_lane
+  "bed" or "bedside"                 => :bedroom
+  else                               => Place.from_name(word)
 }
 
 table mirror_named(word: Str) -> Mirror? {
@@ -178,6 +180,7 @@ pub fn parse(line: Str) -> Command {
     :aim => words.aim()
     :hold => words.hold()
     :timetable => :timetable
+    :talk => :talk(words.named(person_named))
     :help => :help
     :quit => :quit
   }

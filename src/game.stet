@@ -2,6 +2,11 @@
 import ./commands { Command, Nudge, Wait, refusal }
 import ./hours
 import ./mirrors { Mirror, Spot }
+import ./people { Person }
+import ./remarks
+import ./script
+import ./sight
+import ./story { Scene }
 import ./view
 import ./village { Direction, Place }
 import ./world { World }
@@ -22,6 +27,7 @@ const help = """
   GO TO THE PUMP, UP, DOWN  walk all the way
   WAIT                      until something happens, or for half an hour
   WAIT FOR SUN              or WAIT 20, or WAIT UNTIL 13:00
+  TALK TO BERTA             people have more than one thing to say
   MIRRORS                   where the patch will be, and when
   SLEEP                     climb to the hut and sleep until morning
   QUIT                      leave the game
@@ -34,7 +40,12 @@ const help = """
 
 const waking_time = hours.sunrise - 30
 
-pub type Game { world: World, you: Place = :ridge, pub readonly is_over: Bool = false }
+pub type Game {
+  world: World,
+  you: Place = :ridge,
+  heard: Set<Text> = Set(),
+  pub readonly is_over: Bool = false,
+}
 
 // What a command prints, as paragraphs.
 type Reply = List<Text>
@@ -61,6 +72,7 @@ fn Game.perform(edit self, command: Command) -> Reply {
     :nudge(mirror, way) => @nudge(mirror else mirrors.current(@world.now), way)
     :hold(wait) => @hold(wait)
     :timetable => [view.timetable(@world)]
+    :talk(person) => @talk(person)
     :help => [help]
     :quit => {
       @is_over = true
@@ -169,4 +181,54 @@ fn Game.hold(edit self, wait: Wait) -> Reply {
   }
 
   ["You keep the light on {spot.place.label}, one tooth of the crank at a time.", @time_passed()]
+}
+
+// Returns the person that the player means to speak to, who has to be within earshot.
+fn Game.listener(self, named: Person?) -> Person {
+  present = sight.people_at(@world, @you, @you)
+  person = named else match present {
+    [] => fail refusal("There's nobody here.")
+    [only] => only
+    else => fail refusal("To whom?")
+  }
+
+  if not present.has(person) {
+    is_seen = sight.sees(@world, @you, person)
+    fail refusal(
+      if is_seen {
+        "Your voice won't carry that far."
+      } else {
+        "You can't see {person.label} here."
+      }
+    )
+  }
+
+  if person is :signe and not people.is_waking_hour(@world.now) { fail refusal("Let her sleep.") }
+  person
+}
+
+fn Game.talk(edit self, named: Person?) -> Reply {
+  person = @listener(named)
+  due = Scene.all.first_where(scene => scene.teller == person and @world.story.is_waiting(scene))
+  speech = if due is some(scene) { @tell(scene) } else { [@remark(person)] }
+  speech + @take_a_moment()
+}
+
+fn Game.tell(edit self, scene: Scene) -> Reply {
+  @world.tell(scene)
+  [script.words(scene)]
+}
+
+fn Game.remark(edit self, person: Person) -> Text {
+  lines = remarks.of(person, @world.story)
+  line = lines[lines.find_where(each => not @heard.has(each)) else lines.size - 1]
+  @heard.add(line)
+  line
+}
+
+// Lets one tick pass, and says so only if the sun came or went.
+fn Game.take_a_moment(edit self) -> Reply {
+  before = @watched_light()
+  @world.tick()
+  if @watched_light() == before { [] } else { [@time_passed()] }
 }

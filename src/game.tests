@@ -97,3 +97,33 @@ test "all day long, the view from the ridge names just the people who are in the
 test "at night the lanes are empty" {
   expect reply_to("go wash lane; wait until 20").ends_with("It's night.")
 }
+
+test "people say each thing once, and then repeat what they need" {
+  expect reply_to("go sill; talk").contains("So you're the mittens")
+  expect reply_to("go sill; talk; talk; talk to berta").contains("Twenty minutes of sun")
+}
+
+test "you can only talk to someone who's with you" {
+  expect reply_to("talk") == "There's nobody here."
+  expect reply_to("talk to hedda") == "Your voice won't carry that far."
+  expect reply_to("down; talk to berta") == "You can't see Berta here."
+  expect reply_to("go bedside; wait until 22; talk") == "Let her sleep."
+}
+
+test "the dough rises unseen, and Berta's thanks will keep for days" {
+  expect reply_to("aim at sill; go sill").contains("The dough has risen")
+  expect reply_to("aim at sill; wait; aim at steps; sleep; sleep; go sill; talk")
+    .contains("one knuckle")
+}
+
+test "the pump needs two passes in one day, or holding" {
+  expect reply_to("go pump; wait until 15").contains("thinner, but it holds")
+  expect reply_to("sleep; sleep; go pump").contains("frozen solid")
+  expect reply_to("aim at pump; go pump; wait until 12").contains("The pump has thawed.")
+  expect reply_to("aim at pump; hold 50").contains("The pump has thawed.")
+}
+
+test "the bean saves up its sun from day to day" {
+  expect reply_to("sleep; go wall").contains("has a crack in it")
+  expect reply_to("sleep; sleep; go wall; talk to pim").contains("It's got an elbow")
+}

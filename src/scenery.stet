@@ -1,6 +1,7 @@
 // What places look like.
 import ./mirrors { Spot }
 import ./people { Person }
+import ./story { Story }
 import ./village { Place }
 
 pub table of_place(place: Place) -> Str {
@@ -52,4 +53,21 @@ pub table at_work(person: Person) -> Str? {
   :orm   => "Orm is sweeping the steps."
   :pim   => "Pim is doing sums on the wall."
   else   => none
+}
+
+// What the sun has done at a place, or has yet to do.
+pub fn signs(story: Story, place: Place) -> Str? {
+  match place {
+    :sill if story.is_told(:dough) => "There's bread on the sill."
+    :sill if story.is_ripe(:dough) => "The dough has risen, and lifted its cloth."
+    :sill if story.minutes_of_sun(:dough) > 0 => "The dough in the bowl has begun to stir."
+    :sill => "A bowl of dough sits out, flat as a stone."
+    :pump if story.is_ripe(:pump) => "The pump has thawed."
+    :pump if story.minutes_of_sun(:pump) > 0 => "The ice on the spout is thinner, but it holds."
+    :pump => "The pump is frozen solid."
+    :wall if story.is_ripe(:bean) => "Something green has come up in a jam jar."
+    :wall if story.minutes_of_sun(:bean) >= 90 => "The earth in a jam jar has a crack in it."
+    :wall => "There's a jam jar full of earth."
+    else => none
+  }
 }

@@ -54,11 +54,17 @@ fn company(world: World, you: Place, place: Place) -> List<Text> {
   sentences + [prose.sentence("{prose.listed(idlers)} {prose.is_or_are(idlers.size)} {doing}.")]
 }
 
+fn goings_on(world: World, you: Place, place: Place) -> List<Text> {
+  var sentences = List<Text>()
+  if scenery.signs(world.story, place) is some(signs) { sentences.push(signs) }
+  sentences + company(world, you, place)
+}
+
 fn light_from_ridge(world: World) -> Text {
   mirror = mirrors.in_sun(world.now) else return sky(world)
   if world.patch() is some(spot) {
     lit = "The {mirror.name} mirror lights one patch of the dark: {scenery.from_above(spot)}."
-    return ([lit] + company(world, :ridge, spot.place)).join(" ")
+    return ([lit] + goings_on(world, :ridge, spot.place)).join(" ")
   }
 
   side = if world.cranks.position(mirror, world.now) < 0 { "west" } else { "east" }
@@ -77,7 +83,7 @@ fn light_from_below(world: World, you: Place) -> Text {
 // What can change from one moment to the next.
 pub fn surroundings(world: World, you: Place) -> Text {
   light = if you is :ridge { light_from_ridge(world) } else { light_from_below(world, you) }
-  ([light] + company(world, you, you)).join(" ")
+  ([light] + goings_on(world, you, you)).join(" ")
 }
 
 // Where one mirror will put the patch, and when, if nobody touches it.

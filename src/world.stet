@@ -3,6 +3,7 @@
 import ./hours { Time }
 import ./mirrors { Cranks, Mirror, Spot }
 import ./people { Crowd, Person }
+import ./story { Scene, Story }
 import ./village { Doors, Place }
 
 pub type World {
@@ -10,9 +11,10 @@ pub type World {
   pub readonly now: Time = hours.sunrise,
   pub readonly cranks: Cranks,
   crowd: Crowd,
+  pub readonly story: Story,
 }
 
-pub fn World.new() -> World { World { cranks: Cranks(), crowd: Crowd() } }
+pub fn World.new() -> World { World { cranks: Cranks(), crowd: Crowd(), story: Story() } }
 
 pub fn World.doors(self) -> Doors { :shut }
 
@@ -30,13 +32,28 @@ pub fn World.has_gone_in(self, person: Person) -> Bool {
   person is not :signe and not people.is_waking_hour(@now) and @place_of(person) == person.home
 }
 
+pub fn World.tell(edit self, scene: Scene) { @story.tell(scene) }
+
+fn World.is_warming(self, scene: Scene) -> Bool { @is_lit(scene.place) }
+
 pub fn World.tick(edit self) {
+  claim @story.keeps_all_of(old @story)
   claim every person: Person {
     people.has_walked((old self).place_of(person), @place_of(person), @doors())
   }
 
+  for scene in Scene.all {
+    invariant @story.keeps_all_of(old @story)
+
+    if @is_warming(scene) { @story.warm(scene) }
+  }
+
   @now = hours.next(@now)
-  if @now == 0 { @day += 1 }
+  if @now == 0 {
+    @day += 1
+    @story.cool()
+  }
+
   now = @now
   warmth = @patch()?.place
   @crowd.walk(@doors(), person => person.goal(now, warmth))
