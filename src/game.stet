@@ -95,7 +95,7 @@ fn Game.go(edit self, goal: Place) -> Reply {
   }
 
   @walk_to(goal)
-  [view.look(@world, @you)]
+  [view.look(@world, @you)] + @witness()
 }
 
 fn Game.walk_to(edit self, goal: Place) {
@@ -129,9 +129,10 @@ fn Game.wait(edit self, wait: Wait) -> Reply {
   for _ in 0..@patience(wait) {
     @world.tick()
     if wait is :a_while | :for_sun and @watched_light() != before { break }
+    if @unfolding() is not none { break }
   }
 
-  [@time_passed()]
+  [@time_passed()] + @witness()
 }
 
 fn Game.time_passed(self) -> Text {
@@ -209,10 +210,23 @@ fn Game.listener(self, named: Person?) -> Person {
 
 fn Game.talk(edit self, named: Person?) -> Reply {
   person = @listener(named)
-  due = Scene.all.first_where(scene => scene.teller == person and @world.story.is_waiting(scene))
+  due = Scene.all.first_where(scene => scene.speakers().has(person) and @can_hear(scene))
   speech = if due is some(scene) { @tell(scene) } else { [@remark(person)] }
   speech + @take_a_moment()
 }
+
+// Whether a scene is ready to be told to the player, if they're with its speakers.
+fn Game.can_hear(self, scene: Scene) -> Bool {
+  @world.story.is_waiting(scene)
+    and (scene.kind is :favour or (@you == scene.place and @world.is_staged(scene)))
+}
+
+// The scene that's about to happen in front of the player, without their asking.
+fn Game.unfolding(self) -> Scene? {
+  Scene.all.first_where(scene => scene.kind is not :favour and @can_hear(scene))
+}
+
+fn Game.witness(edit self) -> Reply { @tell(@unfolding() else return []) }
 
 fn Game.tell(edit self, scene: Scene) -> Reply {
   @world.tell(scene)

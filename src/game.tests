@@ -127,3 +127,28 @@ test "the bean saves up its sun from day to day" {
   expect reply_to("sleep; go wall").contains("has a crack in it")
   expect reply_to("sleep; sleep; go wall; talk to pim").contains("It's got an elbow")
 }
+
+test "those who share the sunny bench long enough confide, a little at a time" {
+  var game = Game()
+  expect not game.play("aim at pump; aim noon at bench; down").contains("my husband's coat")
+  expect game.play("wait").contains("my husband's coat")
+  expect not game.play("wait").contains("without one nail")
+  expect game.play("wait for sun; wait").contains("without one nail")
+  expect game.play("sleep; down; wait for sun; wait").contains("how else to knock")
+  expect game.play("look").contains("arguing comfortably")
+}
+
+test "a confidence that ripens while you're away waits until you meet them in the sun" {
+  var game = Game()
+  expect not game.play("hold 2 hours; aim noon at bench; down").contains("my husband's coat")
+  expect not game.play("talk to hedda").contains("my husband's coat")
+  expect game.play("sleep; down; wait for sun").contains("my husband's coat")
+}
+
+test "Berta confides only once you've helped her" {
+  var game = Game()
+  _ = game.play("aim at sill; aim afternoon at bench; wait until 15")
+  expect not game.world.story.is_ripe(:letters)
+  _ = game.play("sleep; go sill; talk to berta; go steps; wait until 13:10; go bench")
+  expect game.play("talk to berta").contains("an obedient girl")
+}

@@ -9,8 +9,8 @@ pub fn of(person: Person, story: Story) -> List<Text> {
     :jorun => jorun(story)
     :orm => orm()
     :pim => pim(story)
-    :aksel => aksel()
-    :hedda => hedda()
+    :aksel => aksel(story)
+    :hedda => hedda(story)
     :cat => [
       "The cat looks past you, at where the sun is going to be.",
       "The cat has nothing to add.",
@@ -27,6 +27,10 @@ fn berta(story: Story) -> List<Text> {
     ]
   }
 
+  if story.is_told(:letters) {
+    return [`"I've bought a stamp," says Berta. "That's all. It commits me to nothing."`]
+  }
+
   [`"I'm done at noon," says Berta. "I wouldn't say no to a sit on the bench, if it were warm."`]
 }
 
@@ -36,6 +40,10 @@ fn jorun(story: Story) -> List<Text> {
       `Jorun kicks the pump, without heat. "Frozen to the root. The sun goes over it, it drips, I hope, and the sun goes on."`,
       `"It needs most of an hour, all in the one day," says Jorun. "Send it round twice. Or stay up there and hold it."`,
     ]
+  }
+
+  if story.is_told(:linen) {
+    return [`"Did she look comfortable?" says Jorun. "I gave her the flannel ones."`]
   }
 
   [`"I'm on my feet until eleven," says Jorun. "After that I've heard there's a bench."`]
@@ -55,15 +63,45 @@ fn pim(story: Story) -> List<Text> {
     ]
   }
 
+  if story.is_told(:father) {
+    return [`"Two leaves," says Pim. "Don't tell it what I said."`]
+  }
+
   [`"School's out at one," says Pim. "I let myself out. Then I'm allowed on the bench."`]
 }
 
-fn aksel() -> List<Text> {
-  [`"Cold," says Aksel, and seems to feel that he has gone too far.`]
+fn aksel(story: Story) -> List<Text> {
+  if story.is_told(:peace) {
+    return [`"Her gate wants rehanging," says Aksel. "I've been listening to it for a year."`]
+  }
+
+  if story.is_told(:grievance) {
+    return [`"I've said it now," says Aksel. "Let me sit a while."`]
+  }
+
+  [
+    `"Cold," says Aksel, and seems to feel that he has gone too far.`,
+    `"I don't talk standing up," says Aksel. "Nor in the shade."`,
+  ]
 }
 
-fn hedda() -> List<Text> {
-  [`"I have no quarrel with anybody," says Hedda, loudly enough for anybody to hear.`]
+fn hedda(story: Story) -> List<Text> {
+  if story.is_told(:peace) {
+    return [
+      `"He takes three sugars," says Hedda. "I'd forgotten. It's disgusting." She looks well.`,
+    ]
+  }
+
+  if story.is_told(:grievance) {
+    return [
+      `"Not one nail," says Hedda. "I never looked. Put the sun on that bench again, would you? For a good long time."`,
+    ]
+  }
+
+  [
+    `"I have no quarrel with anybody," says Hedda, loudly enough for anybody to hear.`,
+    `"It's a public bench," says Hedda. "When the sun's on it I sit there, whoever else does. You might stay and keep me company."`,
+  ]
 }
 
 fn signe() -> List<Text> {

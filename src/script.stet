@@ -2,18 +2,48 @@
 import ./story { Scene }
 
 pub table words(scene: Scene) -> Str {
-  :dough => """
+  :dough     => """
     Berta presses the dough with one knuckle, and watches it come back.
     "Well," she says. "I'd begun to think it was me."
     She shapes eleven loaves, and then a small twelfth, which she doesn't put with the others.
     """
-  :pump  => """
+  :pump      => """
     Jorun works the handle. The pump coughs, spits a plug of ice, and runs. She lets it run over her wrists, cold as it is.
     "Three weeks I've been melting snow in a kettle," she says. "I could kiss you. I won't."
     """
-  :bean  => """
+  :bean      => """
     Pim holds the jar up so close that you can't see it.
     "It's got an elbow," she says. "That's the first part. Then leaves, and then a flower."
     She puts it back exactly on its ring.
+    """
+  :quarrel   => """
+    The bench ticks as it warms. Hedda undoes one button.
+    "You might tell that man," she says to you, "that he is sitting on my husband's coat."
+    Aksel shifts an inch.
+    "He made Nils's coffin," she says, in a while, to the mountain. "And then he didn't come to see it go in."
+    """
+  :grievance => """
+    Aksel has had his eyes shut for so long that you think he's asleep.
+    "Forty years Nils and I shared a workbench," he says. "I made that box without one nail. It's the best thing I ever did. And she put money under my door."
+    Hedda looks at her hands. The cat gets up, and lies down in the gap.
+    """
+  :peace     => """
+    "I didn't know how else to knock," says Hedda. She isn't saying it to you.
+    Meltwater drips from the end of the bench.
+    "I got as far as the gate," says Aksel. "I had my good boots on."
+    "I know. I saw the prints."
+    He takes an envelope from his pocket, soft with carrying, never opened, and lays it on the bench between them. The cat sits on it. Neither of them moves the cat.
+    """
+  :letters   => """
+    Berta sits with her palms turned up, as if the sun were being weighed out to her.
+    "The small loaf's for my Liv," she says. "She went down to the coast. I told her, if you go, you needn't write." She brushes flour from her knee. "She was always an obedient girl."
+    """
+  :linen     => """
+    Jorun takes her hands out of her armpits, and looks at them.
+    "I do Signe's sheets," she says. "I leave them on the step. I tell her it's my boots, I'd tread snow in." She turns her hands over. "She taught me to swim. She was so big."
+    """
+  :father    => """
+    Pim swings her boots.
+    "Papa's working on the tunnel. He said he'd be home by the time the bean flowered." The boots stop. "I know it doesn't work like that. I'm only hurrying it in case."
     """
 }

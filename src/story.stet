@@ -4,11 +4,29 @@ import ./hours
 import ./people { Person }
 import ./village { Place }
 
-// `minutes` is how much sun a scene needs. If it `cools`, it needs all of that in one day.
-pub table Scene | teller: Person | place: Place | minutes: Int | cools: Bool = false {
-  dough         | :berta         | :sill        | 20           | true
-  pump          | :jorun         | :pump        | 50           | true
-  bean          | :pim           | :wall        | 180
+// A favour needs only the sun, and is thanked for wherever you next talk to its teller. A
+// confidence ripens and is told only while its speakers are together in the sun at its place.
+pub type Kind = favour | confidence
+
+// `minutes` is how much sun a scene needs, counted from when the one that it `follows` was told.
+pub table Scene | kind: Kind | teller: Person | place: Place | minutes: Int
+    | follows: Scene? = none {
+  dough     | :favour     | :berta | :sill  | 20
+  pump      | :favour     | :jorun | :pump  | 50
+  bean      | :favour     | :pim   | :wall  | 180
+  quarrel   | :confidence | :hedda | :bench | 10
+  grievance | :confidence | :aksel | :bench | 25 | :quarrel
+  peace     | :confidence | :hedda | :bench | 40 | :grievance
+  letters   | :confidence | :berta | :bench | 15 | :dough
+  linen     | :confidence | :jorun | :bench | 20 | :pump
+  father    | :confidence | :pim   | :bench | 10 | :bean
+}
+
+// Whether a scene needs all of its sun in one day.
+fn Scene.cools(self) -> Bool { self is :dough | :pump }
+
+pub fn Scene.speakers(self) -> List<Person> {
+  if @teller is :aksel | :hedda { [:aksel, :hedda] } else { [@teller] }
 }
 
 pub type Story { sunned: Map<Scene, Int> = Map(), told: Set<Scene> = Set() }
@@ -22,6 +40,10 @@ pub fn Story.is_ripe(self, scene: Scene) -> Bool { @minutes_of_sun(scene) >= sce
 pub fn Story.is_told(self, scene: Scene) -> Bool { @told.has(scene) }
 
 pub fn Story.is_waiting(self, scene: Scene) -> Bool { @is_ripe(scene) and not @is_told(scene) }
+
+pub fn Story.has_reached(self, scene: Scene) -> Bool {
+  if scene.follows is some(earlier) { @is_told(earlier) } else { true }
+}
 
 // Nothing that has been earned is lost.
 pub spec fn Story.keeps_all_of(self, earlier: Story) -> Bool {
@@ -42,7 +64,7 @@ pub fn Story.warm(edit self, scene: Scene) {
 pub fn Story.cool(edit self) {
   claim @keeps_all_of(old self)
 
-  @sunned.retain((scene, minutes) => minutes >= scene.minutes or not scene.cools)
+  @sunned.retain((scene, minutes) => minutes >= scene.minutes or not scene.cools())
 }
 
 pub fn Story.tell(edit self, scene: Scene) {

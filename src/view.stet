@@ -22,7 +22,9 @@ fn sky(world: World) -> Text {
   if world.now < hours.sunrise { "The sun isn't up yet." } else { "The sun has gone for today." }
 }
 
-fn the_neighbours(place: Place) -> Text {
+fn the_neighbours(world: World, place: Place) -> Text {
+  if world.story.is_told(:peace) { return "Aksel and Hedda are arguing comfortably." }
+  if world.story.is_told(:grievance) { return "Aksel and Hedda are very nearly speaking." }
   if place is :bench { return "Aksel and Hedda sit at opposite ends, not speaking." }
   "Aksel and Hedda stand well apart, not speaking."
 }
@@ -32,7 +34,7 @@ fn company(world: World, you: Place, place: Place) -> List<Text> {
   seen = sight.people_at(world, you, place)
   has_neighbours = seen.has(:aksel) and seen.has(:hedda)
   var sentences = List<Text>(), idlers = List<Text>()
-  if has_neighbours { sentences.push(the_neighbours(place)) }
+  if has_neighbours { sentences.push(the_neighbours(world, place)) }
   for person in seen {
     if has_neighbours and person is :aksel | :hedda { continue }
     if person is :signe {

@@ -34,7 +34,13 @@ pub fn World.has_gone_in(self, person: Person) -> Bool {
 
 pub fn World.tell(edit self, scene: Scene) { @story.tell(scene) }
 
-fn World.is_warming(self, scene: Scene) -> Bool { @is_lit(scene.place) }
+// Whether the sun is on a scene's place, and everyone that it needs is there.
+pub fn World.is_staged(self, scene: Scene) -> Bool {
+  @story.has_reached(scene) and @is_lit(scene.place) and match scene.kind {
+    :favour => true
+    :confidence => scene.speakers().all(person => @place_of(person) == scene.place)
+  }
+}
 
 pub fn World.tick(edit self) {
   claim @story.keeps_all_of(old @story)
@@ -45,7 +51,7 @@ pub fn World.tick(edit self) {
   for scene in Scene.all {
     invariant @story.keeps_all_of(old @story)
 
-    if @is_warming(scene) { @story.warm(scene) }
+    if @is_staged(scene) { @story.warm(scene) }
   }
 
   @now = hours.next(@now)
