@@ -1,0 +1,57 @@
+// Traces the light from the patch, through whatever has been stood in its way.
+import ./reflectors { Stands }
+import ./village { Direction, Doors, Place }
+
+// A lit place. `heading` is the way that the light was going when it got there, and is none for the
+// patch, which comes from above.
+pub data Leg { place: Place, heading: Direction? }
+
+// Why the light goes no farther.
+pub type Ending = ground | wall | door | hillside | scattered | itself
+
+pub data Beam { legs: List<Leg>, ending: Ending }
+
+pub fn Beam.lights(self, place: Place) -> Bool { @legs.any(leg => leg.place == place) }
+
+// The light got from one leg to the next by a step that someone could walk. It went the way that a
+// reflector sent it, or else straight on.
+pub spec fn is_joined(from: Leg, to: Leg, stands: Stands, doors: Doors) -> Bool {
+  to.heading is some(heading)
+    and village.walk(from.place, heading, doors) == to.place
+    and if stands.at(from.place) is some(stand) {
+      stand.facing == heading
+    } else {
+      from.heading == heading
+    }
+}
+
+pub spec fn is_unbroken(legs: [Leg], start: Place, stands: Stands, doors: Doors) -> Bool {
+  legs.size > 0
+    and legs[0].place == start
+    and legs[0].heading is none
+    and every i in 1..legs.size { is_joined(legs[i - 1], legs[i], stands, doors) }
+}
+
+pub fn trace(start: Place, stands: Stands, doors: Doors) -> Beam {
+  claim is_unbroken(result.legs, start, stands, doors)
+
+  var legs: List<Leg> = [Leg { place: start, heading: none }]
+  var is_off_copper = false
+  loop {
+    invariant is_unbroken(legs, start, stands, doors)
+
+    here = legs[legs.size - 1]
+    stand = stands.at(here.place)
+    if stand is none and is_off_copper { return Beam { legs, ending: :scattered } }
+    heading = stand?.facing else here.heading else return Beam { legs, ending: :ground }
+    next = village.walk(here.place, heading, doors) else {
+      is_door = village.neighbour(here.place, heading) is not none
+      return Beam { legs, ending: if is_door { :door } else { :wall } }
+    }
+
+    if next.zone is :mountain { return Beam { legs, ending: :hillside } }
+    if legs.any(leg => leg.place == next) { return Beam { legs, ending: :itself } }
+    legs.push(Leg { place: next, heading })
+    is_off_copper = stand?.reflector.material == :copper
+  }
+}
