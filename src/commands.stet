@@ -3,6 +3,7 @@
 import ./hours { Time }
 import ./mirrors { Mirror, Spot }
 import ./people { Person }
+import ./reflectors { Material, Reflector }
 import ./village { Direction, Place }
 
 pub type Command =
@@ -18,6 +19,9 @@ pub type Command =
   | hold(Wait)
   | timetable
   | talk(Person?)
+  | set(Pick, Direction)
+  | pick_up
+  | inventory
   | help
   | quit
 
@@ -25,22 +29,47 @@ pub type Minutes = Int where 1 <= it <= hours.whole_day
 pub type Wait = a_while | minutes(Minutes) | until(Time) | for_sun
 pub type Nudge = east | west
 
+// Which reflector the player means.
+pub type Pick = whichever | made_of(Material) | just(Reflector)
+
+pub fn Pick.fits(self, reflector: Reflector) -> Bool {
+  match self {
+    :whichever => true
+    :made_of(material) => reflector.material == material
+    :just(named) => reflector == named
+  }
+}
+
 // A line that can't be understood or carried out, and what to tell the player.
 pub data Refusal { reason: Text }
 
 pub fn refusal(reason: Str) -> Refusal { Refusal { reason } }
 
-type Verb = look | go | wait | sleep | aim | hold | timetable | talk | help | quit
+type Verb =
+  | look
+  | go
+  | wait
+  | sleep
+  | aim
+  | hold
+  | timetable
+  | talk
+  | pick_up
+  | inventory
+  | help
+  | quit
 
 table verb_named(word: Str) -> Verb? {
   "look" or "l" or "examine" or "x" or "inspect" => :look
   "go" or "walk" or "climb" or "visit" or "enter" => :go
   "wait" or "z" or "sit" or "listen" or "watch" or "stay" => :wait
   "sleep"                               => :sleep
-  "aim" or "crank" or "turn" or "point" => :aim
+  "aim" or "crank" or "turn" or "point" or "set" or "put" or "place" or "stand" or "face" => :aim
   "hold" or "keep"                      => :hold
   "mirrors" or "timetable" or "time"    => :timetable
   "talk" or "t" or "speak" or "greet" or "ask" or "pet" or "stroke" => :talk
+  "take" or "get" or "pick" or "remove" => :pick_up
+  "inventory" or "i" or "sledge"        => :inventory
   "help" or "commands"                  => :help
   "quit" or "q"                         => :quit
   else                                  => none
@@ -83,6 +112,21 @@ table person_named(word: Str) -> Person? {
   "joiner" or "neighbours" or "neighbors" => :aksel
   "keeper"                                => :signe
   else                                    => Person.from_name(word)
+}
+
+table reflector_named(word: Str) -> Reflector? {
+  "milk" or "berta" => :milk_pan
+  "jam" or "jorun"  => :jam_pan
+  "glue" or "aksel" => :glue_pan
+  "oak" or "hedda"  => :oak_mirror
+  "vestry" or "orm" => :vestry_mirror
+  else              => none
+}
+
+table material_named(word: Str) -> Material? {
+  "pan" or "copper"                 => :copper
+  "mirror" or "glass" or "wardrobe" => :glass
+  else                              => none
 }
 
 // A line's words, in lower case and without punctuation.
@@ -146,6 +190,28 @@ fn Words.spot(self) -> Spot {
   Spot.at(place) else fail refusal("The ridge mirrors can only reach the square.")
 }
 
+fn Words.pick(self) -> Pick {
+  if @named(reflector_named) is some(reflector) { return :just(reflector) }
+  :made_of(@named(material_named) else return :whichever)
+}
+
+fn Words.set(self, you: Place) -> Command {
+  toward = @all.filter_map(word => village.bearing(you, try place_named(word))).first()
+  facing =
+    @named(direction_named) else toward else fail refusal("Facing which way? Try SET PAN SOUTH.")
+
+  :set(@pick(), facing)
+}
+
+// "Turn the mirror east" means one thing on the ridge, and another in the village.
+fn Words.is_about_cranks(self, you: Place) -> Bool {
+  if @named(reflector_named) is not none or @named(material_named) is some(:copper) { return false }
+  you is :ridge
+    or @named(mirror_named) is not none
+    or @has_any(["crank"])
+    or (@pick() is :whichever and @named(direction_named) is none)
+}
+
 fn Words.aim(self) -> Command {
   mirror = @named(mirror_named)
   match (@named(place_named), @named(direction_named)) {
@@ -166,7 +232,7 @@ fn Words.look(self) -> Command {
   :look
 }
 
-pub fn parse(line: Str) -> Command {
+pub fn parse(line: Str, you: Place) -> Command {
   words = Words(line)
   verb = words.named(verb_named) else {
     return words.journey() else fail refusal("That isn't something you know how to do. Try HELP.")
@@ -177,10 +243,12 @@ pub fn parse(line: Str) -> Command {
     :go => words.journey() else fail refusal("Go where? Name a place or a direction.")
     :wait => :wait(words.wait())
     :sleep => :sleep
-    :aim => words.aim()
+    :aim => if words.is_about_cranks(you) { words.aim() } else { words.set(you) }
     :hold => words.hold()
     :timetable => :timetable
     :talk => :talk(words.named(person_named))
+    :pick_up => :pick_up
+    :inventory => :inventory
     :help => :help
     :quit => :quit
   }

@@ -1,4 +1,6 @@
-test parse {
+fn on_ridge(line: Str) -> Command { parse(line, :ridge) }
+
+test on_ridge {
   "look"                    => :look
   "  Go to the PUMP!"       => :go(:pump)
   "walk down to the school" => :go(:wall)
@@ -19,10 +21,21 @@ test parse {
 }
 
 test "a line that means nothing is refused" {
-  expect parse(each("xyzzy", "go", "go sideways", "?!", "øl")) fails Refusal { .. }
+  expect on_ridge(each("xyzzy", "go", "go sideways", "?!", "øl")) fails Refusal { .. }
 }
 
 test "a wait has to be one that the clock can keep" {
   wait = each("0", "25 hours", "99999999999999999999", "until", "until 25:00", "9:75")
-  expect parse("wait {wait}") fails Refusal { .. }
+  expect on_ridge("wait {wait}") fails Refusal { .. }
+}
+
+fn at_pump(line: Str) -> Command { parse(line, :pump) }
+
+test at_pump {
+  "set pan south"                  => :set(:made_of(:copper), :south)
+  "turn the mirror east"           => :set(:made_of(:glass), :east)
+  "aim Hedda's mirror at the yard" => :set(:just(:oak_mirror), :south)
+  "turn it west"                   => :set(:whichever, :west)
+  "crank west"                     => :nudge(none, :west)
+  "pick up the pan"                => :pick_up
 }

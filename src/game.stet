@@ -1,8 +1,9 @@
 // The player's side of things: carries out each command, and says what came of it.
-import ./commands { Command, Nudge, Wait, refusal }
+import ./commands { Command, Nudge, Pick, Wait, refusal }
 import ./hours
 import ./mirrors { Mirror, Spot }
 import ./people { Person }
+import ./reflectors { Reflector, Stand }
 import ./remarks
 import ./script
 import ./sight
@@ -36,6 +37,11 @@ const help = """
   AIM AT THE PUMP           or CRANK WEST, CRANK EAST
   AIM NOON AT THE BENCH     set the MORNING, NOON or AFTERNOON mirror ahead
   HOLD                      work the crank, so that the patch stays put
+
+  Once people lend you things:
+  SET PAN SOUTH             stand a pan or a mirror here, or turn it
+  TAKE                      put it back on the sledge
+  INVENTORY                 what you have, and where you left it
   """
 
 const waking_time = hours.sunrise - 30
@@ -55,7 +61,7 @@ pub fn Game.new() -> Game { Game { world: World() } }
 pub fn Game.opening(self) -> Text { "{prologue}\n\n{view.look(@world, @you)}" }
 
 pub fn Game.respond(edit self, line: Str) -> Text {
-  reply = @perform(commands.parse(line)) catch e { return e.reason }
+  reply = @perform(commands.parse(line, @you)) catch e { return e.reason }
   reply.join("\n\n")
 }
 
@@ -73,6 +79,9 @@ fn Game.perform(edit self, command: Command) -> Reply {
     :hold(wait) => @hold(wait)
     :timetable => [view.timetable(@world)]
     :talk(person) => @talk(person)
+    :set(pick, facing) => @set(pick, facing)
+    :pick_up => @pick_up()
+    :inventory => [view.belongings(@world)]
     :help => [help]
     :quit => {
       @is_over = true
@@ -91,7 +100,7 @@ fn Game.step(edit self, direction: Direction) -> Reply {
 fn Game.go(edit self, goal: Place) -> Reply {
   if goal == @you { fail refusal("You're there already.") }
   if village.step_toward(@you, goal, @world.doors()) is none {
-    fail refusal("The workshop's doors are barred.")
+    fail refusal("The workshop's doors are locked.")
   }
 
   @walk_to(goal)
@@ -230,7 +239,8 @@ fn Game.witness(edit self) -> Reply { @tell(@unfolding() else return []) }
 
 fn Game.tell(edit self, scene: Scene) -> Reply {
   @world.tell(scene)
-  [script.words(scene)]
+  loans = Reflector.all.filter(reflector => story.lent_in(reflector) == scene)
+  ["{script.words(scene)}"] + loans.map(reflector => "{script.loan(reflector)}")
 }
 
 fn Game.remark(edit self, person: Person) -> Text {
@@ -245,4 +255,46 @@ fn Game.take_a_moment(edit self) -> Reply {
   before = @watched_light()
   @world.tick()
   if @watched_light() == before { [] } else { [@time_passed()] }
+}
+
+// Returns the reflector that the player means: the one that stands here, or one from the sledge.
+fn Game.to_hand(self, pick: Pick) -> Reflector {
+  if @world.stands.at(@you) is some(stand) and pick.fits(stand.reflector) { return stand.reflector }
+  choices = @world.sledge().filter(reflector => pick.fits(reflector))
+  first = choices.first() else fail refusal("You have nothing like that on the sledge.")
+  if choices.any(other => other.material != first.material) { fail refusal("A pan, or a mirror?") }
+  first
+}
+
+fn Game.set(edit self, pick: Pick, facing: Direction) -> Reply {
+  reflector = @to_hand(pick)
+  if @you.zone is :mountain {
+    fail refusal("The wind would have it. It's wanted in the village.")
+  }
+
+  if @you is :bedroom {
+    fail refusal("This is where it all has to come to. Set it farther back.")
+  }
+
+  if @you is :kitchen and reflector.material is :glass {
+    fail refusal("A wardrobe mirror won't stand up under these beams. A pan would.")
+  }
+
+  if village.neighbour(@you, facing) is none {
+    fail refusal("There's only a wall to the {facing}.")
+  }
+
+  var deed = "You stand {reflector.label} facing {facing}."
+  if @world.stands.at(@you) is some(stand) and stand.reflector != reflector {
+    deed = "You put {stand.reflector.label} back on the sledge. {deed}"
+  }
+
+  @world.set_stand(@you, Stand { reflector, facing })
+  ["{deed} {view.sighting(@world, @you)}"]
+}
+
+fn Game.pick_up(edit self) -> Reply {
+  stand = @world.stands.at(@you) else fail refusal("You haven't left anything here.")
+  @world.clear_stand(@you)
+  ["You put {stand.reflector.label} back on the sledge."]
 }

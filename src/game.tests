@@ -18,9 +18,9 @@ test "you can walk by steps or by name" {
   expect reply_to("go to the bedside; up").starts_with("The Ridge")
 }
 
-test "walls and barred doors stop you" {
+test "walls and locked doors stop you" {
   expect reply_to("west") == "There's no way west from here."
-  expect reply_to("go yard; east") == "The workshop's doors are barred."
+  expect reply_to("go yard; east") == "The workshop's doors are locked."
 }
 
 test "a step takes five minutes, so the path takes half an hour" {
@@ -151,4 +151,26 @@ test "Berta confides only once you've helped her" {
   expect not game.world.story.is_ripe(:letters)
   _ = game.play("sleep; go sill; talk to berta; go steps; wait until 13:10; go bench")
   expect game.play("talk to berta").contains("an obedient girl")
+}
+
+const earn_milk_pan = "aim at sill; go sill; talk to berta"
+
+test "a borrowed pan turns the light round a corner, and that earns a mirror" {
+  var game = Game()
+  expect game.play("set pan south") == "You have nothing like that on the sledge."
+  expect game.play(earn_milk_pan).contains("a copper milk pan")
+  expect game.play("go steps; set pan south")
+    .contains("When the sun is here, it will go to the churchyard.")
+  expect game.play("south; wait for sun").contains("You're standing in the sun.")
+  expect game.play("wait 15; go steps; talk to orm").contains("the vestry wardrobe")
+  expect game.play("set mirror west").starts_with("You put Berta's milk pan back on the sledge.")
+  expect game.play("i")
+    .ends_with("with Berta's milk pan.\nThe vestry mirror is on the chapel steps, facing west.")
+  expect game.play("go kitchen; set pan east; take; take") == "You haven't left anything here."
+  expect game.play("go steps; take; go kitchen; set mirror east").contains("under these beams")
+}
+
+test "a pan can't be stood on the mountain, or facing a wall" {
+  expect reply_to("{earn_milk_pan}; set pan west") == "There's only a wall to the west."
+  expect reply_to("{earn_milk_pan}; up; set pan south").starts_with("The wind would have it.")
 }

@@ -7,7 +7,7 @@ pub fn of(person: Person, story: Story) -> List<Text> {
   match person {
     :berta => berta(story)
     :jorun => jorun(story)
-    :orm => orm()
+    :orm => orm(story)
     :pim => pim(story)
     :aksel => aksel(story)
     :hedda => hedda(story)
@@ -49,9 +49,18 @@ fn jorun(story: Story) -> List<Text> {
   [`"I'm on my feet until eleven," says Jorun. "After that I've heard there's a bench."`]
 }
 
-fn orm() -> List<Text> {
+fn orm(story: Story) -> List<Text> {
+  if not story.is_told(:grave) {
+    return [
+      `Orm nods to you. It takes some time. "The sun stops at my steps," he says. "It never turns the corner."`,
+      `"There's someone in the churchyard who was fond of it," says Orm. "A quarter of an hour would do. Anything bright would turn it, stood here on the steps."`,
+    ]
+  }
+
+  if story.is_told(:door) { return [`"Bess," says Orm. "You didn't ask. It was Bess."`] }
+
   [
-    `Orm nods to you. It takes some time. "The sun stops at my steps," he says. "It never turns the corner."`,
+    `"I've finished sweeping by ten," says Orm. "I haven't been to the bench lately. We used to go."`,
   ]
 }
 

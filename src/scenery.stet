@@ -1,4 +1,5 @@
 // What places look like.
+import ./beam { Ending }
 import ./mirrors { Spot }
 import ./people { Person }
 import ./story { Story }
@@ -68,6 +69,16 @@ pub fn signs(story: Story, place: Place) -> Str? {
     :wall if story.is_ripe(:bean) => "Something green has come up in a jam jar."
     :wall if story.minutes_of_sun(:bean) >= 90 => "The earth in a jam jar has a crack in it."
     :wall => "There's a jam jar full of earth."
+    :churchyard if story.is_ripe(:grave) => "The snow has melted off the short mound."
     else => none
   }
+}
+
+pub table of_ending(ending: Ending) -> Str {
+  :ground    => "It lies on the snow."
+  :wall      => "It ends on a wall."
+  :door      => "It ends on the workshop's locked door."
+  :hillside  => "It's lost on the hillside."
+  :scattered => "Coming off copper, it spreads and carries no farther."
+  :itself    => "It goes back the way it came."
 }

@@ -1,4 +1,5 @@
 // The words of the scenes.
+import ./reflectors { Reflector }
 import ./story { Scene }
 
 pub table words(scene: Scene) -> Str {
@@ -15,6 +16,10 @@ pub table words(scene: Scene) -> Str {
     Pim holds the jar up so close that you can't see it.
     "It's got an elbow," she says. "That's the first part. Then leaves, and then a flower."
     She puts it back exactly on its ring.
+    """
+  :grave     => """
+    Orm has taken off his hat.
+    "It got round the corner," he says. "The short one, by the wall. That's a dog. It isn't allowed, so you haven't seen it." He turns the hat round once. "She used to follow your patch from one end of the square to the other."
     """
   :quarrel   => """
     The bench ticks as it warms. Hedda undoes one button.
@@ -42,8 +47,20 @@ pub table words(scene: Scene) -> Str {
     Jorun takes her hands out of her armpits, and looks at them.
     "I do Signe's sheets," she says. "I leave them on the step. I tell her it's my boots, I'd tread snow in." She turns her hands over. "She taught me to swim. She was so big."
     """
+  :door      => """
+    Orm sits well to one side, leaving a space by his feet.
+    "Sixty people I've buried, and slept after every one," he says. "And I still hold the door a moment, going in at night. It lets all the heat out."
+    """
   :father    => """
     Pim swings her boots.
     "Papa's working on the tunnel. He said he'd be home by the time the bean flowered." The boots stop. "I know it doesn't work like that. I'm only hurrying it in case."
     """
+}
+
+pub table loan(reflector: Reflector) -> Str {
+  :milk_pan      => `She reaches down a copper milk pan, bright as a new coin. "Signe always said you could bounce it off this. Only across the street, mind."`
+  :jam_pan       => "She scours her copper jam pan with a handful of snow, and hangs it on your sledge."
+  :vestry_mirror => `He fetches the door of the vestry wardrobe, glass and all, and ropes it to your sledge. "That'll throw it the length of a lane. The priest can guess at his collar."`
+  :glue_pan      => `Aksel gives you a copper glue pan, and the key to his workshop. "There's a door at each end. Leave them open. It's time it was aired."`
+  :oak_mirror    => `"And have the mirror off our wardrobe," says Hedda. "It's been facing the wall for a year. It may as well look at something." Between you, you get it onto the sledge.`
 }

@@ -2,6 +2,7 @@
 // whether or not the player is there, and then waits for as long as it takes to be told.
 import ./hours
 import ./people { Person }
+import ./reflectors { Reflector }
 import ./village { Place }
 
 // A favour needs only the sun, and is thanked for wherever you next talk to its teller. A
@@ -11,15 +12,17 @@ pub type Kind = favour | confidence
 // `minutes` is how much sun a scene needs, counted from when the one that it `follows` was told.
 pub table Scene | kind: Kind | teller: Person | place: Place | minutes: Int
     | follows: Scene? = none {
-  dough     | :favour     | :berta | :sill  | 20
-  pump      | :favour     | :jorun | :pump  | 50
-  bean      | :favour     | :pim   | :wall  | 180
-  quarrel   | :confidence | :hedda | :bench | 10
-  grievance | :confidence | :aksel | :bench | 25 | :quarrel
-  peace     | :confidence | :hedda | :bench | 40 | :grievance
-  letters   | :confidence | :berta | :bench | 15 | :dough
-  linen     | :confidence | :jorun | :bench | 20 | :pump
-  father    | :confidence | :pim   | :bench | 10 | :bean
+  dough     | :favour     | :berta | :sill       | 20
+  pump      | :favour     | :jorun | :pump       | 50
+  bean      | :favour     | :pim   | :wall       | 180
+  grave     | :favour     | :orm   | :churchyard | 15
+  quarrel   | :confidence | :hedda | :bench      | 10
+  grievance | :confidence | :aksel | :bench      | 25 | :quarrel
+  peace     | :confidence | :hedda | :bench      | 40 | :grievance
+  letters   | :confidence | :berta | :bench      | 15 | :dough
+  linen     | :confidence | :jorun | :bench      | 20 | :pump
+  door      | :confidence | :orm   | :bench      | 20 | :grave
+  father    | :confidence | :pim   | :bench      | 10 | :bean
 }
 
 // Whether a scene needs all of its sun in one day.
@@ -27,6 +30,13 @@ fn Scene.cools(self) -> Bool { self is :dough | :pump }
 
 pub fn Scene.speakers(self) -> List<Person> {
   if @teller is :aksel | :hedda { [:aksel, :hedda] } else { [@teller] }
+}
+
+pub table lent_in(reflector: Reflector) -> Scene {
+  :milk_pan                => :dough
+  :jam_pan                 => :pump
+  :vestry_mirror           => :grave
+  :glue_pan or :oak_mirror => :peace
 }
 
 pub type Story { sunned: Map<Scene, Int> = Map(), told: Set<Scene> = Set() }

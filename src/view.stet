@@ -59,6 +59,10 @@ fn company(world: World, you: Place, place: Place) -> List<Text> {
 fn goings_on(world: World, you: Place, place: Place) -> List<Text> {
   var sentences = List<Text>()
   if scenery.signs(world.story, place) is some(signs) { sentences.push(signs) }
+  if world.stands.at(place) is some(stand) {
+    sentences.push(prose.sentence("{stand.reflector.label} stands facing {stand.facing}."))
+  }
+
   sentences + company(world, you, place)
 }
 
@@ -126,4 +130,26 @@ pub fn look_at_place(world: World, you: Place, asked: Place) -> Text {
   if asked == you { return look(world, you) }
   if sight.sees_place(world, you, asked) { return surroundings(world, you) }
   "You can't see {asked.label} from here."
+}
+
+// What the player learns by sighting along a reflector that they have just set.
+pub fn sighting(world: World, you: Place) -> Text {
+  light = world.beam_from(you)
+  places = prose.listed(light.legs[1..].map(leg => "{leg.place.label}"))
+  verb = if world.is_lit(you) { "The light leaps" } else { "When the sun is here, it will go" }
+  way = if places.is_empty() { "nowhere" } else { "to {places}" }
+  "{verb} {way}. {scenery.of_ending(light.ending)}"
+}
+
+pub fn belongings(world: World) -> Text {
+  carried = world.sledge().map(reflector => "{reflector.label}")
+  load = if carried.is_empty() { "with nothing on it" } else { "with {prose.listed(carried)}" }
+  var lines: List<Text> = ["You have Signe's mittens and her hand sledge, {load}."]
+  for place in Place.all {
+    stand = world.stands.at(place) else continue
+    whereabouts = "{place.preposition} {place.label}, facing {stand.facing}"
+    lines.push(prose.sentence("{stand.reflector.label} is {whereabouts}."))
+  }
+
+  lines.join("\n")
 }

@@ -126,3 +126,16 @@ pub fn step_toward(from: Place, goal: Place, doors: Doors) -> Place? {
 
   walk(from, try signposts[Int(doors)][Int(goal)][Int(from)], doors)
 }
+
+// The direction in which a goal lies, if it's along one straight run of ways.
+pub fn bearing(from: Place, goal: Place) -> Direction? {
+  for direction in Direction.all {
+    var place = from
+    while neighbour(place, direction) is some(next) {
+      if next == goal { return direction }
+      place = next
+    }
+  }
+
+  none
+}

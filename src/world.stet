@@ -1,8 +1,10 @@
 // Everything that goes on by itself. The player is no part of it, so it can't matter who's
 // watching.
+import ./beam { Beam }
 import ./hours { Time }
 import ./mirrors { Cranks, Mirror, Spot }
 import ./people { Crowd, Person }
+import ./reflectors { Reflector, Stand, Stands }
 import ./story { Scene, Story }
 import ./village { Doors, Place }
 
@@ -12,16 +14,33 @@ pub type World {
   pub readonly cranks: Cranks,
   crowd: Crowd,
   pub readonly story: Story,
+  pub readonly stands: Stands,
 }
 
-pub fn World.new() -> World { World { cranks: Cranks(), crowd: Crowd(), story: Story() } }
+pub fn World.new() -> World {
+  World { cranks: Cranks(), crowd: Crowd(), story: Story(), stands: Stands() }
+}
 
-pub fn World.doors(self) -> Doors { :shut }
+pub fn World.doors(self) -> Doors {
+  if @story.is_told(:peace) { :open } else { :shut }
+}
 
 // Where the sun falls in the square, if it does.
 pub fn World.patch(self) -> Spot? { @cranks.spot(try mirrors.in_sun(@now), @now) }
 
-pub fn World.is_lit(self, place: Place) -> Bool { @patch()?.place == place }
+// Where light would go from a place, if it fell there now.
+pub fn World.beam_from(self, place: Place) -> Beam { beam.trace(place, @stands, @doors()) }
+
+pub fn World.light(self) -> Beam? {
+  claim (result is none) == (@patch() is none)
+  claim if result is some(light) and @patch() is some(spot) {
+    beam.is_unbroken(light.legs, spot.place, @stands, @doors())
+  }
+
+  @beam_from((try @patch()).place)
+}
+
+pub fn World.is_lit(self, place: Place) -> Bool { @light() is some(light) and light.lights(place) }
 
 pub fn World.aim(edit self, mirror: Mirror, spot: Spot) { @cranks.aim(mirror, spot, @now) }
 
@@ -31,6 +50,23 @@ pub fn World.place_of(self, person: Person) -> Place { @crowd.place_of(person) }
 pub fn World.has_gone_in(self, person: Person) -> Bool {
   person is not :signe and not people.is_waking_hour(@now) and @place_of(person) == person.home
 }
+
+pub fn World.is_lent(self, reflector: Reflector) -> Bool {
+  @story.is_told(story.lent_in(reflector))
+}
+
+// Whatever has been lent and isn't standing somewhere is on the player's sledge.
+pub fn World.sledge(self) -> List<Reflector> {
+  Reflector.all.filter(reflector => @is_lent(reflector) and @stands.place_of(reflector) is none)
+}
+
+pub fn World.set_stand(edit self, place: Place, stand: Stand) {
+  require @is_lent(stand.reflector)
+
+  @stands.set(place, stand)
+}
+
+pub fn World.clear_stand(edit self, place: Place) { @stands.clear(place) }
 
 pub fn World.tell(edit self, scene: Scene) { @story.tell(scene) }
 
