@@ -7,11 +7,16 @@ import ./village { Direction, Doors, Place }
 pub data Leg { place: Place, heading: Direction? }
 
 // Why the light goes no farther.
-pub type Ending = ground | wall | door | hillside | scattered | itself
+pub type Ending = ground | wall | door | washing | hillside | scattered | itself
 
 pub data Beam { legs: List<Leg>, ending: Ending }
 
 pub fn Beam.lights(self, place: Place) -> Bool { @legs.any(leg => leg.place == place) }
+
+// Returns the leg that comes after a place, or none if the light ends there or isn't there at all.
+pub fn Beam.after(self, place: Place) -> Leg? {
+  @legs.get((try @legs.find_where(leg => leg.place == place)) + 1)
+}
 
 // The light got from one leg to the next by a step that someone could walk. It went the way that a
 // reflector sent it, or else straight on.
@@ -32,7 +37,8 @@ pub spec fn is_unbroken(legs: [Leg], start: Place, stands: Stands, doors: Doors)
     and every i in 1..legs.size { is_joined(legs[i - 1], legs[i], stands, doors) }
 }
 
-pub fn trace(start: Place, stands: Stands, doors: Doors) -> Beam {
+// `washing` is where sheets hang across the way, which people can duck under and light can't.
+pub fn trace(start: Place, stands: Stands, doors: Doors, washing: Place? = none) -> Beam {
   claim is_unbroken(result.legs, start, stands, doors)
 
   var legs: List<Leg> = [Leg { place: start, heading: none }]
@@ -41,6 +47,7 @@ pub fn trace(start: Place, stands: Stands, doors: Doors) -> Beam {
     invariant is_unbroken(legs, start, stands, doors)
 
     here = legs[legs.size - 1]
+    if here.place == washing { return Beam { legs, ending: :washing } }
     stand = stands.at(here.place)
     if stand is none and is_off_copper { return Beam { legs, ending: :scattered } }
     heading = stand?.facing else here.heading else return Beam { legs, ending: :ground }

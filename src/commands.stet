@@ -12,6 +12,7 @@ pub type Command =
   | look_at_place(Place)
   | step(Direction)
   | go(Place)
+  | follow
   | wait(Wait)
   | sleep
   | aim(Mirror?, Spot)
@@ -48,6 +49,7 @@ pub fn refusal(reason: Str) -> Refusal { Refusal { reason } }
 type Verb =
   | look
   | go
+  | follow
   | wait
   | sleep
   | aim
@@ -70,6 +72,7 @@ table verb_named(word: Str) -> Verb? {
   "talk" or "t" or "speak" or "greet" or "ask" or "pet" or "stroke" => :talk
   "take" or "get" or "pick" or "remove" => :pick_up
   "inventory" or "i" or "sledge"        => :inventory
+  "follow" or "f" or "trace"            => :follow
   "help" or "commands"                  => :help
   "quit" or "q"                         => :quit
   else                                  => none
@@ -249,6 +252,7 @@ pub fn parse(line: Str, you: Place) -> Command {
     :talk => :talk(words.named(person_named))
     :pick_up => :pick_up
     :inventory => :inventory
+    :follow => :follow
     :help => :help
     :quit => :quit
   }

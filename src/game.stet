@@ -26,6 +26,7 @@ const help = """
   LOOK, LOOK AT BERTA       look around, or closer
   NORTH, SOUTH, EAST, WEST  take a step
   GO TO THE PUMP, UP, DOWN  walk all the way
+  FOLLOW                    walk to the patch, or one step along the beam
   WAIT                      until something happens, or for half an hour
   WAIT FOR SUN              or WAIT 20, or WAIT UNTIL 13:00
   TALK TO BERTA             people have more than one thing to say
@@ -72,6 +73,7 @@ fn Game.perform(edit self, command: Command) -> Reply {
     :look_at_place(place) => [view.look_at_place(@world, @you, place)]
     :step(direction) => @step(direction)
     :go(place) => @go(place)
+    :follow => @follow()
     :wait(wait) => @wait(wait)
     :sleep => @sleep()
     :aim(mirror, spot) => @aim(mirror else mirrors.current(@world.now), spot)
@@ -105,6 +107,16 @@ fn Game.go(edit self, goal: Place) -> Reply {
 
   @walk_to(goal)
   [view.look(@world, @you)] + @witness()
+}
+
+fn Game.follow(edit self) -> Reply {
+  light = @world.light() else fail refusal("There's no light in the village to follow.")
+  if light.lights(@you) {
+    return @go(light.after(@you)?.place else fail refusal("This is as far as the light goes."))
+  }
+
+  if @you.zone is :lanes | :indoors { fail refusal("There's no light here to follow.") }
+  @go(light.legs[0].place)
 }
 
 fn Game.walk_to(edit self, goal: Place) {

@@ -161,9 +161,10 @@ test "a borrowed pan turns the light round a corner, and that earns a mirror" {
   expect game.play(earn_milk_pan).contains("a copper milk pan")
   expect game.play("go steps; set pan south")
     .contains("When the sun is here, it will go to the churchyard.")
-  expect game.play("south; wait for sun").contains("You're standing in the sun.")
-  expect game.play("wait 15; go steps; talk to orm").contains("the vestry wardrobe")
-  expect game.play("set mirror west").starts_with("You put Berta's milk pan back on the sledge.")
+  expect game.play("south; wait for sun").contains("The beam comes in from the north.")
+  expect game.play("wait 15; talk to orm").contains("the vestry wardrobe")
+  expect game.play("north; set mirror west")
+    .starts_with("You put Berta's milk pan back on the sledge.")
   expect game.play("i")
     .ends_with("with Berta's milk pan.\nThe vestry mirror is on the chapel steps, facing west.")
   expect game.play("go kitchen; set pan east; take; take") == "You haven't left anything here."
@@ -173,4 +174,31 @@ test "a borrowed pan turns the light round a corner, and that earns a mirror" {
 test "a pan can't be stood on the mountain, or facing a wall" {
   expect reply_to("{earn_milk_pan}; set pan west") == "There's only a wall to the west."
   expect reply_to("{earn_milk_pan}; up; set pan south").starts_with("The wind would have it.")
+}
+
+const earn_both_pans = "aim at pump; hold 50; {earn_milk_pan}; go pump; talk to jorun"
+
+test "the beam can be followed to its end, which says why it ends there" {
+  var game = Game()
+  _ = game.play("{earn_both_pans}; set pan south; south; set pan south; up; aim afternoon at pump")
+  expect game.play("go pump; wait until 13")
+    .contains("standing in the sun. It goes on to the south.")
+  expect game.play("follow").contains("comes in from the north. It goes on to the south.")
+  expect game.play("follow").contains("Coming off copper, it spreads")
+  expect game.play("follow") == "This is as far as the light goes."
+}
+
+test "the ridge shows where the beam goes, and who has followed it there" {
+  var game = Game()
+  _ = game.play("{earn_milk_pan}; go steps; set pan south; up; wait until 11; aim at steps")
+  expect game.play("hold 20").contains("A thread of it shows the churchyard. The snow has melted")
+  expect game.world.place_of(:orm) == :churchyard and game.world.place_of(:cat) == :churchyard
+}
+
+test "Jorun's sheets stop the beam until she takes them in" {
+  var game = Game()
+  _ = game.play("{earn_both_pans}; set pan south; south; set pan south; sleep; go wash lane")
+  expect game.play("wait until 11").contains("It ends on Jorun's sheets")
+  _ = game.play("up; aim afternoon at pump; go wash lane")
+  expect game.play("wait until 13").contains("It goes on to the south.")
 }

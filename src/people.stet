@@ -5,8 +5,8 @@ import ./village { Doors, Place }
 // Each is at their `haunt` until their work is done. After that they follow the warmth, and only go
 // back there when there's none.
 pub table Person | label: Str | home: Place | haunt: Place | works_until: Time {
-  berta          | "Berta"    | :sill       | :sill        | 12 * hour
-  jorun          | "Jorun"    | :yard       | :pump        | 11 * hour
+  berta          | "Berta"    | :sill       | :sill        | 11 * hour
+  jorun          | "Jorun"    | :yard       | :pump        | 13 * hour
   orm            | "Orm"      | :steps      | :steps       | 10 * hour
   pim            | "Pim"      | :goat_lane  | :wall        | 13 * hour
   aksel          | "Aksel"    | :wash_lane  | :bench       | 0

@@ -31,7 +31,7 @@ fn berta(story: Story) -> List<Text> {
     return [`"I've bought a stamp," says Berta. "That's all. It commits me to nothing."`]
   }
 
-  [`"I'm done at noon," says Berta. "I wouldn't say no to a sit on the bench, if it were warm."`]
+  [`"I'm done at eleven," says Berta. "I wouldn't say no to a sit on the bench, if it were warm."`]
 }
 
 fn jorun(story: Story) -> List<Text> {
@@ -46,7 +46,9 @@ fn jorun(story: Story) -> List<Text> {
     return [`"Did she look comfortable?" says Jorun. "I gave her the flannel ones."`]
   }
 
-  [`"I'm on my feet until eleven," says Jorun. "After that I've heard there's a bench."`]
+  [
+    `"I've sheets across Wash Lane until one, every day now," says Jorun. "After that I've heard there's a bench."`,
+  ]
 }
 
 fn orm(story: Story) -> List<Text> {

@@ -78,6 +78,7 @@ pub table of_ending(ending: Ending) -> Str {
   :ground    => "It lies on the snow."
   :wall      => "It ends on a wall."
   :door      => "It ends on the workshop's locked door."
+  :washing   => "It ends on Jorun's sheets, which glow like a lamp."
   :hillside  => "It's lost on the hillside."
   :scattered => "Coming off copper, it spreads and carries no farther."
   :itself    => "It goes back the way it came."

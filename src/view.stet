@@ -1,4 +1,5 @@
 // Puts into words what the player can see from where they stand.
+import ./beam { Beam }
 import ./hours
 import ./mirrors { Mirror }
 import ./people { Person }
@@ -59,6 +60,7 @@ fn company(world: World, you: Place, place: Place) -> List<Text> {
 fn goings_on(world: World, you: Place, place: Place) -> List<Text> {
   var sentences = List<Text>()
   if scenery.signs(world.story, place) is some(signs) { sentences.push(signs) }
+  if world.washing() == place { sentences.push("Sheets hang right across the lane.") }
   if world.stands.at(place) is some(stand) {
     sentences.push(prose.sentence("{stand.reflector.label} stands facing {stand.facing}."))
   }
@@ -66,11 +68,38 @@ fn goings_on(world: World, you: Place, place: Place) -> List<Text> {
   sentences + company(world, you, place)
 }
 
+// A line for each place beyond the patch that the light can be seen to reach.
+fn thread_from_ridge(world: World) -> List<Text> {
+  light = world.light() else return []
+  light.legs[1..].filter(leg => sight.sees_place(world, :ridge, leg.place)).map(leg => {
+    (["A thread of it shows {leg.place.label}."] + goings_on(world, :ridge, leg.place)).join(" ")
+  })
+}
+
+// Where the light at a lit place comes from, and what becomes of it.
+fn passage(light: Beam, place: Place) -> Text {
+  leg = light.legs.first_where(each => each.place == place) else panic("the place isn't lit")
+  source = if leg.heading is some(heading) {
+    "The beam comes in from the {heading.opposite}."
+  } else {
+    "You're standing in the sun."
+  }
+
+  if light.after(place)?.heading is some(onward) { return "{source} It goes on to the {onward}." }
+  if light.ending is :ground { return source }
+  if place is :bedroom {
+    "{source} It lies across the bed."
+  } else {
+    "{source} {scenery.of_ending(light.ending)}"
+  }
+}
+
 fn light_from_ridge(world: World) -> Text {
   mirror = mirrors.in_sun(world.now) else return sky(world)
   if world.patch() is some(spot) {
     lit = "The {mirror.name} mirror lights one patch of the dark: {scenery.from_above(spot)}."
-    return ([lit] + goings_on(world, :ridge, spot.place)).join(" ")
+    patch = ([lit] + goings_on(world, :ridge, spot.place)).join(" ")
+    return ([patch] + thread_from_ridge(world)).join("\n")
   }
 
   side = if world.cranks.position(mirror, world.now) < 0 { "west" } else { "east" }
@@ -80,7 +109,7 @@ fn light_from_ridge(world: World) -> Text {
 fn light_from_below(world: World, you: Place) -> Text {
   if mirrors.in_sun(world.now) is none { return sky(world) }
   if you.zone is :mountain { return "The beam passes overhead, full of ice dust." }
-  if world.is_lit(you) { return "You're standing in the sun." }
+  if world.light() is some(light) and light.lights(you) { return passage(light, you) }
   if you.zone is not :square { return "There's no sun here." }
   spot = world.patch() else return "The whole square is in shadow."
   "You're in shadow. The sun is on {spot.place.label}."
@@ -138,6 +167,7 @@ pub fn sighting(world: World, you: Place) -> Text {
   places = prose.listed(light.legs[1..].map(leg => "{leg.place.label}"))
   verb = if world.is_lit(you) { "The light leaps" } else { "When the sun is here, it will go" }
   way = if places.is_empty() { "nowhere" } else { "to {places}" }
+  if light.lights(:bedroom) { return "{verb} {way}." }
   "{verb} {way}. {scenery.of_ending(light.ending)}"
 }
 

@@ -28,8 +28,17 @@ pub fn World.doors(self) -> Doors {
 // Where the sun falls in the square, if it does.
 pub fn World.patch(self) -> Spot? { @cranks.spot(try mirrors.in_sun(@now), @now) }
 
+// Once the pump runs, Jorun works in Wash Lane, and her sheets are out for as long as she's at it.
+fn World.is_washing_time(self) -> Bool { @story.is_told(:pump) and Person.jorun.is_working(@now) }
+
+pub fn World.washing(self) -> Place? {
+  if @is_washing_time() and @place_of(:jorun) is :wash_lane { :wash_lane } else { none }
+}
+
 // Where light would go from a place, if it fell there now.
-pub fn World.beam_from(self, place: Place) -> Beam { beam.trace(place, @stands, @doors()) }
+pub fn World.beam_from(self, place: Place) -> Beam {
+  beam.trace(place, @stands, @doors(), @washing())
+}
 
 pub fn World.light(self) -> Beam? {
   claim (result is none) == (@patch() is none)
@@ -78,6 +87,19 @@ pub fn World.is_staged(self, scene: Scene) -> Bool {
   }
 }
 
+// The lit place that draws someone. People like the bench best, and otherwise follow the light as
+// far as it goes out of doors. The cat follows it to the very end.
+fn World.warmth_for(self, person: Person) -> Place? {
+  light = try @light()
+  if light.lights(:bench) and person is not :cat { return :bench }
+  light.legs.last_where(leg => person is :cat or leg.place.zone is not :indoors)?.place
+}
+
+fn World.goal_of(self, person: Person) -> Place {
+  if person is :jorun and @is_washing_time() { return :wash_lane }
+  person.goal(@now, @warmth_for(person))
+}
+
 pub fn World.tick(edit self) {
   claim @story.keeps_all_of(old @story)
   claim every person: Person {
@@ -96,7 +118,6 @@ pub fn World.tick(edit self) {
     @story.cool()
   }
 
-  now = @now
-  warmth = @patch()?.place
-  @crowd.walk(@doors(), person => person.goal(now, warmth))
+  goals = Person.all.map(person => @goal_of(person))
+  @crowd.walk(@doors(), person => goals[Int(person)])
 }
