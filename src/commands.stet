@@ -20,6 +20,8 @@ pub type Command =
   | hold(Wait)
   | timetable
   | talk(Person?)
+  | ask(Person, Mirror?, Spot)
+  | release(Person)
   | set(Pick, Direction)
   | pick_up
   | inventory
@@ -69,7 +71,7 @@ table verb_named(word: Str) -> Verb? {
   "aim" or "crank" or "turn" or "point" or "set" or "put" or "place" or "stand" or "face" => :aim
   "hold" or "keep"                      => :hold
   "mirrors" or "timetable" or "time"    => :timetable
-  "talk" or "t" or "speak" or "greet" or "ask" or "pet" or "stroke" => :talk
+  "talk" or "t" or "speak" or "greet" or "ask" or "tell" or "pet" or "stroke" => :talk
   "take" or "get" or "pick" or "remove" => :pick_up
   "inventory" or "i" or "sledge"        => :inventory
   "follow" or "f" or "trace"            => :follow
@@ -229,6 +231,17 @@ fn Words.hold(self) -> Command {
   :hold(Words { all: @all.filter(word => word is not "sun" | "light" | "patch") }.wait())
 }
 
+// Reads "ask Hedda to hold the pump" or "tell Hedda to stop". It's none for any other talk.
+fn Words.request(self) -> Command? {
+  person = try @named(person_named)
+  if @has_any(["stop", "rest"]) { return :release(person) }
+  if not @has_any(["hold", "keep", "crank", "cranks", "turn", "aim", "help"]) { return none }
+  spot = @named(word => Spot.at(try place_named(word)))
+    else fail refusal("Hold it where? Try ASK {person.name.upper_ascii()} TO HOLD THE BENCH.")
+
+  :ask(person, @named(mirror_named), spot)
+}
+
 fn Words.look(self) -> Command {
   if @named(place_named) is some(place) { return :look_at_place(place) }
   if @named(person_named) is some(person) { return :look_at_person(person) }
@@ -247,9 +260,9 @@ pub fn parse(line: Str, you: Place) -> Command {
     :wait => :wait(words.wait())
     :sleep => :sleep
     :aim => if words.is_about_cranks(you) { words.aim() } else { words.set(you) }
-    :hold => words.hold()
+    :hold => words.request() else words.hold()
     :timetable => :timetable
-    :talk => :talk(words.named(person_named))
+    :talk => words.request() else :talk(words.named(person_named))
     :pick_up => :pick_up
     :inventory => :inventory
     :follow => :follow

@@ -32,10 +32,14 @@ test "a wait has to be one that the clock can keep" {
 fn at_pump(line: Str) -> Command { parse(line, :pump) }
 
 test at_pump {
-  "set pan south"                  => :set(:made_of(:copper), :south)
-  "turn the mirror east"           => :set(:made_of(:glass), :east)
-  "aim Hedda's mirror at the yard" => :set(:just(:oak_mirror), :south)
-  "turn it west"                   => :set(:whichever, :west)
-  "crank west"                     => :nudge(none, :west)
-  "pick up the pan"                => :pick_up
+  "set pan south"                          => :set(:made_of(:copper), :south)
+  "turn the mirror east"                   => :set(:made_of(:glass), :east)
+  "aim Hedda's mirror at the yard"         => :set(:just(:oak_mirror), :south)
+  "turn it west"                           => :set(:whichever, :west)
+  "crank west"                             => :nudge(none, :west)
+  "ask hedda to hold the pump"             => :ask(:hedda, none, :pump)
+  "Orm, keep the noon mirror on the steps" => :ask(:orm, some(:noon), :steps)
+  "tell berta to stop"                     => :release(:berta)
+  "ask berta about the dough"              => :talk(some(:berta))
+  "pick up the pan"                        => :pick_up
 }

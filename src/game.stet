@@ -3,8 +3,10 @@ import ./commands { Command, Nudge, Pick, Wait, refusal }
 import ./hours
 import ./mirrors { Mirror, Spot }
 import ./people { Person }
+import ./prose
 import ./reflectors { Reflector, Stand }
 import ./remarks
+import ./rota { Turn }
 import ./script
 import ./sight
 import ./story { Scene }
@@ -43,6 +45,10 @@ const help = """
   SET PAN SOUTH             stand a pan or a mirror here, or turn it
   TAKE                      put it back on the sledge
   INVENTORY                 what you have, and where you left it
+
+  Once they have confided in you:
+  ASK ORM TO HOLD THE PUMP  add MORNING, NOON or AFTERNOON to choose the turn
+  ASK ORM TO STOP           or he'll go up every day
   """
 
 const waking_time = hours.sunrise - 30
@@ -84,6 +90,8 @@ fn Game.perform(edit self, command: Command) -> Reply {
     :set(pick, facing) => @set(pick, facing)
     :pick_up => @pick_up()
     :inventory => [view.belongings(@world)]
+    :ask(person, mirror, spot) => @ask(person, mirror, spot)
+    :release(person) => @release(person)
     :help => [help]
     :quit => {
       @is_over = true
@@ -166,12 +174,15 @@ fn Game.sleep(edit self) -> Reply {
   ["You sleep in the hut, in the hollow that Signe left in the mattress.", view.look(@world, @you)]
 }
 
-fn Game.reach_cranks(self) {
+fn Game.reach_crank(self, mirror: Mirror) {
   if @you is not :ridge { fail refusal("The cranks are up on the ridge.") }
+  if mirror.has_sun(@world.now) and @world.turn_in_hand() is some(turn) {
+    fail refusal("{turn.person.label} has that crank. You could ask.")
+  }
 }
 
 fn Game.aim(edit self, mirror: Mirror, spot: Spot) -> Reply {
-  @reach_cranks()
+  @reach_crank(mirror)
   @world.aim(mirror, spot)
   if mirror.has_sun(@world.now) {
     return ["You lean on the crank. {view.surroundings(@world, @you)}"]
@@ -182,7 +193,7 @@ fn Game.aim(edit self, mirror: Mirror, spot: Spot) -> Reply {
 
 // Moves the light by one spot, or brings it in from the snow to the nearest one.
 fn Game.nudge(edit self, mirror: Mirror, way: Nudge) -> Reply {
-  @reach_cranks()
+  @reach_crank(mirror)
   position = @world.cranks.position(mirror, mirror.aiming_time(@world.now))
   target = match way {
     :east => max(position + 1, 0)
@@ -193,13 +204,13 @@ fn Game.nudge(edit self, mirror: Mirror, way: Nudge) -> Reply {
 }
 
 fn Game.hold(edit self, wait: Wait) -> Reply {
-  @reach_cranks()
-  spot = @world.patch() else fail refusal("There's no patch in the square to hold.")
   mirror = mirrors.current(@world.now)
+  @reach_crank(mirror)
+  spot = @world.patch() else fail refusal("There's no patch in the square to hold.")
   for _ in 0..@patience(wait) {
     @world.aim(mirror, spot)
     @world.tick()
-    if not mirror.has_sun(@world.now) { break }
+    if not mirror.has_sun(@world.now) or @world.turn_in_hand() is not none { break }
   }
 
   ["You keep the light on {spot.place.label}, one tooth of the crank at a time.", @time_passed()]
@@ -252,7 +263,15 @@ fn Game.witness(edit self) -> Reply { @tell(@unfolding() else return []) }
 fn Game.tell(edit self, scene: Scene) -> Reply {
   @world.tell(scene)
   loans = Reflector.all.filter(reflector => story.lent_in(reflector) == scene)
-  ["{script.words(scene)}"] + loans.map(reflector => "{script.loan(reflector)}")
+  var reply: Reply = [script.words(scene)]
+  for reflector in loans { reply.push(script.loan(reflector)) }
+  for person in scene.speakers() {
+    if story.trust_from(person) == scene and script.offer(person) is some(offer) {
+      reply.push(offer)
+    }
+  }
+
+  reply
 }
 
 fn Game.remark(edit self, person: Person) -> Text {
@@ -309,4 +328,32 @@ fn Game.pick_up(edit self) -> Reply {
   stand = @world.stands.at(@you) else fail refusal("You haven't left anything here.")
   @world.clear_stand(@you)
   ["You put {stand.reflector.label} back on the sledge."]
+}
+
+fn Game.ask(edit self, named: Person, wanted: Mirror?, spot: Spot) -> Reply {
+  person = @listener(named)
+  if not @world.story.will_crank(person) { fail refusal(script.excuse(person)) }
+  mirror = wanted else @world.rota.suggest(person, @world.now)
+  if not rota.is_free_for(person, mirror) {
+    fail refusal("{person.label} has work to do until {hours.shown(person.works_until)}.")
+  }
+
+  shift = "from {hours.shown(mirror.opens)} to {hours.shown(mirror.closes())}"
+  var reply =
+    "{person.label} will hold the {mirror.name} mirror on {spot.place.label}, {shift} each day."
+  if @world.rota.at(mirror) is some(turn) and turn.person != person {
+    reply += " That lets {turn.person.label} off."
+  }
+
+  @world.assign(mirror, Turn { person, spot })
+  [reply]
+}
+
+fn Game.release(edit self, named: Person) -> Reply {
+  person = @listener(named)
+  mirror = @world.rota.mirror_of(person)
+    else fail refusal(prose.sentence("{person.label} hasn't promised you a turn."))
+
+  @world.release(person)
+  ["{person.label} will leave the {mirror.name} mirror to drift."]
 }

@@ -202,3 +202,30 @@ test "Jorun's sheets stop the beam until she takes them in" {
   _ = game.play("up; aim afternoon at pump; go wash lane")
   expect game.play("wait until 13").contains("It goes on to the south.")
 }
+
+// Ends on the bench at 9:50 on day 2.
+const make_peace = "aim at pump; aim noon at bench; down; wait; wait; wait for sun; wait; sleep; down; wait for sun; wait"
+
+test "only those who have confided will take a turn" {
+  expect reply_to("down; wait for sun; ask hedda to hold the pump").contains("I hardly know you")
+  expect reply_to("go wall; ask pim to hold the pump").contains("I can't reach")
+}
+
+test "a neighbour climbs up and holds the patch, every day until released" {
+  var game = Game()
+  expect game.play(make_peace).contains("Ask either of us")
+  expect game.play("ask hedda to hold the sill").starts_with("Hedda will hold the morning mirror")
+  expect game.play("wait 25").contains("The sun is on the school wall.")
+  expect game.play("wait 5").contains("The sun is on the bakehouse sill.")
+  expect game.play("wait 35").contains("The sun is on the bakehouse sill.")
+  expect game.play("sleep; wait until 10").contains("Hedda is at the crank")
+  expect game.play("aim at pump") == "Hedda has that crank. You could ask."
+  expect game.play("tell hedda to stop; look").contains("a low wall")
+}
+
+test "two people can't have the same turn" {
+  var game = Game()
+  _ = game.play("{make_peace}; ask hedda to hold noon on the sill")
+  expect game.play("ask aksel to hold noon on the steps").ends_with("That lets Hedda off.")
+  expect game.play("mirrors").contains("11:00-13:00  Aksel holds it on the chapel steps")
+}

@@ -1,4 +1,5 @@
 // The words of the scenes.
+import ./people { Person }
 import ./reflectors { Reflector }
 import ./story { Scene }
 
@@ -63,4 +64,21 @@ pub table loan(reflector: Reflector) -> Str {
   :vestry_mirror => `He fetches the door of the vestry wardrobe, glass and all, and ropes it to your sledge. "That'll throw it the length of a lane. The priest can guess at his collar."`
   :glue_pan      => `Aksel gives you a copper glue pan, and the key to his workshop. "There's a door at each end. Leave them open. It's time it was aired."`
   :oak_mirror    => `"And have the mirror off our wardrobe," says Hedda. "It's been facing the wall for a year. It may as well look at something." Between you, you get it onto the sledge.`
+}
+
+// What someone says on coming to trust you. Aksel lets Hedda speak for them both.
+pub table offer(person: Person) -> Str? {
+  :berta => `She gets out her handkerchief, and puts it away again. "I've good arms. Ask, if you want that thing held still. Noon or afternoon."`
+  :jorun => `She sniffs. "A crank's only a mangle. Ask me, any afternoon."`
+  :orm   => `"I wind the clock," he adds. "I dare say I could wind a mirror. Not mornings."`
+  :hedda => `"And you can't be up there and down here both," she says. "Ask either of us to hold it for you. He's doing nothing."`
+  else   => none
+}
+
+// What someone says if they're asked to take a turn, and won't.
+pub table excuse(person: Person) -> Str {
+  :pim   => `"I can't reach," says Pim. "I've tried."`
+  :cat   => "The cat has staff for that."
+  :signe => `"Don't tempt me," says Signe.`
+  else   => `"All the way up there? I hardly know you." Perhaps after some time together on the bench.`
 }

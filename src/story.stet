@@ -39,6 +39,15 @@ pub table lent_in(reflector: Reflector) -> Scene {
   :glue_pan or :oak_mirror => :peace
 }
 
+// The confidence after which someone trusts you enough to take a turn at the cranks.
+pub table trust_from(person: Person) -> Scene? {
+  :berta                 => :letters
+  :jorun                 => :linen
+  :orm                   => :door
+  :aksel or :hedda       => :peace
+  :pim or :cat or :signe => none
+}
+
 pub type Story { sunned: Map<Scene, Int> = Map(), told: Set<Scene> = Set() }
 
 pub fn Story.new() -> Story { Story {} }
@@ -53,6 +62,10 @@ pub fn Story.is_waiting(self, scene: Scene) -> Bool { @is_ripe(scene) and not @i
 
 pub fn Story.has_reached(self, scene: Scene) -> Bool {
   if scene.follows is some(earlier) { @is_told(earlier) } else { true }
+}
+
+pub fn Story.will_crank(self, person: Person) -> Bool {
+  trust_from(person) is some(scene) and @is_told(scene)
 }
 
 // Nothing that has been earned is lost.

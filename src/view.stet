@@ -33,7 +33,7 @@ fn the_neighbours(world: World, place: Place) -> Text {
 // A sentence or two about the people that the player can see at a place.
 fn company(world: World, you: Place, place: Place) -> List<Text> {
   seen = sight.people_at(world, you, place)
-  has_neighbours = seen.has(:aksel) and seen.has(:hedda)
+  has_neighbours = seen.has(:aksel) and seen.has(:hedda) and place.zone is not :mountain
   var sentences = List<Text>(), idlers = List<Text>()
   if has_neighbours { sentences.push(the_neighbours(world, place)) }
   for person in seen {
@@ -47,6 +47,10 @@ fn company(world: World, you: Place, place: Place) -> List<Text> {
         and place == person.haunt
         and scenery.at_work(person) is some(work) {
       sentences.push(work)
+    } else if world.turn_in_hand()?.person == person {
+      sentences.push("{person.label} is at the crank, holding the patch still.")
+    } else if place is not :ridge and world.rota.calls(person, world.now) {
+      sentences.push("{person.label} is on the way up to the ridge.")
     } else {
       idlers.push(person.label)
     }
@@ -121,7 +125,7 @@ pub fn surroundings(world: World, you: Place) -> Text {
   ([light] + goings_on(world, you, you)).join(" ")
 }
 
-// Where one mirror will put the patch, and when, if nobody touches it.
+// Where one mirror will put the patch, and when, as things stand.
 pub fn schedule(world: World, mirror: Mirror) -> Text {
   var stops = List<Text>()
   for time in mirror.opens..mirror.closes() by hours.tick {
@@ -132,7 +136,13 @@ pub fn schedule(world: World, mirror: Mirror) -> Text {
   }
 
   shift = "{hours.shown(mirror.opens)}-{hours.shown(mirror.closes())}"
-  "{mirror.name.pad_end(10)}{shift.pad_start(11)}  {stops.join(", ")}"
+  plan = if world.rota.at(mirror) is some(turn) {
+    "{turn.person.label} holds it on {turn.spot.place.label}"
+  } else {
+    stops.join(", ")
+  }
+
+  "{mirror.name.pad_end(10)}{shift.pad_start(11)}  {plan}"
 }
 
 pub fn timetable(world: World) -> Text {

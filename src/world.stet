@@ -5,6 +5,7 @@ import ./hours { Time }
 import ./mirrors { Cranks, Mirror, Spot }
 import ./people { Crowd, Person }
 import ./reflectors { Reflector, Stand, Stands }
+import ./rota { Rota, Turn }
 import ./story { Scene, Story }
 import ./village { Doors, Place }
 
@@ -15,18 +16,36 @@ pub type World {
   crowd: Crowd,
   pub readonly story: Story,
   pub readonly stands: Stands,
+  pub readonly rota: Rota,
 }
 
 pub fn World.new() -> World {
-  World { cranks: Cranks(), crowd: Crowd(), story: Story(), stands: Stands() }
+  World { cranks: Cranks(), crowd: Crowd(), story: Story(), stands: Stands(), rota: Rota() }
 }
 
 pub fn World.doors(self) -> Doors {
   if @story.is_told(:peace) { :open } else { :shut }
 }
 
+// The turn that's being worked. A promise alone holds nothing: its maker has to have got there.
+pub fn World.turn_in_hand(self) -> Turn? {
+  turn = try @rota.at(try mirrors.in_sun(@now))
+  if @place_of(turn.person) is :ridge { turn } else { none }
+}
+
 // Where the sun falls in the square, if it does.
-pub fn World.patch(self) -> Spot? { @cranks.spot(try mirrors.in_sun(@now), @now) }
+pub fn World.patch(self) -> Spot? {
+  claim if result is not none { hours.sunrise <= @now < hours.sunset }
+
+  // With nobody on the ridge, the patch is wherever it has drifted to.
+  claim if every person: Person { @place_of(person) is not :ridge } {
+    every mirror: Mirror {
+      if mirror.has_sun(@now) { result == @cranks.spot(mirror, @now) }
+    }
+  }
+
+  @turn_in_hand()?.spot else @cranks.spot(try mirrors.in_sun(@now), @now)
+}
 
 // Once the pump runs, Jorun works in Wash Lane, and her sheets are out for as long as she's at it.
 fn World.is_washing_time(self) -> Bool { @story.is_told(:pump) and Person.jorun.is_working(@now) }
@@ -77,6 +96,14 @@ pub fn World.set_stand(edit self, place: Place, stand: Stand) {
 
 pub fn World.clear_stand(edit self, place: Place) { @stands.clear(place) }
 
+pub fn World.assign(edit self, mirror: Mirror, turn: Turn) {
+  require @story.will_crank(turn.person)
+
+  @rota.assign(mirror, turn)
+}
+
+pub fn World.release(edit self, person: Person) { @rota.release(person) }
+
 pub fn World.tell(edit self, scene: Scene) { @story.tell(scene) }
 
 // Whether the sun is on a scene's place, and everyone that it needs is there.
@@ -96,12 +123,14 @@ fn World.warmth_for(self, person: Person) -> Place? {
 }
 
 fn World.goal_of(self, person: Person) -> Place {
+  if @rota.calls(person, @now) { return :ridge }
   if person is :jorun and @is_washing_time() { return :wash_lane }
   person.goal(@now, @warmth_for(person))
 }
 
 pub fn World.tick(edit self) {
   claim @story.keeps_all_of(old @story)
+  claim @cranks == old @cranks
   claim every person: Person {
     people.has_walked((old self).place_of(person), @place_of(person), @doors())
   }

@@ -1,0 +1,45 @@
+// Who has promised to take a turn at which crank. A promise holds every day until it's released.
+import ./hours { Time }
+import ./mirrors { Mirror, Spot }
+import ./people { Person }
+
+pub data Turn { person: Person, spot: Spot }
+
+// People allow this long to get to the ridge, which is enough from anywhere.
+const climbing_time = hours.hour
+
+pub type Rota { turns: Map<Mirror, Turn> = Map() }
+
+pub fn Rota.new() -> Rota { Rota {} }
+
+pub fn Rota.at(self, mirror: Mirror) -> Turn? { @turns.get(mirror) }
+
+pub fn Rota.mirror_of(self, person: Person) -> Mirror? {
+  Mirror.all.first_where(mirror => @at(mirror)?.person == person)
+}
+
+pub fn Rota.release(edit self, person: Person) { @turns.retain((_, turn) => turn.person != person) }
+
+// Each person takes one turn a day, so this ends any other turn of theirs.
+pub fn Rota.assign(edit self, mirror: Mirror, turn: Turn) {
+  @release(turn.person)
+  @turns[mirror] = turn
+}
+
+// Whether someone should be at the cranks, or on their way up.
+pub fn Rota.calls(self, person: Person, now: Time) -> Bool {
+  @mirror_of(person) is some(mirror) and mirror.opens - climbing_time <= now < mirror.closes()
+}
+
+pub fn is_free_for(person: Person, mirror: Mirror) -> Bool { person.works_until <= mirror.opens }
+
+// The turn to give someone if the player doesn't say: the soonest that's worth the climb, and not
+// somebody else's if that can be helped.
+pub fn Rota.suggest(self, person: Person, now: Time) -> Mirror {
+  choices = Mirror.all.filter(mirror => is_free_for(person, mirror))
+  choices.min_by(mirror => {
+    is_taken = @at(mirror) is some(turn) and turn.person != person
+    is_too_late = now + climbing_time > mirror.closes()
+    (is_too_late, is_taken, mirror.opens)
+  }) else panic("everyone has the afternoon free")
+}
