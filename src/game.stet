@@ -57,13 +57,15 @@ pub type Game {
   world: World,
   you: Place = :ridge,
   heard: Set<Text> = Set(),
-  pub readonly is_over: Bool = false,
+  has_quit: Bool = false,
 }
 
 // What a command prints, as paragraphs.
 type Reply = List<Text>
 
 pub fn Game.new() -> Game { Game { world: World() } }
+
+pub fn Game.is_over(self) -> Bool { @has_quit or @world.story.is_told(:ending) }
 
 pub fn Game.opening(self) -> Text { "{prologue}\n\n{view.look(@world, @you)}" }
 
@@ -94,7 +96,7 @@ fn Game.perform(edit self, command: Command) -> Reply {
     :release(person) => @release(person)
     :help => [help]
     :quit => {
-      @is_over = true
+      @has_quit = true
       ["You hang the mittens on the crank."]
     }
   }
@@ -244,7 +246,7 @@ fn Game.talk(edit self, named: Person?) -> Reply {
   person = @listener(named)
   due = Scene.all.first_where(scene => scene.speakers().has(person) and @can_hear(scene))
   speech = if due is some(scene) { @tell(scene) } else { [@remark(person)] }
-  speech + @take_a_moment()
+  if @is_over() { speech } else { speech + @take_a_moment() }
 }
 
 // Whether a scene is ready to be told to the player, if they're with its speakers.
@@ -271,7 +273,7 @@ fn Game.tell(edit self, scene: Scene) -> Reply {
     }
   }
 
-  reply
+  if scene is :ending { reply + script.epilogue(@world.story) } else { reply }
 }
 
 fn Game.remark(edit self, person: Person) -> Text {

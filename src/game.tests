@@ -229,3 +229,30 @@ test "two people can't have the same turn" {
   expect game.play("ask aksel to hold noon on the steps").ends_with("That lets Hedda off.")
   expect game.play("mirrors").contains("11:00-13:00  Aksel holds it on the chapel steps")
 }
+
+// Ends on day 3 with all three pans and Hedda's mirror, and the afternoon mirror aimed at the
+// steps.
+const earn_enough =
+  "{make_peace}; sleep; wait until 9; {earn_both_pans}; up; aim afternoon at steps"
+
+const by_goat_lane =
+  "go steps; set pan south; south; set pan west; west; set mirror south; go kitchen; set pan east"
+
+test "light that drifts gives the keeper only a glimpse" {
+  var game = Game()
+  _ = game.play("{earn_enough}; {by_goat_lane}; sleep; go bedside")
+  expect game.play("wait for sun").contains("Nobody on the crank")
+  _ = game.play("wait until 15")
+  expect not game.is_over()
+}
+
+test "light that's held while you're elsewhere ends nothing, and comes again tomorrow" {
+  var game = Game()
+  _ = game.play("{earn_enough}; {by_goat_lane}; sleep; down; ask aksel to hold afternoon on steps")
+  expect game.play("go yard; wait until 16; go bedside; talk").contains("You missed it.")
+  expect game.play("sleep; wait until 12; go bedside").contains("It's warm.")
+  expect game.play("wait").contains("Little lit people")
+  expect not game.is_over()
+  expect game.play("wait").ends_with("THE END")
+  expect game.is_over()
+}

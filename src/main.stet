@@ -25,7 +25,7 @@ fn play() {
   var game = Game(), input = io.stdin()
   has_prompt = Terminal.is_terminal(:input)
   say(game.opening())
-  while not game.is_over {
+  while not game.is_over() {
     if has_prompt { io.write_stdout("> ") }
     line = input.read_line() else return
     if not line.trim().is_empty() { say(game.respond(line.utf8_lossy())) }

@@ -15,7 +15,7 @@ pub fn of(person: Person, story: Story) -> List<Text> {
       "The cat looks past you, at where the sun is going to be.",
       "The cat has nothing to add.",
     ]
-    :signe => signe()
+    :signe => signe(story)
   }
 }
 
@@ -115,10 +115,32 @@ fn hedda(story: Story) -> List<Text> {
   ]
 }
 
-fn signe() -> List<Text> {
+fn signe(story: Story) -> List<Text> {
+  if story.is_told(:arrival) {
+    return [`"Hush," says Signe. "Stay by me while it's here, and wait."`]
+  }
+
+  if story.is_told(:glimpse) {
+    return [`"Get somebody on the crank," says Signe, "and then come and sit with me."`]
+  }
+
+  if story.is_ripe(:glimpse) or story.is_ripe(:arrival) {
+    return [
+      `"It came," says Signe. "You missed it. That's the job, I'm afraid." She's smoothing one place on the quilt. "You might do it again, and be here."`,
+    ]
+  }
+
+  if story.is_told(:peace) {
+    return [
+      `"Speaking, are they? I gave them a whole winter of that bench. It never struck me that they needed someone to say it to."`,
+      `"What's all that clanking on my sledge?" says Signe. "No. It can't be done. I've lain here and worked it out."`,
+      `"It's four corners, by either lane," says Signe. "Glass for the long throws, copper for the short. Not that I've thought about it."`,
+    ]
+  }
+
   [
     `"They fit, then," says Signe, of the mittens. "The noon crank sticks. Swear at it."`,
-    `"No, it doesn't reach here. It never did. I took this house because I was out all day."`,
+    `"No, it doesn't reach here. It never did. I took this house because I was out all day." Her head is turned toward the doorway, all the same.`,
     `"Don't fuss about me," says Signe. "See to Berta's dough, and the pump. And get those two fools on the bench."`,
   ]
 }

@@ -1,7 +1,7 @@
 // The words of the scenes.
 import ./people { Person }
 import ./reflectors { Reflector }
-import ./story { Scene }
+import ./story { Scene, Story }
 
 pub table words(scene: Scene) -> Str {
   :dough     => """
@@ -56,6 +56,25 @@ pub table words(scene: Scene) -> Str {
     Pim swings her boots.
     "Papa's working on the tunnel. He said he'd be home by the time the bean flowered." The boots stop. "I know it doesn't work like that. I'm only hurrying it in case."
     """
+  :glimpse   => """
+    A piece of the sun has got onto the bed. Signe keeps still, as you would for a bird. It shivers with every yard that it has come, and it's already creeping toward the edge of the quilt.
+    "Nobody on the crank," she says, when she can. "You can't be at both ends, you know. Ask somebody."
+    """
+  :arrival   => """
+    The sun is on the bed. It has come off a mountain and round corner after corner, and the copper has turned it the colour of tea. It keeps quite still.
+    Signe slides one hand into it, and then the other.
+    "Oh," she says. "It's warm. I always thought it must be spent, by the time it got down."
+    """
+  :winters   => """
+    "Who's that on the crank?" You tell her. "Pulls to the left," she says, with satisfaction.
+    "Aim behind and walk, I told you. I worked that out my first winter. I never did it. I didn't like to leave the crank." The edge of the light trembles, and is corrected. "I used to watch them come out and stand in it. Little lit people. I thought that was the same as knowing them."
+    """
+  :ending    => """
+    You shift her pillows, so that it falls on her face. She shuts her eyes and lifts her chin, the way they all do.
+    You wait, in case there's something that she has been saving up to say.
+    "You can keep the mittens," she says.
+    And later, when you think she's asleep: "Same time tomorrow?"
+    """
 }
 
 pub table loan(reflector: Reflector) -> Str {
@@ -81,4 +100,20 @@ pub table excuse(person: Person) -> Str {
   :cat   => "The cat has staff for that."
   :signe => `"Don't tempt me," says Signe.`
   else   => `"All the way up there? I hardly know you." Perhaps after some time together on the bench.`
+}
+
+// What becomes of each grief that was confided.
+table sequel(scene: Scene) -> Str? {
+  :peace   => "Somebody sweeps Wash Lane right across."
+  :letters => "Berta posts a small loaf to the coast, with no letter. The answer runs to eleven pages."
+  :linen   => "Jorun brings the sheets on Friday, and takes off her boots."
+  :door    => "The cat discovers that Orm holds his door a moment at night, and begins going in."
+  :father  => "Pim moves her bean to the foot of Signe's bed. It flowers on a Tuesday. Her father comes on the Thursday, which she says is near enough."
+  else     => none
+}
+
+pub fn epilogue(story: Story) -> List<Text> {
+  sequels = Scene.all.filter(scene => story.is_told(scene)).filter_map(scene => sequel(scene))
+  last = "In February the sun clears the mountain by itself, and fills the square from end to end. Somebody goes up to the cranks anyway. It still needs help with the corners."
+  sequels.map(line => "{line}") + ["{last}", "THE END"]
 }

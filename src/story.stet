@@ -6,8 +6,9 @@ import ./reflectors { Reflector }
 import ./village { Place }
 
 // A favour needs only the sun, and is thanked for wherever you next talk to its teller. A
-// confidence ripens and is told only while its speakers are together in the sun at its place.
-pub type Kind = favour | confidence
+// confidence ripens and is told only while its speakers are together in the sun at its place. At
+// the keeper's bed, a glimpse is of light that drifts, and a vigil needs light that's held steady.
+pub type Kind = favour | confidence | glimpse | vigil
 
 // `minutes` is how much sun a scene needs, counted from when the one that it `follows` was told.
 pub table Scene | kind: Kind | teller: Person | place: Place | minutes: Int
@@ -23,6 +24,10 @@ pub table Scene | kind: Kind | teller: Person | place: Place | minutes: Int
   linen     | :confidence | :jorun | :bench      | 20 | :pump
   door      | :confidence | :orm   | :bench      | 20 | :grave
   father    | :confidence | :pim   | :bench      | 10 | :bean
+  glimpse   | :glimpse    | :signe | :bedroom    | 5
+  arrival   | :vigil      | :signe | :bedroom    | 5
+  winters   | :vigil      | :signe | :bedroom    | 10 | :arrival
+  ending    | :vigil      | :signe | :bedroom    | 10 | :winters
 }
 
 // Whether a scene needs all of its sun in one day.

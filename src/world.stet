@@ -111,6 +111,8 @@ pub fn World.is_staged(self, scene: Scene) -> Bool {
   @story.has_reached(scene) and @is_lit(scene.place) and match scene.kind {
     :favour => true
     :confidence => scene.speakers().all(person => @place_of(person) == scene.place)
+    :glimpse => @turn_in_hand() is none and not @story.is_told(:arrival)
+    :vigil => @turn_in_hand() is not none
   }
 }
 
