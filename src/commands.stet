@@ -17,7 +17,7 @@ pub type Command =
   | sleep
   | aim(Mirror?, Spot)
   | nudge(Mirror?, Nudge)
-  | hold(Wait)
+  | hold(Spot?, Wait)
   | timetable
   | talk(Person?)
   | ask(Person, Mirror?, Spot)
@@ -73,10 +73,10 @@ table verb_named(word: Str) -> Verb? {
   "mirrors" or "timetable" or "time"    => :timetable
   "talk" or "t" or "speak" or "greet" or "ask" or "tell" or "pet" or "stroke" => :talk
   "take" or "get" or "pick" or "remove" => :pick_up
-  "inventory" or "i" or "sledge"        => :inventory
+  "inventory" or "inv" or "sledge"      => :inventory
   "follow" or "f" or "trace"            => :follow
   "help" or "commands"                  => :help
-  "quit" or "q"                         => :quit
+  "quit"                                => :quit
   else                                  => none
 }
 
@@ -134,13 +134,15 @@ table material_named(word: Str) -> Material? {
   else                              => none
 }
 
-// A line's words, in lower case and without punctuation.
+// A line's words, in lower case and without punctuation. A possessive goes too, or
+// its S would mean south.
 type Words { all: List<Text> }
 
 fn Words.new(line: Str) -> Words {
   var cleaned = ""
-  for char in line.lower_ascii().chars {
-    is_punctuation = char is '.' | ',' | ';' | '!' | '?' | '"' | '\'' | '’' | '-'
+  plain = line.lower_ascii().replace("’", "'").replace("'s", "").replace("'", "")
+  for char in plain.chars {
+    is_punctuation = char is '.' | ',' | ';' | '!' | '?' | '"' | '-'
     cleaned.push_char(if is_punctuation { ' ' } else { char })
   }
 
@@ -168,7 +170,7 @@ fn Words.journey(self) -> Command? {
 }
 
 fn Words.wait(self) -> Wait {
-  if @has_any(["sun", "light", "patch"]) { return :for_sun }
+  if @has_any(["sun", "light", "patch"]) and not @has_any(["in"]) { return :for_sun }
   if @has_any(["until", "till"]) {
     if @has_any(["noon"]) { return :until(12 * hours.hour) }
     return :until(@named(hours.parse) else fail refusal("Until when? Try WAIT UNTIL 13:00."))
@@ -228,7 +230,8 @@ fn Words.aim(self) -> Command {
 
 // In "hold the light", the light is what's held and not what's waited for.
 fn Words.hold(self) -> Command {
-  :hold(Words { all: @all.filter(word => word is not "sun" | "light" | "patch") }.wait())
+  spot = if @named(place_named) is none { none } else { some(@spot()) }
+  :hold(spot, Words { all: @all.filter(word => word is not "sun" | "light" | "patch") }.wait())
 }
 
 // Reads "ask Hedda to hold the pump" or "tell Hedda to stop". It's none for any other talk.
@@ -243,6 +246,7 @@ fn Words.request(self) -> Command? {
 }
 
 fn Words.look(self) -> Command {
+  if @has_any(["mirrors", "cranks", "dials"]) { return :timetable }
   if @named(place_named) is some(place) { return :look_at_place(place) }
   if @named(person_named) is some(person) { return :look_at_person(person) }
   :look
@@ -250,6 +254,7 @@ fn Words.look(self) -> Command {
 
 pub fn parse(line: Str, you: Place) -> Command {
   words = Words(line)
+  if words.all == ["i"] { return :inventory }
   verb = words.named(verb_named) else {
     return words.journey() else fail refusal("That isn't something you know how to do. Try HELP.")
   }
@@ -257,6 +262,7 @@ pub fn parse(line: Str, you: Place) -> Command {
   match verb {
     :look => words.look()
     :go => words.journey() else fail refusal("Go where? Name a place or a direction.")
+    :wait if words.named(place_named) is some(place) and place != you => :go(place)
     :wait => :wait(words.wait())
     :sleep => :sleep
     :aim => if words.is_about_cranks(you) { words.aim() } else { words.set(you) }

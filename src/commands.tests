@@ -17,7 +17,10 @@ test on_ridge {
   "aim at the pump"         => :aim(none, :pump)
   "aim noon mirror at sill" => :aim(some(:noon), :sill)
   "turn the crank west"     => :nudge(none, :west)
-  "hold the light an hour"  => :hold(:minutes(60))
+  "hold the light an hour"  => :hold(none, :minutes(60))
+  "hold it on the pump"     => :hold(some(:pump), :a_while)
+  "I want to go south"      => :step(:south)
+  "look at the mirrors"     => :timetable
 }
 
 test "a line that means nothing is refused" {
@@ -41,5 +44,9 @@ test at_pump {
   "Orm, keep the noon mirror on the steps" => :ask(:orm, some(:noon), :steps)
   "tell berta to stop"                     => :release(:berta)
   "ask berta about the dough"              => :talk(some(:berta))
+  "set Berta’s pan east"                   => :set(:just(:milk_pan), :east)
+  "sit in the sun"                         => :wait(:a_while)
+  "sit on the bench"                       => :go(:bench)
+  "i"                                      => :inventory
   "pick up the pan"                        => :pick_up
 }

@@ -86,7 +86,7 @@ fn Game.perform(edit self, command: Command) -> Reply {
     :sleep => @sleep()
     :aim(mirror, spot) => @aim(mirror else mirrors.current(@world.now), spot)
     :nudge(mirror, way) => @nudge(mirror else mirrors.current(@world.now), way)
-    :hold(wait) => @hold(wait)
+    :hold(spot, wait) => @hold(spot, wait)
     :timetable => [view.timetable(@world)]
     :talk(person) => @talk(person)
     :set(pick, facing) => @set(pick, facing)
@@ -205,10 +205,11 @@ fn Game.nudge(edit self, mirror: Mirror, way: Nudge) -> Reply {
   @aim(mirror, Spot.all.get(target) else fail refusal("There's only snow that way."))
 }
 
-fn Game.hold(edit self, wait: Wait) -> Reply {
+fn Game.hold(edit self, named: Spot?, wait: Wait) -> Reply {
   mirror = mirrors.current(@world.now)
   @reach_crank(mirror)
-  spot = @world.patch() else fail refusal("There's no patch in the square to hold.")
+  if not mirror.has_sun(@world.now) { fail refusal("There's no sun to hold.") }
+  spot = named else @world.patch() else fail refusal("There's no patch in the square to hold.")
   for _ in 0..@patience(wait) {
     @world.aim(mirror, spot)
     @world.tick()

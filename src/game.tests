@@ -64,6 +64,8 @@ test "the crank moves the patch a spot at a time, and can fetch it back from the
 test "you can hold the patch still, until that mirror loses the sun" {
   expect reply_to("hold 90")
     .contains("It's 10:30. The morning mirror lights one patch of the dark: a bench")
+  expect reply_to("hold the pump").starts_with("You keep the light on the pump")
+  expect reply_to("wait until 16; hold the pump") == "There's no sun to hold."
   expect reply_to("hold 5 hours").contains("It's 11:00.")
 }
 
