@@ -56,6 +56,7 @@ const waking_time = hours.sunrise - 30
 pub type Game {
   world: World,
   you: Place = :ridge,
+  visited: Set<Place> = Set.of([Place.ridge]),
   heard: Set<Text> = Set(),
   has_quit: Bool = false,
 }
@@ -116,7 +117,9 @@ fn Game.go(edit self, goal: Place) -> Reply {
   }
 
   @walk_to(goal)
-  [view.look(@world, @you)] + @witness()
+  is_new = not @visited.has(@you)
+  @visited.add(@you)
+  [view.look(@world, @you, has_scenery: is_new)] + @witness()
 }
 
 fn Game.follow(edit self) -> Reply {
@@ -156,6 +159,7 @@ fn Game.watched_light(self) -> Place? {
 
 fn Game.wait(edit self, wait: Wait) -> Reply {
   before = @watched_light()
+  company = @company()
   if wait is :for_sun and before is not none { fail refusal("The sun is there already.") }
   for _ in 0..@patience(wait) {
     @world.tick()
@@ -163,17 +167,26 @@ fn Game.wait(edit self, wait: Wait) -> Reply {
     if @unfolding() is not none { break }
   }
 
-  [@time_passed()] + @witness()
+  // A scene speaks for itself, unless the light has changed since the player last looked.
+  is_plain = @unfolding() is not none and @watched_light() == before
+  report = if is_plain {
+    "It's {hours.shown(@world.now)}."
+  } else {
+    view.time_passed(@world, @you, company)
+  }
+
+  [report] + @witness()
 }
 
-fn Game.time_passed(self) -> Text {
-  "It's {hours.shown(@world.now)}. {view.surroundings(@world, @you)}"
-}
+fn Game.company(self) -> List<Person> { sight.people_at(@world, @you, @you) }
 
 fn Game.sleep(edit self) -> Reply {
   @walk_to(:ridge)
   for _ in 0..hours.until(@world.now, waking_time) / hours.tick { @world.tick() }
-  ["You sleep in the hut, in the hollow that Signe left in the mattress.", view.look(@world, @you)]
+  [
+    "You sleep in the hut, in the hollow that Signe left in the mattress.",
+    view.look(@world, @you, has_scenery: false),
+  ]
 }
 
 fn Game.reach_crank(self, mirror: Mirror) {
@@ -216,12 +229,15 @@ fn Game.hold(edit self, named: Spot?, wait: Wait) -> Reply {
     if not mirror.has_sun(@world.now) or @world.turn_in_hand() is not none { break }
   }
 
-  ["You keep the light on {spot.place.label}, one tooth of the crank at a time.", @time_passed()]
+  [
+    "You keep the light on {spot.place.label}, one tooth of the crank at a time.",
+    view.time_passed(@world, @you, []),
+  ]
 }
 
 // Returns the person that the player means to speak to, who has to be within earshot.
 fn Game.listener(self, named: Person?) -> Person {
-  present = sight.people_at(@world, @you, @you)
+  present = @company()
   person = named else match present {
     [] => fail refusal("There's nobody here.")
     [only] => only
@@ -287,8 +303,9 @@ fn Game.remark(edit self, person: Person) -> Text {
 // Lets one tick pass, and says so only if the sun came or went.
 fn Game.take_a_moment(edit self) -> Reply {
   before = @watched_light()
+  company = @company()
   @world.tick()
-  if @watched_light() == before { [] } else { [@time_passed()] }
+  if @watched_light() == before { [] } else { [view.time_passed(@world, @you, company)] }
 }
 
 // Returns the reflector that the player means: the one that stands here, or one from the sledge.

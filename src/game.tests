@@ -115,7 +115,7 @@ test "you can only talk to someone who's with you" {
 test "the dough rises unseen, and Berta's thanks will keep for days" {
   expect reply_to("aim at sill; go sill").contains("The dough has risen")
   expect reply_to("aim at sill; wait; aim at steps; sleep; sleep; go sill; talk")
-    .contains("one knuckle")
+    .contains("one floury knuckle")
 }
 
 test "the pump needs two passes in one day, or holding" {
@@ -257,4 +257,15 @@ test "light that's held while you're elsewhere ends nothing, and comes again tom
   expect not game.is_over()
   expect game.play("wait").ends_with("THE END")
   expect game.is_over()
+}
+
+test "you're told when your company leaves" {
+  expect reply_to("aim at pump; down; wait; wait")
+    .ends_with("Aksel, Hedda and the cat have gone after the sun.")
+}
+
+test "a place is described on the first visit, and after that when you look" {
+  expect reply_to("down").contains("worn pale")
+  expect not reply_to("down; west; east").contains("worn pale")
+  expect reply_to("down; west; east; look").contains("worn pale")
 }

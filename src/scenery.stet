@@ -6,7 +6,7 @@ import ./story { Story }
 import ./village { Place }
 
 pub table of_place(place: Place) -> Str {
-  :ridge      => "Three mirrors, each the size of a barn door, and three iron cranks. Behind them is the keeper's hut, which is yours now. Below, the valley is full to the brim with shadow."
+  :ridge      => "Three mirrors, each the size of a barn door, and three iron cranks. Behind them is the keeper's hut, which is yours now, and her hand sledge. Below, the valley is full to the brim with shadow."
   :cairn      => "Every keeper adds a stone. There are five."
   :scree      => "The path crosses loose rock. Someone has kept a rope here in good repair."
   :larches    => "Bare larches. Here the path goes under the shadow, as if wading in."

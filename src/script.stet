@@ -5,18 +5,17 @@ import ./story { Scene, Story }
 
 pub table words(scene: Scene) -> Str {
   :dough     => """
-    Berta presses the dough with one knuckle, and watches it come back.
-    "Well," she says. "I'd begun to think it was me."
-    She shapes eleven loaves, and then a small twelfth, which she doesn't put with the others.
+    Berta shows you one floury knuckle.
+    "I pressed it, and it came back," she says. "I'd begun to think it was me. That's eleven loaves, and the small one."
+    She doesn't say who the small one is for.
     """
   :pump      => """
-    Jorun works the handle. The pump coughs, spits a plug of ice, and runs. She lets it run over her wrists, cold as it is.
-    "Three weeks I've been melting snow in a kettle," she says. "I could kiss you. I won't."
+    Jorun is wet to the shoulders.
+    "It coughed, it spat a plug of ice at me, and it ran," she says. "Three weeks I've been melting snow in a kettle. I could kiss you. I won't."
     """
   :bean      => """
-    Pim holds the jar up so close that you can't see it.
-    "It's got an elbow," she says. "That's the first part. Then leaves, and then a flower."
-    She puts it back exactly on its ring.
+    Pim has something to announce, and waits for quiet.
+    "It's got an elbow," she says, and shows you with her own. "That's the first part. Then leaves, and then a flower."
     """
   :grave     => """
     Orm has taken off his hat.
@@ -78,7 +77,7 @@ pub table words(scene: Scene) -> Str {
 }
 
 pub table loan(reflector: Reflector) -> Str {
-  :milk_pan      => `She reaches down a copper milk pan, bright as a new coin. "Signe always said you could bounce it off this. Only across the street, mind."`
+  :milk_pan      => `She has a copper milk pan ready for you, bright as a new coin. "Signe always said you could bounce it off this. Only across the street, mind."`
   :jam_pan       => "She scours her copper jam pan with a handful of snow, and hangs it on your sledge."
   :vestry_mirror => `He fetches the door of the vestry wardrobe, glass and all, and ropes it to your sledge. "That'll throw it the length of a lane. The priest can guess at his collar."`
   :glue_pan      => `Aksel gives you a copper glue pan, and the key to his workshop. "There's a door at each end. Leave them open. It's time it was aired."`

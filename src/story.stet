@@ -37,6 +37,11 @@ pub fn Scene.speakers(self) -> List<Person> {
   if @teller is :aksel | :hedda { [:aksel, :hedda] } else { [@teller] }
 }
 
+// Everyone who has to be there. The cat has a part in the neighbours' scenes.
+pub fn Scene.cast(self) -> List<Person> {
+  if self is :grievance | :peace { @speakers() + [Person.cat] } else { @speakers() }
+}
+
 pub table lent_in(reflector: Reflector) -> Scene {
   :milk_pan                => :dough
   :jam_pan                 => :pump

@@ -150,11 +150,25 @@ pub fn timetable(world: World) -> Text {
   "It's {hours.shown(world.now)}. As the cranks stand, every day goes like this:\n{rows}"
 }
 
-pub fn look(world: World, you: Place) -> Text {
-  heading = "{you.title}, {hours.shown(world.now)} on day {world.day}"
-  [heading, scenery.of_place(you), surroundings(world, you), ways_out(you, world.doors())].join(
-    "\n"
-  )
+// The scenery can be left out for a player who has seen it before.
+pub fn look(world: World, you: Place, has_scenery: Bool = true) -> Text {
+  var lines: List<Text> = ["{you.title}, {hours.shown(world.now)} on day {world.day}"]
+  if has_scenery { lines.push(scenery.of_place(you)) }
+  lines.push(surroundings(world, you))
+  lines.push(ways_out(you, world.doors()))
+  lines.join("\n")
+}
+
+// How things stand after a wait. `earlier` is who was with the player when it began.
+pub fn time_passed(world: World, you: Place, earlier: [Person]) -> Text {
+  var report = "It's {hours.shown(world.now)}. {surroundings(world, you)}"
+  gone = earlier.filter(person => not sight.sees(world, you, person))
+  if gone.is_empty() { return report }
+  names = prose.listed(gone.map(person => "{person.label}"))
+  is_after_sun =
+    you.zone is :square and gone.all(person => world.patch()?.place == world.place_of(person))
+  report += " {prose.sentence(names)} {if gone.size == 1 { "has" } else { "have" }} gone"
+  report + if is_after_sun { " after the sun." } else { "." }
 }
 
 pub fn look_at_person(world: World, you: Place, who: Person) -> Text {

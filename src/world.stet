@@ -110,17 +110,17 @@ pub fn World.tell(edit self, scene: Scene) { @story.tell(scene) }
 pub fn World.is_staged(self, scene: Scene) -> Bool {
   @story.has_reached(scene) and @is_lit(scene.place) and match scene.kind {
     :favour => true
-    :confidence => scene.speakers().all(person => @place_of(person) == scene.place)
+    :confidence => scene.cast().all(person => @place_of(person) == scene.place)
     :glimpse => @turn_in_hand() is none and not @story.is_told(:arrival)
     :vigil => @turn_in_hand() is not none
   }
 }
 
-// The lit place that draws someone. People like the bench best, and otherwise follow the light as
-// far as it goes out of doors. The cat follows it to the very end.
+// The lit place that draws someone. Everyone likes the bench best, and otherwise follows the light
+// as far as it goes out of doors. The cat follows it to the very end.
 fn World.warmth_for(self, person: Person) -> Place? {
   light = try @light()
-  if light.lights(:bench) and person is not :cat { return :bench }
+  if light.lights(:bench) { return :bench }
   light.legs.last_where(leg => person is :cat or leg.place.zone is not :indoors)?.place
 }
 
