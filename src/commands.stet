@@ -25,6 +25,8 @@ pub type Command =
   | set(Pick, Direction)
   | pick_up
   | inventory
+  | map
+  | hint
   | help
   | quit
 
@@ -60,6 +62,8 @@ type Verb =
   | talk
   | pick_up
   | inventory
+  | map
+  | hint
   | help
   | quit
 
@@ -75,6 +79,8 @@ table verb_named(word: Str) -> Verb? {
   "take" or "get" or "pick" or "remove" => :pick_up
   "inventory" or "inv" or "sledge"      => :inventory
   "follow" or "f" or "trace"            => :follow
+  "map" or "m"                          => :map
+  "hint" or "hints" or "think"          => :hint
   "help" or "commands"                  => :help
   "quit"                                => :quit
   else                                  => none
@@ -246,6 +252,7 @@ fn Words.request(self) -> Command? {
 }
 
 fn Words.look(self) -> Command {
+  if @has_any(["map"]) { return :map }
   if @has_any(["mirrors", "cranks", "dials"]) { return :timetable }
   if @named(place_named) is some(place) { return :look_at_place(place) }
   if @named(person_named) is some(person) { return :look_at_person(person) }
@@ -272,6 +279,8 @@ pub fn parse(line: Str, you: Place) -> Command {
     :pick_up => :pick_up
     :inventory => :inventory
     :follow => :follow
+    :map => :map
+    :hint => :hint
     :help => :help
     :quit => :quit
   }

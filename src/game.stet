@@ -1,5 +1,6 @@
 // The player's side of things: carries out each command, and says what came of it.
 import ./commands { Command, Nudge, Pick, Wait, refusal }
+import ./hints
 import ./hours
 import ./mirrors { Mirror, Spot }
 import ./people { Person }
@@ -7,6 +8,7 @@ import ./prose
 import ./reflectors { Reflector, Stand }
 import ./remarks
 import ./rota { Turn }
+import ./scenery
 import ./script
 import ./sight
 import ./story { Scene }
@@ -34,7 +36,8 @@ const help = """
   TALK TO BERTA             people have more than one thing to say
   MIRRORS                   where the patch will be, and when
   SLEEP                     climb to the hut and sleep until morning
-  QUIT                      leave the game
+  MAP, HINT                 if you're lost
+  QUIT                      leave the game, which isn't saved
 
   On the ridge:
   AIM AT THE PUMP           or CRANK WEST, CRANK EAST
@@ -95,6 +98,8 @@ fn Game.perform(edit self, command: Command) -> Reply {
     :inventory => [view.belongings(@world)]
     :ask(person, mirror, spot) => @ask(person, mirror, spot)
     :release(person) => @release(person)
+    :map => [scenery.map, "You're {@you.preposition} {@you.label}."]
+    :hint => [hints.of(@world)]
     :help => [help]
     :quit => {
       @has_quit = true

@@ -269,3 +269,15 @@ test "a place is described on the first visit, and after that when you look" {
   expect not reply_to("down; west; east").contains("worn pale")
   expect reply_to("down; west; east; look").contains("worn pale")
 }
+
+test "the hints keep up with the story" {
+  var game = Game()
+  expect game.play("hint").starts_with("- Berta's dough wants")
+  expect game.play("aim at sill; wait; hint").starts_with("- Berta has something to tell you.")
+  expect reply_to("{earn_enough}; hint").contains("has four corners")
+  expect reply_to("{earn_enough}; {by_goat_lane}; hint").contains("bed is ready")
+}
+
+test "the map says where you are" {
+  expect reply_to("go goat lane; map").ends_with("bedside\n\nYou're in Goat Lane.")
+}

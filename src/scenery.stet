@@ -83,3 +83,17 @@ pub table of_ending(ending: Ending) -> Str {
   :scattered => "Coming off copper, it spreads and carries no farther."
   :itself    => "It goes back the way it came."
 }
+
+pub const map = """
+  Signe has chalked the village on the seat of the sledge. North is up.
+
+                        ridge
+                          :
+     sill ---- pump --- bench ---- wall ------ steps
+                |                                |
+            Wash Lane            Goat Lane - churchyard
+                |                    |
+               yard -- workshop -- court
+                                     |
+                                  kitchen --- bedside
+  """
