@@ -165,7 +165,10 @@ fn Game.watched_light(self) -> Place? {
 fn Game.wait(edit self, wait: Wait) -> Reply {
   before = @watched_light()
   company = @company()
-  if wait is :for_sun and before is not none { fail refusal("The sun is there already.") }
+  if wait is :for_sun and before is not none {
+    fail refusal("You have the sun already. A plain WAIT will stay with it.")
+  }
+
   for _ in 0..@patience(wait) {
     @world.tick()
     if wait is :a_while | :for_sun and @watched_light() != before { break }

@@ -147,12 +147,14 @@ test "a confidence that ripens while you're away waits until you meet them in th
   expect game.play("sleep; down; wait for sun").contains("my husband's coat")
 }
 
-test "Berta confides only once you've helped her" {
+test "Berta confides only once you've helped her, and waits for Hedda to finish" {
   var game = Game()
   _ = game.play("aim at sill; aim afternoon at bench; wait until 15")
   expect not game.world.story.is_ripe(:letters)
-  _ = game.play("sleep; go sill; talk to berta; go steps; wait until 13:10; go bench")
-  expect game.play("talk to berta").contains("an obedient girl")
+  _ = game.play("sleep; go sill; talk to berta; go steps; wait until 12:55")
+  expect game.play("go bench").contains("my husband's coat")
+  expect game.play("talk to berta").contains("I wouldn't say no")
+  expect game.play("wait").contains("an obedient girl")
 }
 
 const earn_milk_pan = "aim at sill; go sill; talk to berta"

@@ -32,7 +32,7 @@ fn about_keeper(world: World) -> Str {
     return "The way to Signe's bed has four corners, from the pump or from the steps. Stand something at each: a mirror where the next throw is long, and a pan where it's short. The MAP may help."
   }
 
-  "The way to Signe's bed is ready. ASK someone to hold the sun where it begins, and be at her bedside during their turn. Wash Lane is only clear in the afternoon."
+  "The way to Signe's bed is ready. ASK someone to hold the sun where it begins, and be at her bedside during their turn. If it goes by Wash Lane, mind the sheets."
 }
 
 pub fn of(world: World) -> Text {

@@ -11,6 +11,7 @@ import ./village { Place }
 pub type Kind = favour | confidence | glimpse | vigil
 
 // `minutes` is how much sun a scene needs, counted from when the one that it `follows` was told.
+// A place has room for one scene at a time, and the earlier row goes first.
 pub table Scene | kind: Kind | teller: Person | place: Place | minutes: Int
     | follows: Scene? = none {
   dough     | :favour     | :berta | :sill       | 20
@@ -18,11 +19,11 @@ pub table Scene | kind: Kind | teller: Person | place: Place | minutes: Int
   bean      | :favour     | :pim   | :wall       | 180
   grave     | :favour     | :orm   | :churchyard | 15
   quarrel   | :confidence | :hedda | :bench      | 10
-  grievance | :confidence | :aksel | :bench      | 25 | :quarrel
-  peace     | :confidence | :hedda | :bench      | 40 | :grievance
   letters   | :confidence | :berta | :bench      | 15 | :dough
+  grievance | :confidence | :aksel | :bench      | 25 | :quarrel
   linen     | :confidence | :jorun | :bench      | 20 | :pump
   door      | :confidence | :orm   | :bench      | 20 | :grave
+  peace     | :confidence | :hedda | :bench      | 40 | :grievance
   father    | :confidence | :pim   | :bench      | 10 | :bean
   glimpse   | :glimpse    | :signe | :bedroom    | 5
   arrival   | :vigil      | :signe | :bedroom    | 5

@@ -116,6 +116,14 @@ pub fn World.is_staged(self, scene: Scene) -> Bool {
   }
 }
 
+// The scene that the sun is ripening at a place. Until it's told, the others there have to wait, so
+// that people don't all confide at once.
+fn World.scene_at(self, place: Place) -> Scene? {
+  Scene.all.first_where(
+    scene => scene.place == place and not @story.is_told(scene) and @is_staged(scene)
+  )
+}
+
 // The lit place that draws someone. Everyone likes the bench best, and otherwise follows the light
 // as far as it goes out of doors. The cat follows it to the very end.
 fn World.warmth_for(self, person: Person) -> Place? {
@@ -140,7 +148,7 @@ pub fn World.tick(edit self) {
   for scene in Scene.all {
     invariant @story.keeps_all_of(old @story)
 
-    if @is_staged(scene) { @story.warm(scene) }
+    if @scene_at(scene.place) == scene { @story.warm(scene) }
   }
 
   @now = hours.next(@now)
