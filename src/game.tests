@@ -283,3 +283,145 @@ test "the hints keep up with the story" {
 test "the map says where you are" {
   expect reply_to("go goat lane; map").ends_with("bedside\n\nYou're in Goat Lane.")
 }
+
+const walkthrough: [u8] = embed "../test/walkthrough.txt"
+
+fn walkthrough_lines() -> List<Text> { walkthrough.utf8_lossy().lines().map(line => "{line}") }
+
+test "the walkthrough hears every confidence, and each has its line in the epilogue" {
+  var game = Game(), reply = ""
+  for line in walkthrough_lines() {
+    expect not game.is_over()
+    reply = game.respond(line)
+  }
+
+  expect Scene.all.all(scene => scene is :glimpse or game.world.story.is_told(scene))
+  for sequel in ["Wash Lane", "eleven pages", "her boots", "Orm holds", "Tuesday", "THE END"] {
+    expect reply.contains(sequel)
+  }
+}
+
+// Goes after someone until they're within earshot. It has to be daytime.
+fn Game.find(edit self, person: Person) {
+  for _ in 0..10 {
+    if @company().has(person) { return }
+    _ = @play("go {@world.place_of(person).label}")
+  }
+}
+
+// Spends whole days at a scene's place, with every mirror on this spot, until the scene is told.
+fn Game.bring_about(edit self, scene: Scene, spot: Spot) {
+  for _ in 0..4 {
+    if @world.story.is_told(scene) { return }
+    _ = @play("sleep; aim morning at {spot}; aim noon at {spot}; aim afternoon at {spot}")
+    _ = @play("go {scene.place.label}")
+    while @world.now < hours.sunset and not @is_over() { _ = @play("wait") }
+    if scene.kind is :favour {
+      @find(scene.teller)
+      _ = @play("talk to {scene.teller}")
+    }
+  }
+}
+
+// Wins by typing commands, whatever state the game is in.
+fn Game.finish(edit self) {
+  for person in Person.all {
+    if @world.rota.mirror_of(person) is none { continue }
+    _ = @play("sleep; wait until 10")
+    @find(person)
+    _ = @play("ask {person} to stop")
+  }
+
+  for place in Place.all {
+    if @world.stands.at(place) is not none { _ = @play("go {place.label}; take") }
+  }
+
+  @bring_about(:dough, :sill)
+  @bring_about(:pump, :pump)
+  @bring_about(:bean, :wall)
+  _ = @play("go steps; set pan south")
+  @bring_about(:grave, :steps)
+  for scene in Scene.all {
+    if scene.kind is :confidence { @bring_about(scene, :bench) }
+  }
+
+  _ = @play("{by_goat_lane}; sleep")
+  @find(:aksel)
+  _ = @play("ask aksel to hold noon on the steps")
+  @bring_about(:ending, :steps)
+}
+
+// Something that a player might do, wisely or not.
+type Whim =
+  | go(Place)
+  | wait(u8)
+  | sleep
+  | follow
+  | aim(Mirror, Spot)
+  | hold
+  | talk(Person)
+  | set(Place, Reflector, Direction)
+  | pick_up
+  | ask(Person, Mirror, Spot)
+
+type Whims = List<Whim> where it.size <= 30
+
+fn Game.indulge(edit self, whim: Whim) {
+  if whim is :talk(person) | :ask(person, _, _) { @find(person) }
+  _ = @play(match whim {
+    :go(place) => "go {place.label}"
+    :wait(minutes) => "wait {minutes}"
+    :sleep => "sleep"
+    :follow => "follow"
+    :aim(mirror, spot) => "up; aim {mirror} at {spot}"
+    :hold => "up; hold 2 hours"
+    :talk(person) => "talk to {person}"
+    :set(place, reflector, facing) => "go {place.label}; set {reflector.label} {facing}"
+    :pick_up => "take"
+    :ask(person, mirror, spot) => "ask {person} to hold {mirror} on {spot}"
+  })
+}
+
+test "however a player strays, from any point in the story, all of it can still be heard" (
+  progress: u16,
+  whims: Whims,
+) {
+  set_time_limit(120s)
+  var game = Game()
+  lines = walkthrough_lines()
+  for line in lines[..Int(progress) % lines.size] { _ = game.respond(line) }
+  for whim in whims { game.indulge(whim) }
+  if game.is_over() { return }  // They have stumbled on the ending.
+  game.finish()
+  expect Scene.all.all(scene => scene is :glimpse or game.world.story.is_told(scene))
+}
+
+test "the story can be finished after idling at any line of the walkthrough" {
+  set_time_limit(120s)
+  lines = walkthrough_lines()
+  var game = Game()
+  for line in lines[..each(0..lines.size)] { _ = game.respond(line) }
+  _ = game.play("wait 24 hours; wait 7 hours")
+  game.finish()
+  expect game.is_over()
+}
+
+test "the village has the same day wherever you spend it" (
+  progress: u16,
+  here: Place,
+  there: Place,
+) {
+  var game = Game()
+  lines = walkthrough_lines()
+  for line in lines[..Int(progress) % lines.size] { _ = game.respond(line) }
+
+  // Hearing a scene does change things, so these two keep away from where scenes unfold.
+  var one = copy game, other = copy game
+  one.you = if here is :bench | :bedroom { :ridge } else { here }
+  other.you = if there is :bench | :bedroom { :ridge } else { there }
+  for _ in 0..24 {
+    _ = one.play("wait 60")
+    _ = other.play("wait 25; look; wait 35")
+    expect one.world == other.world
+  }
+}

@@ -1,11 +1,16 @@
 #!/bin/sh
 # Plays the built program, $PROGRAM, through a pipe. It runs in an empty folder.
 set -e
+walkthrough="$(dirname "$0")/walkthrough.txt"
 
-printf 'down\nquit\n' | "$PROGRAM" > out
-grep -q '^The Bench' out
+"$PROGRAM" < "$walkthrough" > out
+grep -q '^THE END$' out
 
 # A line of ten megabytes is just another line that the game doesn't understand.
 { head -c 10000000 /dev/zero | tr '\0' 'z'; printf '\ndown\n'; } | "$PROGRAM" > out
 grep -q 'Try HELP' out
 grep -q '^The Bench' out
+
+# The village is still there after three years of mornings.
+yes sleep | head -n 1000 | "$PROGRAM" > out
+grep -q '8:30 on day 1001' out
