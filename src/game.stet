@@ -78,7 +78,20 @@ pub fn Game.respond(edit self, line: Str) -> Text {
   reply.join("\n\n")
 }
 
+// Nothing that was earned is undone, and if the story has just ended, the player is at the bedside.
+spec fn Game.may_follow(self, earlier: Game) -> Bool {
+  @world.story.keeps_all_of(earlier.world.story)
+    and (earlier.world.story.is_told(:ending)
+      or not @world.story.is_told(:ending)
+      or @you is :bedroom)
+}
+
 fn Game.perform(edit self, command: Command) -> Reply {
+  // A refusal costs no time, and changes nothing.
+  claim if fails { identical(self, old self) }
+
+  claim @may_follow(old self)
+
   match command {
     :look => [view.look(@world, @you)]
     :look_at_person(person) => [view.look_at_person(@world, @you, person)]
@@ -138,6 +151,8 @@ fn Game.follow(edit self) -> Reply {
 }
 
 fn Game.walk_to(edit self, goal: Place) {
+  claim @world.story.has_only_ripened(old @world.story)
+
   while village.step_toward(@you, goal, @world.doors()) is some(next) {
     @you = next
     @world.tick()
@@ -162,6 +177,18 @@ fn Game.watched_light(self) -> Place? {
   if @world.is_lit(@you) { @you } else { none }
 }
 
+// Lets time pass until the wait is over, or a scene is about to begin.
+fn Game.linger(edit self, wait: Wait) {
+  claim @world.story.has_only_ripened(old @world.story)
+
+  before = @watched_light()
+  for _ in 0..@patience(wait) {
+    @world.tick()
+    if wait is :a_while | :for_sun and @watched_light() != before { break }
+    if @unfolding() is not none { break }
+  }
+}
+
 fn Game.wait(edit self, wait: Wait) -> Reply {
   before = @watched_light()
   company = @company()
@@ -169,11 +196,7 @@ fn Game.wait(edit self, wait: Wait) -> Reply {
     fail refusal("You have the sun already. A plain WAIT will stay with it.")
   }
 
-  for _ in 0..@patience(wait) {
-    @world.tick()
-    if wait is :a_while | :for_sun and @watched_light() != before { break }
-    if @unfolding() is not none { break }
-  }
+  @linger(wait)
 
   // A scene speaks for itself, unless the light has changed since the player last looked.
   is_plain = @unfolding() is not none and @watched_light() == before
@@ -189,6 +212,8 @@ fn Game.wait(edit self, wait: Wait) -> Reply {
 fn Game.company(self) -> List<Person> { sight.people_at(@world, @you, @you) }
 
 fn Game.sleep(edit self) -> Reply {
+  claim @world.story.has_only_ripened(old @world.story)
+
   @walk_to(:ridge)
   for _ in 0..hours.until(@world.now, waking_time) / hours.tick { @world.tick() }
   [
@@ -227,6 +252,9 @@ fn Game.nudge(edit self, mirror: Mirror, way: Nudge) -> Reply {
 }
 
 fn Game.hold(edit self, named: Spot?, wait: Wait) -> Reply {
+  claim if fails { identical(self, old self) }
+  claim @world.story.has_only_ripened(old @world.story)
+
   mirror = mirrors.current(@world.now)
   @reach_crank(mirror)
   if not mirror.has_sun(@world.now) { fail refusal("There's no sun to hold.") }
@@ -268,6 +296,8 @@ fn Game.listener(self, named: Person?) -> Person {
 }
 
 fn Game.talk(edit self, named: Person?) -> Reply {
+  claim @may_follow(old self)
+
   person = @listener(named)
   due = Scene.all.first_where(scene => scene.speakers().has(person) and @can_hear(scene))
   speech = if due is some(scene) { @tell(scene) } else { [@remark(person)] }
@@ -285,9 +315,21 @@ fn Game.unfolding(self) -> Scene? {
   Scene.all.first_where(scene => scene.kind is not :favour and @can_hear(scene))
 }
 
-fn Game.witness(edit self) -> Reply { @tell(@unfolding() else return []) }
+fn Game.witness(edit self) -> Reply {
+  claim @may_follow(old self)
+
+  @tell(@unfolding() else return [])
+}
 
 fn Game.tell(edit self, scene: Scene) -> Reply {
+  // The story ends only with the player at the bedside, the sun on the bed, and a hand on the
+  // crank.
+  proved require if scene is :ending {
+    @you is :bedroom and @world.is_lit(:bedroom) and @world.turn_in_hand() is not none
+  }
+
+  claim @may_follow(old self)
+
   @world.tell(scene)
   loans = Reflector.all.filter(reflector => story.lent_in(reflector) == scene)
   var reply: Reply = [script.words(scene)]

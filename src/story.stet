@@ -87,16 +87,21 @@ pub spec fn Story.keeps_all_of(self, earlier: Story) -> Bool {
   }
 }
 
+// Time has passed, and nothing has been lost or told.
+pub spec fn Story.has_only_ripened(self, earlier: Story) -> Bool {
+  @keeps_all_of(earlier) and every scene: Scene { @is_told(scene) == earlier.is_told(scene) }
+}
+
 // Gives a scene one tick of sun.
 pub fn Story.warm(edit self, scene: Scene) {
-  claim @keeps_all_of(old self)
+  claim @has_only_ripened(old self)
 
   if not @is_ripe(scene) { @sunned[scene] = @minutes_of_sun(scene) + hours.tick }
 }
 
 // Overnight, half-risen dough is baked as it is and a half-thawed pump freezes again.
 pub fn Story.cool(edit self) {
-  claim @keeps_all_of(old self)
+  claim @has_only_ripened(old self)
 
   @sunned.retain((scene, minutes) => minutes >= scene.minutes or not scene.cools())
 }

@@ -68,7 +68,11 @@ pub fn World.light(self) -> Beam? {
   @beam_from((try @patch()).place)
 }
 
-pub fn World.is_lit(self, place: Place) -> Bool { @light() is some(light) and light.lights(place) }
+pub fn World.is_lit(self, place: Place) -> Bool {
+  claim result == (@light() is some(light) and any leg in light.legs { leg.place == place })
+
+  @light() is some(light) and light.lights(place)
+}
 
 pub fn World.aim(edit self, mirror: Mirror, spot: Spot) { @cranks.aim(mirror, spot, @now) }
 
@@ -139,14 +143,14 @@ fn World.goal_of(self, person: Person) -> Place {
 }
 
 pub fn World.tick(edit self) {
-  claim @story.keeps_all_of(old @story)
+  claim @story.has_only_ripened(old @story)
   claim @cranks == old @cranks
   claim every person: Person {
     people.has_walked((old self).place_of(person), @place_of(person), @doors())
   }
 
   for scene in Scene.all {
-    invariant @story.keeps_all_of(old @story)
+    invariant @story.has_only_ripened(old @story)
 
     if @scene_at(scene.place) == scene { @story.warm(scene) }
   }
