@@ -2,4 +2,4 @@ stet 55 sha384:26ddffcae810c9e652173bd82c143449b901fbec22662ef3d37be99e9c436ea6b
 
 // The game reads standard input and prints. It uses no files, network or other programs.
 limits src/main.stet
-  nobody may use network, programs
+  nobody may use files, network, programs

@@ -5,31 +5,47 @@ import unix { Terminal }
 import unicode/wrapping
 import ./game { Game }
 
-const columns = 76.0
+const columns = 76
 
 // A text adventure in a shadowed winter village. Type HELP in the game to see what you can do.
 data Options {}
 
 Options is cli.Cli
 
+// An item of a list is wrapped with a hanging indent.
 fn wrapped(line: Str) -> Text {
-  if F64(line.char_count()) <= columns { return line }
-  wrapping.at_spaces(line, columns, part => F64(part.char_count())).join("\n")
+  if line.char_count() <= columns { return line }
+  indent = if line.starts_with("- ") { "  " } else { "" }
+  wrapping
+    .at_spaces(line, F64(columns - indent.size), part => F64(part.char_count()))
+    .join("\n{indent}")
 }
 
 fn say(text: Str) {
   io.write_stdout("{text.lines().map(line => wrapped(line)).join("\n")}\n\n")
 }
 
+// Stops the reading of lines.
+data Finished {}
+
+fn prompt() {
+  if Terminal.is_terminal(:input) { io.write_stdout("> ") }
+}
+
 fn play() {
-  var game = Game(), input = io.stdin()
-  has_prompt = Terminal.is_terminal(:input)
+  var game = Game()
   say(game.opening())
-  while not game.is_over() {
-    if has_prompt { io.write_stdout("> ") }
-    line = input.read_line() else return
+  prompt()
+  io.each_stdin_line(line => {
     if not line.trim().is_empty() { say(game.respond(line.utf8_lossy())) }
+    if game.is_over() { fail Finished {} }
+    prompt()
+  }) catch Finished(_) {
+    return
   }
+
+  // The input has ended, which at a terminal leaves the cursor after a prompt.
+  if Terminal.is_terminal(:input) { io.write_stdout("\n") }
 }
 
 fn main() -> u8 {

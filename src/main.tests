@@ -1,5 +1,5 @@
 // These tests run the real main on a simulated machine.
-import server/scenarios { run_command }
+import server/scenarios { becomes_true, run_command, start_command }
 
 fn with_game(scene: fn()) { scenarios.run(main, autostart: false, scene) }
 
@@ -25,5 +25,16 @@ test "it prompts only at a terminal" with scenarios {
   with_game(() => {
     expect not run_command("", input: "quit\n").stdout.contains("> ")
     expect run_command("", input: "quit\n", has_terminal: true).stdout.contains("> ")
+  })
+}
+
+test "it answers a line before the next one is typed, and stops without waiting for more"
+    with scenarios {
+  with_game(() => {
+    process = start_command("", has_terminal: true)
+    process.type_text("hint\n")
+    expect becomes_true(1s, () => process.terminal_output().contains("\n  on it."))
+    process.type_text("quit\n")
+    expect process.wait_for_exit(1s) == 0
   })
 }
