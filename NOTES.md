@@ -16,3 +16,31 @@
    puts the ending out of reach.
 6. The story ends only when the sun really is on the keeper's bed, and I'm there to see it.
 7. A line that the game refuses costs me no time and changes nothing.
+
+## Other rules
+- A step or a remark takes five minutes, and the path takes thirty. Looking, aiming, asking a favour
+  and moving a reflector take none.
+- The morning mirror has the sun from 9:00, the noon one from 11:00, and the afternoon one from 13:00
+  to 15:00. They reach the five places of the square. Every day's weather is the same.
+- A mirror stays as it's left, so it does the same the next day. Aiming or holding it partway through
+  its hours therefore changes where it begins tomorrow. A neighbour's turn doesn't.
+- The dough needs 20 minutes of sun and the pump 50, each within one day. Sun that wasn't enough is
+  lost at midnight. Everything else saves its sun up.
+- Thanks for a favour come when you next talk to that person, anywhere. A confidence ripens while its
+  speakers are on the sunlit bench, with you or without, and is told when you join them there. The
+  bench ripens one at a time.
+- Berta, Jorun, Orm and Pim confide only after you've done them their favour.
+- People are out from 8:00 to 17:00. They follow the warmth once their work is done, which is at 10:00
+  for Orm, 11:00 for Berta, and 13:00 for Jorun and Pim.
+- Any adult who has confided will take one turn a day, outside their working hours, until asked to
+  stop. Aksel and Hedda have to make peace first. People set off an hour before their turn, and the
+  patch drifts until they arrive.
+- Glass throws the light until something stops it, and copper throws it one place. A place has room
+  for one reflector. None stands on the mountain or in the bedroom, and glass doesn't fit the kitchen.
+- The workshop is locked until Aksel and Hedda make peace. Once Jorun has her pump back, her sheets
+  stop the light in Wash Lane while she works there, but they don't stop people.
+- The bed can be reached from the pump with two mirrors and two pans, or from the steps with one
+  mirror and three pans.
+- Drifting light gives the keeper only a glimpse. The ending needs a neighbour at the crank, and then
+  the program exits.
+- Lines are wrapped at 76 columns, and there's a prompt only at a terminal.
