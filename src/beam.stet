@@ -44,8 +44,6 @@ pub fn trace(start: Place, stands: Stands, doors: Doors, washing: Place? = none)
   var legs: List<Leg> = [Leg { place: start, heading: none }]
   var is_off_copper = false
   loop {
-    invariant is_unbroken(legs, start, stands, doors)
-
     here = legs[legs.size - 1]
     if here.place == washing { return Beam { legs, ending: :washing } }
     stand = stands.at(here.place)

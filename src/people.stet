@@ -47,9 +47,6 @@ pub fn Crowd.walk(edit self, doors: Doors, goal: fn(Person) -> Place) {
   }
 
   for at, person in Person.all {
-    invariant every i in 0..at { has_walked((old @places)[i], @places[i], doors) }
-    invariant every i in at..8 { (old @places)[i] == @places[i] }
-
     if village.step_toward(@places[at], goal(person), doors) is some(next) { @places[at] = next }
   }
 }

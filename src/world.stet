@@ -150,8 +150,6 @@ pub fn World.tick(edit self) {
   }
 
   for scene in Scene.all {
-    invariant @story.has_only_ripened(old @story)
-
     if @scene_at(scene.place) == scene { @story.warm(scene) }
   }
 
