@@ -13,6 +13,8 @@ test on_ridge {
   "wait 2 hours"            => :wait(:minutes(120))
   "wait half an hour"       => :wait(:minutes(30))
   "wait until 1:30"         => :wait(:until(810))
+  "wait until noon"         => :wait(:until(720))
+  "wait 11:30"              => :wait(:until(690))
   "wait for the sun"        => :wait(:for_sun)
   "aim at the pump"         => :aim(none, :pump)
   "aim noon mirror at sill" => :aim(some(:noon), :sill)

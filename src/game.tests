@@ -284,6 +284,33 @@ test "the map says where you are" {
   expect reply_to("go goat lane; map").ends_with("bedside\n\nYou're in Goat Lane.")
 }
 
+test "a reflector can be chosen by name, and turned or swapped where it stands" {
+  var game = Game()
+  _ = game.play("{earn_enough}; go pump")
+  expect game.play("set it south") == "A pan, or a mirror?"
+  expect game.play("set pan") == "Facing which way? Try SET PAN SOUTH."
+  expect game.play("set Jorun's pan east").starts_with("You stand Jorun's jam pan facing east.")
+  expect game.play("turn it west").starts_with("You stand Jorun's jam pan facing west.")
+  expect game.play("set glue pan south").starts_with("You put Jorun's jam pan back on the sledge.")
+  expect game.play("set vestry mirror south") == "You have nothing like that on the sledge."
+  expect game.play("go bedside; set pan west").starts_with("This is where it all has to come to.")
+}
+
+test "a turn has to fit the person's day, and by default isn't someone else's" {
+  var game = Game()
+  for line in walkthrough_lines() {
+    if line.starts_with("ask berta") { break }
+    _ = game.respond(line)
+  }
+
+  expect game.play("ask berta to hold morning on pump") == "Berta has work to do until 11:00."
+  expect game.play("ask berta to hold the yard").starts_with("Hold it where?")
+  expect game.play("ask berta to stop") == "Berta hasn't promised you a turn."
+  expect game.play("ask berta to hold the pump").starts_with("Berta will hold the noon mirror")
+  expect reply_to("{make_peace}; ask hedda to hold the pump; ask aksel to hold the pump")
+    .starts_with("Aksel will hold the noon mirror")
+}
+
 const walkthrough: [u8] = embed "../test/walkthrough.txt"
 
 fn walkthrough_lines() -> List<Text> { walkthrough.utf8_lossy().lines().map(line => "{line}") }
