@@ -452,3 +452,20 @@ test "the village has the same day wherever you spend it" (
     expect one.world == other.world
   }
 }
+
+const dials = "Where? The dials are marked SILL, PUMP, BENCH, WALL and STEPS."
+const snow = "There's only snow that way."
+
+test "aiming behind a place, as Signe's note says, lights the one to its west" {
+  var game = Game()
+  expect game.play("aim behind the sill") == snow
+  expect game.play("aim east of the steps") == snow
+  expect game.play("aim noon west of the pump")
+    .ends_with("sill 11:00, pump 11:30, bench 12:00, wall 12:30")
+  expect game.play("aim afternoon east of the pump")
+    .ends_with("bench 13:00, wall 13:30, steps 14:00")
+  expect game.play("aim behind the bench").contains("one patch of the dark: a pump")
+  expect game.play("down").contains("You're standing in the sun.")
+}
+
+test "aiming at Berta isn't about her pan" { expect reply_to("aim at Berta") == dials }
