@@ -12,6 +12,12 @@ fn reply_to(script: Str) -> Text {
   game.play(script)
 }
 
+fn game_after(script: Str) -> Game {
+  var game = Game()
+  _ = game.play(script)
+  game
+}
+
 test "you can walk by steps or by name" {
   expect reply_to("down").starts_with("The Bench")
   expect reply_to("down; west; south").starts_with("Wash Lane")
@@ -469,3 +475,65 @@ test "aiming behind a place, as Signe's note says, lights the one to its west" {
 }
 
 test "aiming at Berta isn't about her pan" { expect reply_to("aim at Berta") == dials }
+
+// Types a line that has to be refused, at no cost.
+fn Game.expect_refusal(edit self, line: Str, reason: Str) {
+  before = copy self
+  expect @respond(line) == reason
+  expect self == before
+}
+
+test "each way of saying where the light should go puts it there, by the map" {
+  at_peace = game_after(make_peace)
+  sides: List<(Text, Direction?)> = [
+    ("at", none),
+    ("on", none),
+    ("behind", some(:west)),
+    ("just behind", some(:west)),
+    ("west of", some(:west)),
+    ("to the west of", some(:west)),
+    ("east of", some(:east)),
+  ]
+
+  for spot in Spot.all {
+    for (words, side) in sides {
+      meant = if side is some(way) { village.neighbour(spot.place, way) } else { some(spot.place) }
+      for name in [spot.name, spot.place.label, "the old {spot.name}"] {
+        for order in ["aim", "turn the mirror", "hold it 5 minutes", "ask Hedda to hold noon"] {
+          is_asked = order.starts_with("ask")
+          var game = if is_asked { copy at_peace } else { Game() }
+          line = "{order} {words} {name}"
+          if meant is none {
+            game.expect_refusal(line, snow)
+            continue
+          }
+
+          _ = game.respond(line)
+          lit = if is_asked { game.world.rota.at(:noon)?.spot } else { game.world.patch() }
+          expect (line, lit?.place) == (line, meant)
+        }
+      }
+    }
+  }
+}
+
+test "what's aimed at is never taken for a reflector" {
+  var game = Game()
+  for person in Person.all {
+    for order in ["aim at", "aim the mirror at", "aim noon behind", "point it east of"] {
+      game.expect_refusal("{order} {person.label}", dials)
+    }
+
+    expect game.play("aim at {person.label}'s sill").contains("a stone sill")
+  }
+
+  expect game.play("aim at the jam jar").contains("a low wall")
+}
+
+test "in the village, aiming east of a place is still about the cranks" {
+  var game = game_after("{earn_milk_pan}; go bench; set pan west")
+  game.expect_refusal(
+    "aim {each("at", "behind", "east of")} the pump",
+    "The cranks are up on the ridge.",
+  )
+}
