@@ -24,6 +24,8 @@
   to 15:00. They reach the five places of the square. Every day's weather is the same.
 - A mirror stays as it's left, so it does the same the next day. Aiming or holding it partway through
   its hours therefore changes where it begins tomorrow. A neighbour's turn doesn't.
+- In AIM, HOLD and ASK, "behind" or "west of" a place of the square is the next place west, and
+  "east of" is the next place east. Past either end there's only snow. A person can't be aimed at.
 - The dough needs 20 minutes of sun and the pump 50, each within one day. Sun that wasn't enough is
   lost at midnight. Everything else saves its sun up.
 - Thanks for a favour come when you next talk to that person, anywhere. A confidence ripens while its

@@ -1,5 +1,5 @@
 // Turns a typed line into a command. The first word that's a verb says what to do, and the names in
-// the line say to what, in any order.
+// the line say to what, in any order. Words such as "behind" say how a name is meant.
 import ./hours { Time }
 import ./mirrors { Mirror, Spot }
 import ./people { Person }
@@ -49,6 +49,8 @@ pub fn Pick.fits(self, reflector: Reflector) -> Bool {
 pub data Refusal { reason: Text }
 
 pub fn refusal(reason: Str) -> Refusal { Refusal { reason } }
+
+pub const only_snow = "There's only snow that way."
 
 type Verb =
   | look
@@ -140,6 +142,21 @@ table material_named(word: Str) -> Material? {
   else                              => none
 }
 
+// How a line speaks of the name that comes next.
+type Relation = west_of | east_of | other
+
+table relation_named(previous: Str, word: Str) -> Relation? {
+  _             | "behind" => :west_of
+  "west" or "w" | "of"     => :west_of
+  "east" or "e" | "of"     => :east_of
+  _             | "at" or "on" or "in" or "from" or "off" or "for" or "until" or "till" => :other
+  _             | "to" or "toward" or "towards" or "onto" or "facing" or "by" or "near" or "of" => :other
+  _             | _        => none
+}
+
+// A place that a line names.
+data Mention { place: Place, relation: Relation }
+
 // A line's words, in lower case and without punctuation. A possessive goes too, or
 // its S would mean south.
 type Words { all: List<Text> }
@@ -165,6 +182,36 @@ fn Words.named<T: Copy>(self, meaning: fn(Str) -> T?) -> T? {
 }
 
 fn Words.has_any(self, words: [Str]) -> Bool { @all.any(word => words.has(word)) }
+
+// There's an empty word before the first and after the last.
+fn Words.word(self, at: Int) -> Str { @all.get(at) else "" }
+
+fn Words.relation_at(self, at: Int) -> Relation? { relation_named(@word(at - 1), @word(at)) }
+
+fn Words.mentions(self) -> List<Mention> {
+  var found = List<Mention>(), relation = Relation.other
+  for at, word in @all {
+    relation = @relation_at(at) else relation
+    place = place_named(word) else continue
+    found.push(Mention { place, relation })
+    relation = :other
+  }
+
+  found
+}
+
+// The reflectors that the line names. "At Berta" and "the jam jar" aren't among them.
+fn Words.reflectors(self) -> List<Reflector> {
+  var found = List<Reflector>()
+  for at, word in @all {
+    reflector = reflector_named(word) else continue
+    next = @word(at + 1)
+    is_spelled_out = material_named(next) is not none or reflector_named(next) is not none
+    if is_spelled_out or (@relation_at(at - 1) is none and next != "jar") { found.push(reflector) }
+  }
+
+  found
+}
 
 fn Words.journey(self) -> Command? {
   if @named(place_named) is some(place) { return :go(place) }
@@ -196,15 +243,27 @@ fn Words.wait(self) -> Wait {
   fail refusal("You can wait from a minute to a day. Try WAIT 20.")
 }
 
+// Where the light is wanted.
+fn Mention.spot(self) -> Spot {
+  named = Spot.at(@place) else fail refusal("The ridge mirrors can only reach the square.")
+  shift = match @relation {
+    :west_of => -1
+    :east_of => 1
+    else => 0
+  }
+
+  Spot.all.get(Int(named) + shift) else fail refusal(only_snow)
+}
+
 fn Words.spot(self) -> Spot {
-  place = @named(place_named)
+  mention = @mentions().first()
     else fail refusal("Where? The dials are marked SILL, PUMP, BENCH, WALL and STEPS.")
 
-  Spot.at(place) else fail refusal("The ridge mirrors can only reach the square.")
+  mention.spot()
 }
 
 fn Words.pick(self) -> Pick {
-  if @named(reflector_named) is some(reflector) { return :just(reflector) }
+  if @reflectors().first() is some(reflector) { return :just(reflector) }
   :made_of(@named(material_named) else return :whichever)
 }
 
@@ -218,18 +277,21 @@ fn Words.set(self, you: Place) -> Command {
 
 // "Turn the mirror east" means one thing on the ridge, and another in the village.
 fn Words.is_about_cranks(self, you: Place) -> Bool {
-  if @named(reflector_named) is not none or @named(material_named) is some(:copper) { return false }
+  if not @reflectors().is_empty() or @named(material_named) is some(:copper) { return false }
+  has_facing = @named(direction_named) is not none
+    and not @mentions().any(mention => mention.relation is :west_of | :east_of)
   you is :ridge
     or @named(mirror_named) is not none
     or @has_any(["crank"])
-    or (@pick() is :whichever and @named(direction_named) is none)
+    or (@named(reflector_named) is none and @named(material_named) is none and not has_facing)
 }
 
 fn Words.aim(self) -> Command {
   mirror = @named(mirror_named)
-  match (@named(place_named), @named(direction_named)) {
-    (none, some(:east)) => :nudge(mirror, :east)
-    (none, some(:west)) => :nudge(mirror, :west)
+  has_target = @named(place_named) is not none or @named(person_named) is not none
+  match @named(direction_named) {
+    some(:east) if not has_target => :nudge(mirror, :east)
+    some(:west) if not has_target => :nudge(mirror, :west)
     else => :aim(mirror, @spot())
   }
 }
@@ -245,10 +307,10 @@ fn Words.request(self) -> Command? {
   person = try @named(person_named)
   if @has_any(["stop", "rest"]) { return :release(person) }
   if not @has_any(["hold", "keep", "crank", "cranks", "turn", "aim", "help"]) { return none }
-  spot = @named(word => Spot.at(try place_named(word)))
+  mention = @mentions().first_where(each => Spot.at(each.place) is not none)
     else fail refusal("Hold it where? Try ASK {person.name.upper_ascii()} TO HOLD THE BENCH.")
 
-  :ask(person, @named(mirror_named), spot)
+  :ask(person, @named(mirror_named), mention.spot())
 }
 
 fn Words.look(self) -> Command {

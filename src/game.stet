@@ -248,7 +248,7 @@ fn Game.nudge(edit self, mirror: Mirror, way: Nudge) -> Reply {
     :west => min(position - 1, Spot.all.size - 1)
   }
 
-  @aim(mirror, Spot.all.get(target) else fail refusal("There's only snow that way."))
+  @aim(mirror, Spot.all.get(target) else fail refusal(commands.only_snow))
 }
 
 fn Game.hold(edit self, named: Spot?, wait: Wait) -> Reply {
