@@ -537,3 +537,19 @@ test "in the village, aiming east of a place is still about the cranks" {
     "The cranks are up on the ridge.",
   )
 }
+
+const bad_length = "You can wait from a minute to a day. Try WAIT 20."
+const bad_time = "Until when? Try WAIT UNTIL 13:00."
+
+test "a wait lasts as long as the line says" {
+  var game = Game()
+  expect game.play("wait ten minutes").starts_with("It's 9:10.")
+  for line in ["wait 1.5 hours", "wait 1 day", "wait -5"] { game.expect_refusal(line, bad_length) }
+  expect game.play("wait two hours").starts_with("It's 11:10.")
+  expect game.play("wait until 11.30").starts_with("It's 11:30.")
+  expect game.play("hold for twenty-five minutes").contains("It's 11:55.")
+  expect game.play("wait until 1pm").starts_with("It's 13:00.")
+  expect game.play("wait until 8 pm").starts_with("It's 20:00.")
+  expect game.play("wait until 6 am").starts_with("It's 6:00.")
+  expect game.play("wait until eleven; look").starts_with("The Ridge, 11:00 on day 2")
+}
