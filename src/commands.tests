@@ -52,3 +52,117 @@ test at_pump {
   "i"                                      => :inventory
   "pick up the pan"                        => :pick_up
 }
+
+// What a line that follows WAIT or HOLD means, which is the same for both.
+fn wait_in(line: Str) -> Wait {
+  match on_ridge(line) {
+    :wait(wait) | :hold(_, wait) => wait
+    else => panic("it's neither WAIT nor HOLD")
+  }
+}
+
+const waiting_orders: List<Text> = ["wait", "stay here", "hold", "hold the light on the pump"]
+
+// The ways to write a number. Words only go up to sixty.
+fn spellings(number: Int) -> List<Text> {
+  small = """
+    one two three four five six seven eight nine ten eleven twelve thirteen fourteen fifteen
+    sixteen seventeen eighteen nineteen
+    """.words()
+    .list()
+
+  if not 1 <= number <= 60 { return ["{number}"] }
+  if number < 20 { return ["{number}", small[number - 1]] }
+  tens = ["twenty", "thirty", "forty", "fifty", "sixty"][number / 10 - 2]
+  if number % 10 == 0 { return ["{number}", tens] }
+  ["{number}", "{tens}-{small[number % 10 - 1]}", "{tens} {small[number % 10 - 1]}"]
+}
+
+test "every length is read as it's written, or refused if it's over a day" {
+  order = each(waiting_orders)
+  for count in 1..=1441 {
+    for number in spellings(count) {
+      for (unit, size) in [("", 1), (" minutes", 1), (" min.", 1), (" hours", 60), (" hrs", 60)] {
+        line = "{order} for {number}{unit}"
+        if count * size <= 1440 {
+          expect (line, wait_in(line)) == (line, :minutes(count * size))
+        } else {
+          expect wait_in(line) fails Refusal { .. }
+        }
+      }
+    }
+  }
+}
+
+test "every time of day is read as it's written" {
+  order = each(waiting_orders)
+  for time in 0..hours.whole_day by 15 {
+    hour = time / 60
+    minutes = (time % 60).zero_pad(2)
+    on_dial = if hour % 12 == 0 { 12 } else { hour % 12 }
+    half = if hour < 12 { "a" } else { "p" }
+    var written = List<Text>()
+    for clock in clock_spellings(on_dial, minutes) {
+      for mark in [" {half}m", "{half}m", " {half}.m.", "{half.upper_ascii()}.M."] {
+        written.push("{clock}{mark}")
+      }
+    }
+
+    if not 1 <= hour <= 7 { written.append(clock_spellings(hour, minutes)) }
+    if 13 <= hour <= 19 { written.append(clock_spellings(on_dial, minutes)) }
+    for text in written {
+      expect (text, wait_in("{order} until {text}")) == (text, :until(time))
+    }
+  }
+}
+
+fn clock_spellings(hour: Int, minutes: Str) -> List<Text> {
+  exact: List<Text> = ["{hour}:{minutes}", "{hour}.{minutes}"]
+  if minutes == "00" { exact + spellings(hour) } else { exact }
+}
+
+test "a length that isn't a whole number of minutes or hours is refused, and not guessed at" {
+  reason = "You can wait from a minute to a day. Try WAIT 20."
+  shapes = """
+    -N;- N;−N;minus N minutes;-N hours;N day;N days;N weeks;N seconds;N.5;N.5 hours;N,5 hours
+    N.25 hours;N/2 hours;N 1/2 hours;N½ hours;N and a half hours;N hours and a half
+    N hours 30;an hour and N minutes;N hundred minutes;sixty-N minutes;ninety-N
+    """
+
+  others = """
+    .5 hours;½ hour;a day;half a day;half a minute;an hour and a half;a quarter of an hour
+    zero minutes;ninety minutes
+    """
+
+  for order in waiting_orders {
+    for shape in "{shapes}\n{others}".split_in(ascii_set(";\n")) {
+      for number in ["1", "2", "one", "five"] {
+        line = "{order} {shape.replace("N", number)}"
+        answer = "{wait_in(line)}" catch e { e.reason }
+        expect (line, answer) == (line, reason)
+      }
+    }
+  }
+}
+
+test "a time that can't be read is refused, and not guessed at" {
+  for time in ["13 am", "0 pm", "11.5", "11.75", "11 30", "half past eleven", "ten to two", "-5"] {
+    answer = "{wait_in("wait until {time}")}" catch e { e.reason }
+    expect (time, answer) == (time, "Until when? Try WAIT UNTIL 13:00.")
+  }
+}
+
+test wait_in {
+  "wait an hour"             => :minutes(60)
+  "hold for half an hour"    => :minutes(30)
+  "wait a half-hour"         => :minutes(30)
+  "wait... 10."              => :minutes(10)
+  "wait - just 10-minutes"   => :minutes(10)
+  "wait a second"            => :a_while
+  "wait 11.30"               => :until(690)
+  "wait for 8 pm"            => :until(1200)
+  "wait until 13:00 pm"      => :until(780)
+  "wait until 12 noon"       => :until(720)
+  "hold until noon"          => :until(720)
+  "wait until 8, I am tired" => :until(480)
+}

@@ -539,7 +539,6 @@ test "in the village, aiming east of a place is still about the cranks" {
 }
 
 const bad_length = "You can wait from a minute to a day. Try WAIT 20."
-const bad_time = "Until when? Try WAIT UNTIL 13:00."
 
 test "a wait lasts as long as the line says" {
   var game = Game()
