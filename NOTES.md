@@ -5,6 +5,8 @@
   so there is never more than one patch, and a whole day's light can be aimed ahead. Should they
   shine together instead?
 - The brief doesn't mention saving, so the game touches no files and is played at one sitting.
+- "Wait a minute" has no number in it, so it's a plain WAIT, which can last half an hour. Should it
+  be five minutes?
 
 ## Rules that must always hold
 1. The light never jumps. It starts at the one patch in the square, goes on only by ways that I
@@ -20,6 +22,11 @@
 ## Other rules
 - A step or a remark takes five minutes, and the path takes thirty. Looking, aiming, asking a favour
   and moving a reflector take none.
+- In WAIT and HOLD, a length is one whole number of minutes or hours, up to a day, in digits or in
+  words from one to sixty. "An hour" and "half an hour" work too. Any other fraction, a minus sign,
+  days, or two numbers, as in "1 hour 30", are refused. A wait is rounded up to five minutes.
+- A time is 11, eleven, 11:30, 11.30 or noon. An am or pm after it is obeyed, and without one, 1 to 7
+  mean the afternoon. Anything else with a number in it, such as "half past eleven", is refused.
 - The morning mirror has the sun from 9:00, the noon one from 11:00, and the afternoon one from 13:00
   to 15:00. They reach the five places of the square. Every day's weather is the same.
 - A mirror stays as it's left, so it does the same the next day. Aiming or holding it partway through

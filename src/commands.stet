@@ -1,10 +1,10 @@
 // Turns a typed line into a command. The first word that's a verb says what to do, and the names in
 // the line say to what, in any order. Words such as "behind" say how a name is meant.
-import ./hours { Time }
 import ./mirrors { Mirror, Spot }
 import ./people { Person }
 import ./reflectors { Material, Reflector }
 import ./village { Direction, Place }
+import ./waits { Wait }
 
 pub type Command =
   | look
@@ -30,8 +30,6 @@ pub type Command =
   | help
   | quit
 
-pub type Minutes = Int where 1 <= it <= hours.whole_day
-pub type Wait = a_while | minutes(Minutes) | until(Time) | for_sun
 pub type Nudge = east | west
 
 // Which reflector the player means.
@@ -157,19 +155,42 @@ table relation_named(previous: Str, word: Str) -> Relation? {
 // A place that a line names.
 data Mention { place: Place, relation: Relation }
 
-// A line's words, in lower case and without punctuation. A possessive goes too, or
-// its S would mean south.
+// A line's words, in lower case and without punctuation, apart from a number's. A possessive goes
+// too, or its S would mean south.
 type Words { all: List<Text> }
 
 fn Words.new(line: Str) -> Words {
-  var cleaned = ""
-  plain = line.lower_ascii().replace("’", "'").replace("'s", "").replace("'", "")
-  for char in plain.chars {
-    is_punctuation = char is '.' | ',' | ';' | '!' | '?' | '"' | '-'
-    cleaned.push_char(if is_punctuation { ' ' } else { char })
+  plain = line.lower_ascii().replace("’", "'").replace("'s", "").replace("'", "").replace("−", "-")
+  words = unpunctuated(plain).words().map(word => "{word}")
+  var all = List<Text>()
+  for at, word in words {
+    is_dash = word == "-" and not (words.get(at + 1) is some(next) and waits.is_number(next))
+    if not is_dash { all.push(word) }
   }
 
-  Words { all: cleaned.words().map(word => "{word}") }
+  Words { all }
+}
+
+// Turns punctuation into spaces, unless it changes what a number means, as in "1.5", "-5" or "8
+// p.m."
+fn unpunctuated(text: Str) -> Text {
+  var cleaned = List<u8>()
+  for at, byte in text.bytes {
+    before = text.get(at - 1) else ' '
+    after = text.get(at + 1) else ' '
+    match byte {
+      '.' | ',' if after.is_digit() and (before.is_digit() or before == ' ') => cleaned.push(byte)
+      '.'
+        if before is 'a' | 'p'
+          and after == 'm'
+          and not (text.get(at + 2) else ' ').is_letter() => {}
+      '-' if before == ' ' or not after.is_letter() => cleaned.extend(" - ")
+      '.' | ',' | ';' | '!' | '?' | '"' | '-' => cleaned.push(' ')
+      else => cleaned.push(byte)
+    }
+  }
+
+  cleaned.into_text() else panic("only ASCII was changed")
 }
 
 // Returns the first thing that any of the words names.
@@ -225,22 +246,10 @@ fn Words.journey(self) -> Command? {
 fn Words.wait(self) -> Wait {
   if @has_any(["sun", "light", "patch"]) and not @has_any(["in"]) { return :for_sun }
   if @has_any(["until", "till"]) {
-    if @has_any(["noon"]) { return :until(12 * hours.hour) }
-    return :until(@named(hours.parse) else fail refusal("Until when? Try WAIT UNTIL 13:00."))
+    return :until(waits.time_in(@all) else fail refusal("Until when? Try WAIT UNTIL 13:00."))
   }
 
-  unit = if @has_any(["hour", "hours"]) { hours.hour } else { 1 }
-  number = @all.first_where(word => word[0].is_digit()) else {
-    if unit == 1 { return :a_while }
-    return :minutes(if @has_any(["half"]) { unit / 2 } else { unit })
-  }
-
-  if number.contains(":") and hours.parse(number) is some(time) { return :until(time) }
-  if number.to_int() is some(count) and 1 <= count <= hours.whole_day / unit {
-    return :minutes(count * unit)
-  }
-
-  fail refusal("You can wait from a minute to a day. Try WAIT 20.")
+  waits.span_in(@all) else fail refusal("You can wait from a minute to a day. Try WAIT 20.")
 }
 
 // Where the light is wanted.

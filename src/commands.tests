@@ -1,3 +1,5 @@
+import ./hours
+
 fn on_ridge(line: Str) -> Command { parse(line, :ridge) }
 
 test on_ridge {

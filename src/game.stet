@@ -1,5 +1,5 @@
 // The player's side of things: carries out each command, and says what came of it.
-import ./commands { Command, Nudge, Pick, Wait, refusal }
+import ./commands { Command, Nudge, Pick, refusal }
 import ./hints
 import ./hours
 import ./mirrors { Mirror, Spot }
@@ -14,6 +14,7 @@ import ./sight
 import ./story { Scene }
 import ./view
 import ./village { Direction, Place }
+import ./waits { Wait }
 import ./world { World }
 
 const prologue = """

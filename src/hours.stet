@@ -20,13 +20,29 @@ pub fn until(now: Time, time: Time) -> Int {
 
 pub fn shown(time: Time) -> Text { "{time / hour}:{(time % hour).zero_pad(2)}" }
 
-// Reads "9" or "13:30". Nobody has plans for the small hours, so 1 to 7 mean the afternoon.
+// Splits "8pm" into "8" and "pm". The second part is empty if the word has neither ending.
+pub fn cut_am_or_pm(word: Str) -> (Str, Str) {
+  stem = word.strip_suffix("am") else word.strip_suffix("pm") else word
+  (stem, word[stem.size..])
+}
+
+// Reads "9", "13:30", "11.30" or "6am". Nobody has plans for the small hours, so a bare 1 to 7
+// means the afternoon.
 pub fn parse(word: Str) -> Time? {
-  (hours_text, minutes_text) = word.cut(':')
-  hours = try hours_text.parse_digits(10)
+  (clock, mark) = cut_am_or_pm(word)
+  (hours_text, minutes_text) = clock.cut(if clock.has('.') { '.' } else { ':' })
+  if clock.has('.') and minutes_text?.size != 2 { return none }  // 11.5 is a fraction.
+  written = try hours_text.parse_digits(10)
   minutes = try (minutes_text else "0").parse_digits(10)
-  if hours >= 24 or minutes >= 60 { return none }
-  Time((Int(hours) + if 1 <= hours <= 7 { 12 } else { 0 }) * hour + Int(minutes))
+  if minutes >= 60 { return none }
+  hours = match (mark, written) {
+    ("am", 12) => 0
+    ("", 1..=7) | ("pm", 1..=11) => written + 12
+    ("", 0..=23) | ("am", 0..=11) | ("pm", 12..=23) => written
+    else => return none
+  }
+
+  Time(hours * hour + minutes)
 }
 
 test parse {
