@@ -552,3 +552,14 @@ test "a wait lasts as long as the line says" {
   expect game.play("wait until 6 am").starts_with("It's 6:00.")
   expect game.play("wait until eleven; look").starts_with("The Ridge, 11:00 on day 2")
 }
+
+const not_there = "You aren't there."
+
+test "waiting for the dough doesn't take you off the ridge, but sitting on the bench does" {
+  var game = Game()
+  expect game.play("aim at sill; wait for the dough to rise").starts_with("It's 9:30.")
+  expect game.play("watch the bench").starts_with("It's 10:00.")
+  game.expect_refusal("wait at the pump", not_there)
+  expect game.play("look").starts_with("The Ridge, 10:00")
+  expect game.play("sit on the bench").starts_with("The Bench, 10:30")
+}
