@@ -330,7 +330,13 @@ fn Words.look(self) -> Command {
   :look
 }
 
+pub fn first_word(line: Str) -> Text { Words(line).word(0) }
+
 pub fn parse(line: Str, you: Place) -> Command {
+  claim if succeeds and first_word(line) is "wait" | "watch" | "listen" | "stay" {
+    result is :wait(_)
+  }
+
   words = Words(line)
   if words.all == ["i"] { return :inventory }
   verb = words.named(verb_named) else {

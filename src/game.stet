@@ -75,6 +75,9 @@ pub fn Game.is_over(self) -> Bool { @has_quit or @world.story.is_told(:ending) }
 pub fn Game.opening(self) -> Text { "{prologue}\n\n{view.look(@world, @you)}" }
 
 pub fn Game.respond(edit self, line: Str) -> Text {
+  // Waiting never moves the player.
+  claim if commands.first_word(line) is "wait" | "watch" | "listen" | "stay" { @you == old @you }
+
   reply = @perform(commands.parse(line, @you)) catch e { return e.reason }
   reply.join("\n\n")
 }
@@ -92,6 +95,7 @@ fn Game.perform(edit self, command: Command) -> Reply {
   claim if fails { identical(self, old self) }
 
   claim @may_follow(old self)
+  claim if command is :wait(_) { @you == old @you }
 
   match command {
     :look => [view.look(@world, @you)]

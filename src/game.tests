@@ -563,3 +563,59 @@ test "waiting for the dough doesn't take you off the ridge, but sitting on the b
   expect game.play("look").starts_with("The Ridge, 10:00")
   expect game.play("sit on the bench").starts_with("The Bench, 10:30")
 }
+
+type WaitingWord = wait | watch | listen | stay | z
+
+test "waiting never moves you, whatever else the line says" (
+  you: Place,
+  verb: WaitingWord,
+  rest: List<(Place, u8)>,
+) {
+  links = ["at", "on", "in", "for", "to", "until", "sit on", "go to", "north", "down", "10", ""]
+  words = rest.map(((place, link)) => "{links[Int(link) % links.size]} {place.label}")
+  var game = Game { ..Game(), you }
+  _ = game.respond("{verb} {words.join(" ")}")
+  expect game.you == you
+}
+
+test "a wait is refused at, on or in another place, and otherwise the place makes no difference" {
+  start = Game { ..Game(), you: each(Place.all) }
+  for place in Place.all {
+    for link in ["at", "on", "in", "for", "by", ""] {
+      for (verb, how_long) in [("watch", ""), ("stay", "10"), ("wait", "for sun")] {
+        var game = copy start, plain = copy start
+        line = "{verb} {link} {place.label} {how_long}"
+        if link is "at" | "on" | "in" and place != start.you {
+          game.expect_refusal(line, not_there)
+        } else {
+          expect (line, game.respond(line)) == (line, plain.respond("{verb} {how_long}"))
+          expect game == plain
+        }
+      }
+    }
+  }
+}
+
+test "at, on and in go with the place that follows them" {
+  var game = game_after("go pump")
+  for line in [
+    "wait at the sunny bench",
+    "wait at the pump, or on the wall",
+    "sit and wait on the bench",
+  ] {
+    game.expect_refusal(line, not_there)
+  }
+
+  for line in [
+    "wait in the sun for the dough",
+    "wait in silence while the dough rises",
+    "wait in the square",
+    "wait in the village",
+    "sit and watch the bench",
+    "sit until the dough rises",
+  ] {
+    expect (line, game.respond(line)[..4]) == (line, "It's")
+  }
+
+  expect reply_to("wait in the {each("square", "village")}") == not_there
+}
