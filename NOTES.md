@@ -18,6 +18,7 @@
    puts the ending out of reach.
 6. The story ends only when the sun really is on the keeper's bed, and I'm there to see it.
 7. A line that the game refuses costs me no time and changes nothing.
+8. Waiting never moves me.
 
 ## Other rules
 - A step or a remark takes five minutes, and the path takes thirty. Looking, aiming, asking a favour
@@ -27,6 +28,9 @@
   days, or two numbers, as in "1 hour 30", are refused. A wait is rounded up to five minutes.
 - A time is 11, eleven, 11:30, 11.30 or noon. An am or pm after it is obeyed, and without one, 1 to 7
   mean the afternoon. Anything else with a number in it, such as "half past eleven", is refused.
+- WAIT, WATCH, LISTEN and STAY are refused at, on or in a place where I'm not, and otherwise ignore
+  places. All five places of the square are "in the square", and all but the mountain is "in the
+  village". SIT walks to the place that it names, unless that's what is watched or waited for.
 - The morning mirror has the sun from 9:00, the noon one from 11:00, and the afternoon one from 13:00
   to 15:00. They reach the five places of the square. Every day's weather is the same.
 - A mirror stays as it's left, so it does the same the next day. Aiming or holding it partway through

@@ -55,6 +55,7 @@ type Verb =
   | go
   | follow
   | wait
+  | sit
   | sleep
   | aim
   | hold
@@ -70,7 +71,8 @@ type Verb =
 table verb_named(word: Str) -> Verb? {
   "look" or "l" or "examine" or "x" or "inspect" => :look
   "go" or "walk" or "climb" or "visit" or "enter" => :go
-  "wait" or "z" or "sit" or "listen" or "watch" or "stay" => :wait
+  "wait" or "z" or "listen" or "watch" or "stay" => :wait
+  "sit"                                 => :sit
   "sleep"                               => :sleep
   "aim" or "crank" or "turn" or "point" or "set" or "put" or "place" or "stand" or "face" => :aim
   "hold" or "keep"                      => :hold
@@ -141,19 +143,34 @@ table material_named(word: Str) -> Material? {
 }
 
 // How a line speaks of the name that comes next.
-type Relation = west_of | east_of | other
+type Relation = at | on | within | awaited | west_of | east_of | other
 
 table relation_named(previous: Str, word: Str) -> Relation? {
-  _             | "behind" => :west_of
-  "west" or "w" | "of"     => :west_of
-  "east" or "e" | "of"     => :east_of
-  _             | "at" or "on" or "in" or "from" or "off" or "for" or "until" or "till" => :other
+  _             | "behind"                   => :west_of
+  "west" or "w" | "of"                       => :west_of
+  "east" or "e" | "of"                       => :east_of
+  _             | "at"                       => :at
+  _             | "on"                       => :on
+  _             | "in"                       => :within
+  _             | "for" or "until" or "till" => :awaited
+  _             | "from" or "off"            => :other
   _             | "to" or "toward" or "towards" or "onto" or "facing" or "by" or "near" or "of" => :other
-  _             | _        => none
+  _             | _                          => none
 }
 
 // A place that a line names.
-data Mention { place: Place, relation: Relation }
+data Mention { word: Text, place: Place, relation: Relation }
+
+// The square and the village mean the bench as somewhere to go, but there's more to them than that.
+fn Mention.includes(self, you: Place) -> Bool {
+  match @word {
+    "square" => you.zone is :square
+    "village" => you.zone is not :mountain
+    else => @place == you
+  }
+}
+
+const not_there = "You aren't there."
 
 // A line's words, in lower case and without punctuation, apart from a number's. A possessive goes
 // too, or its S would mean south.
@@ -195,7 +212,9 @@ fn unpunctuated(text: Str) -> Text {
 
 // Returns the first thing that any of the words names.
 fn Words.named<T: Copy>(self, meaning: fn(Str) -> T?) -> T? {
-  for word in @all {
+  for at, word in @all {
+    invariant at == 0 or meaning(@all[0]) is none
+
     if meaning(word) is some(found) { return found }
   }
 
@@ -212,9 +231,11 @@ fn Words.relation_at(self, at: Int) -> Relation? { relation_named(@word(at - 1),
 fn Words.mentions(self) -> List<Mention> {
   var found = List<Mention>(), relation = Relation.other
   for at, word in @all {
-    relation = @relation_at(at) else relation
+    // In "wait in silence while the dough rises", the "in" has been used up.
+    is_stale = word == "the" and @relation_at(at - 1) is none and relation is :at | :on | :within
+    relation = if is_stale { :other } else { @relation_at(at) else relation }
     place = place_named(word) else continue
-    found.push(Mention { place, relation })
+    found.push(Mention { word, place, relation })
     relation = :other
   }
 
@@ -243,13 +264,34 @@ fn Words.journey(self) -> Command? {
   none
 }
 
-fn Words.wait(self) -> Wait {
-  if @has_any(["sun", "light", "patch"]) and not @has_any(["in"]) { return :for_sun }
+// Whether the line says "in" of something that isn't a place, as "sit in the sun" does.
+fn Words.is_basking(self) -> Bool {
+  @all.count(word => word == "in") > @mentions().count(mention => mention.relation is :within)
+}
+
+fn Words.how_long(self) -> Wait {
+  if @has_any(["sun", "light", "patch"]) and not @is_basking() { return :for_sun }
   if @has_any(["until", "till"]) {
     return :until(waits.time_in(@all) else fail refusal("Until when? Try WAIT UNTIL 13:00."))
   }
 
   waits.span_in(@all) else fail refusal("You can wait from a minute to a day. Try WAIT 20.")
+}
+
+fn Words.wait(self, you: Place) -> Command {
+  if @mentions()
+      .any(mention => mention.relation is :at | :on | :within and not mention.includes(you)) {
+    fail refusal(not_there)
+  }
+
+  :wait(@how_long())
+}
+
+// Sitting somewhere else walks there, but not in "sit and watch the bench", which is waiting.
+fn Words.sit(self, you: Place) -> Command {
+  end = @all.find_where(word => verb_named(word) is some(:wait)) else @all.size
+  seat = Words { all: @all[..end] }.mentions().first_where(each => each.relation is not :awaited)
+  if seat?.place is some(place) and place != you { :go(place) } else { @wait(you) }
 }
 
 // Where the light is wanted.
@@ -308,7 +350,7 @@ fn Words.aim(self) -> Command {
 // In "hold the light", the light is what's held and not what's waited for.
 fn Words.hold(self) -> Command {
   spot = if @named(place_named) is none { none } else { some(@spot()) }
-  :hold(spot, Words { all: @all.filter(word => word is not "sun" | "light" | "patch") }.wait())
+  :hold(spot, Words { all: @all.filter(word => word is not "sun" | "light" | "patch") }.how_long())
 }
 
 // Reads "ask Hedda to hold the pump" or "tell Hedda to stop". It's none for any other talk.
@@ -346,8 +388,8 @@ pub fn parse(line: Str, you: Place) -> Command {
   match verb {
     :look => words.look()
     :go => words.journey() else fail refusal("Go where? Name a place or a direction.")
-    :wait if words.named(place_named) is some(place) and place != you => :go(place)
-    :wait => :wait(words.wait())
+    :wait => words.wait(you)
+    :sit => words.sit(you)
     :sleep => :sleep
     :aim => if words.is_about_cranks(you) { words.aim() } else { words.set(you) }
     :hold => words.request() else words.hold()

@@ -582,7 +582,12 @@ test "a wait is refused at, on or in another place, and otherwise the place make
   start = Game { ..Game(), you: each(Place.all) }
   for place in Place.all {
     for link in ["at", "on", "in", "for", "by", ""] {
-      for (verb, how_long) in [("watch", ""), ("stay", "10"), ("wait", "for sun")] {
+      for (verb, how_long) in [
+        ("watch", ""),
+        ("stay", "10"),
+        ("wait", "for sun"),
+        ("wait", "in the sun"),
+      ] {
         var game = copy start, plain = copy start
         line = "{verb} {link} {place.label} {how_long}"
         if link is "at" | "on" | "in" and place != start.you {
@@ -612,10 +617,10 @@ test "at, on and in go with the place that follows them" {
     "wait in the square",
     "wait in the village",
     "sit and watch the bench",
-    "sit until the dough rises",
   ] {
     expect (line, game.respond(line)[..4]) == (line, "It's")
   }
 
+  game.expect_refusal("sit until the dough rises", "Until when? Try WAIT UNTIL 13:00.")
   expect reply_to("wait in the {each("square", "village")}") == not_there
 }
