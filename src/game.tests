@@ -624,3 +624,12 @@ test "at, on and in go with the place that follows them" {
   game.expect_refusal("sit until the dough rises", "Until when? Try WAIT UNTIL 13:00.")
   expect reply_to("wait in the {each("square", "village")}") == not_there
 }
+
+test "holding the noon mirror at nine leaves the morning mirror alone" {
+  var game = Game()
+  game.expect_refusal("hold the noon mirror on the pump", "The noon mirror doesn't have the sun.")
+  expect game.play("mirrors").contains("9:00-11:00  bench 9:00, wall 9:30, steps 10:00\n")
+  expect game.play("hold the morning mirror behind the bench 10")
+    .contains("It's 9:10. The morning mirror lights one patch of the dark: a pump")
+  expect game.play("hold until noon").contains("It's 11:00.")
+}
