@@ -633,3 +633,70 @@ test "holding the noon mirror at nine leaves the morning mirror alone" {
     .contains("It's 9:10. The morning mirror lights one patch of the dark: a pump")
   expect game.play("hold until noon").contains("It's 11:00.")
 }
+
+const mirror_names: List<(Text, Mirror)> = [
+  ("morning", :morning),
+  ("first", :morning),
+  ("noon", :noon),
+  ("midday", :noon),
+  ("second", :noon),
+  ("afternoon", :afternoon),
+  ("third", :afternoon),
+]
+
+test "no command turns a mirror other than the one that's named, at any hour" {
+  start = game_after("wait until {each("8:30", "9:20", "10:55", "11", "12:55", "13", "15")}")
+  for (name, named) in mirror_names {
+    for shape in [
+      "hold M",
+      "hold the pump M",
+      "hold the M mirror on the pump",
+      "keep M on the steps until noon",
+      "hold until 2 with the M mirror",
+      "aim M at the sill",
+      "first aim the M mirror at the wall",
+      "aim at the middle of the square with the M crank",
+      "turn the M mirror west",
+    ] {
+      var game = copy start
+      line = shape.replace("M", name)
+      _ = game.respond(line)
+      for other in Mirror.all.filter(mirror => mirror != named) {
+        expect (line, view.schedule(game.world, other)) == (line, view.schedule(start.world, other))
+      }
+    }
+  }
+}
+
+test "a named mirror is held just as an unnamed one is, if it has the sun" {
+  start = game_after("wait until {each("9:20", "11", "13", "15")}")
+  for (name, named) in mirror_names {
+    for how_long in ["", "for an hour", "until 11:30", "until noon", "until 2 in the afternoon"] {
+      for mirror in [name, "the {name} mirror", "the {name} one"] {
+        var game = copy start, plain = copy start
+        line = "hold {mirror} on the pump {how_long}"
+        if mirrors.in_sun(start.world.now) is some(sunny) and sunny != named {
+          game.expect_refusal(line, "The {name} mirror doesn't have the sun.")
+        } else {
+          expect (line, game.respond(line)) == (line, plain.respond("hold the pump {how_long}"))
+        }
+      }
+    }
+  }
+}
+
+test "a time isn't the name of a mirror" {
+  expect reply_to("hold {each("for a second", "until 1 in the afternoon")}").starts_with("You keep")
+  expect reply_to("aim at the pump until noon").starts_with("You lean on the crank.")
+  expect reply_to("{make_peace}; ask Hedda to hold the pump until noon").contains("morning mirror")
+}
+
+test "naming something that was lent turns no crank" {
+  for name in ["the oak mirror", "the wardrobe mirror", "Hedda's mirror", "the pan"] {
+    for line in ["hold {name} on the pump", "aim {name} at the pump", "turn {name} west"] {
+      var game = Game()
+      _ = game.respond(line)
+      expect (line, game == Game()) == (line, true)
+    }
+  }
+}
