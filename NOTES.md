@@ -19,6 +19,7 @@
 6. The story ends only when the sun really is on the keeper's bed, and I'm there to see it.
 7. A line that the game refuses costs me no time and changes nothing.
 8. Waiting never moves me.
+9. No command turns a mirror other than the one that I named.
 
 ## Other rules
 - A step or a remark takes five minutes, and the path takes thirty. Looking, aiming, asking a favour
@@ -35,6 +36,8 @@
   to 15:00. They reach the five places of the square. Every day's weather is the same.
 - A mirror stays as it's left, so it does the same the next day. Aiming or holding it partway through
   its hours therefore changes where it begins tomorrow. A neighbour's turn doesn't.
+- HOLD works the mirror that has the sun. Naming another is refused, by the name that I gave, and so
+  is naming something that was lent. In any command, "until noon" is a time and not a mirror.
 - In AIM, HOLD and ASK, "behind" or "west of" a place of the square is the next place west, and
   "east of" is the next place east. Past either end there's only snow. A person can't be aimed at.
 - The dough needs 20 minutes of sun and the pump 50, each within one day. Sun that wasn't enough is

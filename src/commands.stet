@@ -17,7 +17,7 @@ pub type Command =
   | sleep
   | aim(Mirror?, Spot)
   | nudge(Mirror?, Nudge)
-  | hold(Spot?, Wait)
+  | hold(NamedMirror?, Spot?, Wait)
   | timetable
   | talk(Person?)
   | ask(Person, Mirror?, Spot)
@@ -31,6 +31,9 @@ pub type Command =
   | quit
 
 pub type Nudge = east | west
+
+// A mirror on the ridge, and what the player called it.
+pub data NamedMirror { mirror: Mirror, name: Text }
 
 // Which reflector the player means.
 pub type Pick = whichever | made_of(Material) | just(Reflector)
@@ -255,6 +258,37 @@ fn Words.reflectors(self) -> List<Reflector> {
   found
 }
 
+// Whether the line is about something that was lent. A plain "mirror" might be either kind.
+fn Words.names_a_loan(self) -> Bool {
+  not @reflectors().is_empty() or @named(material_named) is some(:copper) or @has_any(["wardrobe"])
+}
+
+// Finds the word that names a ridge mirror. Those words have other meanings too, so "the noon
+// mirror" outranks a bare "first", and "until noon" and "a second" don't count.
+fn Words.find_mirror(self) -> Int? {
+  var bare: Int? = none, is_time = false
+  for at, word in @all {
+    if word is "until" | "till" { is_time = true }
+    if mirror_named(word) is none { continue }
+    if @word(at + 1) is "mirror" | "crank" | "one" { return at }
+    if bare is none and not is_time and @word(at - 1) != "a" { bare = at }
+  }
+
+  bare
+}
+
+fn Words.mirror(self) -> NamedMirror? {
+  name = @all[try @find_mirror()]
+  NamedMirror { mirror: try mirror_named(name), name }
+}
+
+// Leaves out a mirror's name, so that "the noon one" is neither a time nor a length.
+fn Words.without_mirror(self) -> Words {
+  at = @find_mirror() else return self
+  size = if @word(at - 1) == "the" and @word(at + 1) == "one" { 2 } else { 1 }
+  Words { all: @all[..at] + @all[at + size..] }
+}
+
 fn Words.journey(self) -> Command? {
   if @named(place_named) is some(place) { return :go(place) }
   if @named(direction_named) is some(direction) { return :step(direction) }
@@ -328,7 +362,7 @@ fn Words.set(self, you: Place) -> Command {
 
 // "Turn the mirror east" means one thing on the ridge, and another in the village.
 fn Words.is_about_cranks(self, you: Place) -> Bool {
-  if not @reflectors().is_empty() or @named(material_named) is some(:copper) { return false }
+  if @names_a_loan() { return false }
   has_facing = @named(direction_named) is not none
     and not @mentions().any(mention => mention.relation is :west_of | :east_of)
   you is :ridge
@@ -338,7 +372,7 @@ fn Words.is_about_cranks(self, you: Place) -> Bool {
 }
 
 fn Words.aim(self) -> Command {
-  mirror = @named(mirror_named)
+  mirror = @mirror()?.mirror
   has_target = @named(place_named) is not none or @named(person_named) is not none
   match @named(direction_named) {
     some(:east) if not has_target => :nudge(mirror, :east)
@@ -348,9 +382,11 @@ fn Words.aim(self) -> Command {
 }
 
 // In "hold the light", the light is what's held and not what's waited for.
-fn Words.hold(self) -> Command {
+fn Words.hold(self, you: Place) -> Command {
+  if you is :ridge and @names_a_loan() { fail refusal("That has no crank.") }
   spot = if @named(place_named) is none { none } else { some(@spot()) }
-  :hold(spot, Words { all: @all.filter(word => word is not "sun" | "light" | "patch") }.how_long())
+  rest = @without_mirror().all.filter(word => word is not "sun" | "light" | "patch")
+  :hold(@mirror(), spot, Words { all: rest }.how_long())
 }
 
 // Reads "ask Hedda to hold the pump" or "tell Hedda to stop". It's none for any other talk.
@@ -361,7 +397,7 @@ fn Words.request(self) -> Command? {
   mention = @mentions().first_where(each => Spot.at(each.place) is not none)
     else fail refusal("Hold it where? Try ASK {person.name.upper_ascii()} TO HOLD THE BENCH.")
 
-  :ask(person, @named(mirror_named), mention.spot())
+  :ask(person, @mirror()?.mirror, mention.spot())
 }
 
 fn Words.look(self) -> Command {
@@ -392,7 +428,7 @@ pub fn parse(line: Str, you: Place) -> Command {
     :sit => words.sit(you)
     :sleep => :sleep
     :aim => if words.is_about_cranks(you) { words.aim() } else { words.set(you) }
-    :hold => words.request() else words.hold()
+    :hold => words.request() else words.hold(you)
     :timetable => :timetable
     :talk => words.request() else :talk(words.named(person_named))
     :pick_up => :pick_up

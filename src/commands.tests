@@ -21,8 +21,8 @@ test on_ridge {
   "aim at the pump"         => :aim(none, :pump)
   "aim noon mirror at sill" => :aim(some(:noon), :sill)
   "turn the crank west"     => :nudge(none, :west)
-  "hold the light an hour"  => :hold(none, :minutes(60))
-  "hold it on the pump"     => :hold(some(:pump), :a_while)
+  "hold the light an hour"  => :hold(none, none, :minutes(60))
+  "hold it on the pump"     => :hold(none, some(:pump), :a_while)
   "I want to go south"      => :step(:south)
   "look at the mirrors"     => :timetable
 }
@@ -58,7 +58,7 @@ test at_pump {
 // What a line that follows WAIT or HOLD means, which is the same for both.
 fn wait_in(line: Str) -> Wait {
   match on_ridge(line) {
-    :wait(wait) | :hold(_, wait) => wait
+    :wait(wait) | :hold(_, _, wait) => wait
     else => panic("it's neither WAIT nor HOLD")
   }
 }

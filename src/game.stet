@@ -1,5 +1,5 @@
 // The player's side of things: carries out each command, and says what came of it.
-import ./commands { Command, Nudge, Pick, refusal }
+import ./commands { Command, NamedMirror, Nudge, Pick, refusal }
 import ./hints
 import ./hours
 import ./mirrors { Mirror, Spot }
@@ -97,6 +97,13 @@ fn Game.perform(edit self, command: Command) -> Reply {
   claim @may_follow(old self)
   claim if command is :wait(_) { @you == old @you }
 
+  // A command that names a mirror turns no other.
+  claim if command is :aim(some(mirror), _)
+      | :nudge(some(mirror), _)
+      | :hold(some(NamedMirror { mirror, .. }), _, _) {
+    @world.cranks.differs_only_in(mirror, old @world.cranks)
+  }
+
   match command {
     :look => [view.look(@world, @you)]
     :look_at_person(person) => [view.look_at_person(@world, @you, person)]
@@ -108,7 +115,7 @@ fn Game.perform(edit self, command: Command) -> Reply {
     :sleep => @sleep()
     :aim(mirror, spot) => @aim(mirror else mirrors.current(@world.now), spot)
     :nudge(mirror, way) => @nudge(mirror else mirrors.current(@world.now), way)
-    :hold(spot, wait) => @hold(spot, wait)
+    :hold(mirror, spot, wait) => @hold(mirror, spot, wait)
     :timetable => [view.timetable(@world)]
     :talk(person) => @talk(person)
     :set(pick, facing) => @set(pick, facing)
@@ -256,14 +263,21 @@ fn Game.nudge(edit self, mirror: Mirror, way: Nudge) -> Reply {
   @aim(mirror, Spot.all.get(target) else fail refusal(commands.only_snow))
 }
 
-fn Game.hold(edit self, named: Spot?, wait: Wait) -> Reply {
+fn Game.hold(edit self, named: NamedMirror?, wanted: Spot?, wait: Wait) -> Reply {
   claim if fails { identical(self, old self) }
   claim @world.story.has_only_ripened(old @world.story)
+  claim if named is some(given) {
+    @world.cranks.differs_only_in(given.mirror, old @world.cranks)
+  }
 
-  mirror = mirrors.current(@world.now)
+  mirror = named?.mirror else mirrors.current(@world.now)
   @reach_crank(mirror)
-  if not mirror.has_sun(@world.now) { fail refusal("There's no sun to hold.") }
-  spot = named else @world.patch() else fail refusal("There's no patch in the square to hold.")
+  if mirrors.in_sun(@world.now) is none { fail refusal("There's no sun to hold.") }
+  if named is some(given) and not mirror.has_sun(@world.now) {
+    fail refusal("The {given.name} mirror doesn't have the sun.")
+  }
+
+  spot = wanted else @world.patch() else fail refusal("There's no patch in the square to hold.")
   for _ in 0..@patience(wait) {
     @world.aim(mirror, spot)
     @world.tick()

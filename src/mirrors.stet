@@ -60,6 +60,13 @@ pub fn Cranks.spot(self, mirror: Mirror, time: Time) -> Spot? {
   Spot.all.get(@position(mirror, time))
 }
 
+// Every other mirror does just what it did before.
+pub spec fn Cranks.differs_only_in(self, mirror: Mirror, earlier: Cranks) -> Bool {
+  every other: Mirror, time: Time {
+    if other != mirror { @spot(other, time) == earlier.spot(other, time) }
+  }
+}
+
 // The time that an aim is for: now if the mirror has the sun, and otherwise when it next gets it.
 pub fn Mirror.aiming_time(self, now: Time) -> Time {
   if @has_sun(now) { now } else { @opens }
@@ -71,9 +78,7 @@ pub fn Cranks.aim(edit self, mirror: Mirror, spot: Spot, now: Time) {
     if 0 <= time - mirror.aiming_time(now) < 30 { @spot(mirror, time) == spot }
   }
 
-  claim every other: Mirror, time: Time {
-    if other != mirror { @spot(other, time) == (old self).spot(other, time) }
-  }
+  claim @differs_only_in(mirror, old self)
 
   @reaches_sill[Int(mirror)] = mirror.aiming_time(now) - dwell * Int(spot)
 }
