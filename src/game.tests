@@ -700,3 +700,17 @@ test "naming something that was lent turns no crank" {
     }
   }
 }
+
+const not_left_here = "That isn't something you've left here."
+
+test "a pan isn't stood in the wrong place, or taken by getting up" {
+  var game = game_after("{earn_milk_pan}; go to the bench")
+  game.expect_refusal("set the pan on the steps", not_there)
+  expect game.play("aim the pan at the wall").starts_with("You stand Berta's milk pan facing east.")
+  for line in ["get up", "take mirror", "take the jam pan"] {
+    game.expect_refusal(line, not_left_here)
+  }
+
+  expect game.play("inventory").ends_with("Berta's milk pan is at the bench, facing east.")
+  expect game.play("pick up the pan") == "You put Berta's milk pan back on the sledge."
+}
