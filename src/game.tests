@@ -714,3 +714,102 @@ test "a pan isn't stood in the wrong place, or taken by getting up" {
   expect game.play("inventory").ends_with("Berta's milk pan is at the bench, facing east.")
   expect game.play("pick up the pan") == "You put Berta's milk pan back on the sledge."
 }
+
+// At the pump, with all five reflectors on the sledge.
+fn game_with_everything() -> Game {
+  var game = game_after("{earn_enough}; go steps; set pan south")
+  game.bring_about(:grave, :steps)
+  _ = game.play("go steps; take; go pump")
+  expect game.world.sledge().size == Reflector.all.size
+  game
+}
+
+// What a player might call something, and the reflectors that it could mean.
+const things: List<(Text, List<Reflector>)> = [
+  ("the pan", [:milk_pan, :jam_pan, :glue_pan]),
+  ("the copper", [:milk_pan, :jam_pan, :glue_pan]),
+  ("mirror", [:oak_mirror, :vestry_mirror]),
+  ("the wardrobe mirror", [:oak_mirror, :vestry_mirror]),
+  ("Berta's pan", [:milk_pan]),
+  ("Berta's copper milk pan", [:milk_pan]),
+  ("the jam pan", [:jam_pan]),
+  ("Aksel's old pan", [:glue_pan]),
+  ("the oak", [:oak_mirror]),
+  ("Orm's mirror", [:vestry_mirror]),
+  ("Berta's mirror", []),
+  ("Hedda's pan", []),
+  ("Berta's jam pan", []),
+]
+
+test "a reflector is taken by a line that names it, its kind or nothing, and by no other" {
+  start = game_with_everything()
+  for standing in Reflector.all {
+    var before = copy start
+    _ = before.play("set {standing.label} south")
+    var taking: List<Text> = [
+      "take", "take it", "pick up", "pick it up", "get it", "take the reflector",
+    ]
+    var refused: List<Text> = [
+      "get up",
+      "get down",
+      "take a nap",
+      "take the jam jar",
+      "take the noon mirror",
+    ]
+    for person in Person.all { refused.push("take {person.label}'s hand") }
+    for (name, meant) in things {
+      lines: List<Text> = ["take {name}", "pick {name} up", "remove {name} from the pump"]
+      if meant.has(standing) { taking.append(lines) } else { refused.append(lines) }
+      refused.push("take {name} from the steps")
+      before.expect_refusal("take {name} on the steps", not_there)
+    }
+
+    for line in refused {
+      before.expect_refusal(line, not_left_here)
+      expect reply_to("down; {line}") == "You haven't left anything here."
+    }
+
+    for line in taking {
+      var game = copy before
+      _ = game.respond(line)
+      expect (line, game == start) == (line, true)
+    }
+  }
+}
+
+test "only a reflector that's named is stood" {
+  start = game_with_everything()
+  for (name, meant) in things {
+    var game = copy start
+    _ = game.respond("set {name} south, toward Orm")
+    stood = game.world.stands.at(:pump)?.reflector
+    expect (name, stood) == (name, meant.first())
+  }
+}
+
+test "a reflector is stood on or in a place only by someone who's there" {
+  start = game_after(earn_milk_pan)
+  link = each("on", "in")
+  for you in Place.all {
+    for place in Place.all {
+      var game = Game { ..start, you }, plain = Game { ..start, you }
+      line = "set the pan {link} {place.label} facing south"
+      if place == you {
+        expect game.respond(line) == plain.respond("set the pan south")
+      } else {
+        game.expect_refusal(line, not_there)
+      }
+    }
+  }
+}
+
+test "a reflector can still be aimed at or toward a place" {
+  line = each(
+    "aim pan at",
+    "set pan toward",
+    "set pan on the pump facing",
+    "put pan in the square toward",
+  )
+  expect reply_to("{earn_milk_pan}; go pump; {line} the sill")
+    .starts_with("You stand Berta's milk pan facing west.")
+}
