@@ -5,6 +5,8 @@
   so there is never more than one patch, and a whole day's light can be aimed ahead. Should they
   shine together instead?
 - The brief doesn't mention saving, so the game touches no files and is played at one sitting.
+- SET, where another reflector stands, still swaps the two and says so. I read rule 9 as allowing
+  that, since a place has room for only one. Should it be refused until the first is taken?
 - "Wait a minute" has no number in it, so it's a plain WAIT, which can last half an hour. Should it
   be five minutes?
 
@@ -19,7 +21,7 @@
 6. The story ends only when the sun really is on the keeper's bed, and I'm there to see it.
 7. A line that the game refuses costs me no time and changes nothing.
 8. Waiting never moves me.
-9. No command turns a mirror other than the one that I named.
+9. No command takes a reflector or turns a mirror other than the one that I named.
 
 ## Other rules
 - A step or a remark takes five minutes, and the path takes thirty. Looking, aiming, asking a favour
@@ -53,6 +55,9 @@
   patch drifts until they arrive.
 - Glass throws the light until something stops it, and copper throws it one place. A place has room
   for one reflector. None stands on the mountain or in the bedroom, and glass doesn't fit the kitchen.
+- TAKE needs the name or the kind of the reflector that stands here, or else no name at all: TAKE,
+  TAKE IT, PICK UP or PICK IT UP. A name that's at odds with itself, as "Berta's mirror" is, fits
+  nothing. Setting or taking a reflector on or in a place where I'm not is refused.
 - The workshop is locked until Aksel and Hedda make peace. Once Jorun has her pump back, her sheets
   stop the light in Wash Lane while she works there, but they don't stop people.
 - The bed can be reached from the pump with two mirrors and two pans, or from the steps with one

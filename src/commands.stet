@@ -23,7 +23,7 @@ pub type Command =
   | ask(Person, Mirror?, Spot)
   | release(Person)
   | set(Pick, Direction)
-  | pick_up
+  | pick_up(Pick)
   | inventory
   | map
   | hint
@@ -35,14 +35,15 @@ pub type Nudge = east | west
 // A mirror on the ridge, and what the player called it.
 pub data NamedMirror { mirror: Mirror, name: Text }
 
-// Which reflector the player means.
-pub type Pick = whichever | made_of(Material) | just(Reflector)
+// Which reflector the player means. `something_else` is what none of them answers to.
+pub type Pick = whichever | made_of(Material) | just(Reflector) | something_else
 
 pub fn Pick.fits(self, reflector: Reflector) -> Bool {
   match self {
     :whichever => true
     :made_of(material) => reflector.material == material
     :just(named) => reflector == named
+    :something_else => false
   }
 }
 
@@ -52,6 +53,7 @@ pub data Refusal { reason: Text }
 pub fn refusal(reason: Str) -> Refusal { Refusal { reason } }
 
 pub const only_snow = "There's only snow that way."
+const not_there = "You aren't there."
 
 type Verb =
   | look
@@ -146,7 +148,7 @@ table material_named(word: Str) -> Material? {
 }
 
 // How a line speaks of the name that comes next.
-type Relation = at | on | within | awaited | west_of | east_of | other
+type Relation = at | on | within | taken_from | awaited | west_of | east_of | other
 
 table relation_named(previous: Str, word: Str) -> Relation? {
   _             | "behind"                   => :west_of
@@ -156,7 +158,7 @@ table relation_named(previous: Str, word: Str) -> Relation? {
   _             | "on"                       => :on
   _             | "in"                       => :within
   _             | "for" or "until" or "till" => :awaited
-  _             | "from" or "off"            => :other
+  _             | "from" or "off"            => :taken_from
   _             | "to" or "toward" or "towards" or "onto" or "facing" or "by" or "near" or "of" => :other
   _             | _                          => none
 }
@@ -172,8 +174,6 @@ fn Mention.includes(self, you: Place) -> Bool {
     else => @place == you
   }
 }
-
-const not_there = "You aren't there."
 
 // A line's words, in lower case and without punctuation, apart from a number's. A possessive goes
 // too, or its S would mean south.
@@ -245,6 +245,11 @@ fn Words.mentions(self) -> List<Mention> {
   found
 }
 
+// Whether the line speaks in one of these ways of a place where the player isn't.
+fn Words.is_elsewhere(self, you: Place, relations: [Relation]) -> Bool {
+  @mentions().any(mention => relations.has(mention.relation) and not mention.includes(you))
+}
+
 // The reflectors that the line names. "At Berta" and "the jam jar" aren't among them.
 fn Words.reflectors(self) -> List<Reflector> {
   var found = List<Reflector>()
@@ -313,11 +318,7 @@ fn Words.how_long(self) -> Wait {
 }
 
 fn Words.wait(self, you: Place) -> Command {
-  if @mentions()
-      .any(mention => mention.relation is :at | :on | :within and not mention.includes(you)) {
-    fail refusal(not_there)
-  }
-
+  if @is_elsewhere(you, [:at, :on, :within]) { fail refusal(not_there) }
   :wait(@how_long())
 }
 
@@ -348,12 +349,42 @@ fn Words.spot(self) -> Spot {
 }
 
 fn Words.pick(self) -> Pick {
-  if @reflectors().first() is some(reflector) { return :just(reflector) }
-  :made_of(@named(material_named) else return :whichever)
+  named = @reflectors()
+  material = @named(material_named)
+  reflector = named.first() else return :made_of(material else return :whichever)
+
+  // There's no such thing as "Berta's jam pan" or "Berta's mirror".
+  is_real =
+    named.all(each => each == reflector) and (material is none or material == reflector.material)
+  if is_real { :just(reflector) } else { :something_else }
 }
 
+// TAKE and GET have many other uses, as in "get up" or "take Berta's hand", and those mustn't break
+// a relay. So the line has to speak of the thing itself, or of nothing at all.
+fn Words.pick_up(self, you: Place) -> Command {
+  verb_at = @all.find_where(word => verb_named(word) is not none) else panic("there's no verb")
+  rest = @all[verb_at + 1..].join(" ")
+  names_nothing = rest is "" | "it" or (@all[verb_at] == "pick" and rest is "up" | "it up")
+  names_a_thing = @all.any(word => {
+    material_named(word) is not none
+      or (reflector_named(word) is not none and person_named(word) is none)
+  })
+
+  pick = @pick()
+  is_named = @has_any(["reflector"]) or (names_a_thing and pick is not :whichever)
+  if not is_named and not names_nothing { return :pick_up(:something_else) }
+  if @is_elsewhere(you, [:on, :within]) { fail refusal(not_there) }
+  is_on_ridge = @find_mirror() is some(at) and @word(at + 1) == "mirror"
+  :pick_up(
+    if is_on_ridge or @is_elsewhere(you, [:at, :taken_from]) { :something_else } else { pick }
+  )
+}
+
+// A reflector is stood on or in a place, and aimed at any other that the line names.
 fn Words.set(self, you: Place) -> Command {
-  toward = @all.filter_map(word => village.bearing(you, try place_named(word))).first()
+  if @is_elsewhere(you, [:on, :within]) { fail refusal(not_there) }
+  targets = @mentions().filter(mention => mention.relation is not :on | :within)
+  toward = targets.filter_map(mention => village.bearing(you, mention.place)).first()
   facing =
     @named(direction_named) else toward else fail refusal("Facing which way? Try SET PAN SOUTH.")
 
@@ -431,7 +462,7 @@ pub fn parse(line: Str, you: Place) -> Command {
     :hold => words.request() else words.hold(you)
     :timetable => :timetable
     :talk => words.request() else :talk(words.named(person_named))
-    :pick_up => :pick_up
+    :pick_up => words.pick_up(you)
     :inventory => :inventory
     :follow => :follow
     :map => :map

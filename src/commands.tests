@@ -52,7 +52,7 @@ test at_pump {
   "sit in the sun"                         => :wait(:a_while)
   "sit on the bench"                       => :go(:bench)
   "i"                                      => :inventory
-  "pick up the pan"                        => :pick_up
+  "pick up the pan"                        => :pick_up(:made_of(:copper))
 }
 
 // What a line that follows WAIT or HOLD means, which is the same for both.

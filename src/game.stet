@@ -104,6 +104,16 @@ fn Game.perform(edit self, command: Command) -> Reply {
     @world.cranks.differs_only_in(mirror, old @world.cranks)
   }
 
+  // TAKE leaves alone whatever stands elsewhere, or doesn't answer to the name.
+  claim if command is :pick_up(pick) {
+    every place: Place {
+      if (old @world).stands.at(place) is some(stand)
+          and (place != @you or not pick.fits(stand.reflector)) {
+        @world.stands.at(place) == stand
+      }
+    }
+  }
+
   match command {
     :look => [view.look(@world, @you)]
     :look_at_person(person) => [view.look_at_person(@world, @you, person)]
@@ -119,7 +129,7 @@ fn Game.perform(edit self, command: Command) -> Reply {
     :timetable => [view.timetable(@world)]
     :talk(person) => @talk(person)
     :set(pick, facing) => @set(pick, facing)
-    :pick_up => @pick_up()
+    :pick_up(pick) => @pick_up(pick)
     :inventory => [view.belongings(@world)]
     :ask(person, mirror, spot) => @ask(person, mirror, spot)
     :release(person) => @release(person)
@@ -413,8 +423,9 @@ fn Game.set(edit self, pick: Pick, facing: Direction) -> Reply {
   ["{deed} {view.sighting(@world, @you)}"]
 }
 
-fn Game.pick_up(edit self) -> Reply {
+fn Game.pick_up(edit self, pick: Pick) -> Reply {
   stand = @world.stands.at(@you) else fail refusal("You haven't left anything here.")
+  if not pick.fits(stand.reflector) { fail refusal("That isn't something you've left here.") }
   @world.clear_stand(@you)
   ["You put {stand.reflector.label} back on the sledge."]
 }
