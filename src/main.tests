@@ -38,3 +38,17 @@ test "it answers a line before the next one is typed, and stops without waiting 
     expect process.wait_for_exit(1s) == 0
   })
 }
+
+test "a row of the timetable that's too long keeps its columns" with scenarios {
+  with_game(() => {
+    timetable = """
+      It's 9:30. As the cranks stand, every day goes like this:
+      morning    9:00-11:00  sill 9:00, pump 9:25, bench 9:55, wall 10:25,
+                             steps 10:55
+      noon      11:00-13:00  pump 11:00, bench 11:30, wall 12:00, steps 12:30
+      afternoon 13:00-15:00  wall 13:00, steps 13:30
+      """
+
+    expect run_command("", input: "hold the pump\nmirrors\n").stdout.ends_with("{timetable}\n\n")
+  })
+}
