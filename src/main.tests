@@ -52,3 +52,49 @@ test "a row of the timetable that's too long keeps its columns" with scenarios {
     expect run_command("", input: "hold the pump\nmirrors\n").stdout.ends_with("{timetable}\n\n")
   })
 }
+
+// Checks a reply as it's printed, and returns how many of its rows go on to a second line.
+fn expect_columns(reply: Str) -> Int {
+  stop_names = ["sill", "pump", "bench", "wall", "steps"]
+  shifts = ["morning    9:00-11:00  ", "noon      11:00-13:00  ", "afternoon 13:00-15:00  "]
+  rows = reply.lines()[1..].map(line => wrapped(line)).join("\n").lines().map(row => "{row}")
+  var carried = 0
+  for at, row in rows {
+    expect row.size <= 76
+    stops = row[23..].trim_suffix(",").split_text(", ").list()
+    expect stops.all(stop => stop.split(' ').count() == 2 and stop_names.has(stop.cut(' ').0))
+    if shifts.has(row[..23]) { continue }
+
+    // A stop is carried over only if it wouldn't have fitted.
+    expect row[..23].is_blank() and rows[at - 1].ends_with(",")
+    expect rows[at - 1].size + 1 + stops[0].size + min(stops.size - 1, 1) > 76
+    carried += 1
+  }
+
+  carried
+}
+
+test "however a mirror is aimed, its row keeps its columns and its stops stay whole" {
+  var carried = 0
+  for (mirror, opens) in [("morning", 0), ("noon", 120), ("afternoon", 240)] {
+    for minutes in opens..opens + 120 by 5 {
+      for spot in ["sill", "pump", "bench", "wall", "steps"] {
+        var game = Game()
+        if minutes > 0 { _ = game.respond("wait {minutes}") }
+        _ = game.respond("aim {mirror} at {spot}")
+        carried += expect_columns(game.respond("mirrors"))
+        _ = game.respond("wait until 16")
+        carried += expect_columns(game.respond("aim {mirror} at {spot}"))
+      }
+    }
+  }
+
+  expect carried > 0
+}
+
+test "nothing that's laid out with spaces is wrapped as prose" {
+  var game = Game()
+  for line in game.respond(each("help", "map")).lines() {
+    if line.contains("  ") { expect wrapped(line) == line }
+  }
+}
