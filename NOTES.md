@@ -64,4 +64,5 @@
   mirror and three pans.
 - Drifting light gives the keeper only a glimpse. The ending needs a neighbour at the crank, and then
   the program exits.
-- Lines are wrapped at 76 columns, and there's a prompt only at a terminal.
+- Lines are wrapped at 76 columns, and there's a prompt only at a terminal. A row of the timetable
+  keeps its columns, and a stop that doesn't fit goes whole onto the next line, under the first.

@@ -4,8 +4,7 @@ import io
 import unix { Terminal }
 import unicode/wrapping
 import ./game { Game }
-
-const columns = 76
+import ./prose { columns }
 
 // A text adventure in a shadowed winter village. Type HELP in the game to see what you can do.
 data Options {}

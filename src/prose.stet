@@ -1,5 +1,25 @@
 // Helpers for putting sentences together.
 
+// A longer line is wrapped as prose when it's printed, which squeezes out any spacing.
+pub const columns = 76
+
+// Follows a heading with items and commas. One that doesn't fit goes whole onto the next line,
+// under the first.
+pub fn row(heading: Str, items: [Text]) -> Text {
+  var lines = List<Text>(), line = "{heading}"
+  for at, item in items {
+    cell = if at + 1 < items.size { "{item}," } else { item }
+    if at > 0 and line.char_count() + 1 + cell.char_count() > columns {
+      lines.push(line)
+      line = " ".repeat(heading.char_count())
+    }
+
+    line += " {cell}"
+  }
+
+  (lines + [line]).join("\n")
+}
+
 // Joins names as in "Berta, Pim and the cat".
 pub fn listed(names: [Text]) -> Text {
   last = names.last() else return ""

@@ -136,13 +136,9 @@ pub fn schedule(world: World, mirror: Mirror) -> Text {
   }
 
   shift = "{hours.shown(mirror.opens)}-{hours.shown(mirror.closes())}"
-  plan = if world.rota.at(mirror) is some(turn) {
-    "{turn.person.label} holds it on {turn.spot.place.label}"
-  } else {
-    stops.join(", ")
-  }
-
-  "{mirror.name.pad_end(10)}{shift.pad_start(11)}  {plan}"
+  heading = "{mirror.name.pad_end(10)}{shift.pad_start(11)} "
+  turn = world.rota.at(mirror) else return prose.row(heading, stops)
+  prose.row(heading, ["{turn.person.label} holds it on {turn.spot.place.label}"])
 }
 
 pub fn timetable(world: World) -> Text {
