@@ -181,18 +181,19 @@ type Words { all: List<Text> }
 
 fn Words.new(line: Str) -> Words {
   plain = line.lower_ascii().replace("’", "'").replace("'s", "").replace("'", "").replace("−", "-")
-  words = unpunctuated(plain).words().map(word => "{word}")
-  var all = List<Text>()
-  for at, word in words {
-    is_dash = word == "-" and not (words.get(at + 1) is some(next) and waits.is_number(next))
-    if not is_dash { all.push(word) }
+  cleaned = unpunctuated(plain)
+  var all = List<Text>(), follows_dash = false
+  for word in cleaned.words() {
+    if follows_dash and waits.is_number(word) { all.push("minus") }
+    follows_dash = word == "-"
+    if not follows_dash { all.push(word) }
   }
 
   Words { all }
 }
 
-// Turns punctuation into spaces, unless it changes what a number means, as in "1.5", "-5" or "8
-// p.m."
+// Turns punctuation into spaces, but leaves "1.5" whole, makes "p.m." one word, and sets apart a
+// dash that may be a minus sign.
 fn unpunctuated(text: Str) -> Text {
   var cleaned = List<u8>()
   for at, byte in text.bytes {
@@ -200,10 +201,7 @@ fn unpunctuated(text: Str) -> Text {
     after = text.get(at + 1) else ' '
     match byte {
       '.' | ',' if after.is_digit() and (before.is_digit() or before == ' ') => cleaned.push(byte)
-      '.'
-        if before is 'a' | 'p'
-          and after == 'm'
-          and not (text.get(at + 2) else ' ').is_letter() => {}
+      '.' if is_in_am_or_pm(text, at) => {}
       '-' if before == ' ' or not after.is_letter() => cleaned.extend(" - ")
       '.' | ',' | ';' | '!' | '?' | '"' | '-' => cleaned.push(' ')
       else => cleaned.push(byte)
@@ -211,6 +209,12 @@ fn unpunctuated(text: Str) -> Text {
   }
 
   cleaned.into_text() else panic("only ASCII was changed")
+}
+
+fn is_in_am_or_pm(text: Str, dot: Int) -> Bool {
+  text.get(dot - 1) is some('a' | 'p')
+    and text.get(dot + 1) is some('m')
+    and not (text.get(dot + 2) else ' ').is_letter()
 }
 
 // Returns the first thing that any of the words names.

@@ -48,7 +48,7 @@ fn numbers_in(words: [Text]) -> List<Text> {
   numbers
 }
 
-fn is_minus(word: Str) -> Bool { word is "-" | "minus" | "negative" }
+fn is_minus(word: Str) -> Bool { word is "minus" | "negative" }
 fn is_minutes(word: Str) -> Bool { word is "minute" | "minutes" | "min" | "mins" }
 fn is_hours(word: Str) -> Bool { word is "hour" | "hours" | "hr" | "hrs" | "h" }
 

@@ -11,6 +11,15 @@ grep -q '^THE END$' out
 grep -q 'Try HELP' out
 grep -q '^The Bench' out
 
+# So is a command that goes on for as long, in the words that are read most closely.
+long() { printf '%s ' "$1"; yes "$2" | head -c 10000000 | tr '\n' ' '; echo; }
+{ long wait 'at the pump'; long hold 'noon -5'; long aim 'behind the sill'; long take berta; } |
+  "$PROGRAM" > out
+grep -q "^You aren't there" out
+grep -q '^You can wait from' out
+grep -q 'only snow' out
+grep -q "^You haven't left" out
+
 # The village is still there after three years of mornings.
 yes sleep | head -n 1000 | "$PROGRAM" > out
 grep -q '8:30 on day 1001' out
