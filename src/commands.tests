@@ -164,6 +164,7 @@ test wait_in {
   "wait 11.30"               => :until(690)
   "wait for 8 pm"            => :until(1200)
   "wait until 13:00 pm"      => :until(780)
+  "wait until 8 o'clock pm"  => :until(1200)
   "wait until 12 noon"       => :until(720)
   "hold until noon"          => :until(720)
   "wait until 8, I am tired" => :until(480)

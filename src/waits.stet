@@ -61,7 +61,7 @@ fn is_other_unit(word: Str) -> Bool {
 pub fn time_in(words: [Text]) -> Time? {
   if words.any(word => is_minus(word) or word is "half" | "quarter") { return none }
   if words.has("noon") { return 12 * hours.hour }
-  [number] = numbers_in(words) else return none
+  [number] = numbers_in(words.filter(word => word != "oclock")) else return none
   hours.parse(number)
 }
 
