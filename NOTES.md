@@ -31,6 +31,7 @@
   days, or two numbers, as in "1 hour 30", are refused. A wait is rounded up to five minutes.
 - A time is 11, eleven, 11:30, 11.30 or noon. An am or pm after it is obeyed, and without one, 1 to 7
   mean the afternoon. Anything else with a number in it, such as "half past eleven", is refused.
+- A WAIT that names the sun, other than "in the sun", waits for it, whatever length or time it gives.
 - WAIT, WATCH, LISTEN and STAY are refused at, on or in a place where I'm not, and otherwise ignore
   places. All five places of the square are "in the square", and all but the mountain is "in the
   village". SIT walks to the place that it names, unless that's what is watched or waited for.
