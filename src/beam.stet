@@ -40,10 +40,16 @@ pub spec fn is_unbroken(legs: [Leg], start: Place, stands: Stands, doors: Doors)
 // `washing` is where sheets hang across the way, which people can duck under and light can't.
 pub fn trace(start: Place, stands: Stands, doors: Doors, washing: Place? = none) -> Beam {
   claim is_unbroken(result.legs, start, stands, doors)
+  claim terminates
+  claim never panics
 
   var legs: List<Leg> = [Leg { place: start, heading: none }]
   var is_off_copper = false
   loop {
+    invariant every i in 0..legs.size, j in 0..i { legs[i].place != legs[j].place }
+    invariant legs.size <= Place.all.size
+    decreases Place.all.size - legs.size
+
     here = legs[legs.size - 1]
     if here.place == washing { return Beam { legs, ending: :washing } }
     stand = stands.at(here.place)
@@ -57,6 +63,7 @@ pub fn trace(start: Place, stands: Stands, doors: Doors, washing: Place? = none)
     if next.zone is :mountain { return Beam { legs, ending: :hillside } }
     if legs.any(leg => leg.place == next) { return Beam { legs, ending: :itself } }
     legs.push(Leg { place: next, heading })
+    proof pigeonhole_in_range(legs, leg => Int(leg.place), 0, Place.all.size)
     is_off_copper = stand?.reflector.material == :copper
   }
 }

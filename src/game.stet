@@ -104,6 +104,19 @@ fn Game.perform(edit self, command: Command) -> Reply {
     @world.cranks.differs_only_in(mirror, old @world.cranks)
   }
 
+  // A turn is promised as it was asked for, and is over as soon as its maker is asked to stop.
+  claim if succeeds and command is :ask(person, wanted, spot) {
+    @world.rota.mirror_of(person) is some(mirror)
+      and @world.rota.at(mirror)?.spot == spot
+      and (wanted is none or wanted == mirror)
+  }
+
+  claim if succeeds and command is :release(person) {
+    every mirror: Mirror {
+      @world.rota.at(mirror) == (old @world).rota.at_without(mirror, person)
+    }
+  }
+
   // TAKE leaves alone whatever stands elsewhere, or doesn't answer to the name.
   claim if command is :pick_up(pick) {
     every place: Place {

@@ -233,6 +233,16 @@ test "a neighbour climbs up and holds the patch, every day until released" {
   expect game.play("tell hedda to stop; look").contains("a low wall")
 }
 
+test "a neighbour who's on the ridge early, or released, holds nothing" {
+  var game = game_after("{make_peace}; ask hedda to hold noon on the sill; up; aim at pump")
+  expect game.play("wait until 10:55").contains("dark: a bench")
+  expect game.world.place_of(:hedda) == :ridge
+  expect game.play("wait 5").contains("dark: a stone sill")
+  expect game.play("wait until 12:55").contains("dark: a stone sill")
+  expect game.play("tell hedda to stop; look").contains("empty snow, east of the village")
+  expect game.world.place_of(:hedda) == :ridge
+}
+
 test "two people can't have the same turn" {
   var game = Game()
   _ = game.play("{make_peace}; ask hedda to hold noon on the sill")

@@ -9,19 +9,39 @@ pub data Turn { person: Person, spot: Spot }
 const climbing_time = hours.hour
 
 pub type Rota { turns: Map<Mirror, Turn> = Map() }
+  // Nobody has two turns.
+  claim every one: Mirror, other: Mirror {
+    if @turns.get(one) is some(turn) and @turns.get(other)?.person == turn.person { one == other }
+  }
 
 pub fn Rota.new() -> Rota { Rota {} }
 
 pub fn Rota.at(self, mirror: Mirror) -> Turn? { @turns.get(mirror) }
 
 pub fn Rota.mirror_of(self, person: Person) -> Mirror? {
+  claim every mirror: Mirror { (result == mirror) == (@at(mirror)?.person == person) }
+
   Mirror.all.first_where(mirror => @at(mirror)?.person == person)
 }
 
-pub fn Rota.release(edit self, person: Person) { @turns.retain((_, turn) => turn.person != person) }
+// The turn at a mirror, unless it's this person's.
+pub spec fn Rota.at_without(self, mirror: Mirror, person: Person) -> Turn? {
+  if @at(mirror)?.person == person { none } else { @at(mirror) }
+}
+
+pub fn Rota.release(edit self, person: Person) {
+  claim every mirror: Mirror { @at(mirror) == (old self).at_without(mirror, person) }
+
+  @turns.retain((_, turn) => turn.person != person)
+}
 
 // Each person takes one turn a day, so this ends any other turn of theirs.
 pub fn Rota.assign(edit self, mirror: Mirror, turn: Turn) {
+  claim @at(mirror) == turn
+  claim every other: Mirror {
+    if other != mirror { @at(other) == (old self).at_without(other, turn.person) }
+  }
+
   @release(turn.person)
   @turns[mirror] = turn
 }

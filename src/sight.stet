@@ -5,6 +5,10 @@ import ./world { World }
 
 // In the village you see the place that you're in. From the ridge you also see what you light.
 pub fn sees_place(world: World, you: Place, place: Place) -> Bool {
+  claim if you is :ridge {
+    result == (place is :ridge or (world.is_lit(place) and place.zone is not :indoors))
+  }
+
   place == you or (you is :ridge and world.is_lit(place) and place.zone is not :indoors)
 }
 

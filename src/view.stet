@@ -32,6 +32,8 @@ fn the_neighbours(world: World, place: Place) -> Text {
 
 // A sentence or two about the people that the player can see at a place.
 fn company(world: World, you: Place, place: Place) -> List<Text> {
+  proved require sight.sees_place(world, you, place)
+
   seen = sight.people_at(world, you, place)
   has_neighbours = seen.has(:aksel) and seen.has(:hedda) and place.zone is not :mountain
   var sentences = List<Text>(), idlers = List<Text>()
@@ -61,7 +63,10 @@ fn company(world: World, you: Place, place: Place) -> List<Text> {
   sentences + [prose.sentence("{prose.listed(idlers)} {prose.is_or_are(idlers.size)} {doing}.")]
 }
 
+// The dough, the sheets, a reflector, the people: all that's told of a place is told here.
 fn goings_on(world: World, you: Place, place: Place) -> List<Text> {
+  proved require sight.sees_place(world, you, place)
+
   var sentences = List<Text>()
   if scenery.signs(world.story, place) is some(signs) { sentences.push(signs) }
   if world.washing() == place { sentences.push("Sheets hang right across the lane.") }
@@ -99,6 +104,8 @@ fn passage(light: Beam, place: Place) -> Text {
 }
 
 fn light_from_ridge(world: World) -> Text {
+  claim before scenery.from_above(spot) { world.is_lit(spot.place) }
+
   mirror = mirrors.in_sun(world.now) else return sky(world)
   if world.patch() is some(spot) {
     lit = "The {mirror.name} mirror lights one patch of the dark: {scenery.from_above(spot)}."
@@ -168,6 +175,8 @@ pub fn time_passed(world: World, you: Place, earlier: [Person]) -> Text {
 }
 
 pub fn look_at_person(world: World, you: Place, who: Person) -> Text {
+  claim before scenery.of_person(person) { sight.sees(world, you, person) }
+
   if sight.sees(world, you, who) {
     scenery.of_person(who)
   } else {

@@ -29,6 +29,12 @@ pub fn World.doors(self) -> Doors {
 
 // The turn that's being worked. A promise alone holds nothing: its maker has to have got there.
 pub fn World.turn_in_hand(self) -> Turn? {
+  claim if result is some(turn) {
+    @place_of(turn.person) is :ridge
+      and mirrors.in_sun(@now) is some(mirror)
+      and @rota.at(mirror) == turn
+  }
+
   turn = try @rota.at(try mirrors.in_sun(@now))
   if @place_of(turn.person) is :ridge { turn } else { none }
 }
@@ -37,10 +43,15 @@ pub fn World.turn_in_hand(self) -> Turn? {
 pub fn World.patch(self) -> Spot? {
   claim if result is not none { hours.sunrise <= @now < hours.sunset }
 
-  // With nobody on the ridge, the patch is wherever it has drifted to.
-  claim if every person: Person { @place_of(person) is not :ridge } {
-    every mirror: Mirror {
-      if mirror.has_sun(@now) { result == @cranks.spot(mirror, @now) }
+  // It's held on the promised spot if whoever promised this turn is on the ridge. Otherwise it's
+  // wherever it has drifted to, whoever else is up there.
+  claim every mirror: Mirror {
+    if mirror.has_sun(@now) {
+      if @rota.at(mirror) is some(turn) and @place_of(turn.person) is :ridge {
+        result == turn.spot
+      } else {
+        result == @cranks.spot(mirror, @now)
+      }
     }
   }
 
