@@ -313,12 +313,7 @@ test "a reflector can be chosen by name, and turned or swapped where it stands" 
 }
 
 test "a turn has to fit the person's day, and by default isn't someone else's" {
-  var game = Game()
-  for line in walkthrough_lines() {
-    if line.starts_with("ask berta") { break }
-    _ = game.respond(line)
-  }
-
+  var game = game_before("ask berta")
   expect game.play("ask berta to hold morning on pump") == "Berta has work to do until 11:00."
   expect game.play("ask berta to hold the yard").starts_with("Hold it where?")
   expect game.play("ask berta to stop") == "Berta hasn't promised you a turn."
@@ -338,7 +333,7 @@ test "the walkthrough hears every confidence, and each has its line in the epilo
     reply = game.respond(line)
   }
 
-  expect Scene.all.all(scene => scene is :glimpse or game.world.story.is_told(scene))
+  expect game.has_heard_it_all()
   for sequel in ["Wash Lane", "eleven pages", "her boots", "Orm holds", "Tuesday", "THE END"] {
     expect reply.contains(sequel)
   }
@@ -397,15 +392,21 @@ fn Game.finish(edit self) {
 // Something that a player might do, wisely or not.
 type Whim =
   | go(Place)
+  | step(Direction)
   | wait(u8)
+  | wait_for_sun
   | sleep
   | follow
   | aim(Mirror, Spot)
+  | nudge(Mirror, Nudge)
   | hold
+  | hold_on(Spot, u8)
   | talk(Person)
   | set(Place, Reflector, Direction)
   | pick_up
+  | fetch(Reflector)
   | ask(Person, Mirror, Spot)
+  | release(Mirror)
 
 type Whims = List<Whim> where it.size <= 30
 
@@ -413,16 +414,39 @@ fn Game.indulge(edit self, whim: Whim) {
   if whim is :talk(person) | :ask(person, _, _) { @find(person) }
   _ = @play(match whim {
     :go(place) => "go {place.label}"
+    :step(direction) => "{direction}"
     :wait(minutes) => "wait {minutes}"
+    :wait_for_sun => "wait for sun"
     :sleep => "sleep"
     :follow => "follow"
     :aim(mirror, spot) => "up; aim {mirror} at {spot}"
+    :nudge(mirror, way) => "up; crank {mirror} {way}"
     :hold => "up; hold 2 hours"
+    :hold_on(spot, minutes) => "up; hold the {spot} {minutes} minutes"
     :talk(person) => "talk to {person}"
     :set(place, reflector, facing) => "go {place.label}; set {reflector.label} {facing}"
     :pick_up => "take"
+    :fetch(reflector) => "go {(@world.stands.place_of(reflector) else @you).label}; take"
     :ask(person, mirror, spot) => "ask {person} to hold {mirror} on {spot}"
+    :release(mirror) => {
+      person = @world.rota.at(mirror)?.person else return
+      @find(person)
+      "ask {person} to stop"
+    }
   })
+}
+
+// Plays some of the walkthrough, and then strays.
+fn game_astray(progress: u16, whims: [Whim]) -> Game {
+  var game = Game()
+  lines = walkthrough_lines()
+  for line in lines[..Int(progress) % lines.size] { _ = game.respond(line) }
+  for whim in whims { game.indulge(whim) }
+  game
+}
+
+fn Game.has_heard_it_all(self) -> Bool {
+  Scene.all.all(scene => scene is :glimpse or @world.story.is_told(scene))
 }
 
 test "however a player strays, from any point in the story, all of it can still be heard" (
@@ -430,13 +454,35 @@ test "however a player strays, from any point in the story, all of it can still 
   whims: Whims,
 ) {
   set_time_limit(120s)
-  var game = Game()
-  lines = walkthrough_lines()
-  for line in lines[..Int(progress) % lines.size] { _ = game.respond(line) }
-  for whim in whims { game.indulge(whim) }
+  var game = game_astray(progress, whims)
   if game.is_over() { return }  // They have stumbled on the ending.
   game.finish()
-  expect Scene.all.all(scene => scene is :glimpse or game.world.story.is_told(scene))
+  expect game.has_heard_it_all()
+}
+
+// The walkthrough up to its first line that begins like this.
+fn game_before(beginning: Str) -> Game {
+  lines = walkthrough_lines()
+  end = lines.find_where(line => line.starts_with(beginning)) else panic("there's no such line")
+  game_after(lines[..end].join(";"))
+}
+
+// A random whim seldom finds someone at the crank, so this goes through those cases in turn.
+test "the story can be finished after a turn is called off, on the way up or at the crank" {
+  set_time_limit(120s)
+  mirror = each(Mirror.all)
+  var game = game_before("talk to signe")
+  time = hours.shown(mirror.opens + each(-45, 0, 60))
+  _ = game.play("sleep; wait until {time}")
+  expect game.world.rota.at(mirror) is not none
+  game.indulge(:release(mirror))
+  expect game.world.rota.at(mirror) is none
+
+  cranks = copy game.world.cranks
+  game.indulge(:nudge(mirror, :east))
+  expect game.world.cranks != cranks
+  game.finish()
+  expect game.has_heard_it_all()
 }
 
 test "the story can be finished after idling at any line of the walkthrough" {
