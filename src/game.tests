@@ -515,6 +515,85 @@ test "the village has the same day wherever you spend it" (
   }
 }
 
+// Whether a place can be seen from the ridge, going by the beam and not by `sight`.
+fn Game.is_in_view(self, place: Place) -> Bool {
+  is_lit = @world.light() is some(light) and light.legs.any(leg => leg.place == place)
+  place is :ridge or (is_lit and place is not :workshop | :kitchen | :bedroom)
+}
+
+// Checks that a view from the ridge tells of everything that's in view, and of nothing else.
+fn Game.expect_only_the_lit(self, reply: Str) {
+  var shown = reply.lower_ascii()
+  for reflector in Reflector.all {
+    label = reflector.label.lower_ascii()
+    is_in_view = @world.stands.place_of(reflector) is some(place) and @is_in_view(place)
+    expect (label, shown.contains(label)) == (label, is_in_view)
+    shown = shown.replace(label, "")  // It may have its owner's name in it.
+  }
+
+  for person in Person.all {
+    label = person.label.lower_ascii()
+    expect (label, shown.contains(label)) == (label, @is_in_view(@world.place_of(person)))
+  }
+
+  for place in Place.all.filter(place => place is not :ridge) {
+    is_patch = @world.patch()?.place == place
+    is_threaded = reply.contains("shows {place.label}.")
+    expect (place, is_threaded) == (place, @is_in_view(place) and not is_patch)
+    if Spot.at(place) is some(spot) {
+      expect (place, reply.contains(": {scenery.from_above(spot)}.")) == (place, is_patch)
+    }
+
+    if scenery.signs(@world.story, place) is some(signs) {
+      expect (signs, reply.contains(signs)) == (signs, @is_in_view(place))
+    }
+  }
+
+  expect reply.contains("Sheets") == (@world.washing() is some(place) and @is_in_view(place))
+}
+
+// Spends a day on the ridge, and looks at everything every quarter of an hour.
+fn Game.watch_from_ridge(edit self) {
+  _ = @play("sleep")
+  while @world.now <= hours.sunset {
+    @expect_only_the_lit(@play("wait 15; look"))
+    for place in Place.all {
+      reply = @play("look at {place.label}")
+      if @is_in_view(place) {
+        @expect_only_the_lit(reply)
+      } else {
+        expect reply == "You can't see {place.label} from here."
+      }
+    }
+
+    for person in Person.all.filter(person => not @is_in_view(@world.place_of(person))) {
+      expect @play("look at {person}") == "You can't see {person.label} from here."
+      expect @play("talk to {person}") == "You can't see {person.label} here."
+    }
+  }
+}
+
+test "at any point in the story, the ridge tells of all that's lit and nothing else" (
+  progress: u16,
+  whims: Whims,
+) {
+  set_time_limit(120s)
+  var game = game_astray(progress, whims)
+  game.watch_from_ridge()
+}
+
+test "the ridge follows either relay as far as the door, with the sun held or drifting" {
+  var game = game_with_everything()
+  by_wash_lane = "go pump; set mirror south; go yard; set mirror east; go court; set pan south; south; set pan east"
+  (relay, spot) = each((by_wash_lane, Spot.pump), (by_goat_lane, Spot.steps))
+  _ = game.play("{relay}; sleep; aim morning at {spot}; aim noon at {spot}")
+  game.find(:aksel)
+  _ = game.play("ask aksel to hold afternoon on the {spot}")
+  game.watch_from_ridge()
+  expect game.play("wait until 14").contains("A thread of it shows the keeper's court.")
+  expect game.world.is_lit(:bedroom)
+}
+
 const dials = "Where? The dials are marked SILL, PUMP, BENCH, WALL and STEPS."
 const snow = "There's only snow that way."
 
