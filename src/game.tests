@@ -515,6 +515,43 @@ test "the village has the same day wherever you spend it" (
   }
 }
 
+// Checks that a line leaves the village just as it would have been with nobody there, apart from
+// the scenes that the player was told.
+fn Game.expect_same_day(edit self, line: Str) {
+  var alone = copy @world
+  _ = @respond(line)
+  heard = Scene.all.filter(scene => @world.story.is_told(scene) and not alone.story.is_told(scene))
+
+  // A talk has its scene before its five minutes, and anything else has it at the end.
+  is_talk = line.starts_with("talk")
+  for scene in heard {
+    if is_talk { alone.tell(scene) }
+  }
+
+  while (alone.day, alone.now) < (@world.day, @world.now) { alone.tick() }
+  for scene in heard {
+    if not is_talk { alone.tell(scene) }
+  }
+
+  expect (line, alone) == (line, copy @world)
+}
+
+test "the village has the same day with you on the bench, at the bedside or passing through" {
+  set_time_limit(120s)
+  lines = walkthrough_lines()
+  var game = game_after(lines[..each(0..lines.size)].join(";"))
+  place = each("bench", "bedside")
+  for _ in 0..12 {
+    for line in ["follow", "west", "go {place}", "wait 25", "look", "wait", "wait 60"] {
+      game.expect_same_day(line)
+    }
+
+    for person in game.company() { game.expect_same_day("talk to {person}") }
+  }
+
+  game.expect_same_day("sleep")
+}
+
 // Whether a place can be seen from the ridge, going by the beam and not by `sight`.
 fn Game.is_in_view(self, place: Place) -> Bool {
   is_lit = @world.light() is some(light) and light.legs.any(leg => leg.place == place)
