@@ -64,6 +64,7 @@ pub type Game {
   heard: Set<Text> = Set(),
   has_quit: Bool = false,
 }
+  claim every method { @may_follow(old self) }
 
 // What a command prints, as paragraphs.
 type Reply = List<Text>
@@ -82,20 +83,24 @@ pub fn Game.respond(edit self, line: Str) -> Text {
   reply.join("\n\n")
 }
 
-// Nothing that was earned is undone, and if the story has just ended, the player is at the bedside.
+// Nothing that was earned is undone, and if the story has just ended, the player is at the bedside
+// with the sun held on the bed.
 spec fn Game.may_follow(self, earlier: Game) -> Bool {
   @world.story.keeps_all_of(earlier.world.story)
-    and (earlier.world.story.is_told(:ending)
-      or not @world.story.is_told(:ending)
-      or @you is :bedroom)
+    and (not @world.has_just_ended(earlier.world)
+      or (@you is :bedroom and @world.holds_sun_on_bed()))
 }
 
 fn Game.perform(edit self, command: Command) -> Reply {
   // A refusal costs no time, and changes nothing.
   claim if fails { identical(self, old self) }
 
-  claim @may_follow(old self)
   claim if command is :wait(_) { @you == old @you }
+
+  // Only QUIT and the last scene end the game.
+  claim if @is_over() and not (old self).is_over() {
+    command is :quit or @world.has_just_ended(old @world)
+  }
 
   // A command that names a mirror turns no other.
   claim if command is :aim(some(mirror), _)
@@ -338,8 +343,6 @@ fn Game.listener(self, named: Person?) -> Person {
 }
 
 fn Game.talk(edit self, named: Person?) -> Reply {
-  claim @may_follow(old self)
-
   person = @listener(named)
   due = Scene.all.first_where(scene => scene.speakers().has(person) and @can_hear(scene))
   speech = if due is some(scene) { @tell(scene) } else { [@remark(person)] }
@@ -357,20 +360,11 @@ fn Game.unfolding(self) -> Scene? {
   Scene.all.first_where(scene => scene.kind is not :favour and @can_hear(scene))
 }
 
-fn Game.witness(edit self) -> Reply {
-  claim @may_follow(old self)
-
-  @tell(@unfolding() else return [])
-}
+fn Game.witness(edit self) -> Reply { @tell(@unfolding() else return []) }
 
 fn Game.tell(edit self, scene: Scene) -> Reply {
-  // The story ends only with the player at the bedside, the sun on the bed, and a hand on the
-  // crank.
-  proved require if scene is :ending {
-    @you is :bedroom and @world.is_lit(:bedroom) and @world.turn_in_hand() is not none
-  }
-
-  claim @may_follow(old self)
+  proved require @world.story.is_waiting(scene)
+  proved require if scene is :ending { @you is :bedroom and @world.holds_sun_on_bed() }
 
   @world.tell(scene)
   loans = Reflector.all.filter(reflector => story.lent_in(reflector) == scene)

@@ -107,7 +107,10 @@ pub fn Story.cool(edit self) {
 }
 
 pub fn Story.tell(edit self, scene: Scene) {
-  claim @keeps_all_of(old self) and @is_told(scene)
+  claim @keeps_all_of(old self)
+  claim every other: Scene {
+    @is_told(other) == (other == scene or (old self).is_told(other))
+  }
 
   @told.add(scene)
 }

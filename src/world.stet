@@ -18,6 +18,18 @@ pub type World {
   pub readonly stands: Stands,
   pub readonly rota: Rota,
 }
+  // The story ends only with the sun on the bed and a neighbour at the crank.
+  claim every method {
+    if @has_just_ended(old self) { @holds_sun_on_bed() }
+  }
+
+pub spec fn World.has_just_ended(self, earlier: World) -> Bool {
+  @story.is_told(:ending) and not earlier.story.is_told(:ending)
+}
+
+pub spec fn World.holds_sun_on_bed(self) -> Bool {
+  @is_lit(:bedroom) and @turn_in_hand() is not none
+}
 
 pub fn World.new() -> World {
   World { cranks: Cranks(), crowd: Crowd(), story: Story(), stands: Stands(), rota: Rota() }
@@ -119,7 +131,12 @@ pub fn World.assign(edit self, mirror: Mirror, turn: Turn) {
 
 pub fn World.release(edit self, person: Person) { @rota.release(person) }
 
-pub fn World.tell(edit self, scene: Scene) { @story.tell(scene) }
+pub fn World.tell(edit self, scene: Scene) {
+  proved require @story.is_waiting(scene)
+  proved require if scene is :ending { @holds_sun_on_bed() }
+
+  @story.tell(scene)
+}
 
 // Whether the sun is on a scene's place, and everyone that it needs is there.
 pub fn World.is_staged(self, scene: Scene) -> Bool {

@@ -33,7 +33,7 @@ test "whoever has promised a turn works all of it, wherever the sun had drawn th
   stands: List<(Place, Reflector, Direction)>,
 ) {
   var world = World()
-  for scene in Scene.all { world.tell(scene) }
+  for scene in Scene.all { world.story.tell(scene) }
   if not world.story.will_crank(person) { return }
   for (aimed, target) in aims { world.aim(aimed, target) }
   for (place, reflector, facing) in stands { world.set_stand(place, Stand { reflector, facing }) }
