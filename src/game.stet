@@ -86,7 +86,7 @@ pub fn Game.respond(edit self, line: Str) -> Text {
 // Nothing that was earned is undone, and if the story has just ended, the player is at the bedside
 // with the sun held on the bed.
 spec fn Game.may_follow(self, earlier: Game) -> Bool {
-  @world.story.keeps_all_of(earlier.world.story)
+  @world.keeps_all_of(earlier.world)
     and (not @world.has_just_ended(earlier.world)
       or (@you is :bedroom and @world.holds_sun_on_bed()))
 }

@@ -60,6 +60,7 @@ pub table trust_from(person: Person) -> Scene? {
 }
 
 pub type Story { sunned: Map<Scene, Int> = Map(), told: Set<Scene> = Set() }
+  claim every _, minutes in @sunned { minutes >= 0 }
 
 pub fn Story.new() -> Story { Story {} }
 
@@ -79,12 +80,19 @@ pub fn Story.will_crank(self, person: Person) -> Bool {
   trust_from(person) is some(scene) and @is_told(scene)
 }
 
-// Nothing that has been earned is lost.
+// Nothing that has been earned is lost, and nor is any sun but the dough's and the pump's. Those
+// two are named here, and not by `cools`, so that a slip there can't change the rule.
 pub spec fn Story.keeps_all_of(self, earlier: Story) -> Bool {
   every scene: Scene {
     (not earlier.is_ripe(scene) or @is_ripe(scene))
       and (not earlier.is_told(scene) or @is_told(scene))
+      and (scene is :dough | :pump or @minutes_of_sun(scene) >= earlier.minutes_of_sun(scene))
   }
+}
+
+// Even the dough and the pump have all the sun that they had.
+pub spec fn Story.keeps_sun_of(self, earlier: Story) -> Bool {
+  every scene: Scene { @minutes_of_sun(scene) >= earlier.minutes_of_sun(scene) }
 }
 
 // Time has passed, and nothing has been lost or told.
@@ -95,13 +103,18 @@ pub spec fn Story.has_only_ripened(self, earlier: Story) -> Bool {
 // Gives a scene one tick of sun.
 pub fn Story.warm(edit self, scene: Scene) {
   claim @has_only_ripened(old self)
+  claim every other: Scene {
+    @minutes_of_sun(other)
+      == (old self).minutes_of_sun(other)
+        + if other == scene and not (old self).is_ripe(scene) { 5 } else { 0 }
+  }
 
   if not @is_ripe(scene) { @sunned[scene] = @minutes_of_sun(scene) + hours.tick }
 }
 
 // Overnight, half-risen dough is baked as it is and a half-thawed pump freezes again.
 pub fn Story.cool(edit self) {
-  claim @has_only_ripened(old self)
+  claim @has_only_ripened(old self) and (old self).keeps_sun_of(self)
 
   @sunned.retain((scene, minutes) => minutes >= scene.minutes or not scene.cools())
 }

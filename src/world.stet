@@ -18,10 +18,18 @@ pub type World {
   pub readonly stands: Stands,
   pub readonly rota: Rota,
 }
+  claim every method { @keeps_all_of(old self) }
+
   // The story ends only with the sun on the bed and a neighbour at the crank.
   claim every method {
     if @has_just_ended(old self) { @holds_sun_on_bed() }
   }
+
+// Nothing that was earned is lost. The dough and the pump can lose sun, but only over a midnight.
+pub spec fn World.keeps_all_of(self, earlier: World) -> Bool {
+  @story.keeps_all_of(earlier.story)
+    and (@day > earlier.day or (@day == earlier.day and @story.keeps_sun_of(earlier.story)))
+}
 
 pub spec fn World.has_just_ended(self, earlier: World) -> Bool {
   @story.is_told(:ending) and not earlier.story.is_told(:ending)
@@ -173,11 +181,26 @@ fn World.goal_of(self, person: Person) -> Place {
 pub fn World.tick(edit self) {
   claim @story.has_only_ripened(old @story)
   claim @cranks == old @cranks
+
+  // Only what's in the light gains any sun, and no more than five minutes of it.
+  claim every scene: Scene {
+    @story.minutes_of_sun(scene)
+      <= (old @story).minutes_of_sun(scene) + if (old self).is_lit(scene.place) { 5 } else { 0 }
+  }
+
   claim every person: Person {
     people.has_walked((old self).place_of(person), @place_of(person), @doors())
   }
 
-  for scene in Scene.all {
+  for at, scene in Scene.all {
+    invariant @story.has_only_ripened(old @story) and @story.keeps_sun_of(old @story)
+    invariant every each: Scene {
+      @story.minutes_of_sun(each)
+        <= (old @story).minutes_of_sun(each)
+          + if Int(each) < at and (old self).is_lit(each.place) { 5 } else { 0 }
+    }
+
+    prove @is_lit(scene.place) == (old self).is_lit(scene.place)
     if @scene_at(scene.place) == scene { @story.warm(scene) }
   }
 
