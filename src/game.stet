@@ -65,6 +65,7 @@ pub type Game {
   has_quit: Bool = false,
 }
   claim every method { @may_follow(old self) }
+  claim every method { (old self).is_locked_in() or not @is_locked_in() }
 
 // What a command prints, as paragraphs.
 type Reply = List<Text>
@@ -91,11 +92,39 @@ spec fn Game.may_follow(self, earlier: Game) -> Bool {
       or (@you is :bedroom and @world.holds_sun_on_bed()))
 }
 
+// From anywhere else, every place but the shut workshop can be reached.
+spec fn Game.is_locked_in(self) -> Bool { @you is :workshop and @world.doors() is :shut }
+
+// How long it takes to walk to a place, by the shortest way that's open.
+spec fn Game.minutes_to(self, goal: Place) -> Int? {
+  village.distance(@you, goal, @world.doors()).map(steps => 5 * steps)
+}
+
+spec fn Game.has_walked_from(self, earlier: Game) -> Bool {
+  earlier.minutes_to(@you) == @world.minutes_since(earlier.world)
+}
+
+spec fn Game.has_had_time_to_walk_from(self, earlier: Game) -> Bool {
+  earlier.minutes_to(@you) is some(minutes) and minutes <= @world.minutes_since(earlier.world)
+}
+
 fn Game.perform(edit self, command: Command) -> Reply {
   // A refusal costs no time, and changes nothing.
   claim if fails { identical(self, old self) }
 
-  claim if command is :wait(_) { @you == old @you }
+  // The player moves only by these four commands, and takes five minutes over each step.
+  claim if command is not :step(_) | :go(_) | :follow | :sleep { @you == old @you }
+  claim if command is :step(direction) {
+    if village.walk(old @you, direction, (old @world).doors()) is some(next) {
+      succeeds and @you == next and @world.minutes_since(old @world) == 5
+    } else {
+      fails
+    }
+  }
+
+  claim if succeeds and command is :go(goal) { @you == goal }
+  claim if succeeds and command is :go(_) | :follow { @has_walked_from(old self) }
+  claim if command is :sleep { @has_had_time_to_walk_from(old self) }
 
   // Only QUIT and the last scene end the game.
   claim if @is_over() and not (old self).is_over() {
@@ -162,6 +191,17 @@ fn Game.perform(edit self, command: Command) -> Reply {
 }
 
 fn Game.step(edit self, direction: Direction) -> Reply {
+  claim if fails { identical(self, old self) }
+  claim if village.walk(old @you, direction, (old @world).doors()) is some(next) {
+    succeeds and @you == next and @world.minutes_since(old @world) == 5
+  } else {
+    fails
+  }
+
+  proof if village.neighbour(@you, direction) is some(next) {
+    village.distances_fit_the_map(@you, next, @world.doors())
+  }
+
   @go(
     village.neighbour(@you, direction)
       else fail refusal("There's no way {direction.name} from here.")
@@ -169,6 +209,10 @@ fn Game.step(edit self, direction: Direction) -> Reply {
 }
 
 fn Game.go(edit self, goal: Place) -> Reply {
+  claim if fails { identical(self, old self) }
+  claim succeeds == (goal != old @you and (old self).minutes_to(goal) is not none)
+  claim if succeeds { @you == goal and @has_walked_from(old self) }
+
   if goal == @you { fail refusal("You're there already.") }
   if village.step_toward(@you, goal, @world.doors()) is none {
     fail refusal("The workshop's doors are locked.")
@@ -192,8 +236,19 @@ fn Game.follow(edit self) -> Reply {
 
 fn Game.walk_to(edit self, goal: Place) {
   claim @world.story.has_only_ripened(old @world.story)
+  claim if (old self).minutes_to(goal) is not none { @you == goal }
+  claim @has_walked_from(old self)
 
+  proof village.distances_fit_the_map(@you, @you, @world.doors())
+  proof village.distances_fit_the_map(goal, goal, @world.doors())
   while village.step_toward(@you, goal, @world.doors()) is some(next) {
+    invariant @world.doors() == (old @world).doors()
+    invariant if (old self).minutes_to(goal) is some(whole) {
+      @minutes_to(goal) == whole - @world.minutes_since(old @world)
+    } else {
+      @you == old @you and @world.minutes_since(old @world) == 0
+    }
+
     @you = next
     @world.tick()
   }

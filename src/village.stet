@@ -120,9 +120,48 @@ fn signposts_to(goal: Place, doors: Doors) -> List<Direction?> {
 const signposts: List<List<List<Direction?>>> =
   Doors.all.map(doors => Place.all.map(goal => signposts_to(goal, doors)))
 
+// How many steps each place is from a goal, or none if it's cut off. This is for claims, and is
+// worked out apart from the signposts so that it can judge them.
+fn distances_to(goal: Place, doors: Doors) -> List<Int?> {
+  var found = List<Int?>.filled(Place.all.size, none)
+  found[Int(goal)] = 0
+  for steps in 0..Place.all.size {
+    for place in Place.all.filter(each => found[Int(each)] is none) {
+      nexts = Direction.all.filter_map(direction => walk(place, direction, doors))
+      if nexts.any(next => found[Int(next)] == steps) { found[Int(place)] = steps + 1 }
+    }
+  }
+
+  found
+}
+
+const distances: List<List<List<Int?>>> =
+  Doors.all.map(doors => Place.all.map(goal => distances_to(goal, doors)))
+
+pub spec fn distance(from: Place, goal: Place, doors: Doors) -> Int? {
+  distances[Int(doors)][Int(goal)][Int(from)]
+}
+
+pub proof fn distances_fit_the_map(from: Place, goal: Place, doors: Doors) {
+  claim (distance(from, goal, doors) == 0) == (from == goal)
+  claim if is_one_step(from, goal, doors) { distance(from, goal, doors) == 1 } by { cases from }
+
+  // Only the workshop is ever out of reach, and only while it's shut.
+  claim (distance(from, goal, doors) is none)
+      == (doors is :shut and (from is :workshop) != (goal is :workshop)) by {
+    cases goal
+  }
+}
+
 // Returns the next place on a shortest route, or none at the goal or if no route is open.
 pub fn step_toward(from: Place, goal: Place, doors: Doors) -> Place? {
   claim if result is some(next) { is_one_step(from, next, doors) }
+  claim (result is none) == (from == goal or distance(from, goal, doors) is none)
+  claim if result is some(next) {
+    distance(next, goal, doors) is some(left) and distance(from, goal, doors) == left + 1
+  } by {
+    cases goal
+  }
 
   walk(from, try signposts[Int(doors)][Int(goal)][Int(from)], doors)
 }

@@ -18,12 +18,20 @@ pub type World {
   pub readonly stands: Stands,
   pub readonly rota: Rota,
 }
+  claim @now % 5 == 0
   claim every method { @keeps_all_of(old self) }
+
+  // People move and the clock goes on only in a tick, which knows nothing of the player.
+  claim every method except [tick] { @crowd == old @crowd and @minutes_since(old self) == 0 }
 
   // The story ends only with the sun on the bed and a neighbour at the crank.
   claim every method {
     if @has_just_ended(old self) { @holds_sun_on_bed() }
   }
+
+pub spec fn World.minutes_since(self, earlier: World) -> Int {
+  (@day - earlier.day) * 24 * 60 + @now - earlier.now
+}
 
 // Nothing that was earned is lost. The dough and the pump can lose sun, but only over a midnight.
 pub spec fn World.keeps_all_of(self, earlier: World) -> Bool {
@@ -180,6 +188,7 @@ fn World.goal_of(self, person: Person) -> Place {
 
 pub fn World.tick(edit self) {
   claim @story.has_only_ripened(old @story)
+  claim @minutes_since(old self) == 5
   claim @cranks == old @cranks
 
   // Only what's in the light gains any sun, and no more than five minutes of it.
