@@ -151,6 +151,14 @@ fn Game.perform(edit self, command: Command) -> Reply {
     }
   }
 
+  // SET stands what was named, here, and moves nothing that's elsewhere.
+  claim if succeeds and command is :set(pick, facing) {
+    @world.stands.at(@you) is some(stand)
+      and pick.fits(stand.reflector)
+      and stand.facing == facing
+      and @world.stands.differs_only_at(@you, (old @world).stands)
+  }
+
   // TAKE leaves alone whatever stands elsewhere, or doesn't answer to the name.
   claim if command is :pick_up(pick) {
     every place: Place {
@@ -451,6 +459,12 @@ fn Game.take_a_moment(edit self) -> Reply {
 
 // Returns the reflector that the player means: the one that stands here, or one from the sledge.
 fn Game.to_hand(self, pick: Pick) -> Reflector {
+  claim if succeeds {
+    pick.fits(result)
+      and @world.is_lent(result)
+      and (@world.stands.place_of(result) else @you) == @you
+  }
+
   if @world.stands.at(@you) is some(stand) and pick.fits(stand.reflector) { return stand.reflector }
   choices = @world.sledge().filter(reflector => pick.fits(reflector))
   first = choices.first() else fail refusal("You have nothing like that on the sledge.")

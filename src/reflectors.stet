@@ -16,24 +16,44 @@ pub table Reflector | material: Material | label: Str {
 pub data Stand { reflector: Reflector, facing: Direction }
 
 pub type Stands { by_place: Map<Place, Stand> = Map() }
+  // Nothing stands in two places.
+  claim every one: Place, other: Place {
+    if @by_place.get(one) is some(stand) and @by_place.get(other)?.reflector == stand.reflector {
+      one == other
+    }
+  }
 
 pub fn Stands.new() -> Stands { Stands {} }
 
 pub fn Stands.at(self, place: Place) -> Stand? { @by_place.get(place) }
 
 pub fn Stands.place_of(self, reflector: Reflector) -> Place? {
+  claim every place: Place { (result == place) == (@at(place)?.reflector == reflector) }
+
   Place.all.first_where(place => @at(place)?.reflector == reflector)
+}
+
+// Whatever stood anywhere else still stands there, and nothing more.
+pub spec fn Stands.differs_only_at(self, place: Place, earlier: Stands) -> Bool {
+  every other: Place { other == place or @at(other) == earlier.at(other) }
 }
 
 // Stands a reflector at a place. It leaves wherever it was, and replaces whatever was there.
 pub fn Stands.set(edit self, place: Place, stand: Stand) {
   claim @at(place) == stand
   claim every other: Place {
-    if other != place { @at(other)?.reflector != stand.reflector }
+    if other != place {
+      was = (old self).at(other)
+      @at(other) == if was?.reflector == stand.reflector { none } else { was }
+    }
   }
 
   @by_place.retain((_, other) => other.reflector != stand.reflector)
   @by_place[place] = stand
 }
 
-pub fn Stands.clear(edit self, place: Place) { _ = @by_place.swap_remove(place) }
+pub fn Stands.clear(edit self, place: Place) {
+  claim @at(place) is none and @differs_only_at(place, old self)
+
+  _ = @by_place.swap_remove(place)
+}

@@ -19,6 +19,16 @@ pub type World {
   pub readonly rota: Rota,
 }
   claim @now % 5 == 0
+
+  // Only what has been lent is standing, and only those who trust the player have a turn.
+  claim every place: Place {
+    if @stands.at(place) is some(stand) { @story.is_told(story.lent_in(stand.reflector)) }
+  }
+
+  claim every mirror: Mirror {
+    if @rota.at(mirror) is some(turn) { @story.will_crank(turn.person) }
+  }
+
   claim every method { @keeps_all_of(old self) }
 
   // People move and the clock goes on only in a tick, which knows nothing of the player.
@@ -128,11 +138,15 @@ pub fn World.is_lent(self, reflector: Reflector) -> Bool {
 
 // Whatever has been lent and isn't standing somewhere is on the player's sledge.
 pub fn World.sledge(self) -> List<Reflector> {
+  claim every reflector: Reflector {
+    result.has(reflector) == (@is_lent(reflector) and @stands.place_of(reflector) is none)
+  }
+
   Reflector.all.filter(reflector => @is_lent(reflector) and @stands.place_of(reflector) is none)
 }
 
 pub fn World.set_stand(edit self, place: Place, stand: Stand) {
-  require @is_lent(stand.reflector)
+  proved require @is_lent(stand.reflector)
 
   @stands.set(place, stand)
 }
@@ -140,7 +154,7 @@ pub fn World.set_stand(edit self, place: Place, stand: Stand) {
 pub fn World.clear_stand(edit self, place: Place) { @stands.clear(place) }
 
 pub fn World.assign(edit self, mirror: Mirror, turn: Turn) {
-  require @story.will_crank(turn.person)
+  proved require @story.will_crank(turn.person)
 
   @rota.assign(mirror, turn)
 }
