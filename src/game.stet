@@ -1,4 +1,6 @@
 // The player's side of things: carries out each command, and says what came of it.
+part rules
+
 import ./commands { Command, NamedMirror, Nudge, Pick, refusal }
 import ./hints
 import ./hours
@@ -64,6 +66,10 @@ pub type Game {
   heard: Set<Text> = Set(),
   has_quit: Bool = false,
 }
+  // A refusal costs no time, and changes nothing.
+  claim every method {
+    if fails { identical(self, old self) }
+  }
   claim every method { @may_follow(old self) }
   claim every method { (old self).is_locked_in() or not @is_locked_in() }
 
@@ -80,93 +86,26 @@ pub fn Game.respond(edit self, line: Str) -> Text {
   // Waiting never moves the player.
   claim if commands.first_word(line) is "wait" | "watch" | "listen" | "stay" { @you == old @you }
 
+  // A line that isn't understood, or can't be carried out, changes nothing.
+  claim if commands.parse failed _ or Game.perform failed _ { identical(self, old self) }
+  claim if commands.parse(line, old @you) returns command {
+    identical(self, old self) or @has_obeyed(command, old self)
+  }
+
   reply = @perform(commands.parse(line, @you)) catch e { return e.reason }
   reply.join("\n\n")
 }
 
-// Nothing that was earned is undone, and if the story has just ended, the player is at the bedside
-// with the sun held on the bed.
-spec fn Game.may_follow(self, earlier: Game) -> Bool {
-  @world.keeps_all_of(earlier.world)
-    and (not @world.has_just_ended(earlier.world)
-      or (@you is :bedroom and @world.holds_sun_on_bed()))
-}
-
-// From anywhere else, every place but the shut workshop can be reached.
-spec fn Game.is_locked_in(self) -> Bool { @you is :workshop and @world.doors() is :shut }
-
-// How long it takes to walk to a place, by the shortest way that's open.
-spec fn Game.minutes_to(self, goal: Place) -> Int? {
-  village.distance(@you, goal, @world.doors()).map(steps => 5 * steps)
-}
-
-spec fn Game.has_walked_from(self, earlier: Game) -> Bool {
-  earlier.minutes_to(@you) == @world.minutes_since(earlier.world)
-}
-
-spec fn Game.has_had_time_to_walk_from(self, earlier: Game) -> Bool {
-  earlier.minutes_to(@you) is some(minutes) and minutes <= @world.minutes_since(earlier.world)
-}
-
 fn Game.perform(edit self, command: Command) -> Reply {
-  // A refusal costs no time, and changes nothing.
-  claim if fails { identical(self, old self) }
+  claim if succeeds { @has_obeyed(command, old self) }
 
-  // The player moves only by these four commands, and takes five minutes over each step.
-  claim if command is not :step(_) | :go(_) | :follow | :sleep { @you == old @you }
+  // Any way that's open can be walked.
   claim if command is :step(direction) {
-    if village.walk(old @you, direction, (old @world).doors()) is some(next) {
-      succeeds and @you == next and @world.minutes_since(old @world) == 5
-    } else {
-      fails
-    }
+    succeeds == (village.walk(old @you, direction, (old @world).doors()) is not none)
   }
 
-  claim if succeeds and command is :go(goal) { @you == goal }
-  claim if succeeds and command is :go(_) | :follow { @has_walked_from(old self) }
-  claim if command is :sleep { @has_had_time_to_walk_from(old self) }
-
-  // Only QUIT and the last scene end the game.
-  claim if @is_over() and not (old self).is_over() {
-    command is :quit or @world.has_just_ended(old @world)
-  }
-
-  // A command that names a mirror turns no other.
-  claim if command is :aim(some(mirror), _)
-      | :nudge(some(mirror), _)
-      | :hold(some(NamedMirror { mirror, .. }), _, _) {
-    @world.cranks.differs_only_in(mirror, old @world.cranks)
-  }
-
-  // A turn is promised as it was asked for, and is over as soon as its maker is asked to stop.
-  claim if succeeds and command is :ask(person, wanted, spot) {
-    @world.rota.mirror_of(person) is some(mirror)
-      and @world.rota.at(mirror)?.spot == spot
-      and (wanted is none or wanted == mirror)
-  }
-
-  claim if succeeds and command is :release(person) {
-    every mirror: Mirror {
-      @world.rota.at(mirror) == (old @world).rota.at_without(mirror, person)
-    }
-  }
-
-  // SET stands what was named, here, and moves nothing that's elsewhere.
-  claim if succeeds and command is :set(pick, facing) {
-    @world.stands.at(@you) is some(stand)
-      and pick.fits(stand.reflector)
-      and stand.facing == facing
-      and @world.stands.differs_only_at(@you, (old @world).stands)
-  }
-
-  // TAKE leaves alone whatever stands elsewhere, or doesn't answer to the name.
-  claim if command is :pick_up(pick) {
-    every place: Place {
-      if (old @world).stands.at(place) is some(stand)
-          and (place != @you or not pick.fits(stand.reflector)) {
-        @world.stands.at(place) == stand
-      }
-    }
+  claim if command is :go(goal) {
+    succeeds == (goal != old @you and (old self).minutes_to(goal) is not none)
   }
 
   match command {
@@ -199,12 +138,8 @@ fn Game.perform(edit self, command: Command) -> Reply {
 }
 
 fn Game.step(edit self, direction: Direction) -> Reply {
-  claim if fails { identical(self, old self) }
-  claim if village.walk(old @you, direction, (old @world).doors()) is some(next) {
-    succeeds and @you == next and @world.minutes_since(old @world) == 5
-  } else {
-    fails
-  }
+  claim succeeds == (village.walk(old @you, direction, (old @world).doors()) is not none)
+  claim if succeeds { @has_stepped(direction, old self) }
 
   proof if village.neighbour(@you, direction) is some(next) {
     village.distances_fit_the_map(@you, next, @world.doors())
@@ -217,7 +152,6 @@ fn Game.step(edit self, direction: Direction) -> Reply {
 }
 
 fn Game.go(edit self, goal: Place) -> Reply {
-  claim if fails { identical(self, old self) }
   claim succeeds == (goal != old @you and (old self).minutes_to(goal) is not none)
   claim if succeeds { @you == goal and @has_walked_from(old self) }
 
@@ -355,11 +289,8 @@ fn Game.nudge(edit self, mirror: Mirror, way: Nudge) -> Reply {
 }
 
 fn Game.hold(edit self, named: NamedMirror?, wanted: Spot?, wait: Wait) -> Reply {
-  claim if fails { identical(self, old self) }
   claim @world.story.has_only_ripened(old @world.story)
-  claim if named is some(given) {
-    @world.cranks.differs_only_in(given.mirror, old @world.cranks)
-  }
+  claim if succeeds { @has_turned_only(named?.mirror, old self) }
 
   mirror = named?.mirror else mirrors.current(@world.now)
   @reach_crank(mirror)

@@ -43,6 +43,10 @@ pub spec fn World.minutes_since(self, earlier: World) -> Int {
   (@day - earlier.day) * 24 * 60 + @now - earlier.now
 }
 
+pub spec fn World.has_stood_still(self, earlier: World) -> Bool {
+  @minutes_since(earlier) == 0 and @crowd == earlier.crowd and identical(@story, earlier.story)
+}
+
 // Nothing that was earned is lost. The dough and the pump can lose sun, but only over a midnight.
 pub spec fn World.keeps_all_of(self, earlier: World) -> Bool {
   @story.keeps_all_of(earlier.story)

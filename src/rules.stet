@@ -1,0 +1,114 @@
+// The terms that the game's claims are written in. None of this is built into the program.
+part of game
+
+// Nothing that was earned is undone, and if the story has just ended, the player is at the bedside
+// with the sun held on the bed.
+spec fn Game.may_follow(self, earlier: Game) -> Bool {
+  @world.keeps_all_of(earlier.world)
+    and (not @world.has_just_ended(earlier.world)
+      or (@you is :bedroom and @world.holds_sun_on_bed()))
+}
+
+// From anywhere else, every place but the shut workshop can be reached.
+spec fn Game.is_locked_in(self) -> Bool { @you is :workshop and @world.doors() is :shut }
+
+// How long it takes to walk to a place, by the shortest way that's open.
+spec fn Game.minutes_to(self, goal: Place) -> Int? {
+  village.distance(@you, goal, @world.doors()).map(steps => 5 * steps)
+}
+
+spec fn Game.has_walked_from(self, earlier: Game) -> Bool {
+  earlier.minutes_to(@you) == @world.minutes_since(earlier.world)
+}
+
+spec fn Game.has_had_time_to_walk_from(self, earlier: Game) -> Bool {
+  earlier.minutes_to(@you) is some(minutes) and minutes <= @world.minutes_since(earlier.world)
+}
+
+// The command has done what it says, and nothing else.
+spec fn Game.has_obeyed(self, command: Command, earlier: Game) -> Bool {
+  @has_kept_to(command, earlier) and @has_carried_out(command, earlier)
+}
+
+// Each thing is changed only by the commands that are listed for it, so a new command can change
+// nothing until it's added here.
+spec fn Game.has_kept_to(self, command: Command, earlier: Game) -> Bool {
+  is_walk = command is :step(_) | :go(_) | :follow | :sleep
+  takes_time = is_walk or command is :wait(_) | :hold(_, _, _) | :talk(_)
+  (is_walk or @you == earlier.you)
+    and (takes_time or @world.has_stood_still(earlier.world))
+    and (command is :aim(_, _) | :nudge(_, _) | :hold(_, _, _)
+      or @world.cranks == earlier.world.cranks)
+    and (command is :set(_, _) | :pick_up(_) or identical(@world.stands, earlier.world.stands))
+    and (command is :ask(_, _, _) | :release(_) or identical(@world.rota, earlier.world.rota))
+    and (command is :quit or @has_quit == earlier.has_quit)
+}
+
+spec fn Game.has_carried_out(self, command: Command, earlier: Game) -> Bool {
+  match command {
+    :step(direction) => @has_stepped(direction, earlier)
+    :go(goal) => @you == goal and @has_walked_from(earlier)
+    :follow => @has_walked_from(earlier)
+    :sleep => @has_had_time_to_walk_from(earlier)
+    :talk(_) => @is_over() or @world.minutes_since(earlier.world) == 5
+    :aim(named, spot) => @has_turned_only(named, earlier) and @is_aimed(named, spot)
+    :nudge(named, _) => @has_turned_only(named, earlier)
+    :hold(named, _, _) => @has_turned_only(named?.mirror, earlier)
+    :set(pick, facing) => @has_set(pick, facing, earlier)
+    :pick_up(pick) => @has_picked_up(pick, earlier)
+    :ask(person, wanted, spot) => @has_asked(person, wanted, spot, earlier)
+    :release(person) => @has_released(person, earlier)
+    else => true
+  }
+}
+
+spec fn Game.has_stepped(self, direction: Direction, earlier: Game) -> Bool {
+  village.walk(earlier.you, direction, earlier.world.doors()) == @you
+    and @world.minutes_since(earlier.world) == 5
+}
+
+// With no name, a command means the mirror that has the sun, or else the morning one.
+spec fn Game.mirror_meant(self, named: Mirror?) -> Mirror {
+  named else mirrors.in_sun(@world.now) else :morning
+}
+
+spec fn Game.has_turned_only(self, named: Mirror?, earlier: Game) -> Bool {
+  @you is :ridge
+    and @world.cranks.differs_only_in(earlier.mirror_meant(named), earlier.world.cranks)
+}
+
+spec fn Game.is_aimed(self, named: Mirror?, spot: Spot) -> Bool {
+  mirror = @mirror_meant(named)
+  @world.cranks.spot(mirror, if mirror.has_sun(@world.now) { @world.now } else { mirror.opens })
+    == spot
+}
+
+spec fn Game.has_set(self, pick: Pick, facing: Direction, earlier: Game) -> Bool {
+  @world.stands.at(@you) is some(stand)
+    and pick.fits(stand.reflector)
+    and stand.facing == facing
+    and @world.stands.differs_only_at(@you, earlier.world.stands)
+}
+
+spec fn Game.has_picked_up(self, pick: Pick, earlier: Game) -> Bool {
+  earlier.world.stands.at(@you) is some(stand)
+    and pick.fits(stand.reflector)
+    and @world.stands.at(@you) is none
+    and @world.stands.differs_only_at(@you, earlier.world.stands)
+}
+
+// The turn is as it was asked for, and other people's turns at other mirrors are left alone.
+spec fn Game.has_asked(self, person: Person, wanted: Mirror?, spot: Spot, earlier: Game) -> Bool {
+  @world.rota.mirror_of(person) is some(mirror)
+    and @world.rota.at(mirror)?.spot == spot
+    and (wanted is none or wanted == mirror)
+    and every other: Mirror {
+      other == mirror or @world.rota.at(other) == earlier.world.rota.at_without(other, person)
+    }
+}
+
+spec fn Game.has_released(self, person: Person, earlier: Game) -> Bool {
+  every mirror: Mirror {
+    @world.rota.at(mirror) == earlier.world.rota.at_without(mirror, person)
+  }
+}
