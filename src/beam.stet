@@ -37,9 +37,33 @@ pub spec fn is_unbroken(legs: [Leg], start: Place, stands: Stands, doors: Doors)
     and every i in 1..legs.size { is_joined(legs[i - 1], legs[i], stands, doors) }
 }
 
+// The way that light leaves a lit place, if anything lets it. Light that came off copper goes no
+// farther without another reflector.
+spec fn way_on(legs: [Leg], at: Int, stands: Stands, washing: Place?) -> Direction? {
+  if legs[at].place == washing { return none }
+  if stands.at(legs[at].place) is some(stand) { return stand.facing }
+  if at > 0 and stands.at(legs[at - 1].place)?.reflector.material == :copper { return none }
+  legs[at].heading
+}
+
+// The light goes on wherever it can and nowhere else. With a way on, it stops only at a wall, a
+// shut door, the mountain or a place that it has lit already.
+pub spec fn goes_all_the_way(legs: [Leg], stands: Stands, doors: Doors, washing: Place?) -> Bool {
+  last = legs.size - 1
+  last >= 0
+    and every i in 0..last {
+      way_on(legs, i, stands, washing) is not none and legs[i + 1].place.zone is not :mountain
+    }
+    and (way_on(legs, last, stands, washing) is not some(way)
+      or village.walk(legs[last].place, way, doors) is not some(next)
+      or next.zone is :mountain
+      or any leg in legs { leg.place == next })
+}
+
 // `washing` is where sheets hang across the way, which people can duck under and light can't.
 pub fn trace(start: Place, stands: Stands, doors: Doors, washing: Place? = none) -> Beam {
   claim is_unbroken(result.legs, start, stands, doors)
+  claim goes_all_the_way(result.legs, stands, doors, washing)
   claim terminates
   claim never panics
 
@@ -48,6 +72,12 @@ pub fn trace(start: Place, stands: Stands, doors: Doors, washing: Place? = none)
   loop {
     invariant every i in 0..legs.size, j in 0..i { legs[i].place != legs[j].place }
     invariant legs.size <= Place.all.size
+    invariant is_off_copper
+      == (legs.size > 1 and stands.at(legs[legs.size - 2].place)?.reflector.material == :copper)
+    invariant every i in 0..legs.size - 1 {
+      way_on(legs, i, stands, washing) is not none and legs[i + 1].place.zone is not :mountain
+    }
+
     decreases Place.all.size - legs.size
 
     here = legs[legs.size - 1]

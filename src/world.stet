@@ -116,6 +116,7 @@ pub fn World.light(self) -> Beam? {
   claim (result is none) == (@patch() is none)
   claim if result is some(light) and @patch() is some(spot) {
     beam.is_unbroken(light.legs, spot.place, @stands, @doors())
+      and beam.goes_all_the_way(light.legs, @stands, @doors(), @washing())
   }
 
   @beam_from((try @patch()).place)
