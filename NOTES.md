@@ -40,7 +40,8 @@
 - A mirror stays as it's left, so it does the same the next day. Aiming or holding it partway through
   its hours therefore changes where it begins tomorrow. A neighbour's turn doesn't.
 - HOLD works the mirror that has the sun. Naming another is refused, by the name that I gave, and so
-  is naming something that was lent. In any command, "until noon" is a time and not a mirror.
+  is naming something that was lent, which ASK refuses too. In any command, "until noon" is a time
+  and not a mirror.
 - In AIM, HOLD and ASK, "behind" or "west of" a place of the square is the next place west, and
   "east of" is the next place east. Past either end there's only snow. A person can't be aimed at.
 - The dough needs 20 minutes of sun and the pump 50, each within one day. Sun that wasn't enough is

@@ -54,6 +54,7 @@ pub fn refusal(reason: Str) -> Refusal { Refusal { reason } }
 
 pub const only_snow = "There's only snow that way."
 const not_there = "You aren't there."
+const no_crank = "That has no crank."
 
 type Verb =
   | look
@@ -298,6 +299,16 @@ fn Words.without_mirror(self) -> Words {
   Words { all: @all[..at] + @all[at + size..] }
 }
 
+// Leaves out people's names, apart from an owner's, as in "Hedda's mirror".
+fn Words.without_people(self) -> Words {
+  var all = List<Text>()
+  for at, word in @all {
+    if person_named(word) is none or material_named(@word(at + 1)) is not none { all.push(word) }
+  }
+
+  Words { all }
+}
+
 fn Words.journey(self) -> Command? {
   if @named(place_named) is some(place) { return :go(place) }
   if @named(direction_named) is some(direction) { return :step(direction) }
@@ -418,7 +429,7 @@ fn Words.aim(self) -> Command {
 
 // In "hold the light", the light is what's held and not what's waited for.
 fn Words.hold(self, you: Place) -> Command {
-  if you is :ridge and @names_a_loan() { fail refusal("That has no crank.") }
+  if you is :ridge and @names_a_loan() { fail refusal(no_crank) }
   spot = if @named(place_named) is none { none } else { some(@spot()) }
   rest = @without_mirror().all.filter(word => word is not "sun" | "light" | "patch")
   :hold(@mirror(), spot, Words { all: rest }.how_long())
@@ -432,6 +443,7 @@ fn Words.request(self) -> Command? {
   mention = @mentions().first_where(each => Spot.at(each.place) is not none)
     else fail refusal("Hold it where? Try ASK {person.name.upper_ascii()} TO HOLD THE BENCH.")
 
+  if @without_people().names_a_loan() { fail refusal(no_crank) }
   :ask(person, @mirror()?.mirror, mention.spot())
 }
 

@@ -873,6 +873,28 @@ test "naming something that was lent turns no crank" {
   }
 }
 
+test "a neighbour who's asked to hold something that was lent takes no turn at a crank" {
+  var game = game_after(make_peace)
+  for name in things.map(thing => thing.0).filter(name => name != "mirror") + ["Hedda's mirror"] {
+    for order in ["ask Hedda to hold", "tell Aksel to turn", "Aksel, keep"] {
+      game.expect_refusal("{order} {name} on the pump", "That has no crank.")
+    }
+  }
+
+  game.expect_refusal("hold Hedda's mirror on the pump", "That has no crank.")
+}
+
+test "a request can still name other people, the jam jar or a plain mirror" {
+  line = each(
+    "ask Hedda to hold the mirror on the wall",
+    "Hedda, hold the morning mirror on the jam jar",
+    "ask Hedda and Aksel to hold the wall",
+    "ask Hedda to hold Orm's bit of the wall for Berta",
+  )
+  expect reply_to("{make_peace}; {line}")
+    .starts_with("Hedda will hold the morning mirror on the school wall")
+}
+
 const not_left_here = "That isn't something you've left here."
 
 test "a pan isn't stood in the wrong place, or taken by getting up" {
