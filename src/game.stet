@@ -105,7 +105,7 @@ fn Game.perform(edit self, command: Command) -> Reply {
   }
 
   claim if command is :go(goal) {
-    succeeds == (goal != old @you and (old self).minutes_to(goal) is not none)
+    succeeds == (goal != old @you and (old self).steps_to(goal) is not none)
   }
 
   match command {
@@ -152,7 +152,7 @@ fn Game.step(edit self, direction: Direction) -> Reply {
 }
 
 fn Game.go(edit self, goal: Place) -> Reply {
-  claim succeeds == (goal != old @you and (old self).minutes_to(goal) is not none)
+  claim succeeds == (goal != old @you and (old self).steps_to(goal) is not none)
   claim if succeeds { @you == goal and @has_walked_from(old self) }
 
   if goal == @you { fail refusal("You're there already.") }
@@ -178,15 +178,15 @@ fn Game.follow(edit self) -> Reply {
 
 fn Game.walk_to(edit self, goal: Place) {
   claim @world.story.has_only_ripened(old @world.story)
-  claim if (old self).minutes_to(goal) is not none { @you == goal }
+  claim if (old self).steps_to(goal) is not none { @you == goal }
   claim @has_walked_from(old self)
 
   proof village.distances_fit_the_map(@you, @you, @world.doors())
   proof village.distances_fit_the_map(goal, goal, @world.doors())
   while village.step_toward(@you, goal, @world.doors()) is some(next) {
     invariant @world.doors() == (old @world).doors()
-    invariant if (old self).minutes_to(goal) is some(whole) {
-      @minutes_to(goal) == whole - @world.minutes_since(old @world)
+    invariant if (old self).steps_to(goal) is some(whole) {
+      @steps_to(goal) is some(left) and 5 * (whole - left) == @world.minutes_since(old @world)
     } else {
       @you == old @you and @world.minutes_since(old @world) == 0
     }

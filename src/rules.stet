@@ -12,17 +12,15 @@ spec fn Game.may_follow(self, earlier: Game) -> Bool {
 // From anywhere else, every place but the shut workshop can be reached.
 spec fn Game.is_locked_in(self) -> Bool { @you is :workshop and @world.doors() is :shut }
 
-// How long it takes to walk to a place, by the shortest way that's open.
-spec fn Game.minutes_to(self, goal: Place) -> Int? {
-  village.distance(@you, goal, @world.doors()).map(steps => 5 * steps)
-}
+// How far it is to a place, by the shortest way that's open.
+spec fn Game.steps_to(self, goal: Place) -> Int? { village.distance(@you, goal, @world.doors()) }
 
 spec fn Game.has_walked_from(self, earlier: Game) -> Bool {
-  earlier.minutes_to(@you) == @world.minutes_since(earlier.world)
+  earlier.steps_to(@you) is some(steps) and 5 * steps == @world.minutes_since(earlier.world)
 }
 
 spec fn Game.has_had_time_to_walk_from(self, earlier: Game) -> Bool {
-  earlier.minutes_to(@you) is some(minutes) and minutes <= @world.minutes_since(earlier.world)
+  earlier.steps_to(@you) is some(steps) and 5 * steps <= @world.minutes_since(earlier.world)
 }
 
 // The command has done what it says, and nothing else.
