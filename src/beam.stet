@@ -71,7 +71,6 @@ pub fn trace(start: Place, stands: Stands, doors: Doors, washing: Place? = none)
   var is_off_copper = false
   loop {
     invariant every i in 0..legs.size, j in 0..i { legs[i].place != legs[j].place }
-    invariant legs.size <= Place.all.size
     invariant is_off_copper
       == (legs.size > 1 and stands.at(legs[legs.size - 2].place)?.reflector.material == :copper)
     invariant every i in 0..legs.size - 1 {

@@ -167,6 +167,8 @@ fn Game.go(edit self, goal: Place) -> Reply {
 }
 
 fn Game.follow(edit self) -> Reply {
+  claim if succeeds { @has_walked_from(old self) }
+
   light = @world.light() else fail refusal("There's no light in the village to follow.")
   if light.lights(@you) {
     return @go(light.after(@you)?.place else fail refusal("This is as far as the light goes."))
@@ -249,6 +251,7 @@ fn Game.wait(edit self, wait: Wait) -> Reply {
 fn Game.company(self) -> List<Person> { sight.people_at(@world, @you, @you) }
 
 fn Game.sleep(edit self) -> Reply {
+  claim @has_had_time_to_walk_from(old self)
   claim @world.story.has_only_ripened(old @world.story)
 
   @walk_to(:ridge)
@@ -267,6 +270,10 @@ fn Game.reach_crank(self, mirror: Mirror) {
 }
 
 fn Game.aim(edit self, mirror: Mirror, spot: Spot) -> Reply {
+  claim if succeeds {
+    @has_turned_only(mirror, old self) and @is_aimed(mirror, spot)
+  }
+
   @reach_crank(mirror)
   @world.aim(mirror, spot)
   if mirror.has_sun(@world.now) {
@@ -278,6 +285,8 @@ fn Game.aim(edit self, mirror: Mirror, spot: Spot) -> Reply {
 
 // Moves the light by one spot, or brings it in from the snow to the nearest one.
 fn Game.nudge(edit self, mirror: Mirror, way: Nudge) -> Reply {
+  claim if succeeds { @has_turned_only(mirror, old self) }
+
   @reach_crank(mirror)
   position = @world.cranks.position(mirror, mirror.aiming_time(@world.now))
   target = match way {
@@ -337,6 +346,8 @@ fn Game.listener(self, named: Person?) -> Person {
 }
 
 fn Game.talk(edit self, named: Person?) -> Reply {
+  claim if succeeds { @is_over() or @world.minutes_since(old @world) == 5 }
+
   person = @listener(named)
   due = Scene.all.first_where(scene => scene.speakers().has(person) and @can_hear(scene))
   speech = if due is some(scene) { @tell(scene) } else { [@remark(person)] }
@@ -404,6 +415,8 @@ fn Game.to_hand(self, pick: Pick) -> Reflector {
 }
 
 fn Game.set(edit self, pick: Pick, facing: Direction) -> Reply {
+  claim if succeeds { @has_set(pick, facing, old self) }
+
   reflector = @to_hand(pick)
   if @you.zone is :mountain {
     fail refusal("The wind would have it. It's wanted in the village.")
@@ -431,6 +444,8 @@ fn Game.set(edit self, pick: Pick, facing: Direction) -> Reply {
 }
 
 fn Game.pick_up(edit self, pick: Pick) -> Reply {
+  claim if succeeds { @has_picked_up(pick, old self) }
+
   stand = @world.stands.at(@you) else fail refusal("You haven't left anything here.")
   if not pick.fits(stand.reflector) { fail refusal("That isn't something you've left here.") }
   @world.clear_stand(@you)
@@ -438,6 +453,8 @@ fn Game.pick_up(edit self, pick: Pick) -> Reply {
 }
 
 fn Game.ask(edit self, named: Person, wanted: Mirror?, spot: Spot) -> Reply {
+  claim if succeeds { @has_asked(named, wanted, spot, old self) }
+
   person = @listener(named)
   if not @world.story.will_crank(person) { fail refusal(script.excuse(person)) }
   mirror = wanted else @world.rota.suggest(person, @world.now)
@@ -457,6 +474,8 @@ fn Game.ask(edit self, named: Person, wanted: Mirror?, spot: Spot) -> Reply {
 }
 
 fn Game.release(edit self, named: Person) -> Reply {
+  claim if succeeds { @has_released(named, old self) }
+
   person = @listener(named)
   mirror = @world.rota.mirror_of(person)
     else fail refusal(prose.sentence("{person.label} hasn't promised you a turn."))
