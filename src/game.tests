@@ -519,8 +519,12 @@ test "the village has the same day wherever you spend it" (
 // the scenes that the player was told.
 fn Game.expect_same_day(edit self, line: Str) {
   var alone = copy @world
-  _ = @respond(line)
+  reply = @respond(line)
   heard = Scene.all.filter(scene => @world.story.is_told(scene) and not alone.story.is_told(scene))
+
+  // A scene that was marked as told and never printed would be lost for good.
+  expect Scene.all.filter(scene => reply.contains(script.words(scene))) == heard
+  expect reply.contains("THE END") == heard.has(:ending)
 
   // A talk has its scene before its five minutes, and anything else has it at the end.
   is_talk = line.starts_with("talk")
