@@ -9,6 +9,10 @@
   that, since a place has room for only one. Should it be refused until the first is taken?
 - "Wait a minute" has no number in it, so it's a plain WAIT, which can last half an hour. Should it
   be five minutes?
+- The keeper's glimpse of drifting light can't be heard once she has had the sun held steady, even
+  if it had ripened. I read it as a near miss, and not as a chance that rule 5 brings round. Is it?
+- HINT says "Berta has something to tell you" as soon as the dough has risen, even on the ridge with
+  the sill in the dark. I read rule 3 as being about what I see, and not about hints. Is that right?
 
 ## Rules that must always hold
 1. The light never jumps. It starts at the one patch in the square, goes on only by ways that I
