@@ -1011,3 +1011,14 @@ test "a reflector can still be aimed at or toward a place" {
   expect reply_to("{earn_milk_pan}; go pump; {line} the sill")
     .starts_with("You stand Berta's milk pan facing west.")
 }
+
+const quit_alone = "To leave the game, which isn't saved, type QUIT by itself."
+
+test "telling Hedda to quit doesn't throw the game away" {
+  var game = game_after("{make_peace}; ask Hedda to hold the pump")
+  for line in ["Hedda, quit holding the mirror", "how do I quit?", "don't quit"] {
+    game.expect_refusal(line, quit_alone)
+  }
+
+  expect game.play(" Quit!") == "You hang the mittens on the crank." and game.is_over()
+}
