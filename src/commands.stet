@@ -457,10 +457,14 @@ fn Words.look(self) -> Command {
 
 pub fn first_word(line: Str) -> Text { Words(line).word(0) }
 
+pub fn word_count(line: Str) -> Int { Words(line).all.size }
+
 pub fn parse(line: Str, you: Place) -> Command {
   claim if succeeds and first_word(line) is "wait" | "watch" | "listen" | "stay" {
     result is :wait(_)
   }
+
+  claim if succeeds and result is :quit { first_word(line) == "quit" and word_count(line) == 1 }
 
   words = Words(line)
   if words.all == ["i"] { return :inventory }

@@ -86,6 +86,11 @@ pub fn Game.respond(edit self, line: Str) -> Text {
   // Waiting never moves the player.
   claim if commands.first_word(line) is "wait" | "watch" | "listen" | "stay" { @you == old @you }
 
+  // The game isn't saved, so nothing but the one word leaves it.
+  claim if @has_quit and not old @has_quit {
+    commands.first_word(line) == "quit" and commands.word_count(line) == 1
+  }
+
   // A line that isn't understood, or can't be carried out, changes nothing.
   claim if commands.parse failed _ or Game.perform failed _ { identical(self, old self) }
   claim if commands.parse(line, old @you) returns command {
