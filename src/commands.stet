@@ -488,6 +488,7 @@ pub fn parse(line: Str, you: Place) -> Command {
     :map => :map
     :hint => :hint
     :help => :help
-    :quit => :quit
+    :quit if words.all.size == 1 and words.word(0) == "quit" => :quit
+    :quit => fail refusal("To leave the game, which isn't saved, type QUIT by itself.")
   }
 }
