@@ -1022,3 +1022,11 @@ test "telling Hedda to quit doesn't throw the game away" {
 
   expect game.play(" Quit!") == "You hang the mittens on the crank." and game.is_over()
 }
+
+const not_known = "That isn't something you know how to do. Try HELP."
+
+test "trying to move the patch doesn't walk you off the ridge" {
+  var game = Game()
+  game.expect_refusal("move the patch to the pump", not_known)
+  game.expect_refusal("thaw the pump", not_known)
+}
