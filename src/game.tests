@@ -1030,3 +1030,22 @@ test "trying to move the patch doesn't walk you off the ridge" {
   game.expect_refusal("move the patch to the pump", not_known)
   game.expect_refusal("thaw the pump", not_known)
 }
+
+test "a line with no known verb is a walk if it only says where to, and is otherwise refused" {
+  start = Game { ..Game(), you: each(Place.ridge, Place.pump, Place.court) }
+  others = ["thaw", "light", "move the sun to", "linger at", "wiat in", "where is", "leave", "give"]
+  walking = ["", "to", "back to", "run to", "head for", "move", "let's return to"]
+  goals: List<Text> = ["north", "e", "up", "down", "Signe", "the old keeper"]
+  for goal in goals + Place.all.map(place => "{place.label}") {
+    for words in others {
+      var game = copy start
+      expect (words, goal, game.respond("{words} {goal}")) == (words, goal, not_known)
+      expect game == start
+    }
+
+    for words in walking {
+      var game = copy start, plain = copy start
+      expect (words, game.respond("{words} {goal}")) == (words, plain.respond("go {goal}"))
+    }
+  }
+}
