@@ -30,6 +30,8 @@
 ## Other rules
 - A step or a remark takes five minutes, and the path takes thirty. Looking, aiming, asking a favour
   and moving a reflector take none.
+- A line with no known verb is a walk if it only says where to, as "north" and "run back to the pump"
+  do. With any other word in it, as in "thaw the pump", it's refused.
 - In WAIT and HOLD, a length is one whole number of minutes or hours, up to a day, in digits or in
   words from one to sixty. "An hour" and "half an hour" work too. Any other fraction, a minus sign,
   days, or two numbers, as in "1 hour 30", are refused. A wait is rounded up to five minutes.

@@ -318,6 +318,23 @@ fn Words.journey(self) -> Command? {
   none
 }
 
+// A line with no verb is a walk only if it does nothing but say where to. Any other word may be a
+// verb that the game doesn't know, as in "thaw the pump".
+fn Words.bare_journey(self) -> Command? {
+  is_bare = @all.all(word => {
+    place_named(word) is not none or direction_named(word) is not none or is_about_walking(word)
+  })
+
+  if is_bare { @journey() } else { none }
+}
+
+fn is_about_walking(word: Str) -> Bool {
+  word is "run" | "head" | "move" | "step" | "hurry" | "return" | "descend" | "come"
+    or word is "up" | "u" | "down" | "d" | "back" | "over" | "to" | "toward" | "towards" | "into"
+    or word is "for" | "the" | "lane" | "path" | "old" | "keeper" | "signe"
+    or word is "let" | "now" | "then" | "please"
+}
+
 // Whether the line says "in" of something that isn't a place, as "sit in the sun" does.
 fn Words.is_basking(self) -> Bool {
   @all.count(word => word == "in") > @mentions().count(mention => mention.relation is :within)
@@ -469,7 +486,8 @@ pub fn parse(line: Str, you: Place) -> Command {
   words = Words(line)
   if words.all == ["i"] { return :inventory }
   verb = words.named(verb_named) else {
-    return words.journey() else fail refusal("That isn't something you know how to do. Try HELP.")
+    return words.bare_journey()
+      else fail refusal("That isn't something you know how to do. Try HELP.")
   }
 
   match verb {
