@@ -1049,3 +1049,17 @@ test "a line with no known verb is a walk if it only says where to, and is other
     }
   }
 }
+
+test "asking whoever has the crank to move the patch doesn't take them off it" {
+  var game = game_after("{make_peace}; ask Hedda to hold the sill; up")
+  expect game.play("aim at the pump") == "Hedda has that crank. You could ask."
+  expect game.play("ask Hedda to hold the pump").starts_with("Hedda will hold the morning mirror")
+  expect game.world.patch() == :pump
+}
+
+test "asking a second neighbour doesn't let the first one off while a turn is free" {
+  var game = game_after("{make_peace}; ask Hedda to hold afternoon on the sill; wait until 12:10")
+  game.find(:aksel)
+  expect game.play("ask Aksel to hold the pump").starts_with("Aksel will hold the morning mirror")
+  expect game.world.rota.mirror_of(:hedda) == :afternoon
+}
