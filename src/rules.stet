@@ -102,10 +102,23 @@ spec fn Game.has_picked_up(self, pick: Pick, earlier: Game) -> Bool {
 spec fn Game.has_asked(self, person: Person, wanted: Mirror?, spot: Spot, earlier: Game) -> Bool {
   @world.rota.mirror_of(person) is some(mirror)
     and @world.rota.at(mirror)?.spot == spot
-    and (wanted is none or wanted == mirror)
+    and (if wanted is none { @keeps_promises(person, earlier) } else { wanted == mirror })
     and every other: Mirror {
       other == mirror or @world.rota.at(other) == earlier.world.rota.at_without(other, person)
     }
+}
+
+// Whoever had a turn still has it, unless the person asked had none, and could work no free one.
+spec fn Game.keeps_promises(self, person: Person, earlier: Game) -> Bool {
+  was = earlier.world.rota
+  has_room = any mirror: Mirror {
+    was.at(mirror)?.person == person
+      or (was.at(mirror) is none and person.works_until <= mirror.opens)
+  }
+
+  not has_room or every mirror: Mirror {
+    if was.at(mirror) is some(turn) { @world.rota.at(mirror)?.person == turn.person }
+  }
 }
 
 spec fn Game.has_released(self, person: Person, earlier: Game) -> Bool {

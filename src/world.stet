@@ -20,13 +20,16 @@ pub type World {
 }
   claim @now % 5 == 0
 
-  // Only what has been lent is standing, and only those who trust the player have a turn.
+  // Only what has been lent is standing, and only those who trust the player have a turn, which
+  // begins after their work is done.
   claim every place: Place {
     if @stands.at(place) is some(stand) { @story.is_told(story.lent_in(stand.reflector)) }
   }
 
   claim every mirror: Mirror {
-    if @rota.at(mirror) is some(turn) { @story.will_crank(turn.person) }
+    if @rota.at(mirror) is some(turn) {
+      @story.will_crank(turn.person) and turn.person.works_until <= mirror.opens
+    }
   }
 
   claim every method { @keeps_all_of(old self) }
@@ -159,7 +162,7 @@ pub fn World.set_stand(edit self, place: Place, stand: Stand) {
 pub fn World.clear_stand(edit self, place: Place) { @stands.clear(place) }
 
 pub fn World.assign(edit self, mirror: Mirror, turn: Turn) {
-  proved require @story.will_crank(turn.person)
+  proved require @story.will_crank(turn.person) and rota.is_free_for(turn.person, mirror)
 
   @rota.assign(mirror, turn)
 }
