@@ -53,13 +53,16 @@ pub fn Rota.calls(self, person: Person, now: Time) -> Bool {
 
 pub fn is_free_for(person: Person, mirror: Mirror) -> Bool { person.works_until <= mirror.opens }
 
-// The turn to give someone if the player doesn't say: the soonest that's worth the climb, and not
-// somebody else's if that can be helped.
+// The turn to give someone if the player doesn't say: the one that they have, or else a free one,
+// or else somebody else's. Of several, it's the soonest that's worth the climb.
 pub fn Rota.suggest(self, person: Person, now: Time) -> Mirror {
+  if @mirror_of(person) is some(own) { return own }
   choices = Mirror.all.filter(mirror => is_free_for(person, mirror))
-  choices.min_by(mirror => {
-    is_taken = @at(mirror) is some(turn) and turn.person != person
-    is_too_late = now + climbing_time > mirror.closes()
-    (is_too_late, is_taken, mirror.opens)
-  }) else panic("everyone has the afternoon free")
+  free = choices.filter(mirror => @at(mirror) is none)
+  soonest(free, now) else soonest(choices, now) else panic("everyone has the afternoon free")
+}
+
+// Once it's too late for all of them today, the soonest is tomorrow's first.
+fn soonest(choices: [Mirror], now: Time) -> Mirror? {
+  choices.first_where(mirror => now + climbing_time <= mirror.closes()) else choices.first()
 }
