@@ -1063,3 +1063,22 @@ test "asking a second neighbour doesn't let the first one off while a turn is fr
   expect game.play("ask Aksel to hold the pump").starts_with("Aksel will hold the morning mirror")
   expect game.world.rota.mirror_of(:hedda) == :afternoon
 }
+
+test "asking Hedda to hold it for the rest of the winter doesn't end her turn" {
+  var game = game_after("{make_peace}; ask Hedda to hold the sill")
+  expect game.play("ask Hedda to hold the pump for the rest of the winter")
+    .starts_with("Hedda will hold the morning mirror on the pump")
+}
+
+test "telling Hedda to stop the noon mirror doesn't stop the morning one" {
+  var game = game_after("{make_peace}; ask Hedda to hold the sill")
+  game.expect_refusal(
+    "tell Hedda to stop the noon mirror",
+    "Hedda's turn is at the morning mirror.",
+  )
+}
+
+test "holding the light on Berta's dough asks nothing of Berta" {
+  expect reply_to("hold the light on Berta's dough")
+    .starts_with("You keep the light on the bakehouse")
+}
