@@ -1082,3 +1082,51 @@ test "holding the light on Berta's dough asks nothing of Berta" {
   expect reply_to("hold the light on Berta's dough")
     .starts_with("You keep the light on the bakehouse")
 }
+
+const unclear_request = "Try ASK HEDDA TO HOLD THE BENCH, or ASK HEDDA TO STOP."
+
+test "a request is what the person is asked to do, whatever else the line says" {
+  start = game_after("{make_peace}; ask Hedda to hold morning on the sill")
+  order = each("hold the pump", "keep it on the pump", "take a turn at the pump", "stop", "rest")
+  for opening in ["ask Hedda to", "Hedda, please"] {
+    for aside in ["for the rest of the day", "and never stop", "so I can rest", "to help Berta"] {
+      var game = copy start, plain = copy start
+      line = "{opening} {order} {aside}"
+      expect (line, game.respond(line)) == (line, plain.respond("ask Hedda to {order}"))
+    }
+  }
+
+  for opening in ["ask Hedda not to", "tell Hedda never to", "Hedda, don't"] {
+    var game = copy start
+    game.expect_refusal("{opening} {order}", unclear_request)
+  }
+
+  for topic in ["about my {order}", "about how to {order}", "for the rest of the story"] {
+    var game = copy start, plain = copy start
+    expect (topic, game.respond("ask Hedda {topic}")) == (topic, plain.respond("talk to Hedda"))
+  }
+}
+
+test "a turn is ended only at the mirror that's named" {
+  hers = each(Mirror.all)
+  start = game_after("{make_peace}; ask Hedda to hold {hers} on the sill")
+  for (name, named) in mirror_names {
+    var game = copy start
+    _ = game.respond("ask Hedda to stop holding the {name} mirror")
+    expect (name, game.world.rota.at(hers) is none) == (name, named == hers)
+  }
+}
+
+test "HOLD asks nothing of somebody who's named after it" {
+  start = game_after(each("look", make_peace))
+  for person in Person.all {
+    for shape in ["hold the light on P's wall", "keep it on the wall for P"] {
+      var game = copy start, plain = copy start
+      line = shape.replace("P", person.label)
+      expect (line, game.respond(line)) == (line, plain.respond("hold the wall"))
+    }
+
+    var game = copy start
+    game.expect_refusal("hold the light on {person.label}", dials)
+  }
+}
