@@ -61,6 +61,8 @@
 - Any adult who has confided will take one turn a day, outside their working hours, until asked to
   stop. Aksel and Hedda have to make peace first. People set off an hour before their turn, and the
   patch drifts until they arrive.
+- A request is the first HOLD or STOP after the person's name, so "hold the pump for Jorun" asks her
+  nothing. What follows "about" is only talk, and a request after "not" or "don't" is refused.
 - Glass throws the light until something stops it, and copper throws it one place. A place has room
   for one reflector. None stands on the mountain or in the bedroom, and glass doesn't fit the kitchen.
 - TAKE needs the name or the kind of the reflector that stands here, or else no name at all: TAKE,

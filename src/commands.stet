@@ -21,7 +21,7 @@ pub type Command =
   | timetable
   | talk(Person?)
   | ask(Person, Mirror?, Spot)
-  | release(Person)
+  | release(Person, Mirror?)
   | set(Pick, Direction)
   | pick_up(Pick)
   | inventory
@@ -92,6 +92,15 @@ table verb_named(word: Str) -> Verb? {
   "help" or "commands"                  => :help
   "quit"                                => :quit
   else                                  => none
+}
+
+// What a person can be asked to do.
+type Order = hold | stop
+
+table order_named(word: Str) -> Order? {
+  "hold" or "keep" or "crank" or "cranks" or "turn" or "aim" or "help" => :hold
+  "stop" or "rest" => :stop
+  else             => none
 }
 
 table direction_named(word: Str) -> Direction? {
@@ -234,6 +243,10 @@ fn Words.has_any(self, words: [Str]) -> Bool { @all.any(word => words.has(word))
 // There's an empty word before the first and after the last.
 fn Words.word(self, at: Int) -> Str { @all.get(at) else "" }
 
+fn Words.before(self, end: Int) -> Words { Words { all: @all[..end] } }
+
+fn Words.find_verb(self) -> Int? { @all.find_where(word => verb_named(word) is not none) }
+
 fn Words.relation_at(self, at: Int) -> Relation? { relation_named(@word(at - 1), @word(at)) }
 
 fn Words.mentions(self) -> List<Mention> {
@@ -357,7 +370,7 @@ fn Words.wait(self, you: Place) -> Command {
 // Sitting somewhere else walks there, but not in "sit and watch the bench", which is waiting.
 fn Words.sit(self, you: Place) -> Command {
   end = @all.find_where(word => verb_named(word) is some(:wait)) else @all.size
-  seat = Words { all: @all[..end] }.mentions().first_where(each => each.relation is not :awaited)
+  seat = @before(end).mentions().first_where(each => each.relation is not :awaited)
   if seat?.place is some(place) and place != you { :go(place) } else { @wait(you) }
 }
 
@@ -394,7 +407,7 @@ fn Words.pick(self) -> Pick {
 // TAKE and GET have many other uses, as in "get up" or "take Berta's hand", and those mustn't break
 // a relay. So the line has to speak of the thing itself, or of nothing at all.
 fn Words.pick_up(self, you: Place) -> Command {
-  verb_at = @all.find_where(word => verb_named(word) is not none) else panic("there's no verb")
+  verb_at = @find_verb() else panic("there's no verb")
   rest = @all[verb_at + 1..].join(" ")
   names_nothing = rest is "" | "it" or (@all[verb_at] == "pick" and rest is "up" | "it up")
   names_a_thing = @all.any(word => {
@@ -434,34 +447,65 @@ fn Words.is_about_cranks(self, you: Place) -> Bool {
     or (@named(reflector_named) is none and @named(material_named) is none and not has_facing)
 }
 
+fn Words.has_target(self) -> Bool {
+  @named(place_named) is not none or @named(person_named) is not none
+}
+
 fn Words.aim(self) -> Command {
   mirror = @mirror()?.mirror
-  has_target = @named(place_named) is not none or @named(person_named) is not none
   match @named(direction_named) {
-    some(:east) if not has_target => :nudge(mirror, :east)
-    some(:west) if not has_target => :nudge(mirror, :west)
+    some(:east) if not @has_target() => :nudge(mirror, :east)
+    some(:west) if not @has_target() => :nudge(mirror, :west)
     else => :aim(mirror, @spot())
   }
 }
 
 // In "hold the light", the light is what's held and not what's waited for.
-fn Words.hold(self, you: Place) -> Command {
-  if you is :ridge and @names_a_loan() { fail refusal(no_crank) }
-  spot = if @named(place_named) is none { none } else { some(@spot()) }
+fn Words.hold(self) -> Command {
+  if @without_people().names_a_loan() { fail refusal(no_crank) }
+  spot = if @has_target() { some(@spot()) } else { none }
   rest = @without_mirror().all.filter(word => word is not "sun" | "light" | "patch")
   :hold(@mirror(), spot, Words { all: rest }.how_long())
 }
 
-// Reads "ask Hedda to hold the pump" or "tell Hedda to stop". It's none for any other talk.
+// Finds the word that says what a person is asked to do. It's the first after their name, unless
+// it's only being talked about.
+fn Words.find_order(self) -> Int? {
+  name_at = try @all.find_where(word => person_named(word) is not none)
+  for at in name_at + 1..@all.size {
+    word = @word(at)
+    if word == "about" { break }
+    if word == "rest" and @word(at - 1) == "the" { continue }
+    if order_named(word) is not none { return at }
+  }
+
+  none
+}
+
+// Reads "ask Hedda to hold the pump" or "tell Hedda to stop". It's none for any other line.
 fn Words.request(self) -> Command? {
   person = try @named(person_named)
-  if @has_any(["stop", "rest"]) { return :release(person) }
-  if not @has_any(["hold", "keep", "crank", "cranks", "turn", "aim", "help"]) { return none }
+  order_at = try @find_order()
+  ask = "ASK {person.name.upper_ascii()} TO"
+  if @before(order_at).has_any(["not", "dont", "never"]) {
+    fail refusal("Try {ask} HOLD THE BENCH, or {ask} STOP.")
+  }
+
+  if order_named(@word(order_at)) is some(:stop) { return :release(person, @mirror()?.mirror) }
   mention = @mentions().first_where(each => Spot.at(each.place) is not none)
-    else fail refusal("Hold it where? Try ASK {person.name.upper_ascii()} TO HOLD THE BENCH.")
+    else fail refusal("Hold it where? Try {ask} HOLD THE BENCH.")
 
   if @without_people().names_a_loan() { fail refusal(no_crank) }
   :ask(person, @mirror()?.mirror, mention.spot())
+}
+
+// Whether a name comes first and an order next, as in "Hedda, hold the pump" and "Hedda, take a
+// rest", but not in "hold the pump for Jorun".
+fn Words.is_addressed(self) -> Bool {
+  order_at = @find_order() else return false
+  verb_at = @find_verb() else return true
+  @before(verb_at).named(person_named) is not none
+    and (order_at <= verb_at or @word(verb_at) == "take")
 }
 
 fn Words.look(self) -> Command {
@@ -485,6 +529,7 @@ pub fn parse(line: Str, you: Place) -> Command {
 
   words = Words(line)
   if words.all == ["i"] { return :inventory }
+  if words.is_addressed() and words.request() is some(request) { return request }
   verb = words.named(verb_named) else {
     return words.bare_journey()
       else fail refusal("That isn't something you know how to do. Try HELP.")
@@ -497,7 +542,7 @@ pub fn parse(line: Str, you: Place) -> Command {
     :sit => words.sit(you)
     :sleep => :sleep
     :aim => if words.is_about_cranks(you) { words.aim() } else { words.set(you) }
-    :hold => words.request() else words.hold(you)
+    :hold => words.hold()
     :timetable => :timetable
     :talk => words.request() else :talk(words.named(person_named))
     :pick_up => words.pick_up(you)

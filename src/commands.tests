@@ -46,7 +46,7 @@ test at_pump {
   "crank west"                             => :nudge(none, :west)
   "ask hedda to hold the pump"             => :ask(:hedda, none, :pump)
   "Orm, keep the noon mirror on the steps" => :ask(:orm, some(:noon), :steps)
-  "tell berta to stop"                     => :release(:berta)
+  "tell berta to stop"                     => :release(:berta, none)
   "ask berta about the dough"              => :talk(some(:berta))
   "set Berta’s pan east"                   => :set(:just(:milk_pan), :east)
   "sit in the sun"                         => :wait(:a_while)

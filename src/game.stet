@@ -131,7 +131,7 @@ fn Game.perform(edit self, command: Command) -> Reply {
     :pick_up(pick) => @pick_up(pick)
     :inventory => [view.belongings(@world)]
     :ask(person, mirror, spot) => @ask(person, mirror, spot)
-    :release(person) => @release(person)
+    :release(person, mirror) => @release(person, mirror)
     :map => [scenery.map, "You're {@you.preposition} {@you.label}."]
     :hint => [hints.of(@world)]
     :help => [help]
@@ -478,12 +478,16 @@ fn Game.ask(edit self, named: Person, wanted: Mirror?, spot: Spot) -> Reply {
   [reply]
 }
 
-fn Game.release(edit self, named: Person) -> Reply {
-  claim if succeeds { @has_released(named, old self) }
+fn Game.release(edit self, named: Person, wanted: Mirror?) -> Reply {
+  claim if succeeds { @has_released(named, wanted, old self) }
 
   person = @listener(named)
   mirror = @world.rota.mirror_of(person)
     else fail refusal(prose.sentence("{person.label} hasn't promised you a turn."))
+
+  if wanted is not none and wanted != mirror {
+    fail refusal("{person.label}'s turn is at the {mirror.name} mirror.")
+  }
 
   @world.release(person)
   ["{person.label} will leave the {mirror.name} mirror to drift."]

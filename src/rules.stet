@@ -38,7 +38,7 @@ spec fn Game.has_kept_to(self, command: Command, earlier: Game) -> Bool {
     and (command is :aim(_, _) | :nudge(_, _) | :hold(_, _, _)
       or @world.cranks == earlier.world.cranks)
     and (command is :set(_, _) | :pick_up(_) or identical(@world.stands, earlier.world.stands))
-    and (command is :ask(_, _, _) | :release(_) or identical(@world.rota, earlier.world.rota))
+    and (command is :ask(_, _, _) | :release(_, _) or identical(@world.rota, earlier.world.rota))
     and (command is :quit or @has_quit == earlier.has_quit)
     and (command is :quit
       or @is_over() == earlier.is_over()
@@ -58,7 +58,7 @@ spec fn Game.has_carried_out(self, command: Command, earlier: Game) -> Bool {
     :set(pick, facing) => @has_set(pick, facing, earlier)
     :pick_up(pick) => @has_picked_up(pick, earlier)
     :ask(person, wanted, spot) => @has_asked(person, wanted, spot, earlier)
-    :release(person) => @has_released(person, earlier)
+    :release(person, wanted) => @has_released(person, wanted, earlier)
     else => true
   }
 }
@@ -121,8 +121,8 @@ spec fn Game.keeps_promises(self, person: Person, earlier: Game) -> Bool {
   }
 }
 
-spec fn Game.has_released(self, person: Person, earlier: Game) -> Bool {
-  every mirror: Mirror {
+spec fn Game.has_released(self, person: Person, wanted: Mirror?, earlier: Game) -> Bool {
+  (wanted is none or wanted == earlier.world.rota.mirror_of(person)) and every mirror: Mirror {
     @world.rota.at(mirror) == earlier.world.rota.at_without(mirror, person)
   }
 }
