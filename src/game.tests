@@ -1130,3 +1130,13 @@ test "HOLD asks nothing of somebody who's named after it" {
     game.expect_refusal("hold the light on {person.label}", dials)
   }
 }
+
+const which_mirror = "Which mirror? They're MORNING, NOON and AFTERNOON."
+
+test "the middle of the square isn't the noon mirror, and mirror 2 isn't the morning one" {
+  expect reply_to("aim at the middle of the square").starts_with("You lean on the crank.")
+  expect reply_to("wait until 11; first aim at the sill").starts_with("You lean on the crank.")
+  expect reply_to("aim at the pump (noon)").starts_with("You wind the noon mirror")
+  expect reply_to("aim the 3rd mirror at the sill").starts_with("You wind the afternoon mirror")
+  expect reply_to("aim mirror 2 at the pump") == which_mirror
+}
