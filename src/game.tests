@@ -1140,3 +1140,69 @@ test "the middle of the square isn't the noon mirror, and mirror 2 isn't the mor
   expect reply_to("aim the 3rd mirror at the sill").starts_with("You wind the afternoon mirror")
   expect reply_to("aim mirror 2 at the pump") == which_mirror
 }
+
+// Each way to have a mirror turned, with M for the words that say which.
+const turning_shapes: List<Text> = [
+  "aim M at the sill",
+  "turn M west",
+  "hold M on the sill",
+  "ask Hedda to hold M on the sill",
+]
+
+// On the ridge with the noon mirror in the sun, and Hedda, who's early for the afternoon one.
+fn game_at_the_cranks() -> Game {
+  game = game_after("{make_peace}; ask Hedda to hold afternoon on the wall; up; wait until 12:55")
+  expect game.company() == [Person.hedda] and game.world.turn_in_hand() is none
+  game
+}
+
+test "a mirror whose name isn't known is asked about, and not guessed at" {
+  var game = game_at_the_cranks()
+  noun = each("mirror", "crank")
+  for shape in turning_shapes {
+    for name in ["last", "other", "next", "mid-day", "afternon", "1 o'clock", "left", "fourth"] {
+      game.expect_refusal(shape.replace("M", "the {name} {noun}"), which_mirror)
+    }
+
+    for number in ["1", "2", "three", "#2", "number 3"] {
+      game.expect_refusal(shape.replace("M", "mirror {number}"), which_mirror)
+    }
+  }
+}
+
+test "a mirror's name is read whatever punctuation is round it" {
+  start = game_at_the_cranks()
+  for shape in turning_shapes {
+    for mirror in Mirror.all {
+      for marked in ["(N)", "[N]", "N:", "“N”", "‘N’", "*N*", "N…", "—N—", "\u{a0}N"] {
+        var game = copy start, plain = copy start
+        line = shape.replace("M", marked.replace("N", mirror.name))
+        expect (line, game.respond(line)) == (line, plain.respond(shape.replace("M", mirror.name)))
+      }
+    }
+  }
+}
+
+test "a mirror is named by a word that has other meanings only where a name goes" {
+  start = game_at_the_cranks()
+  for shape in turning_shapes {
+    bare = shape.replace("M", "it")
+    for (line, meant) in [
+      ("first {bare}", bare),
+      ("second, {bare}", bare),
+      ("{bare} for a second", bare),
+      (bare.replace("sill", "middle of the square"), bare.replace("sill", "bench")),
+      ("{bare} in the early afternoon", shape.replace("M", "afternoon")),
+      (shape.replace("M", "the third"), shape.replace("M", "afternoon")),
+      (shape.replace("M", "the 1st mirror"), shape.replace("M", "morning")),
+    ] {
+      var game = copy start, plain = copy start
+      _ = game.respond(line)
+      _ = plain.respond(meant)
+      expect (line, game == plain) == (line, true)
+    }
+
+    var game = copy start
+    for word in ["first", "early", "late"] { game.expect_refusal("{bare} {word}", which_mirror) }
+  }
+}
