@@ -48,6 +48,9 @@
 - HOLD works the mirror that has the sun. Naming another is refused, by the name that I gave, and so
   is naming something that was lent, which ASK refuses too. In any command, "until noon" is a time
   and not a mirror.
+- The mirrors are also the first, second and third, or the early, middle and late. Where such a word
+  might mean something else, as in "aim at the sill first", the game asks which mirror. So it does
+  for "the last mirror" or "mirror 2".
 - In AIM, HOLD and ASK, "behind" or "west of" a place of the square is the next place west, and
   "east of" is the next place east. Past either end there's only snow. A person can't be aimed at.
 - The dough needs 20 minutes of sun and the pump 50, each within one day. Sun that wasn't enough is

@@ -126,10 +126,10 @@ table place_named(word: Str) -> Place? {
 }
 
 table mirror_named(word: Str) -> Mirror? {
-  "early" or "first"               => :morning
-  "midday" or "middle" or "second" => :noon
-  "late" or "evening" or "third"   => :afternoon
-  else                             => Mirror.from_name(word)
+  "early" or "first" or "1st"               => :morning
+  "midday" or "middle" or "second" or "2nd" => :noon
+  "late" or "evening" or "third" or "3rd"   => :afternoon
+  else                                      => Mirror.from_name(word)
 }
 
 table person_named(word: Str) -> Person? {
@@ -190,7 +190,7 @@ fn Mention.includes(self, you: Place) -> Bool {
 type Words { all: List<Text> }
 
 fn Words.new(line: Str) -> Words {
-  plain = line.lower_ascii().replace("’", "'").replace("'s", "").replace("'", "").replace("−", "-")
+  plain = with_plain_marks(line).lower_ascii().replace("'s", "").replace("'", "")
   cleaned = unpunctuated(plain)
   var all = List<Text>(), follows_dash = false
   for word in cleaned.words() {
@@ -202,8 +202,25 @@ fn Words.new(line: Str) -> Words {
   Words { all }
 }
 
-// Turns punctuation into spaces, but leaves "1.5" whole, makes "p.m." one word, and sets apart a
-// dash that may be a minus sign.
+// Turns a typesetter's quotes, dashes and spaces into a keyboard's.
+fn with_plain_marks(line: Str) -> Text {
+  var plain = ""
+  for char in line.chars {
+    match char {
+      '’' => plain.push('\'')
+      '−' | '‐'..='―' => plain.push('-')
+      '\u{a0}' | '«' | '»' | '\u{2000}'..='\u{206f}' => plain.push(' ')
+      else => plain.push_char(char)
+    }
+  }
+
+  plain
+}
+
+const punctuation = ascii_set_where(c => c is '!'..='/' | ':'..='@' | '['..='`' | '{'..='~')
+
+// Turns punctuation into spaces, but leaves "1.5" and "11:30" whole, makes "p.m." one word, and
+// sets apart a dash that may be a minus sign.
 fn unpunctuated(text: Str) -> Text {
   var cleaned = List<u8>()
   for at, byte in text.bytes {
@@ -213,8 +230,8 @@ fn unpunctuated(text: Str) -> Text {
       '.' | ',' if after.is_digit() and (before.is_digit() or before == ' ') => cleaned.push(byte)
       '.' if is_in_am_or_pm(text, at) => {}
       '-' if before == ' ' or not after.is_letter() => cleaned.extend(" - ")
-      '.' | ',' | ';' | '!' | '?' | '"' | '-' => cleaned.push(' ')
-      else => cleaned.push(byte)
+      ':' | '/' if after.is_digit() => cleaned.push(byte)
+      else => cleaned.push(if punctuation.has(byte) { ' ' } else { byte })
     }
   }
 
@@ -286,23 +303,71 @@ fn Words.names_a_loan(self) -> Bool {
   not @reflectors().is_empty() or @named(material_named) is some(:copper) or @has_any(["wardrobe"])
 }
 
-// Finds the word that names a ridge mirror. Those words have other meanings too, so "the noon
-// mirror" outranks a bare "first", and "until noon" and "a second" don't count.
-fn Words.find_mirror(self) -> Int? {
-  var bare: Int? = none, is_time = false
+// How surely a word names a ridge mirror, with the surest first.
+type Naming =
+  | spelled_out  // "the noon mirror"
+  | plain        // "aim at the pump, noon"
+  | as_object    // "aim the third at the pump"
+  | doubtful     // "aim at the pump first"
+
+// The words that might name a ridge mirror. They have other meanings too, so "until noon", "a
+// second", "first aim" and "the middle of the square" aren't among them.
+fn Words.namings(self) -> List<(Int, Naming)> {
+  verb_at = @find_verb() else 0
+  until_at = @all.find_where(word => word is "until" | "till") else @all.size
+  var found = List<(Int, Naming)>()
   for at, word in @all {
-    if word is "until" | "till" { is_time = true }
     if mirror_named(word) is none { continue }
-    if @word(at + 1) is "mirror" | "crank" | "one" { return at }
-    if bare is none and not is_time and @word(at - 1) != "a" { bare = at }
+    (previous, next) = (@word(at - 1), @word(at + 1))
+    is_plain = word is "morning" | "noon" | "midday" | "afternoon" | "evening"
+    has_noun = next is "crank" | "one" | "turn" and (is_plain or previous == "the")
+    if next == "mirror" or has_noun {
+      found.push((at, :spelled_out))
+    } else if at > until_at or previous == "a" or (word == "middle" and next == "of") {
+      continue
+    } else if is_plain {
+      found.push((at, :plain))
+    } else if at > verb_at {
+      is_object = verb_named(if previous == "the" { @word(at - 2) } else { previous }) is not none
+      found.push((at, if is_object { :as_object } else { :doubtful }))
+    }
   }
 
-  bare
+  found
 }
 
+// Finds the word that names a ridge mirror.
+fn Words.find_mirror(self) -> Int? {
+  (at, naming) = try @namings().min_by(each => Int(each.1))
+  if naming is :doubtful { none } else { at }
+}
+
+// Whether the line picks out a mirror in words that aren't known, as "the last mirror" and
+// "mirror 2" do.
+fn Words.has_strange_mirror(self) -> Bool {
+  for at in (@find_verb() else 0) + 1..@all.size {
+    if @word(at) is not "mirror" | "crank" { continue }
+    previous = @word(at - 1)
+    is_numbered = @word(at + 1) is "number" | "1" | "2" | "3" | "one" | "two" | "three"
+    is_undescribed = previous is "the" | "a" | "this" | "that" | "my" | "her" | "his" | "your"
+      or previous is "ridge" | "with" | "and" | "please"
+      or verb_named(previous) is not none
+      or @relation_at(at - 1) is not none
+    if not is_undescribed or (is_numbered and verb_named(previous) is not none) { return true }
+  }
+
+  false
+}
+
+// It's none if the line names no mirror. A name that can't be made out is refused, or the command
+// would turn whichever has the sun.
 fn Words.mirror(self) -> NamedMirror? {
-  name = @all[try @find_mirror()]
-  NamedMirror { mirror: try mirror_named(name), name }
+  at = @find_mirror() else {
+    if @namings().is_empty() and not @has_strange_mirror() { return none }
+    fail refusal("Which mirror? They're MORNING, NOON and AFTERNOON.")
+  }
+
+  NamedMirror { mirror: try mirror_named(@word(at)), name: @word(at) }
 }
 
 // Leaves out a mirror's name, so that "the noon one" is neither a time nor a length.
@@ -442,7 +507,7 @@ fn Words.is_about_cranks(self, you: Place) -> Bool {
   has_facing = @named(direction_named) is not none
     and not @mentions().any(mention => mention.relation is :west_of | :east_of)
   you is :ridge
-    or @named(mirror_named) is not none
+    or @find_mirror() is not none
     or @has_any(["crank"])
     or (@named(reflector_named) is none and @named(material_named) is none and not has_facing)
 }
