@@ -1206,3 +1206,10 @@ test "a mirror is named by a word that has other meanings only where a name goes
     for word in ["first", "early", "late"] { game.expect_refusal("{bare} {word}", which_mirror) }
   }
 }
+
+test "turning the mirror from the bench to the pump lights the pump" {
+  expect reply_to("turn the mirror from the bench to the pump").contains("dark: a pump")
+  expect reply_to("go from the ridge to the pump").starts_with("The Pump")
+  expect reply_to("{earn_milk_pan}; go pump; set pan east; turn the pan from east to west")
+    .starts_with("You stand Berta's milk pan facing west.")
+}
