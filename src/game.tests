@@ -1213,3 +1213,30 @@ test "turning the mirror from the bench to the pump lights the pump" {
   expect reply_to("{earn_milk_pan}; go pump; set pan east; turn the pan from east to west")
     .starts_with("You stand Berta's milk pan facing west.")
 }
+
+test "saying where from makes no difference to where to" {
+  (start, order, goal) = match each(0..7) {
+    0 => (game_at_the_cranks(), "aim", "at the pump")
+    1 => (game_at_the_cranks(), "hold the light", "on the pump")
+    2 => (game_at_the_cranks(), "ask Hedda to turn it", "to the pump")
+    3 => (game_at_the_cranks(), "crank", "to the west")
+    4 => (game_at_the_cranks(), "go", each("to the pump", "down", "south"))
+    5 => (game_after("{earn_milk_pan}; go pump"), "turn the pan", "to the south")
+    else => (game_after("{earn_milk_pan}; go pump"), "turn the pan", "toward the yard")
+  }
+
+  origins = Place.all.map(place => "{place.label}")
+    + Direction.all.map(way => "{way}")
+    + Direction.all.map(way => "the {way}")
+  for origin in origins {
+    for line in ["{order} from {origin} {goal}", "{order} {goal}, away from {origin}"] {
+      var game = copy start, plain = copy start
+      expect (line, game.respond(line)) == (line, plain.respond("{order} {goal}"))
+    }
+
+    var game = copy start
+    _ = game.respond("{order} away from {origin}")
+    expect (origin, game.you, game.world.rota) == (origin, start.you, start.world.rota)
+    expect game.world.stands == start.world.stands
+  }
+}
