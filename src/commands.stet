@@ -387,6 +387,34 @@ fn Words.without_people(self) -> Words {
   Words { all }
 }
 
+// Leaves out "from the school wall" or "from east", so that it isn't taken for the goal.
+fn Words.without_origin(self) -> Words {
+  var all = List<Text>(), at = 0
+  while at < @all.size {
+    if @word(at) == "from" and @end_of_name(at + 1) is some(end) {
+      at = end
+    } else {
+      all.push(@word(at))
+      at += 1
+    }
+  }
+
+  Words { all }
+}
+
+// Where the name of a place or a direction ends, if one begins here. It may have "the" and one more
+// word in front, as in "the keeper's court".
+fn Words.end_of_name(self, start: Int) -> Int? {
+  first = if @word(start) == "the" { start + 1 } else { start }
+  for at in first..=first + 1 {
+    if direction_named(@word(at)) is not none { return at + 1 }
+    place = place_named(@word(at)) else continue
+    return if place_named(@word(at + 1)) == place { at + 2 } else { at + 1 }
+  }
+
+  none
+}
+
 fn Words.journey(self) -> Command? {
   if @named(place_named) is some(place) { return :go(place) }
   if @named(direction_named) is some(direction) { return :step(direction) }
@@ -594,22 +622,23 @@ pub fn parse(line: Str, you: Place) -> Command {
 
   words = Words(line)
   if words.all == ["i"] { return :inventory }
-  if words.is_addressed() and words.request() is some(request) { return request }
+  aimed = words.without_origin()
+  if aimed.is_addressed() and aimed.request() is some(request) { return request }
   verb = words.named(verb_named) else {
-    return words.bare_journey()
+    return aimed.bare_journey()
       else fail refusal("That isn't something you know how to do. Try HELP.")
   }
 
   match verb {
     :look => words.look()
-    :go => words.journey() else fail refusal("Go where? Name a place or a direction.")
+    :go => aimed.journey() else fail refusal("Go where? Name a place or a direction.")
     :wait => words.wait(you)
     :sit => words.sit(you)
     :sleep => :sleep
-    :aim => if words.is_about_cranks(you) { words.aim() } else { words.set(you) }
-    :hold => words.hold()
+    :aim => if aimed.is_about_cranks(you) { aimed.aim() } else { aimed.set(you) }
+    :hold => aimed.hold()
     :timetable => :timetable
-    :talk => words.request() else :talk(words.named(person_named))
+    :talk => aimed.request() else :talk(words.named(person_named))
     :pick_up => words.pick_up(you)
     :inventory => :inventory
     :follow => :follow

@@ -1214,6 +1214,11 @@ test "turning the mirror from the bench to the pump lights the pump" {
     .starts_with("You stand Berta's milk pan facing west.")
 }
 
+test "taking over from somebody isn't a place to start from" {
+  expect reply_to("{make_peace}; ask Hedda to take over from Aksel and hold the pump")
+    .starts_with("Hedda will hold the morning mirror on the pump")
+}
+
 test "saying where from makes no difference to where to" {
   (start, order, goal) = match each(0..7) {
     0 => (game_at_the_cranks(), "aim", "at the pump")
