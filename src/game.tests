@@ -1245,3 +1245,13 @@ test "saying where from makes no difference to where to" {
     expect game.world.stands == start.world.stands
   }
 }
+
+const not_on_sledge = "You have nothing like that on the sledge."
+
+test "the pan that stands here isn't moved by a line about something else" {
+  var game = game_after("{earn_milk_pan}; go pump; set pan east")
+  game.expect_refusal("turn the pan at the yard west", not_there)
+  game.expect_refusal("set the pan at the steps facing south", not_there)
+  game.expect_refusal("set off south", not_on_sledge)
+  game.expect_refusal("take the joiner's pan", not_left_here)
+}
