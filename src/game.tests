@@ -1255,3 +1255,63 @@ test "the pan that stands here isn't moved by a line about something else" {
   game.expect_refusal("set off south", not_on_sledge)
   game.expect_refusal("take the joiner's pan", not_left_here)
 }
+
+test "a reflector that's given a facing is stood at a place only by someone who's there" {
+  start = game_after(earn_milk_pan)
+  shape = each("set the pan at P facing south", "turn the pan at P south", "set pan at P toward s")
+  for you in Place.all {
+    for place in Place.all {
+      var game = Game { ..start, you }, plain = Game { ..start, you }
+      line = shape.replace("P", place.label)
+      if place == you {
+        expect game.respond(line) == plain.respond("set the pan south")
+      } else {
+        game.expect_refusal(line, not_there)
+      }
+    }
+  }
+
+  var game = Game { ..start, you: :pump }
+  game.expect_refusal("set the pan at the steps toward the churchyard", not_there)
+  game.expect_refusal("aim the pan south at the steps", not_there)
+  expect game.play("aim the pan south at the yard").starts_with("You stand Berta's milk pan")
+}
+
+test "a reflector answers to its owner by any name, and to nobody else" {
+  start = game_with_everything()
+  owners: List<(Text, Reflector?)> = [
+    ("the baker", some(:milk_pan)),
+    ("the washerwoman", some(:jam_pan)),
+    ("the joiner", some(:glue_pan)),
+    ("the sexton", some(:vestry_mirror)),
+    ("Hedda", some(:oak_mirror)),
+    ("Pim", none),
+    ("the keeper", none),
+    ("the cat", none),
+  ]
+
+  for (owner, lent) in owners {
+    for standing in Reflector.all {
+      name = "{owner}'s {if standing.material is :glass { "mirror" } else { "pan" }}"
+      var game = copy start
+      _ = game.play("set {standing.label} south; take {name}")
+      expect (name, game.world.stands.at(:pump) is none) == (name, lent == standing)
+    }
+  }
+}
+
+test "a reflector is turned by a line that names it or nothing, and by no other" {
+  var start = game_with_everything()
+  _ = start.play("set {each(Reflector.all).label} east")
+  for verb in ["set", "put", "turn", "point", "face"] {
+    for thing in ["off", "out", "the mittens", "Signe's sledge", "my back", "the cat"] {
+      start.expect_refusal("{verb} {thing} south", not_on_sledge)
+    }
+
+    for thing in ["", "it", "this", "the reflector", "to the"] {
+      var game = copy start
+      _ = game.respond("{verb} {thing} south")
+      expect (thing, game.world.stands.at(:pump)?.facing) == (thing, some(Direction.south))
+    }
+  }
+}
