@@ -70,7 +70,9 @@
   for one reflector. None stands on the mountain or in the bedroom, and glass doesn't fit the kitchen.
 - TAKE needs the name or the kind of the reflector that stands here, or else no name at all: TAKE,
   TAKE IT, PICK UP or PICK IT UP. A name that's at odds with itself, as "Berta's mirror" is, fits
-  nothing. Setting or taking a reflector on or in a place where I'm not is refused.
+  nothing. SET needs the same, or IT, or just the facing, so "set off south" turns nothing.
+- Setting or taking a reflector on or in a place where I'm not is refused. "At" a place is what SET
+  aims for, unless the line gives another facing, and then it's where the reflector stands.
 - The workshop is locked until Aksel and Hedda make peace. Once Jorun has her pump back, her sheets
   stop the light in Wash Lane while she works there, but they don't stop people.
 - The bed can be reached from the pump with two mirrors and two pans, or from the steps with one

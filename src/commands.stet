@@ -142,13 +142,22 @@ table person_named(word: Str) -> Person? {
   else                                    => Person.from_name(word)
 }
 
+table lent_by(person: Person) -> Reflector? {
+  :berta                 => :milk_pan
+  :jorun                 => :jam_pan
+  :aksel                 => :glue_pan
+  :hedda                 => :oak_mirror
+  :orm                   => :vestry_mirror
+  :pim or :cat or :signe => none
+}
+
 table reflector_named(word: Str) -> Reflector? {
-  "milk" or "berta" => :milk_pan
-  "jam" or "jorun"  => :jam_pan
-  "glue" or "aksel" => :glue_pan
-  "oak" or "hedda"  => :oak_mirror
-  "vestry" or "orm" => :vestry_mirror
-  else              => none
+  "milk"   => :milk_pan
+  "jam"    => :jam_pan
+  "glue"   => :glue_pan
+  "oak"    => :oak_mirror
+  "vestry" => :vestry_mirror
+  else     => lent_by(try Person.from_name(word))
 }
 
 table material_named(word: Str) -> Material? {
@@ -273,7 +282,8 @@ fn Words.mentions(self) -> List<Mention> {
     is_stale = word == "the" and @relation_at(at - 1) is none and relation is :at | :on | :within
     relation = if is_stale { :other } else { @relation_at(at) else relation }
     place = place_named(word) else continue
-    found.push(Mention { word, place, relation })
+    is_same_name = place_named(@word(at - 1)) == place  // As in "the school wall".
+    if not is_same_name { found.push(Mention { word, place, relation }) }
     relation = :other
   }
 
@@ -487,7 +497,13 @@ fn Words.spot(self) -> Spot {
 }
 
 fn Words.pick(self) -> Pick {
-  named = @reflectors()
+  var named = @reflectors()
+  for at, word in @all {
+    // "The neighbours" are two owners, so that says no more than "the".
+    if material_named(@word(at + 1)) is none or word is "neighbours" | "neighbors" { continue }
+    if person_named(word) is some(owner) { named.push(lent_by(owner) else return :something_else) }
+  }
+
   material = @named(material_named)
   reflector = named.first() else return :made_of(material else return :whichever)
 
@@ -518,15 +534,33 @@ fn Words.pick_up(self, you: Place) -> Command {
   )
 }
 
-// A reflector is stood on or in a place, and aimed at any other that the line names.
+// A reflector is stood on or in a place, and aimed at any other that the line names. But if the
+// facing is given some other way, "at the yard" is where it stands.
 fn Words.set(self, you: Place) -> Command {
   if @is_elsewhere(you, [:on, :within]) { fail refusal(not_there) }
   targets = @mentions().filter(mention => mention.relation is not :on | :within)
   toward = targets.filter_map(mention => village.bearing(you, mention.place)).first()
-  facing =
-    @named(direction_named) else toward else fail refusal("Facing which way? Try SET PAN SOUTH.")
+  direction = @named(direction_named)
+  is_faced = direction is not none or targets.any(mention => mention.relation is not :at)
+  is_aimed_along = direction == toward and @has_direction_before_at()
+  if is_faced and not is_aimed_along and @is_elsewhere(you, [:at]) { fail refusal(not_there) }
+  facing = direction else toward else fail refusal("Facing which way? Try SET PAN SOUTH.")
+  pick = @pick()
+  :set(if pick is :whichever and @has_strange_object() { :something_else } else { pick }, facing)
+}
 
-  :set(@pick(), facing)
+// As in "aim the pan south at the yard".
+fn Words.has_direction_before_at(self) -> Bool {
+  @all.find("at") is some(at) and direction_named(@word(at - 1)) is not none
+}
+
+// Whether the verb is followed by more than "it" or where to, as in "set off south".
+fn Words.has_strange_object(self) -> Bool {
+  at = (@find_verb() else return false) + 1
+  next = @word(at)
+  is_where =
+    direction_named(next) is not none or @relation_at(at) is some(:at | :on | :within | :other)
+  not (is_where or next is "it" | "this" | "that" or @has_any(["reflector"]))
 }
 
 // "Turn the mirror east" means one thing on the ridge, and another in the village.
