@@ -1315,3 +1315,14 @@ test "a reflector is turned by a line that names it or nothing, and by no other"
     }
   }
 }
+
+test "twenty minutes until the dough rises isn't a wait until 20:00" {
+  var game = Game()
+  for line in ["wait 20 minutes until the dough rises", "wait until ten to noon"] {
+    game.expect_refusal(line, "Until when? Try WAIT UNTIL 13:00.")
+  }
+
+  expect game.play("wait for noon").starts_with("It's 12:00.")
+  expect game.play("wait until 8 in the evening").starts_with("It's 20:00.")
+  expect game.play("wait until 7 in the morning").starts_with("It's 7:00.")
+}
