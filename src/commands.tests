@@ -169,3 +169,68 @@ test wait_in {
   "hold until noon"          => :until(720)
   "wait until 8, I am tired" => :until(480)
 }
+
+test "a time is never read from a length, or from part of a longer time" {
+  order = each(waiting_orders)
+  shapes = """
+    N until they come;N minutes until they come;until N minutes have passed;until N hours from now
+    an hour until N;until N to noon;until N past noon;until N minutes before noon
+    until an hour after N;until N or noon
+    """
+
+  for shape in shapes.split_in(ascii_set(";\n")) {
+    for number in spellings(2) + spellings(10) + spellings(20) {
+      line = "{order} {shape.replace("N", number)}"
+      answer = "{wait_in(line)}" catch e { e.reason }
+      expect (line, answer) == (line, "Until when? Try WAIT UNTIL 13:00.")
+    }
+  }
+}
+
+test "a time is in the part of the day that's named, or is refused" {
+  parts: List<(Text, Int, Int)> = [
+    ("in the morning", 0, 12),
+    ("tomorrow morning", 0, 12),
+    ("this afternoon", 12, 24),
+    ("in the evening", 16, 24),
+    ("tonight", 16, 24),
+    ("at night", 16, 24),
+  ]
+
+  for (part, first, end) in parts {
+    for on_dial in 1..=12 {
+      hour = [on_dial % 12, on_dial % 12 + 12].first_where(each => first <= each < end)
+      for link in ["until", "for"] {
+        for clock in ["{on_dial}", "{on_dial}:00", "{on_dial} o'clock"] {
+          line = "wait {link} {clock} {part}"
+          if hour is some(meant) {
+            expect (line, wait_in(line)) == (line, :until(meant * 60))
+          } else {
+            expect wait_in(line) fails Refusal { .. }
+          }
+        }
+      }
+    }
+  }
+}
+
+test "a time without UNTIL is still a time, and a mirror's name is none" {
+  for (line, hour) in [
+    ("wait noon", 12),
+    ("wait for 12 noon", 12),
+    ("wait for 2 o'clock", 14),
+    ("wait until 11 for the noon mirror", 11),
+    ("wait until 11 for the afternoon mirror", 11),
+    ("wait until 8 am in the morning", 8),
+  ] {
+    expect (line, wait_in(line)) == (line, :until(hour * 60))
+  }
+
+  expect wait_in("wait 20 minutes for the noon mirror") == :minutes(20)
+  expect wait_in("wait 20 minutes this morning") == :minutes(20)
+}
+
+test "a length that's vague, or in a unit that isn't kept, is refused" {
+  length = each("a few hours", "a couple of hrs", "for hours", "30 sec", "2 nights")
+  expect wait_in("{each(waiting_orders)} {length}") fails Refusal { .. }
+}
