@@ -35,8 +35,9 @@
 - In WAIT and HOLD, a length is one whole number of minutes or hours, up to a day, in digits or in
   words from one to sixty. "An hour" and "half an hour" work too. Any other fraction, a minus sign,
   days, or two numbers, as in "1 hour 30", are refused. A wait is rounded up to five minutes.
-- A time is 11, eleven, 11:30, 11.30 or noon. An am or pm after it is obeyed, and without one, 1 to 7
-  mean the afternoon. Anything else with a number in it, such as "half past eleven", is refused.
+- A time is 11, eleven, 11:30, 11.30 or noon. An am, a pm or a part of the day is obeyed, and without
+  one, 1 to 7 mean the afternoon. Anything else with a number in it, such as "half past eleven", is
+  refused, and so is a length together with UNTIL.
 - A WAIT that names the sun, other than "in the sun", waits for it, whatever length or time it gives.
 - WAIT, WATCH, LISTEN and STAY are refused at, on or in a place where I'm not, and otherwise ignore
   places. All five places of the square are "in the square", and all but the mountain is "in the

@@ -54,23 +54,68 @@ fn is_hours(word: Str) -> Bool { word is "hour" | "hours" | "hr" | "hrs" | "h" }
 
 fn is_other_unit(word: Str) -> Bool {
   word is "day" | "days" | "week" | "weeks" | "month" | "months" | "year" | "years"
-    or word is "seconds" | "secs" | "quarter" | "quarters" | "thirds"
+    or word is "nights" | "seconds" | "sec" | "secs" | "quarter" | "quarters" | "thirds"
 }
 
-// Reads the time in a line that says "until".
+fn is_unit(word: Str) -> Bool { is_minutes(word) or is_hours(word) or is_other_unit(word) }
+
+// The ending that a part of the day gives a time, and the earliest that the time can then be.
+table part_of_day(word: Str) -> (Str, Time)? {
+  "morning"                         => ("am", 0)
+  "afternoon"                       => ("pm", 12 * hours.hour)
+  "evening" or "tonight" or "night" => ("pm", 16 * hours.hour)
+  else                              => none
+}
+
+// Leaves out "noon" in "the noon mirror", and the like.
+fn without_mirrors(words: [Text]) -> List<Text> {
+  var rest = List<Text>()
+  for at, word in words {
+    is_name = (words.get(at + 1) else "") is "mirror" | "crank" and not is_number(word)
+    if not is_name { rest.push(word) }
+  }
+
+  rest
+}
+
+// Reads the time in a line that says "until". There can't be a length too.
 pub fn time_in(words: [Text]) -> Time? {
-  if words.any(word => is_minus(word) or word is "half" | "quarter") { return none }
-  if words.has("noon") { return 12 * hours.hour }
-  [number] = numbers_in(words.filter(word => word != "oclock")) else return none
-  hours.parse(number)
+  until_at = try words.find_where(word => word is "until" | "till")
+  if words[..until_at].any(word => is_number(word) or is_unit(word)) { return none }
+  clock_in(without_mirrors(words[until_at..]))
+}
+
+fn clock_in(words: [Text]) -> Time? {
+  if words.any(word => is_minus(word) or is_unit(word) or word == "half") { return none }
+  numbers = numbers_in(words.filter(word => word != "oclock"))
+  if words.has("noon") {
+    return if numbers is [] | ["12"] { 12 * hours.hour } else { none }
+  }
+
+  [number] = numbers else return none
+  (mark, earliest) =
+    words.filter_map(word => part_of_day(word)).first() else return hours.parse(number)
+  time = try hours.parse(if number.ends_with(mark) { number } else { "{number}{mark}" })
+  if time >= earliest { time } else { none }
+}
+
+// Whether the words give a time of day, though they have no "until" and may have a bare number.
+fn has_clock(words: [Text]) -> Bool {
+  if words.any(word => is_unit(word)) { return false }
+  words.has("noon")
+    or (words.any(word => is_number(word))
+      and words.any(word => word == "oclock" or part_of_day(word) is not none))
 }
 
 // Reads any other line, which gives a length, a time such as "11:30", or neither.
-pub fn span_in(words: [Text]) -> Wait? {
+pub fn span_in(line: [Text]) -> Wait? {
+  words = without_mirrors(line)
+  if has_clock(words) { return :until(try clock_in(words)) }
   if words.any(word => is_minus(word) or is_other_unit(word)) { return none }
   if words.find_where(word => is_hours(word)) is some(at) {
     is_more = words[at..].any(word => is_number(word) or word == "half")
     if is_more or words.any(word => is_minutes(word)) { return none }
+    if words[at] is "hours" | "hrs" and not words.any(word => is_number(word)) { return none }
     return :minutes(try hours_in(words[..at]))
   }
 
