@@ -221,12 +221,16 @@ test "a time without UNTIL is still a time, and a mirror's name is none" {
     ("wait for 2 o'clock", 14),
     ("wait until 11 for the noon mirror", 11),
     ("wait until 11 for the afternoon mirror", 11),
+    ("wait until 11 for the afternoon turn", 11),
+    ("wait until 2 and enjoy the morning", 14),
     ("wait until 8 am in the morning", 8),
   ] {
     expect (line, wait_in(line)) == (line, :until(hour * 60))
   }
 
   expect wait_in("wait 20 minutes for the noon mirror") == :minutes(20)
+  expect wait_in("wait 10 for the afternoon") == :minutes(10)
+  expect wait_in("wait for the noon turn") == :a_while
   expect wait_in("wait 20 minutes this morning") == :minutes(20)
 }
 

@@ -67,11 +67,19 @@ table part_of_day(word: Str) -> (Str, Time)? {
   else                              => none
 }
 
+// Reads the end of "8 in the evening", but not of "11 for the afternoon turn".
+fn part_after_number(words: [Text]) -> (Str, Time)? {
+  at = try words.find_last_where(word => is_number(word))
+  part_of_day(try words[at + 1..].first_where(word => {
+    word is not "oclock" | "am" | "pm" | "in" | "the" | "this" | "tomorrow" | "at"
+  }))
+}
+
 // Leaves out "noon" in "the noon mirror", and the like.
 fn without_mirrors(words: [Text]) -> List<Text> {
   var rest = List<Text>()
   for at, word in words {
-    is_name = (words.get(at + 1) else "") is "mirror" | "crank" and not is_number(word)
+    is_name = (words.get(at + 1) else "") is "mirror" | "crank" | "turn" and not is_number(word)
     if not is_name { rest.push(word) }
   }
 
@@ -93,8 +101,7 @@ fn clock_in(words: [Text]) -> Time? {
   }
 
   [number] = numbers else return none
-  (mark, earliest) =
-    words.filter_map(word => part_of_day(word)).first() else return hours.parse(number)
+  (mark, earliest) = part_after_number(words) else return hours.parse(number)
   time = try hours.parse(if number.ends_with(mark) { number } else { "{number}{mark}" })
   if time >= earliest { time } else { none }
 }
@@ -102,9 +109,7 @@ fn clock_in(words: [Text]) -> Time? {
 // Whether the words give a time of day, though they have no "until" and may have a bare number.
 fn has_clock(words: [Text]) -> Bool {
   if words.any(word => is_unit(word)) { return false }
-  words.has("noon")
-    or (words.any(word => is_number(word))
-      and words.any(word => word == "oclock" or part_of_day(word) is not none))
+  words.has("noon") or words.has("oclock") or part_after_number(words) is not none
 }
 
 // Reads any other line, which gives a length, a time such as "11:30", or neither.
