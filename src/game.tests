@@ -1326,3 +1326,9 @@ test "twenty minutes until the dough rises isn't a wait until 20:00" {
   expect game.play("wait until 8 in the evening").starts_with("It's 20:00.")
   expect game.play("wait until 7 in the morning").starts_with("It's 7:00.")
 }
+
+test "waiting in the shade for the sun lasts until it comes" {
+  expect reply_to(
+    "aim afternoon at sill; go sill; {each("wait in the shade for the sun", "wait for sunlight")}"
+  ).starts_with("It's 13:00. You're standing in the sun.")
+}
