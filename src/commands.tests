@@ -238,3 +238,16 @@ test "a length that's vague, or in a unit that isn't kept, is refused" {
   length = each("a few hours", "a couple of hrs", "for hours", "30 sec", "2 nights")
   expect wait_in("{each(waiting_orders)} {length}") fails Refusal { .. }
 }
+
+test "the sun is waited for by any name, unless it's what you wait in" {
+  sun = each("sun", "light", "patch", "sunlight", "sunshine", "beam", "patch of sun", "warm sun")
+  for aside in ["", "in the shade", "in silence", "in the hut", "to come in", "in a while"] {
+    for line in ["wait {aside} for the {sun}", "wait for the {sun} {aside}"] {
+      expect (line, wait_in(line)) == (line, :for_sun)
+    }
+
+    for line in ["wait {aside} in the {sun}", "wait in the {sun} {aside}", "hold the {sun}"] {
+      expect (line, wait_in(line)) == (line, :a_while)
+    }
+  }
+}
