@@ -275,16 +275,26 @@ fn Words.find_verb(self) -> Int? { @all.find_where(word => verb_named(word) is n
 
 fn Words.relation_at(self, at: Int) -> Relation? { relation_named(@word(at - 1), @word(at)) }
 
-fn Words.mentions(self) -> List<Mention> {
-  var found = List<Mention>(), relation = Relation.other
+// How the line speaks of each of its words.
+fn Words.relations(self) -> List<Relation> {
+  var found = List<Relation>(), relation = Relation.other
   for at, word in @all {
     // In "wait in silence while the dough rises", the "in" has been used up.
     is_stale = word == "the" and @relation_at(at - 1) is none and relation is :at | :on | :within
     relation = if is_stale { :other } else { @relation_at(at) else relation }
-    place = place_named(word) else continue
+    found.push(relation)
+    if place_named(word) is not none { relation = :other }
+  }
+
+  found
+}
+
+fn Words.mentions(self) -> List<Mention> {
+  var found = List<Mention>()
+  for at, relation in @relations() {
+    place = place_named(@word(at)) else continue
     is_same_name = place_named(@word(at - 1)) == place  // As in "the school wall".
-    if not is_same_name { found.push(Mention { word, place, relation }) }
-    relation = :other
+    if not is_same_name { found.push(Mention { word: @word(at), place, relation }) }
   }
 
   found
@@ -451,13 +461,17 @@ fn is_about_walking(word: Str) -> Bool {
     or word is "let" | "now" | "then" | "please"
 }
 
-// Whether the line says "in" of something that isn't a place, as "sit in the sun" does.
-fn Words.is_basking(self) -> Bool {
-  @all.count(word => word == "in") > @mentions().count(mention => mention.relation is :within)
+fn is_sun(word: Str) -> Bool {
+  word is "sun" | "sunlight" | "sunshine" | "light" | "patch" | "beam"
+}
+
+// Whether the line names the sun, other than as "sit in the sun" does.
+fn Words.awaits_sun(self) -> Bool {
+  @all.find_where(word => is_sun(word)) is some(at) and @relations()[at] is not :within
 }
 
 fn Words.how_long(self) -> Wait {
-  if @has_any(["sun", "light", "patch"]) and not @is_basking() { return :for_sun }
+  if @awaits_sun() { return :for_sun }
   if @has_any(["until", "till"]) {
     return :until(waits.time_in(@all) else fail refusal("Until when? Try WAIT UNTIL 13:00."))
   }
@@ -591,7 +605,7 @@ fn Words.aim(self) -> Command {
 fn Words.hold(self) -> Command {
   if @without_people().names_a_loan() { fail refusal(no_crank) }
   spot = if @has_target() { some(@spot()) } else { none }
-  rest = @without_mirror().all.filter(word => word is not "sun" | "light" | "patch")
+  rest = @without_mirror().all.filter(word => not is_sun(word))
   :hold(@mirror(), spot, Words { all: rest }.how_long())
 }
 
