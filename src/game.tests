@@ -1332,3 +1332,12 @@ test "waiting in the shade for the sun lasts until it comes" {
     "aim afternoon at sill; go sill; {each("wait in the shade for the sun", "wait for sunlight")}"
   ).starts_with("It's 13:00. You're standing in the sun.")
 }
+
+test "Jorun doesn't kick the pump from the chapel steps, nor Signe speak of a sun that has gone" {
+  var game = game_after("aim noon at steps; go steps; wait until 13:55")
+  expect not game.play("talk to Jorun").contains("kicks the pump")
+  expect game.company().has(:jorun)
+
+  game = game_after(walkthrough_lines()[..walkthrough_lines().size - 2].join(";"))
+  expect not game.play("west; wait until 16; east; talk to Signe").contains("while it's here")
+}
