@@ -1335,8 +1335,8 @@ test "waiting in the shade for the sun lasts until it comes" {
 
 test "Jorun doesn't kick the pump from the chapel steps, nor Signe speak of a sun that has gone" {
   var game = game_after("aim noon at steps; go steps; wait until 13:55")
-  expect not game.play("talk to Jorun").contains("kicks the pump")
   expect game.company().has(:jorun)
+  expect not game.play("talk to Jorun").contains("kicks the pump")
 
   game = game_after(walkthrough_lines()[..walkthrough_lines().size - 2].join(";"))
   expect not game.play("west; wait until 16; east; talk to Signe").contains("while it's here")

@@ -1,5 +1,6 @@
 // What people say when there's no scene to tell. Each list is heard in order, and its last line is
-// then repeated, so that's the one to be useful.
+// then repeated, so that's the one to be useful. People move about, so each has to be true
+// anywhere.
 import ./people { Person }
 import ./story { Story }
 
@@ -23,7 +24,7 @@ fn berta(story: Story) -> List<Text> {
   if not story.is_told(:dough) {
     return [
       `"So you're the mittens," says Berta. "I've wood to bake with, and none to warm the room. Nothing's risen since Signe took to her bed. We've been eating roof tiles."`,
-      `"Twenty minutes of sun on this sill," says Berta. "There's a fresh bowl out every day. Then come and see."`,
+      `"Twenty minutes of sun on my sill," says Berta. "There's a fresh bowl out every day. Then come and see."`,
     ]
   }
 
@@ -37,7 +38,7 @@ fn berta(story: Story) -> List<Text> {
 fn jorun(story: Story) -> List<Text> {
   if not story.is_told(:pump) {
     return [
-      `Jorun kicks the pump, without heat. "Frozen to the root. The sun goes over it, it drips, I hope, and the sun goes on."`,
+      `"I've tried kicking that pump," says Jorun, without heat. "Frozen to the root. The sun goes over it, it drips, I hope, and the sun goes on."`,
       `"It needs most of an hour, all in the one day," says Jorun. "Send it round twice. Or stay up there and hold it."`,
     ]
   }
@@ -55,7 +56,7 @@ fn orm(story: Story) -> List<Text> {
   if not story.is_told(:grave) {
     return [
       `Orm nods to you. It takes some time. "The sun stops at my steps," he says. "It never turns the corner."`,
-      `"There's someone in the churchyard who was fond of it," says Orm. "A quarter of an hour would do. Anything bright would turn it, stood here on the steps."`,
+      `"There's someone in the churchyard who was fond of it," says Orm. "A quarter of an hour would do. Anything bright would turn it, stood on the steps."`,
     ]
   }
 
@@ -117,7 +118,7 @@ fn hedda(story: Story) -> List<Text> {
 
 fn signe(story: Story) -> List<Text> {
   if story.is_told(:arrival) {
-    return [`"Hush," says Signe. "Stay by me while it's here, and wait."`]
+    return [`"Hush," says Signe. "Stay by me whenever it comes, and wait."`]
   }
 
   if story.is_told(:glimpse) {
