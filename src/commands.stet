@@ -643,6 +643,8 @@ fn Words.request(self) -> Command? {
 // Whether a name comes first and an order next, as in "Hedda, hold the pump" and "Hedda, take a
 // rest", but not in "hold the pump for Jorun".
 fn Words.is_addressed(self) -> Bool {
+  claim if result { verb_named(@word(0)) is none }
+
   order_at = @find_order() else return false
   verb_at = @find_verb() else return true
   @before(verb_at).named(person_named) is not none
@@ -671,7 +673,7 @@ pub fn parse(line: Str, you: Place) -> Command {
   words = Words(line)
   if words.all == ["i"] { return :inventory }
   aimed = words.without_origin()
-  if aimed.is_addressed() and aimed.request() is some(request) { return request }
+  if words.is_addressed() and aimed.request() is some(request) { return request }
   verb = words.named(verb_named) else {
     return aimed.bare_journey()
       else fail refusal("That isn't something you know how to do. Try HELP.")
