@@ -94,7 +94,7 @@ pub fn Game.respond(edit self, line: Str) -> Text {
   // A line that isn't understood, or can't be carried out, changes nothing.
   claim if commands.parse failed _ or Game.perform failed _ { identical(self, old self) }
   claim if commands.parse(line, old @you) returns command {
-    identical(self, old self) or @has_obeyed(command, old self)
+    Game.perform failed _ or @has_obeyed(command, old self)
   }
 
   reply = @perform(commands.parse(line, @you)) catch e { return e.reason }

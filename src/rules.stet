@@ -78,10 +78,13 @@ spec fn Game.has_turned_only(self, named: Mirror?, earlier: Game) -> Bool {
     and @world.cranks.differs_only_in(earlier.mirror_meant(named), earlier.world.cranks)
 }
 
+// The light has a full half hour on the spot, from now or from when the mirror next has the sun.
 spec fn Game.is_aimed(self, named: Mirror?, spot: Spot) -> Bool {
   mirror = @mirror_meant(named)
-  @world.cranks.spot(mirror, if mirror.has_sun(@world.now) { @world.now } else { mirror.opens })
-    == spot
+  start = if mirror.has_sun(@world.now) { @world.now } else { mirror.opens }
+  every time: hours.Time {
+    if start <= time < start + 30 { @world.cranks.spot(mirror, time) == spot }
+  }
 }
 
 spec fn Game.has_set(self, pick: Pick, facing: Direction, earlier: Game) -> Bool {
