@@ -6,13 +6,21 @@
   shine together instead?
 - The brief doesn't mention saving, so the game touches no files and is played at one sitting.
 - SET, where another reflector stands, still swaps the two and says so. I read rule 9 as allowing
-  that, since a place has room for only one. Should it be refused until the first is taken?
+  that, since a place has room for only one. But "turn the mirror east", where a pan stands, then
+  takes the pan. Should it be refused until the first is taken?
 - "Wait a minute" has no number in it, so it's a plain WAIT, which can last half an hour. Should it
   be five minutes?
-- The keeper's glimpse of drifting light can't be heard once she has had the sun held steady, even
-  if it had ripened. I read it as a near miss, and not as a chance that rule 5 brings round. Is it?
+- The keeper's glimpse of drifting light can't be heard once I've seen the sun held steady on her,
+  even if it had ripened. I read it as a near miss, and not as a chance that rule 5 brings round. Is it?
 - HINT says "Berta has something to tell you" as soon as the dough has risen, even on the ridge with
   the sill in the dark. I read rule 3 as being about what I see, and not about hints. Is that right?
+- Most unknown words are skipped, so a line can still do something else. "Aim afternon at the sill"
+  turns the mirror that has the sun, "go to the grave yard" walks to the timber yard, and "sleep 10
+  minutes" sleeps until morning. Should a line with any unknown word be refused instead?
+- WAIT UNTIL a time that it is now, or that has just gone, waits until tomorrow, and the reply
+  doesn't name the day. Should it be refused, or say so?
+- When somebody at the crank is told to stop, the patch is at once wherever that mirror's own aim
+  has it. Should it drift on from where it was held?
 
 ## Rules that must always hold
 1. The light never jumps. It starts at the one patch in the square, goes on only by ways that I
@@ -34,11 +42,13 @@
   do. With any other word in it, as in "thaw the pump", it's refused.
 - In WAIT and HOLD, a length is one whole number of minutes or hours, up to a day, in digits or in
   words from one to sixty. "An hour" and "half an hour" work too. Any other fraction, a minus sign,
-  days, or two numbers, as in "1 hour 30", are refused. A wait is rounded up to five minutes.
+  days, or two numbers, as in "1 hour 30", are refused. A wait is rounded up to five minutes,
+  and is cut short by a scene.
 - A time is 11, eleven, 11:30, 11.30 or noon. An am, a pm or a part of the day is obeyed, and without
   one, 1 to 7 mean the afternoon. Anything else with a number in it, such as "half past eleven", is
   refused, and so is a length together with UNTIL.
-- A WAIT that names the sun, other than "in the sun", waits for it, whatever length or time it gives.
+- A WAIT that names the sun, the light, the patch or the beam, other than as in "in the sun", waits
+  for it, whatever length or time it gives.
 - WAIT, WATCH, LISTEN and STAY are refused at, on or in a place where I'm not, and otherwise ignore
   places. All five places of the square are "in the square", and all but the mountain is "in the
   village". SIT walks to the place that it names, unless that's what is watched or waited for.
@@ -54,6 +64,7 @@
   for "the last mirror" or "mirror 2".
 - In AIM, HOLD and ASK, "behind" or "west of" a place of the square is the next place west, and
   "east of" is the next place east. Past either end there's only snow. A person can't be aimed at.
+- "From the bench" and "from the east" are ignored in walking, aiming, holding, asking and setting.
 - The dough needs 20 minutes of sun and the pump 50, each within one day. Sun that wasn't enough is
   lost at midnight. Everything else saves its sun up.
 - Thanks for a favour come when you next talk to that person, anywhere. A confidence ripens while its
@@ -65,13 +76,14 @@
 - Any adult who has confided will take one turn a day, outside their working hours, until asked to
   stop. Aksel and Hedda have to make peace first. People set off an hour before their turn, and the
   patch drifts until they arrive.
-- A request is the first HOLD or STOP after the person's name, so "hold the pump for Jorun" asks her
-  nothing. What follows "about" is only talk, and a request after "not" or "don't" is refused.
+- A request begins with ASK, TELL or the person's name, and is the first HOLD or STOP after the name.
+  So "hold the pump for Jorun" asks her nothing. What follows "about" is only talk, and a request
+  after "not" or "don't" is refused.
 - Glass throws the light until something stops it, and copper throws it one place. A place has room
   for one reflector. None stands on the mountain or in the bedroom, and glass doesn't fit the kitchen.
 - TAKE needs the name or the kind of the reflector that stands here, or else no name at all: TAKE,
   TAKE IT, PICK UP or PICK IT UP. A name that's at odds with itself, as "Berta's mirror" is, fits
-  nothing. SET needs the same, or IT, or just the facing, so "set off south" turns nothing.
+  nothing. SET needs a name, a kind, IT or just the facing, so "set off south" turns nothing.
 - Setting or taking a reflector on or in a place where I'm not is refused. "At" a place is what SET
   aims for, unless the line gives another facing, and then it's where the reflector stands.
 - The workshop is locked until Aksel and Hedda make peace. Once Jorun has her pump back, her sheets
