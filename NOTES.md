@@ -1,19 +1,8 @@
 # Notes
 
 ## Open questions
-- The brief has three mirrors and one patch. Here each mirror catches the sun for two hours in turn,
-  so there is never more than one patch, and a whole day's light can be aimed ahead. Should they
-  shine together instead?
-- The brief doesn't mention saving, so the game touches no files and is played at one sitting.
-- SET, where another reflector stands, still swaps the two and says so. I read rule 9 as allowing
-  that, since a place has room for only one. But "turn the mirror east", where a pan stands, then
-  takes the pan. Should it be refused until the first is taken?
 - "Wait a minute" has no number in it, so it's a plain WAIT, which can last half an hour. Should it
   be five minutes?
-- The keeper's glimpse of drifting light can't be heard once I've seen the sun held steady on her,
-  even if it had ripened. I read it as a near miss, and not as a chance that rule 5 brings round. Is it?
-- HINT says "Berta has something to tell you" as soon as the dough has risen, even on the ridge with
-  the sill in the dark. I read rule 3 as being about what I see, and not about hints. Is that right?
 - Most unknown words are skipped, so a line can still do something else. "Aim afternon at the sill"
   turns the mirror that has the sun, "go to the grave yard" walks to the timber yard, and "sleep 10
   minutes" sleeps until morning. Should a line with any unknown word be refused instead?
@@ -33,7 +22,8 @@
 6. The story ends only when the sun really is on the keeper's bed, and I'm there to see it.
 7. A line that the game refuses costs me no time and changes nothing.
 8. Waiting never moves me.
-9. No command takes a reflector or turns a mirror other than the one that I named.
+9. No command takes a reflector or turns a mirror other than the one that I named, except that SET
+   may swap with what stands there, so long as it says so.
 
 ## Other rules
 - A step or a remark takes five minutes, and the path takes thirty. Looking, aiming, asking a favour
@@ -91,6 +81,8 @@
 - The bed can be reached from the pump with two mirrors and two pans, or from the steps with one
   mirror and three pans.
 - Drifting light gives the keeper only a glimpse. The ending needs a neighbour at the crank, and then
-  the program exits.
+  the program exits. The glimpse is a near miss, and needn't come round again once I've seen the sun
+  held steady on her.
+- HINT may know what has ripened in the dark.
 - Lines are wrapped at 76 columns, and there's a prompt only at a terminal. A row of the timetable
   keeps its columns, and a stop that doesn't fit goes whole onto the next line, under the first.
