@@ -1341,3 +1341,12 @@ test "Jorun doesn't kick the pump from the chapel steps, nor Signe speak of a su
   game = game_after(walkthrough_lines()[..walkthrough_lines().size - 2].join(";"))
   expect not game.play("west; wait until 16; east; talk to Signe").contains("while it's here")
 }
+
+test "waiting until the time that it is doesn't lose a day, and a wait overnight says so" {
+  var game = Game()
+  for line in ["wait until 9", "hold until 9:00"] { game.expect_refusal(line, "It's 9:00 now.") }
+  expect game.play("wait until 8:55") == "It's 8:55 on day 2. The sun isn't up yet."
+  expect game.play("wait until 9").starts_with("It's 9:00. The morning mirror")
+  expect game.play("wait 24 hours").starts_with("It's 9:00 on day 3. The morning mirror")
+  expect game.play("wait until 12 am") == "It's 0:00 on day 4. It's night."
+}
