@@ -234,6 +234,8 @@ fn Game.linger(edit self, wait: Wait) {
 }
 
 fn Game.wait(edit self, wait: Wait) -> Reply {
+  claim if succeeds { @has_not_overstayed(wait, old self) }
+
   before = @watched_light()
   company = @company()
   if wait is :for_sun and before is not none {
@@ -305,6 +307,7 @@ fn Game.nudge(edit self, mirror: Mirror, way: Nudge) -> Reply {
 fn Game.hold(edit self, named: NamedMirror?, wanted: Spot?, wait: Wait) -> Reply {
   claim @world.story.has_only_ripened(old @world.story)
   claim if succeeds { @has_turned_only(named?.mirror, old self) }
+  claim if succeeds { @has_not_overstayed(wait, old self) }
 
   mirror = named?.mirror else mirrors.current(@world.now)
   @reach_crank(mirror)

@@ -1350,3 +1350,37 @@ test "waiting until the time that it is doesn't lose a day, and a wait overnight
   expect game.play("wait 24 hours").starts_with("It's 9:00 on day 3. The morning mirror")
   expect game.play("wait until 12 am") == "It's 0:00 on day 4. It's night."
 }
+
+test "at any hour, a wait until that hour is refused, however it's put" {
+  var game = Game()
+  for _ in 0..24 {
+    now = hours.shown(game.world.now)
+    clock = if game.world.now < 12 * 60 { "{now} am" } else { now }
+    orders = ["wait until", "stay till", "sit until", "wait", "hold the pump until"]
+    for order in orders {
+      if order.starts_with("hold") and mirrors.in_sun(game.world.now) is none { continue }
+      game.expect_refusal("{order} {clock}", "It's {now} now.")
+    }
+
+    _ = game.play("wait 60")
+  }
+}
+
+test "a wait names the day just when it ends on a later one" {
+  start = game_after(each("look", "wait until 23:45", "down; wait until 10", "down; wait until 15"))
+  for how_long in ["", "10", "15", "14 hours", "24 hours", "until 8:58", "until 12 am", "for sun"] {
+    var game = copy start
+    for _ in 0..3 {
+      before = copy game
+      reply = game.respond("wait {how_long}")
+      if game == before { break }
+      day = if game.world.day > before.world.day { " on day {game.world.day}" } else { "" }
+      expect reply.cut('.').0 == "It's {hours.shown(game.world.now)}{day}"
+    }
+  }
+}
+
+test "a wait that a scene cuts short on the next day names the day" {
+  var game = game_after("aim at pump; aim noon at wall; down; wait")
+  expect game.play("wait 24 hours").starts_with("It's 9:35 on day 2.\n\nAksel")
+}

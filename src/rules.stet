@@ -54,7 +54,9 @@ spec fn Game.has_carried_out(self, command: Command, earlier: Game) -> Bool {
     :talk(_) => @is_over() or @world.minutes_since(earlier.world) == 5
     :aim(named, spot) => @has_turned_only(named, earlier) and @is_aimed(named, spot)
     :nudge(named, _) => @has_turned_only(named, earlier)
-    :hold(named, _, _) => @has_turned_only(named?.mirror, earlier)
+    :wait(wait) => @has_not_overstayed(wait, earlier)
+    :hold(named, _, wait) =>
+      @has_turned_only(named?.mirror, earlier) and @has_not_overstayed(wait, earlier)
     :set(pick, facing) => @has_set(pick, facing, earlier)
     :pick_up(pick) => @has_picked_up(pick, earlier)
     :ask(person, wanted, spot) => @has_asked(person, wanted, spot, earlier)
@@ -66,6 +68,12 @@ spec fn Game.has_carried_out(self, command: Command, earlier: Game) -> Bool {
 spec fn Game.has_stepped(self, direction: Direction, earlier: Game) -> Bool {
   village.walk(earlier.you, direction, earlier.world.doors()) == @you
     and @world.minutes_since(earlier.world) == 5
+}
+
+// A wait until a time is over by the first tick at which the clock has got there, counting now.
+spec fn Game.has_not_overstayed(self, wait: Wait, earlier: Game) -> Bool {
+  :until(time) = wait else return true
+  @world.minutes_since(earlier.world) < (time - earlier.world.now).floor_mod(24 * 60) + 5
 }
 
 // With no name, a command means the mirror that has the sun, or else the morning one.
