@@ -6,8 +6,6 @@
 - Most unknown words are skipped, so a line can still do something else. "Aim afternon at the sill"
   turns the mirror that has the sun, "go to the grave yard" walks to the timber yard, and "sleep 10
   minutes" sleeps until morning. Should a line with any unknown word be refused instead?
-- WAIT UNTIL a time that it is now, or that has just gone, waits until tomorrow, and the reply
-  doesn't name the day. Should it be refused, or say so?
 - When somebody at the crank is told to stop, the patch is at once wherever that mirror's own aim
   has it. Should it drift on from where it was held?
 
@@ -37,6 +35,8 @@
 - A time is 11, eleven, 11:30, 11.30 or noon. An am, a pm or a part of the day is obeyed, and without
   one, 1 to 7 mean the afternoon. Anything else with a number in it, such as "half past eleven", is
   refused, and so is a length together with UNTIL.
+- WAIT and HOLD refuse the time that it is now. A time that has gone means tomorrow, and a wait that
+  ends on a later day than it began names the day.
 - A WAIT that names the sun, the light, the patch or the beam, other than as in "in the sun", waits
   for it, whatever length or time it gives.
 - WAIT, WATCH, LISTEN and STAY are refused at, on or in a place where I'm not, and otherwise ignore

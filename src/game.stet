@@ -203,11 +203,12 @@ fn Game.walk_to(edit self, goal: Place) {
   }
 }
 
-// The most ticks that a wait can last.
+// The most ticks that a wait can last. A time that has gone means tomorrow.
 fn Game.patience(self, wait: Wait) -> Int {
   minutes = match wait {
     :a_while => mirrors.dwell
     :minutes(count) => count
+    :until(time) if time == @world.now => fail refusal("It's {hours.shown(time)} now.")
     :until(time) => hours.until(@world.now, time)
     :for_sun => hours.until(@world.now, hours.sunset)
   }
@@ -224,9 +225,12 @@ fn Game.watched_light(self) -> Place? {
 // Lets time pass until the wait is over, or a scene is about to begin.
 fn Game.linger(edit self, wait: Wait) {
   claim @world.story.has_only_ripened(old @world.story)
+  claim if succeeds { @has_not_overstayed(wait, old self) }
 
   before = @watched_light()
-  for _ in 0..@patience(wait) {
+  for ticks in 0..@patience(wait) {
+    invariant @world.minutes_since(old @world) == 5 * ticks
+
     @world.tick()
     if wait is :a_while | :for_sun and @watched_light() != before { break }
     if @unfolding() is not none { break }
@@ -238,6 +242,7 @@ fn Game.wait(edit self, wait: Wait) -> Reply {
 
   before = @watched_light()
   company = @company()
+  first_day = @world.day
   if wait is :for_sun and before is not none {
     fail refusal("You have the sun already. A plain WAIT will stay with it.")
   }
@@ -246,10 +251,11 @@ fn Game.wait(edit self, wait: Wait) -> Reply {
 
   // A scene speaks for itself, unless the light has changed since the player last looked.
   is_plain = @unfolding() is not none and @watched_light() == before
+  is_new_day = @world.day > first_day
   report = if is_plain {
-    "It's {hours.shown(@world.now)}."
+    view.clock(@world, is_new_day)
   } else {
-    view.time_passed(@world, @you, company)
+    view.time_passed(@world, @you, company, is_new_day)
   }
 
   [report] + @witness()
@@ -317,7 +323,9 @@ fn Game.hold(edit self, named: NamedMirror?, wanted: Spot?, wait: Wait) -> Reply
   }
 
   spot = wanted else @world.patch() else fail refusal("There's no patch in the square to hold.")
-  for _ in 0..@patience(wait) {
+  for ticks in 0..@patience(wait) {
+    invariant @world.minutes_since(old @world) == 5 * ticks
+
     @world.aim(mirror, spot)
     @world.tick()
     if not mirror.has_sun(@world.now) or @world.turn_in_hand() is not none { break }

@@ -725,7 +725,7 @@ test "a wait lasts as long as the line says" {
   expect game.play("hold for twenty-five minutes").contains("It's 11:55.")
   expect game.play("wait until 1pm").starts_with("It's 13:00.")
   expect game.play("wait until 8 pm").starts_with("It's 20:00.")
-  expect game.play("wait until 6 am").starts_with("It's 6:00.")
+  expect game.play("wait until 6 am").starts_with("It's 6:00 on day 2.")
   expect game.play("wait until eleven; look").starts_with("The Ridge, 11:00 on day 2")
 }
 
@@ -1324,7 +1324,7 @@ test "twenty minutes until the dough rises isn't a wait until 20:00" {
 
   expect game.play("wait for noon").starts_with("It's 12:00.")
   expect game.play("wait until 8 in the evening").starts_with("It's 20:00.")
-  expect game.play("wait until 7 in the morning").starts_with("It's 7:00.")
+  expect game.play("wait until 7 in the morning").starts_with("It's 7:00 on day 2.")
 }
 
 test "waiting in the shade for the sun lasts until it comes" {

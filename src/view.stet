@@ -162,9 +162,14 @@ pub fn look(world: World, you: Place, has_scenery: Bool = true) -> Text {
   lines.join("\n")
 }
 
+pub fn clock(world: World, is_new_day: Bool) -> Text {
+  time = hours.shown(world.now)
+  if is_new_day { "It's {time} on day {world.day}." } else { "It's {time}." }
+}
+
 // How things stand after a wait. `earlier` is who was with the player when it began.
-pub fn time_passed(world: World, you: Place, earlier: [Person]) -> Text {
-  var report = "It's {hours.shown(world.now)}. {surroundings(world, you)}"
+pub fn time_passed(world: World, you: Place, earlier: [Person], is_new_day: Bool = false) -> Text {
+  var report = "{clock(world, is_new_day)} {surroundings(world, you)}"
   gone = earlier.filter(person => not sight.sees(world, you, person))
   if gone.is_empty() { return report }
   names = prose.listed(gone.map(person => "{person.label}"))
