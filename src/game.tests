@@ -1384,3 +1384,14 @@ test "a wait that a scene cuts short on the next day names the day" {
   var game = game_after("aim at pump; aim noon at wall; down; wait")
   expect game.play("wait 24 hours").starts_with("It's 9:35 on day 2.\n\nAksel")
 }
+
+const no_naps = "SLEEP lasts until morning. Try WAIT 20."
+
+test "a nap doesn't last all night" {
+  var game = Game()
+  for line in ["sleep 10 minutes", "sleep for an hour", "sleep until noon"] {
+    game.expect_refusal(line, no_naps)
+  }
+
+  expect game.play("sleep until morning").contains("The Ridge, 8:30 on day 2")
+}
