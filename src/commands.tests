@@ -251,3 +251,36 @@ test "the sun is waited for by any name, unless it's what you wait in" {
     }
   }
 }
+
+test "SLEEP is refused with a length or a time, whether or not WAIT could read it" {
+  shapes = """
+    N;N minutes;for N hours;N days;N.5 hours;-N;until N;till N pm;Npm;at N o'clock;until N:30
+    until N in the morning;N hours until morning;a minute;half an hour;a few mins;all day;a week
+    a second;a moment;for a while;a bit;until noon;to midday;until midnight;this afternoon
+    till evening;until tonight;until dusk;until tomorrow night;until the dough rises
+    """
+
+  for shape in shapes.split_in(ascii_set(";\n")) {
+    for number in spellings(1) + spellings(8) + spellings(25) {
+      line = "sleep {shape.replace("N", number)}"
+      answer = "{on_ridge(line)}" catch e { e.reason }
+      expect (line, answer) == (line, "SLEEP lasts until morning. Try WAIT 20.")
+    }
+  }
+}
+
+test "SLEEP with no end but the morning still sleeps" {
+  rest = each(
+    "",
+    "in the hut",
+    "tonight",
+    "for the night",
+    "until morning",
+    "till the morning",
+    "all night until morning",
+    "until tomorrow",
+    "until tomorrow morning",
+    "until dawn",
+  )
+  expect on_ridge("sleep {rest}") == :sleep
+}
