@@ -4,8 +4,8 @@
 - "Wait a minute" has no number in it, so it's a plain WAIT, which can last half an hour. Should it
   be five minutes?
 - Most unknown words are skipped, so a line can still do something else. "Aim afternon at the sill"
-  turns the mirror that has the sun, "go to the grave yard" walks to the timber yard, and "sleep 10
-  minutes" sleeps until morning. Should a line with any unknown word be refused instead?
+  turns the mirror that has the sun, and "go to the grave yard" walks to the timber yard.
+  Should a line with any unknown word be refused instead?
 - When somebody at the crank is told to stop, the patch is at once wherever that mirror's own aim
   has it. Should it drift on from where it was held?
 
@@ -37,6 +37,8 @@
   refused, and so is a length together with UNTIL.
 - WAIT and HOLD refuse the time that it is now. A time that has gone means tomorrow, and a wait that
   ends on a later day than it began names the day.
+- SLEEP is refused with any length or time, even a vague one such as "a while", and with an UNTIL
+  that isn't the morning, dawn or tomorrow. "Sleep for the night" sleeps.
 - A WAIT that names the sun, the light, the patch or the beam, other than as in "in the sun", waits
   for it, whatever length or time it gives.
 - WAIT, WATCH, LISTEN and STAY are refused at, on or in a place where I'm not, and otherwise ignore

@@ -484,6 +484,14 @@ fn Words.wait(self, you: Place) -> Command {
   :wait(@how_long())
 }
 
+fn Words.sleep(self) -> Command {
+  if waits.has_other_end_than_morning(@all) {
+    fail refusal("SLEEP lasts until morning. Try WAIT 20.")
+  }
+
+  :sleep
+}
+
 // Sitting somewhere else walks there, but not in "sit and watch the bench", which is waiting.
 fn Words.sit(self, you: Place) -> Command {
   end = @all.find_where(word => verb_named(word) is some(:wait)) else @all.size
@@ -684,7 +692,7 @@ pub fn parse(line: Str, you: Place) -> Command {
     :go => aimed.journey() else fail refusal("Go where? Name a place or a direction.")
     :wait => words.wait(you)
     :sit => words.sit(you)
-    :sleep => :sleep
+    :sleep => words.sleep()
     :aim => if aimed.is_about_cranks(you) { aimed.aim() } else { aimed.set(you) }
     :hold => aimed.hold()
     :timetable => :timetable

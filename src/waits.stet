@@ -143,3 +143,19 @@ fn hours_in(words: [Text]) -> Minutes? {
     else => none
   }
 }
+
+// Whether the words give any length, or any time but the morning, even one that can't be read.
+pub fn has_other_end_than_morning(words: [Text]) -> Bool {
+  is_timed = words.any(word => {
+    (stem, _) = hours.cut_am_or_pm(word)
+    is_number(stem)
+      or is_unit(word)
+      or word is "second" | "moment" | "while" | "bit"
+      or word is "noon" | "midday" | "afternoon" | "evening" | "midnight"
+  })
+
+  until_at = words.find_where(word => word is "until" | "till") else return is_timed
+  end = words[until_at..]
+  is_morning = end.any(word => word is "morning" | "tomorrow" | "dawn" | "sunrise" | "daybreak")
+  is_timed or not is_morning or end.has("night")
+}
