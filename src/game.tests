@@ -1395,3 +1395,9 @@ test "a nap doesn't last all night" {
 
   expect game.play("sleep until morning").contains("The Ridge, 8:30 on day 2")
 }
+
+test "a minute doesn't last half an hour" {
+  var game = Game()
+  expect game.play("wait a minute").starts_with("It's 9:05.")
+  expect game.play("hold for a minute").contains("It's 9:10.")
+}
