@@ -284,3 +284,23 @@ test "SLEEP with no end but the morning still sleeps" {
   )
   expect on_ridge("sleep {rest}") == :sleep
 }
+
+test "a minute is read as 1 minute is, wherever it stands" {
+  order = each(waiting_orders)
+  for shape in ["L", "for L", "just L please", "L more", "L or 10", "10 and L", "L until noon"] {
+    for unit in ["minute", "min"] {
+      line = "{order} {shape.replace("L", "a {unit}")}"
+      answer = "{wait_in(line)}" catch e { e.reason }
+      plain = "{wait_in("{order} {shape.replace("L", "1 {unit}")}")}" catch e { e.reason }
+      expect (line, answer) == (line, plain)
+    }
+  }
+}
+
+test "a minute or an hour with no number is one" {
+  order = each(waiting_orders)
+  (unit, size) = each(("minute", 1), ("min", 1), ("hour", 60))
+  for words in ["a", "an", "another", "for just a", ""] {
+    expect (words, wait_in("{order} {words} {unit}")) == (words, :minutes(size))
+  }
+}
