@@ -1,8 +1,6 @@
 # Notes
 
 ## Open questions
-- "Wait a minute" has no number in it, so it's a plain WAIT, which can last half an hour. Should it
-  be five minutes?
 - Most unknown words are skipped, so a line can still do something else. "Aim afternon at the sill"
   turns the mirror that has the sun, and "go to the grave yard" walks to the timber yard.
   Should a line with any unknown word be refused instead?
@@ -29,9 +27,9 @@
 - A line with no known verb is a walk if it only says where to, as "north" and "run back to the pump"
   do. With any other word in it, as in "thaw the pump", it's refused.
 - In WAIT and HOLD, a length is one whole number of minutes or hours, up to a day, in digits or in
-  words from one to sixty. "An hour" and "half an hour" work too. Any other fraction, a minus sign,
-  days, or two numbers, as in "1 hour 30", are refused. A wait is rounded up to five minutes,
-  and is cut short by a scene.
+  words from one to sixty. "A minute", "an hour" and "half an hour" work too. Any other fraction,
+  a minus sign, days, or two numbers, as in "1 hour 30" and "a minute or two", are refused. A wait
+  is rounded up to five minutes, and is cut short by a scene.
 - A time is 11, eleven, 11:30, 11.30 or noon. An am, a pm or a part of the day is obeyed, and without
   one, 1 to 7 mean the afternoon. Anything else with a number in it, such as "half past eleven", is
   refused, and so is a length together with UNTIL.

@@ -42,6 +42,8 @@ fn numbers_in(words: [Text]) -> List<Text> {
       }
     } else if is_number(word) {
       numbers.push(word)
+    } else if previous == "a" and is_one_minute(word) {
+      numbers.push("1")
     }
   }
 
@@ -49,7 +51,8 @@ fn numbers_in(words: [Text]) -> List<Text> {
 }
 
 fn is_minus(word: Str) -> Bool { word is "minus" | "negative" }
-fn is_minutes(word: Str) -> Bool { word is "minute" | "minutes" | "min" | "mins" }
+fn is_one_minute(word: Str) -> Bool { word is "minute" | "min" }
+fn is_minutes(word: Str) -> Bool { is_one_minute(word) or word is "minutes" | "mins" }
 fn is_hours(word: Str) -> Bool { word is "hour" | "hours" | "hr" | "hrs" | "h" }
 
 fn is_other_unit(word: Str) -> Bool {
@@ -126,7 +129,7 @@ pub fn span_in(line: [Text]) -> Wait? {
 
   if words.has("half") { return none }
   match numbers_in(words) {
-    [] => :a_while
+    [] => if words.any(word => is_one_minute(word)) { :minutes(1) } else { :a_while }
     [number] if number.parse_digits(10) is some(count) => :minutes(try Minutes.of(count))
     [number] if not words.any(word => is_minutes(word)) => :until(try hours.parse(number))
     else => none
