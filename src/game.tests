@@ -1401,3 +1401,11 @@ test "a minute doesn't last half an hour" {
   expect game.play("wait a minute").starts_with("It's 9:05.")
   expect game.play("hold for a minute").contains("It's 9:10.")
 }
+
+test "the grave yard isn't the timber yard, and the church yard isn't the chapel steps" {
+  var game = Game()
+  expect game.play("go to the grave yard").starts_with("The Churchyard, 9:45")
+  expect game.play("go to the timber yard").starts_with("The Timber Yard, 10:15")
+  expect game.play("go to the church yard").starts_with("The Churchyard, 10:45")
+  expect game.play("wait in the grave yard for 5 minutes") == "It's 10:50. There's no sun here."
+}
