@@ -304,3 +304,24 @@ test "a minute or an hour with no number is one" {
     expect (words, wait_in("{order} {words} {unit}")) == (words, :minutes(size))
   }
 }
+
+// The command that a line is read as, or why it's refused.
+fn reading(line: Str, you: Place) -> Text {
+  "{parse(line, you)}" catch e { e.reason }
+}
+
+test "each name for the churchyard is read as CHURCHYARD is, in any command, anywhere" {
+  name = each("grave yard", "church yard", "chapel yard", "Grave-Yard", "graveyard")
+  shapes = """
+    P;run to the P;go to the P;go from the old P to the pump;look at the P;wait in the P
+    sit in the P;aim at the P;hold the P;ask Orm to hold the P;set the pan toward the P
+    set the pan in the P west;take the pan from the P
+    """
+
+  for you in Place.all {
+    for shape in shapes.split_in(ascii_set(";\n")) {
+      line = shape.replace("P", name)
+      expect (line, reading(line, you)) == (line, reading(shape.replace("P", "churchyard"), you))
+    }
+  }
+}
