@@ -2,8 +2,7 @@
 
 ## Open questions
 - Most unknown words are skipped, so a line can still do something else. "Aim afternon at the sill"
-  turns the mirror that has the sun, and "go to the grave yard" walks to the timber yard.
-  Should a line with any unknown word be refused instead?
+  turns the mirror that has the sun. Should a line with any unknown word be refused instead?
 - When somebody at the crank is told to stop, the patch is at once wherever that mirror's own aim
   has it. Should it drift on from where it was held?
 
@@ -26,6 +25,7 @@
   and moving a reflector take none.
 - A line with no known verb is a walk if it only says where to, as "north" and "run back to the pump"
   do. With any other word in it, as in "thaw the pump", it's refused.
+- The grave yard, the church yard and the chapel yard are the churchyard, in any command.
 - In WAIT and HOLD, a length is one whole number of minutes or hours, up to a day, in digits or in
   words from one to sixty. "A minute", "an hour" and "half an hour" work too. Any other fraction,
   a minus sign, days, or two numbers, as in "1 hour 30" and "a minute or two", are refused. A wait

@@ -195,7 +195,7 @@ fn Mention.includes(self, you: Place) -> Bool {
 }
 
 // A line's words, in lower case and without punctuation, apart from a number's. A possessive goes
-// too, or its S would mean south.
+// too, or its S would mean south. "Church yard" is one word, since each half is another place.
 type Words { all: List<Text> }
 
 fn Words.new(line: Str) -> Words {
@@ -205,7 +205,11 @@ fn Words.new(line: Str) -> Words {
   for word in cleaned.words() {
     if follows_dash and waits.is_number(word) { all.push("minus") }
     follows_dash = word == "-"
-    if not follows_dash { all.push(word) }
+    if word == "yard" and all.last() is some("church" | "chapel" | "grave") {
+      all[all.size - 1] = "churchyard"
+    } else if not follows_dash {
+      all.push(word)
+    }
   }
 
   Words { all }
