@@ -1409,3 +1409,18 @@ test "the grave yard isn't the timber yard, and the church yard isn't the chapel
   expect game.play("go to the church yard").starts_with("The Churchyard, 10:45")
   expect game.play("wait in the grave yard for 5 minutes") == "It's 10:50. There's no sun here."
 }
+
+test "offering Aksel my help doesn't move his turn" {
+  var game = game_after(walkthrough_lines()[..30].join(";"))
+  expect game.world.rota.at(:noon) == Turn { person: :aksel, spot: :wall }
+  for line in [
+    "ask Aksel if I can help with the pump",
+    "Aksel, can I hold the pump?",
+    "tell Aksel I will stop",
+    "I ask Aksel to hold the pump",
+  ] {
+    game.expect_refusal(line, "Try ASK AKSEL TO HOLD THE BENCH, or ASK AKSEL TO STOP.")
+  }
+
+  expect game.play("ask Aksel if I can sit here").contains("\"")
+}
