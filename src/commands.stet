@@ -675,6 +675,8 @@ pub fn first_word(line: Str) -> Text { Words(line).word(0) }
 
 pub fn word_count(line: Str) -> Int { Words(line).all.size }
 
+pub fn words_in(line: Str) -> List<Text> { Words(line).all }
+
 pub fn parse(line: Str, you: Place) -> Command {
   claim if succeeds and first_word(line) is "wait" | "watch" | "listen" | "stay" {
     result is :wait(_)

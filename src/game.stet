@@ -91,6 +91,9 @@ pub fn Game.respond(edit self, line: Str) -> Text {
     commands.first_word(line) == "quit" and commands.word_count(line) == 1
   }
 
+  // What I offer to do myself is nobody else's turn.
+  claim if commands.words_in(line).has("i") { identical(@world.rota, old @world.rota) }
+
   // A line that isn't understood, or can't be carried out, changes nothing.
   claim if commands.parse failed _ or Game.perform failed _ { identical(self, old self) }
   claim if commands.parse(line, old @you) returns command {
