@@ -68,7 +68,7 @@
   patch drifts until they arrive.
 - A request begins with ASK, TELL or the person's name, and is the first HOLD or STOP after the name.
   So "hold the pump for Jorun" asks her nothing. What follows "about" is only talk, and a request
-  after "not" or "don't" is refused.
+  after "not" or "don't", or with "I" anywhere in it, is refused.
 - Glass throws the light until something stops it, and copper throws it one place. A place has room
   for one reflector. None stands on the mountain or in the bedroom, and glass doesn't fit the kitchen.
 - TAKE needs the name or the kind of the reflector that stands here, or else no name at all: TAKE,

@@ -635,18 +635,20 @@ fn Words.find_order(self) -> Int? {
   none
 }
 
+fn how_to_ask(person: Person) -> Text { "ASK {person.name.upper_ascii()} TO" }
+
+fn unclear_request(person: Person) -> Refusal {
+  refusal("Try {how_to_ask(person)} HOLD THE BENCH, or {how_to_ask(person)} STOP.")
+}
+
 // Reads "ask Hedda to hold the pump" or "tell Hedda to stop". It's none for any other line.
 fn Words.request(self) -> Command? {
   person = try @named(person_named)
   order_at = try @find_order()
-  ask = "ASK {person.name.upper_ascii()} TO"
-  if @before(order_at).has_any(["not", "dont", "never"]) {
-    fail refusal("Try {ask} HOLD THE BENCH, or {ask} STOP.")
-  }
-
+  if @before(order_at).has_any(["not", "dont", "never"]) { fail unclear_request(person) }
   if order_named(@word(order_at)) is some(:stop) { return :release(person, @mirror()?.mirror) }
   mention = @mentions().first_where(each => Spot.at(each.place) is not none)
-    else fail refusal("Hold it where? Try {ask} HOLD THE BENCH.")
+    else fail refusal("Hold it where? Try {how_to_ask(person)} HOLD THE BENCH.")
 
   if @without_people().names_a_loan() { fail refusal(no_crank) }
   :ask(person, @mirror()?.mirror, mention.spot())
@@ -671,6 +673,36 @@ fn Words.look(self) -> Command {
   :look
 }
 
+fn Words.command(self, you: Place) -> Command {
+  if @all == ["i"] { return :inventory }
+  aimed = @without_origin()
+  if @is_addressed() and aimed.request() is some(request) { return request }
+  verb = @named(verb_named) else {
+    return aimed.bare_journey()
+      else fail refusal("That isn't something you know how to do. Try HELP.")
+  }
+
+  match verb {
+    :look => @look()
+    :go => aimed.journey() else fail refusal("Go where? Name a place or a direction.")
+    :wait => @wait(you)
+    :sit => @sit(you)
+    :sleep => @sleep()
+    :aim => if aimed.is_about_cranks(you) { aimed.aim() } else { aimed.set(you) }
+    :hold => aimed.hold()
+    :timetable => :timetable
+    :talk => aimed.request() else :talk(@named(person_named))
+    :pick_up => @pick_up(you)
+    :inventory => :inventory
+    :follow => :follow
+    :map => :map
+    :hint => :hint
+    :help => :help
+    :quit if @all.size == 1 and @word(0) == "quit" => :quit
+    :quit => fail refusal("To leave the game, which isn't saved, type QUIT by itself.")
+  }
+}
+
 pub fn first_word(line: Str) -> Text { Words(line).word(0) }
 
 pub fn word_count(line: Str) -> Int { Words(line).all.size }
@@ -683,33 +715,13 @@ pub fn parse(line: Str, you: Place) -> Command {
   }
 
   claim if succeeds and result is :quit { first_word(line) == "quit" and word_count(line) == 1 }
+  claim if succeeds and result is :ask(_, _, _) | :release(_, _) { not words_in(line).has("i") }
 
   words = Words(line)
-  if words.all == ["i"] { return :inventory }
-  aimed = words.without_origin()
-  if words.is_addressed() and aimed.request() is some(request) { return request }
-  verb = words.named(verb_named) else {
-    return aimed.bare_journey()
-      else fail refusal("That isn't something you know how to do. Try HELP.")
+  command = words.command(you)
+  if command is :ask(person, _, _) | :release(person, _) and words.all.has("i") {
+    fail unclear_request(person)
   }
 
-  match verb {
-    :look => words.look()
-    :go => aimed.journey() else fail refusal("Go where? Name a place or a direction.")
-    :wait => words.wait(you)
-    :sit => words.sit(you)
-    :sleep => words.sleep()
-    :aim => if aimed.is_about_cranks(you) { aimed.aim() } else { aimed.set(you) }
-    :hold => aimed.hold()
-    :timetable => :timetable
-    :talk => aimed.request() else :talk(words.named(person_named))
-    :pick_up => words.pick_up(you)
-    :inventory => :inventory
-    :follow => :follow
-    :map => :map
-    :hint => :hint
-    :help => :help
-    :quit if words.all.size == 1 and words.word(0) == "quit" => :quit
-    :quit => fail refusal("To leave the game, which isn't saved, type QUIT by itself.")
-  }
+  command
 }

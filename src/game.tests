@@ -1089,7 +1089,7 @@ test "a request is what the person is asked to do, whatever else the line says" 
   start = game_after("{make_peace}; ask Hedda to hold morning on the sill")
   order = each("hold the pump", "keep it on the pump", "take a turn at the pump", "stop", "rest")
   for opening in ["ask Hedda to", "Hedda, please"] {
-    for aside in ["for the rest of the day", "and never stop", "so I can rest", "to help Berta"] {
+    for aside in ["for the rest of the day", "and never stop", "so you can rest", "to help Berta"] {
       var game = copy start, plain = copy start
       line = "{opening} {order} {aside}"
       expect (line, game.respond(line)) == (line, plain.respond("ask Hedda to {order}"))
@@ -1100,6 +1100,9 @@ test "a request is what the person is asked to do, whatever else the line says" 
     var game = copy start
     game.expect_refusal("{opening} {order}", unclear_request)
   }
+
+  var unasked = copy start
+  unasked.expect_refusal("ask Hedda to {order} so I can rest", unclear_request)
 
   for topic in ["about my {order}", "about how to {order}", "for the rest of the story"] {
     var game = copy start, plain = copy start
