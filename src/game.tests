@@ -1427,3 +1427,10 @@ test "offering Aksel my help doesn't move his turn" {
 
   expect game.play("ask Aksel if I can sit here").contains("\"")
 }
+
+test "the cranks can be aimed, and so can the light at Aksel and Hedda's bench" {
+  var game = Game()
+  expect game.play("aim the cranks at the pump") == reply_to("aim at the pump")
+  expect game.play("aim at Aksel and Hedda's bench") == reply_to("aim at the bench")
+  expect game == Game()
+}
