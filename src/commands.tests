@@ -325,3 +325,39 @@ test "each name for the churchyard is read as CHURCHYARD is, in any command, any
     }
   }
 }
+
+test "each name for what's turned on the ridge is read as CRANK is, anywhere" {
+  name = each("cranks", "the cranks", "the ridge mirror", "the ridge mirrors", "the ridge crank")
+  shapes = """
+    aim T at the pump;point T behind the bench;aim at the sill with T;turn T west;aim T at Berta
+    aim T at the yard;hold T;hold T on the wall for 10 minutes;ask Orm to hold T on the pump;take T
+    """
+
+  for you in Place.all {
+    for shape in shapes.split_in(ascii_set(";\n")) {
+      line = shape.replace("T", name)
+      expect (line, reading(line, you)) == (line, reading(shape.replace("T", "the crank"), you))
+    }
+  }
+}
+
+test "the cranks are still a place to go to, or to face" {
+  expect parse("go to the cranks", :bench) == :go(:ridge)
+  expect parse("set the pan toward the cranks", :bench) == :set(:made_of(:copper), :north)
+  expect reading("aim at the cranks", :ridge) == "The ridge mirrors can only reach the square."
+}
+
+test "whose a place is makes no difference to what's aimed at it, anywhere" {
+  shape = each("aim at P", "aim noon behind P", "turn it toward P", "set the pan toward P")
+  for one in Person.all {
+    for other in Person.all {
+      for owners in ["A's", "old A's", "A and B's", "A's and B's", "A & B's", "A, Orm and B's"] {
+        whose = owners.replace("B", other.label.lower_ascii()).replace("A", one.label.lower_ascii())
+        line = shape.replace("P", "{whose} bench")
+        for you in [Place.ridge, Place.pump] {
+          expect (line, reading(line, you)) == (line, reading(shape.replace("P", "the bench"), you))
+        }
+      }
+    }
+  }
+}
