@@ -54,6 +54,8 @@
   for "the last mirror" or "mirror 2".
 - In AIM, HOLD and ASK, "behind" or "west of" a place of the square is the next place west, and
   "east of" is the next place east. Past either end there's only snow. A person can't be aimed at.
+- "The cranks" and "the ridge mirror" mean whichever mirror a plain AIM or HOLD would. Whose a place
+  is, as in "Aksel and Hedda's bench", makes no difference to what's aimed at it.
 - "From the bench" and "from the east" are ignored in walking, aiming, holding, asking and setting.
 - The dough needs 20 minutes of sun and the pump 50, each within one day. Sun that wasn't enough is
   lost at midnight. Everything else saves its sun up.

@@ -166,6 +166,12 @@ table material_named(word: Str) -> Material? {
   else                              => none
 }
 
+// Whether a word names a reflector or its kind, and not just an owner.
+fn names_a_thing(word: Str) -> Bool {
+  material_named(word) is not none
+    or (reflector_named(word) is not none and person_named(word) is none)
+}
+
 // How a line speaks of the name that comes next.
 type Relation = at | on | within | taken_from | awaited | west_of | east_of | other
 
@@ -309,14 +315,16 @@ fn Words.is_elsewhere(self, you: Place, relations: [Relation]) -> Bool {
   @mentions().any(mention => relations.has(mention.relation) and not mention.includes(you))
 }
 
-// The reflectors that the line names. "At Berta" and "the jam jar" aren't among them.
+// The reflectors that the line names. "At Berta", "at Aksel and Hedda's bench" and "the jam jar"
+// aren't among them.
 fn Words.reflectors(self) -> List<Reflector> {
-  var found = List<Reflector>()
+  var found = List<Reflector>(), is_target = false
   for at, word in @all {
+    is_among_people = person_named(word) is not none or word is "and" | "the" | "old"
+    is_target = @relation_at(at - 1) is not none or (is_target and is_among_people)
     reflector = reflector_named(word) else continue
     next = @word(at + 1)
-    is_spelled_out = material_named(next) is not none or reflector_named(next) is not none
-    if is_spelled_out or (@relation_at(at - 1) is none and next != "jar") { found.push(reflector) }
+    if names_a_thing(next) or (not is_target and next != "jar") { found.push(reflector) }
   }
 
   found
@@ -406,6 +414,21 @@ fn Words.without_people(self) -> Words {
   var all = List<Text>()
   for at, word in @all {
     if person_named(word) is none or material_named(@word(at + 1)) is not none { all.push(word) }
+  }
+
+  Words { all }
+}
+
+// Has "crank" for "cranks" and "ridge mirror", so that what's turned isn't taken for the ridge. In
+// "toward the cranks", they are a place.
+fn Words.with_plain_cranks(self) -> Words {
+  var all = List<Text>(), at = 0
+  while at < @all.size {
+    is_pair = @word(at) == "ridge" and @word(at + 1) is "mirror" | "mirrors" | "crank" | "cranks"
+    link_at = if @word(at - 1) == "the" { at - 2 } else { at - 1 }
+    is_turned = (is_pair or @word(at) == "cranks") and @relation_at(link_at) is none
+    all.push(if is_turned { "crank" } else { @word(at) })
+    at += if is_turned and is_pair { 2 } else { 1 }
   }
 
   Words { all }
@@ -545,13 +568,9 @@ fn Words.pick_up(self, you: Place) -> Command {
   verb_at = @find_verb() else panic("there's no verb")
   rest = @all[verb_at + 1..].join(" ")
   names_nothing = rest is "" | "it" or (@all[verb_at] == "pick" and rest is "up" | "it up")
-  names_a_thing = @all.any(word => {
-    material_named(word) is not none
-      or (reflector_named(word) is not none and person_named(word) is none)
-  })
-
   pick = @pick()
-  is_named = @has_any(["reflector"]) or (names_a_thing and pick is not :whichever)
+  is_named =
+    @has_any(["reflector"]) or (@all.any(word => names_a_thing(word)) and pick is not :whichever)
   if not is_named and not names_nothing { return :pick_up(:something_else) }
   if @is_elsewhere(you, [:on, :within]) { fail refusal(not_there) }
   is_on_ridge = @find_mirror() is some(at) and @word(at + 1) == "mirror"
@@ -597,7 +616,7 @@ fn Words.is_about_cranks(self, you: Place) -> Bool {
   you is :ridge
     or @find_mirror() is not none
     or @has_any(["crank"])
-    or (@named(reflector_named) is none and @named(material_named) is none and not has_facing)
+    or (@named(material_named) is none and not has_facing)
 }
 
 fn Words.has_target(self) -> Bool {
@@ -611,6 +630,10 @@ fn Words.aim(self) -> Command {
     some(:west) if not @has_target() => :nudge(mirror, :west)
     else => :aim(mirror, @spot())
   }
+}
+
+fn Words.aim_or_set(self, you: Place) -> Command {
+  if @is_about_cranks(you) { @aim() } else { @set(you) }
 }
 
 // In "hold the light", the light is what's held and not what's waited for.
@@ -688,11 +711,11 @@ fn Words.command(self, you: Place) -> Command {
     :wait => @wait(you)
     :sit => @sit(you)
     :sleep => @sleep()
-    :aim => if aimed.is_about_cranks(you) { aimed.aim() } else { aimed.set(you) }
-    :hold => aimed.hold()
+    :aim => aimed.with_plain_cranks().aim_or_set(you)
+    :hold => aimed.with_plain_cranks().hold()
     :timetable => :timetable
     :talk => aimed.request() else :talk(@named(person_named))
-    :pick_up => @pick_up(you)
+    :pick_up => @with_plain_cranks().pick_up(you)
     :inventory => :inventory
     :follow => :follow
     :map => :map
