@@ -1434,3 +1434,14 @@ test "the cranks can be aimed, and so can the light at Aksel and Hedda's bench" 
   expect game.play("aim at Aksel and Hedda's bench") == reply_to("aim at the bench")
   expect game == Game()
 }
+
+test "the patch doesn't leap without a word when Berta is told to stop" {
+  var game = game_before("ask berta")
+  request = "ask berta to hold the afternoon mirror on the bench"
+  expect game.play("{request}; ask berta to stop")
+    == "Berta will leave the afternoon mirror to drift."
+  expect game.play("{request}; go to the ridge; wait 110").contains("Berta is at the crank")
+  expect game.play("ask berta to stop")
+    == "Berta will leave the afternoon mirror to drift. It swings back to your chalk mark."
+  expect game.play("look").contains("one patch of the dark: a low wall")
+}
