@@ -1445,3 +1445,26 @@ test "the patch doesn't leap without a word when Berta is told to stop" {
     == "Berta will leave the afternoon mirror to drift. It swings back to your chalk mark."
   expect game.play("look").contains("one patch of the dark: a low wall")
 }
+
+test "whoever is told to stop says that the mirror swings back just when they're working it" {
+  mirror = each(Mirror.all)
+  var start = game_before("talk to signe")
+  person = start.world.rota.at(mirror)?.person else panic("nobody has that turn")
+  _ = start.play("sleep")
+  var at_work = 0
+  while start.world.now <= hours.sunset {
+    var game = Game { ..start, you: start.world.place_of(person) }
+    is_working = game.you is :ridge and mirror.has_sun(game.world.now)
+    swing = if is_working { " It swings back to your chalk mark." } else { "" }
+    expect game.respond("tell {person} to stop")
+      == "{person.label} will leave the {mirror.name} mirror to drift.{swing}"
+    if is_working {
+      expect game.world.patch() == start.world.cranks.spot(mirror, start.world.now)
+      at_work += 1
+    }
+
+    _ = start.play("wait 5")
+  }
+
+  expect at_work == 24
+}
