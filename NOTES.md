@@ -3,8 +3,8 @@
 ## Open questions
 - Most unknown words are skipped, so a line can still do something else. "Aim afternon at the sill"
   turns the mirror that has the sun. Should a line with any unknown word be refused instead?
-- When somebody at the crank is told to stop, the patch is at once wherever that mirror's own aim
-  has it. Should it drift on from where it was held?
+- The patch also goes back to the mirror's own aim when whoever is at the crank is given another
+  mirror, or is let off for somebody who isn't up there yet. Only STOP says so. Should those too?
 
 ## Rules that must always hold
 1. The light never jumps. It starts at the one patch in the square, goes on only by ways that I
@@ -68,6 +68,8 @@
 - Any adult who has confided will take one turn a day, outside their working hours, until asked to
   stop. Aksel and Hedda have to make peace first. People set off an hour before their turn, and the
   patch drifts until they arrive.
+- When somebody is told to stop while they're working the crank, the patch goes at once to that
+  mirror's own aim, and the reply says so.
 - A request begins with ASK, TELL or the person's name, and is the first HOLD or STOP after the name.
   So "hold the pump for Jorun" asks her nothing. What follows "about" is only talk, and a request
   after "not" or "don't", or with "I" anywhere in it, is refused.

@@ -503,6 +503,8 @@ fn Game.release(edit self, named: Person, wanted: Mirror?) -> Reply {
     fail refusal("{person.label}'s turn is at the {mirror.name} mirror.")
   }
 
+  var reply = "{person.label} will leave the {mirror.name} mirror to drift."
+  if @world.turn_in_hand()?.person == person { reply += " It swings back to your chalk mark." }
   @world.release(person)
-  ["{person.label} will leave the {mirror.name} mirror to drift."]
+  [reply]
 }
