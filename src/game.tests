@@ -1468,3 +1468,37 @@ test "whoever is told to stop says that the mirror swings back just when they're
 
   expect at_work == 24
 }
+
+fn unknown(word: Str) -> Text { "The game doesn't know the word \"{word}\"." }
+
+test "a slip of the keys turns no mirror" {
+  var game = Game()
+  for (line, word) in [
+    ("aim afternon at the sill", "afternon"),
+    ("AIM BEHND THE BENCH", "behnd"),
+    ("aim left of the bench", "left"),
+    ("crank west twice", "twice"),
+    ("hold the pmup for twnety minutes", "pmup"),
+    ("aim abcdefghijabcdefghijabcdefghijabcdefghij at the sill", "abcdefghijabcdefghijabcdefghij"),
+  ] {
+    game.expect_refusal(line, unknown(word))
+  }
+
+  expect game.play("please aim the afternoon mirror at the sill")
+    .starts_with("You wind the afternoon mirror")
+}
+
+test "a slip of the keys moves no pan, but walking and talk still skip words" {
+  var game = Game()
+  expect game.play("aim at sill; go quickly to the sill").starts_with("The Bakehouse Sill, 9:40")
+  expect game.play("talk to berta about her woodpile").contains("a copper milk pan")
+  _ = game.play("go to the bench")
+  game.expect_refusal("set jma pan east", unknown("jma"))
+  expect game.play("set pan east").starts_with("You stand Berta's milk pan facing east.")
+  game.expect_refusal("take the jma pan", unknown("jma"))
+}
+
+test "a slip of the keys gives nobody a turn" {
+  var game = game_before("ask berta")
+  game.expect_refusal("ask berta to hold afternon on the bench", unknown("afternon"))
+}
