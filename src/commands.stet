@@ -1,5 +1,7 @@
 // Turns a typed line into a command. The first word that's a verb says what to do, and the names in
 // the line say to what, in any order. Words such as "behind" say how a name is meant.
+part vocabulary
+
 import ./mirrors { Mirror, Spot }
 import ./people { Person }
 import ./reflectors { Material, Reflector }

@@ -91,6 +91,14 @@ pub fn Game.respond(edit self, line: Str) -> Text {
     commands.first_word(line) == "quit" and commands.word_count(line) == 1
   }
 
+  // No line with a word that the game doesn't know turns a crank, moves a reflector or changes
+  // anybody's turn.
+  claim if commands.words_in(line).any(word => not commands.is_known(word)) {
+    @world.cranks == old @world.cranks
+      and identical(@world.stands, old @world.stands)
+      and identical(@world.rota, old @world.rota)
+  }
+
   // What I offer to do myself is nobody else's turn.
   claim if commands.words_in(line).has("i") { identical(@world.rota, old @world.rota) }
 

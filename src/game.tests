@@ -1502,3 +1502,58 @@ test "a slip of the keys gives nobody a turn" {
   var game = game_before("ask berta")
   game.expect_refusal("ask berta to hold afternon on the bench", unknown("afternon"))
 }
+
+// Each kind of line that turns a crank, moves a reflector, or gives or ends a turn, and a game in
+// which it does.
+fn any_deed() -> (Game, List<Text>) {
+  (start, lines) = match each(0..3) {
+    0 => (
+      game_at_the_cranks(),
+      "aim afternoon behind the bench;turn it from the wall to the pump;crank morning west;hold the pump for 20 minutes;hold the sill until 1 pm",
+    )
+    1 => (
+      game_at_the_cranks(),
+      "ask Hedda to hold morning on the pump;Hedda, keep it east of the sill;tell Hedda to stop",
+    )
+    else => (
+      game_after("{earn_both_pans}; set milk pan east"),
+      "set the jam pan south;turn it toward the sill facing west;take the milk pan;pick up the pan",
+    )
+  }
+
+  (start, lines.split(';').map(line => "{line}"))
+}
+
+fn Game.has_same_settings(self, other: Game) -> Bool {
+  (@world.cranks, @world.stands, @world.rota)
+    == (other.world.cranks, other.world.stands, other.world.rota)
+}
+
+test "no crank, reflector or turn is changed by a line with a word misspelled, or one too many" {
+  (start, lines) = any_deed()
+  strays = """
+    xyzzy left right twice all both other next not don't never except but or if before past beyond
+    tomorrow no0n øl
+    """
+
+  for line in lines {
+    var plain = copy start
+    _ = plain.respond(line)
+    expect (line, plain.has_same_settings(start)) == (line, false)
+
+    words = line.words().map(word => "{word}")
+    for at, word in words {
+      for slip in ["{word}q", "q{word}"] + strays.words().map(stray => "{stray} {word}") {
+        var game = copy start
+        slipped = (words[..at] + [slip] + words[at + 1..]).join(" ")
+        _ = game.respond(slipped)
+        expect (slipped, game.has_same_settings(start)) == (slipped, true)
+      }
+    }
+
+    var game = copy start
+    game.expect_refusal("{line} Xyzzy plugh", unknown("xyzzy"))
+    _ = game.respond("now please just {line}, thanks")
+    expect (line, game == plain) == (line, true)
+  }
+}

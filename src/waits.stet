@@ -62,6 +62,16 @@ fn is_other_unit(word: Str) -> Bool {
 
 fn is_unit(word: Str) -> Bool { is_minutes(word) or is_hours(word) or is_other_unit(word) }
 
+// Whether a word can be part of the length or the time that HOLD takes.
+pub fn is_known(word: Str) -> Bool {
+  word.parse_digits(10) is not none
+    or hours.parse(word) is not none
+    or number_named(hours.cut_am_or_pm(word).0) is not none
+    or is_minutes(word)
+    or is_hours(word)
+    or word is "half" | "oclock" | "am" | "pm" | "another" | "more" | "while"
+}
+
 // The ending that a part of the day gives a time, and the earliest that the time can then be.
 table part_of_day(word: Str) -> (Str, Time)? {
   "morning"                         => ("am", 0)
