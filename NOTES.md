@@ -1,8 +1,6 @@
 # Notes
 
 ## Open questions
-- Most unknown words are skipped, so a line can still do something else. "Aim afternon at the sill"
-  turns the mirror that has the sun. Should a line with any unknown word be refused instead?
 - The patch also goes back to the mirror's own aim when whoever is at the crank is given another
   mirror, or is let off for somebody who isn't up there yet. Only STOP says so. Should those too?
 
@@ -19,6 +17,8 @@
 8. Waiting never moves me.
 9. No command takes a reflector or turns a mirror other than the one that I named, except that SET
    may swap with what stands there, so long as it says so.
+10. No line with a word that the game doesn't know turns a crank, moves a reflector or changes
+    anybody's turn.
 
 ## Other rules
 - A step or a remark takes five minutes, and the path takes thirty. Looking, aiming, asking a favour

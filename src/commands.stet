@@ -2,6 +2,8 @@
 // the line say to what, in any order. Words such as "behind" say how a name is meant.
 part vocabulary
 
+import printf
+import unicode
 import ./mirrors { Mirror, Spot }
 import ./people { Person }
 import ./reflectors { Material, Reflector }
@@ -741,6 +743,7 @@ pub fn parse(line: Str, you: Place) -> Command {
 
   claim if succeeds and result is :quit { first_word(line) == "quit" and word_count(line) == 1 }
   claim if succeeds and result is :ask(_, _, _) | :release(_, _) { not words_in(line).has("i") }
+  claim if succeeds and result.needs_every_word() { words_in(line).all(word => is_known(word)) }
 
   words = Words(line)
   command = words.command(you)
@@ -748,5 +751,7 @@ pub fn parse(line: Str, you: Place) -> Command {
     fail unclear_request(person)
   }
 
+  if not command.needs_every_word() { return command }
+  if words.all.first_where(word => not is_known(word)) is some(word) { fail unknown_word(word) }
   command
 }

@@ -1089,7 +1089,7 @@ test "a request is what the person is asked to do, whatever else the line says" 
   start = game_after("{make_peace}; ask Hedda to hold morning on the sill")
   order = each("hold the pump", "keep it on the pump", "take a turn at the pump", "stop", "rest")
   for opening in ["ask Hedda to", "Hedda, please"] {
-    for aside in ["for the rest of the day", "and never stop", "so you can rest", "to help Berta"] {
+    for aside in ["for the rest of the winter", "so you can rest", "to help Berta"] {
       var game = copy start, plain = copy start
       line = "{opening} {order} {aside}"
       expect (line, game.respond(line)) == (line, plain.respond("ask Hedda to {order}"))
@@ -1103,6 +1103,8 @@ test "a request is what the person is asked to do, whatever else the line says" 
 
   var unasked = copy start
   unasked.expect_refusal("ask Hedda to {order} so I can rest", unclear_request)
+  unasked.expect_refusal("ask Hedda to {order} for the rest of the day", unknown("day"))
+  unasked.expect_refusal("ask Hedda to {order} and never stop", unknown("never"))
 
   for topic in ["about my {order}", "about how to {order}", "for the rest of the story"] {
     var game = copy start, plain = copy start
@@ -1555,5 +1557,38 @@ test "no crank, reflector or turn is changed by a line with a word misspelled, o
     game.expect_refusal("{line} Xyzzy plugh", unknown("xyzzy"))
     _ = game.respond("now please just {line}, thanks")
     expect (line, game == plain) == (line, true)
+  }
+}
+
+test "an unknown word is quoted in lower case, cut by characters, and safe for a terminal" {
+  var game = Game()
+  game.expect_refusal("aim ØL at the sill", unknown("øl"))
+  game.expect_refusal("aim {"Ø".repeat(31)} at the sill", unknown("ø".repeat(30)))
+  game.expect_refusal("aim at the sill \u{1b}c", unknown("\u{fffd}c"))
+  game.expect_refusal("aim from the xyzzy bench to the sill", unknown("xyzzy"))
+}
+
+test "looking, walking, waiting and plain talk skip the words that they don't know" {
+  start = game_after("go pump")
+  for line in ["look at Jorun", "go to the sill", "wait 10", "sleep", "talk to Jorun", "follow"] {
+    var game = copy start, plain = copy start
+    expect (line, game.respond("{line} xyzzy")) == (line, plain.respond(line))
+  }
+}
+
+test "every command that HELP shows is understood" {
+  shown = """
+    LOOK;LOOK AT BERTA;NORTH;SOUTH;EAST;WEST;GO TO THE PUMP;UP;DOWN;FOLLOW;WAIT;WAIT FOR SUN;WAIT 20
+    WAIT UNTIL 13:00;TALK TO BERTA;MIRRORS;SLEEP;MAP;HINT;QUIT;AIM AT THE PUMP;CRANK WEST;CRANK EAST
+    AIM NOON AT THE BENCH;HOLD;SET PAN SOUTH;TAKE;INVENTORY;ASK ORM TO HOLD THE PUMP;ASK ORM TO STOP
+    """
+
+  for line in shown.split_in(ascii_set(";\n")) {
+    expect help.contains(line)
+    for you in [Place.ridge, Place.pump] { _ = commands.parse(line, you) }
+  }
+
+  for mirror in Mirror.all {
+    expect commands.parse("ASK ORM TO HOLD THE PUMP {mirror}", :pump) == :ask(:orm, mirror, :pump)
   }
 }

@@ -17,7 +17,7 @@ test "any bytes get whole lines that fit a terminal" (input: List<u8>) with scen
   with_game(() => {
     run = run_command("", input: concat(["help\n", input]))
     expect run.exit_code == 0 and run.stdout.ends_with("\n")
-    expect run.stdout.lines().all(line => line.size <= 76)
+    expect run.stdout.lines().all(line => line.char_count() <= 76)
   })
 }
 

@@ -2,12 +2,28 @@
 // Other lines skip what they don't know, since there a wrong guess spoils nothing.
 part of commands
 
+// A line about something that isn't a reflector moves none, and is told so.
+fn Command.needs_every_word(self) -> Bool {
+  match self {
+    :aim(_, _) | :nudge(_, _) | :hold(_, _, _) | :ask(_, _, _) | :release(_, _) => true
+    :set(pick, _) | :pick_up(pick) => pick is not :something_else
+    else => false
+  }
+}
+
+const longest_quoted_word = 30
+
+fn unknown_word(word: Str) -> Refusal {
+  quoted = printf.replace_control_chars(unicode.lower(word).first_chars(longest_quoted_word))
+  refusal("The game doesn't know the word \"{quoted}\".")
+}
+
 // None of these can change what such a line means.
 fn is_filler(word: Str) -> Bool {
   word is "the" | "a" | "an" | "it" | "this" | "that" | "my" | "your" | "her" | "his" | "i" | "me"
     or word is "please" | "kindly" | "thanks" | "just" | "now" | "again" | "gently" | "carefully"
     or word is "with" | "into" | "up" | "down" | "here" | "there" | "still" | "steady"
-    or word is "old" | "lane" | "bit" | "dial" | "reflector"
+    or word is "old" | "warm" | "lane" | "bit" | "dial" | "reflector"
 }
 
 // These add nothing to a request, as in "Hedda, would you stop holding it?"

@@ -20,6 +20,10 @@ grep -q '^You can wait from' out
 grep -q 'only snow' out
 grep -q "^You haven't left" out
 
+# A word that the game doesn't know is found at the end of such a line.
+{ printf 'aim '; yes 'at the pump' | head -n 830000 | tr '\n' ' '; echo xyzzy; } | "$PROGRAM" > out
+grep -q 'the word "xyzzy"' out
+
 # The village is still there after three years of mornings.
 yes sleep | head -n 1000 | "$PROGRAM" > out
 grep -q '8:30 on day 1001' out
