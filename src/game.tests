@@ -1592,3 +1592,13 @@ test "every command that HELP shows is understood" {
     expect commands.parse("ASK ORM TO HOLD THE PUMP {mirror}", :pump) == :ask(:orm, mirror, :pump)
   }
 }
+
+test "a word that means something in another command isn't skipped either" {
+  var game = Game()
+  game.expect_refusal("crank west 2", unknown("2"))
+  game.expect_refusal("aim north of the bench", unknown("north"))
+  game.expect_refusal("aim morning and noon at the pump", unknown("and"))
+  game.expect_refusal("keep the light off the bench", unknown("off"))
+  _ = game.play("{earn_milk_pan}; go pump")
+  game.expect_refusal("set the pan, go south", unknown("go"))
+}
