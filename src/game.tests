@@ -1602,3 +1602,51 @@ test "a word that means something in another command isn't skipped either" {
   _ = game.play("{earn_milk_pan}; go pump")
   game.expect_refusal("set the pan, go south", unknown("go"))
 }
+
+test "no crank, reflector or turn is changed by a line that has a word it makes no use of" {
+  (start, lines) = any_deed()
+  for line in lines {
+    verb = line.cut(' ').0
+    var strays: List<Text> = ["and", "wait", "sleep", "look", "follow", "z", "map"]
+    if verb != "hold" { strays += ["2", "two", "11:30", "minutes", "half", "more"] }
+    if verb is not "take" | "pick" { strays += ["off", "back", "away"] }
+    if verb is not "ask" | "tell" | "Hedda," { strays += ["go", "ask", "stop", "rest", "will"] }
+    if start.you is :ridge { strays += ["north", "s"] } else { strays += ["behind", "hold"] }
+    if verb is "hold" | "ask" | "aim" | "take" { strays += ["west"] }
+    for stray in strays {
+      var game = copy start
+      game.expect_refusal("{line} {stray}", unknown(stray))
+    }
+  }
+}
+
+test "a word that's out of place in one line is still understood in another" {
+  for (start, pairs) in [
+    (
+      game_at_the_cranks(),
+      [
+        ("crank west to the pump", "aim at the pump"),
+        ("turn the morning one east", "crank morning east"),
+        ("hold the crank still for one more minute", "hold 1"),
+        ("ask Hedda to go up and hold the pump", "ask Hedda to hold the pump"),
+        ("Hedda, will you stop working the crank?", "tell Hedda to stop"),
+      ],
+    ),
+    (
+      game_after("{earn_both_pans}; set milk pan east"),
+      [
+        ("set the jam one down here facing south", "set jam pan south"),
+        ("turn this one west", "turn it west"),
+        ("take the pan off the pump", "take"),
+        ("take the pan away", "take"),
+        ("take the pan back to the sledge", "take"),
+      ],
+    ),
+  ] {
+    for (line, meant) in pairs {
+      var game = copy start, plain = copy start
+      expect (line, game.respond(line)) == (line, plain.respond(meant))
+      expect game != start
+    }
+  }
+}
