@@ -1,6 +1,10 @@
 # Notes
 
 ## Open questions
+- A word that only other commands use gets the ticket's reply too, so "crank west 2" answers that
+  the game doesn't know the word "2". Should it have words of its own?
+- "Ask Hedda to hold the pump until noon" still gives her a whole turn, and "stop until noon" ends it
+  for good. "Until 12" is refused there. Should UNTIL always be, outside WAIT and HOLD?
 - The patch also goes back to the mirror's own aim when whoever is at the crank is given another
   mirror, or is let off for somebody who isn't up there yet. Only STOP says so. Should those too?
 

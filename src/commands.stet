@@ -283,6 +283,11 @@ fn Words.has_any(self, words: [Str]) -> Bool { @all.any(word => words.has(word))
 // There's an empty word before the first and after the last.
 fn Words.word(self, at: Int) -> Str { @all.get(at) else "" }
 
+// Where the word before a name is, passing over a "the".
+fn Words.link_before(self, at: Int) -> Int {
+  if @word(at - 1) == "the" { at - 2 } else { at - 1 }
+}
+
 fn Words.before(self, end: Int) -> Words { Words { all: @all[..end] } }
 
 fn Words.find_verb(self) -> Int? { @all.find_where(word => verb_named(word) is not none) }
@@ -364,7 +369,7 @@ fn Words.namings(self) -> List<(Int, Naming)> {
     } else if is_plain {
       found.push((at, :plain))
     } else if at > verb_at {
-      is_object = verb_named(if previous == "the" { @word(at - 2) } else { previous }) is not none
+      is_object = verb_named(@word(@link_before(at))) is not none
       found.push((at, if is_object { :as_object } else { :doubtful }))
     }
   }
@@ -429,8 +434,7 @@ fn Words.with_plain_cranks(self) -> Words {
   var all = List<Text>(), at = 0
   while at < @all.size {
     is_pair = @word(at) == "ridge" and @word(at + 1) is "mirror" | "mirrors" | "crank" | "cranks"
-    link_at = if @word(at - 1) == "the" { at - 2 } else { at - 1 }
-    is_turned = (is_pair or @word(at) == "cranks") and @relation_at(link_at) is none
+    is_turned = (is_pair or @word(at) == "cranks") and @relation_at(@link_before(at)) is none
     all.push(if is_turned { "crank" } else { @word(at) })
     at += if is_turned and is_pair { 2 } else { 1 }
   }
@@ -751,7 +755,9 @@ pub fn parse(line: Str, you: Place) -> Command {
     fail unclear_request(person)
   }
 
-  if not command.needs_every_word() { return command }
-  if words.all.first_where(word => not is_known(word)) is some(word) { fail unknown_word(word) }
+  if command.needs_every_word() and words.first_strange(command) is some(word) {
+    fail unknown_word(word)
+  }
+
   command
 }

@@ -1104,7 +1104,7 @@ test "a request is what the person is asked to do, whatever else the line says" 
   var unasked = copy start
   unasked.expect_refusal("ask Hedda to {order} so I can rest", unclear_request)
   unasked.expect_refusal("ask Hedda to {order} for the rest of the day", unknown("day"))
-  unasked.expect_refusal("ask Hedda to {order} and never stop", unknown("never"))
+  unasked.expect_refusal("ask Hedda to {order} and never stop", unknown("and"))
 
   for topic in ["about my {order}", "about how to {order}", "for the rest of the story"] {
     var game = copy start, plain = copy start
@@ -1627,7 +1627,7 @@ test "a word that's out of place in one line is still understood in another" {
       [
         ("crank west to the pump", "aim at the pump"),
         ("turn the morning one east", "crank morning east"),
-        ("hold the crank still for one more minute", "hold 1"),
+        ("hold the crank on the pump one more minute", "hold the pump 1"),
         ("ask Hedda to go up and hold the pump", "ask Hedda to hold the pump"),
         ("Hedda, will you stop working the crank?", "tell Hedda to stop"),
       ],

@@ -47,3 +47,54 @@ pub fn is_known(word: Str) -> Bool {
     or is_filler(word)
     or is_request_filler(word)
 }
+
+// Returns the first word that the game doesn't know, or that this command would have to skip.
+fn Words.first_strange(self, command: Command) -> Text? {
+  claim if result is none { @all.all(word => is_known(word)) }
+
+  for at, word in @all {
+    if not is_known(word) or not @has_use_for(at, command) { return word }
+  }
+
+  none
+}
+
+// A word can be known and still mean nothing to a command, as in "crank west 2".
+fn Words.has_use_for(self, at: Int, command: Command) -> Bool {
+  (previous, word, next) = (@word(at - 1), @word(at), @word(at + 1))
+  is_request = command is :ask(_, _, _) | :release(_, _)
+  is_about_loan = command is :set(_, _) | :pick_up(_)
+  if is_request and (order_named(word) is not none or is_request_filler(word)) { return true }
+  if verb_named(word) is some(verb) { return word == "mirrors" or verb.goes_with(command) }
+  if direction_named(word) is not none { return @has_use_for_direction(at, command) }
+  match word {
+    "stop" | "rest" => false
+    "behind" => not is_about_loan
+    "off" | "back" => command is :pick_up(_)
+    "away" => command is :pick_up(_) or (next == "from" and command is not :hold(_, none, _))
+    "and" => person_named(previous) is not none or (is_request and order_named(next) is not none)
+    "one" if mirror_named(previous) is not none or names_a_thing(previous) => true
+    "one" if previous is "this" | "that" => true
+    _ if waits.is_known(word) => command is :hold(_, _, _)
+    else => not is_request_filler(word)
+  }
+}
+
+// Whether a verb can be part of the command, as in "turn the crank" or "ask Orm to take a turn".
+// Any other begins a second command, which wouldn't be obeyed.
+fn Verb.goes_with(self, command: Command) -> Bool {
+  match command {
+    :aim(_, _) | :nudge(_, _) => self is :aim
+    :hold(_, _, _) => self is :hold | :aim
+    :set(_, _) => self is :aim | :inventory
+    :pick_up(_) => self is :pick_up | :inventory
+    else => self is :talk | :go | :pick_up | :aim | :hold
+  }
+}
+
+// Only SET faces any way. The light goes east or west, as in "west of" or "west to" a place.
+fn Words.has_use_for_direction(self, at: Int, command: Command) -> Bool {
+  if command is :set(_, _) or @word(@link_before(at)) == "from" { return true }
+  direction_named(@word(at)) is some(:east | :west)
+    and (command is :nudge(_, _) or @relation_at(at + 1) is not none)
+}
