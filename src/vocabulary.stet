@@ -1,8 +1,8 @@
 // The words that a line may have if it turns a crank, moves a reflector, or gives or ends a turn.
-// Other lines skip what they don't know, since there a wrong guess spoils nothing.
+// Other lines skip the words that they don't know.
 part of commands
 
-// A line about something that isn't a reflector moves none, and is told so.
+// A SET or a TAKE of something that isn't a reflector is refused anyway, in better words.
 fn Command.needs_every_word(self) -> Bool {
   match self {
     :aim(_, _) | :nudge(_, _) | :hold(_, _, _) | :ask(_, _, _) | :release(_, _) => true
