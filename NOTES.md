@@ -1,14 +1,16 @@
 # Notes
 
 ## Open questions
-- A word that only other commands use gets the ticket's reply too, so "crank west 2" answers that
-  the game doesn't know the word "2". Should it have words of its own?
-- "Ask Hedda to hold the pump until noon" still gives her a whole turn, and "stop until noon" ends it
-  for good. "Until 12" is refused there. Should UNTIL always be, outside WAIT and HOLD?
-- The patch also goes back to the mirror's own aim when whoever is at the crank is given another
-  mirror, or is let off for somebody who isn't up there yet. Only STOP says so. Should those too?
+- QUIT goes by the one latest SAVE or RESTORE, even a RESTORE that has been undone. So "save a",
+  "restore b", "undo", "quit" is told that you haven't saved, though "a" holds that game. Should it
+  leave?
+- SET and TAKE still skip UNTIL, so "set the pan south until noon" stands it for good. Should they
+  refuse it, as AIM and ASK do?
 
 ## Rules that must always hold
+RESTORE and UNDO put back a whole earlier game, so they may take back time, steps and what I've
+earned, and with them the cranks, reflectors and turns. Every other line keeps all of these.
+
 1. The light never jumps. It starts at the one patch in the square, goes on only by ways that I
    could walk, and turns only where I have stood a mirror or a pan.
 2. The patch drifts east without me, unless somebody is up there working the crank.
@@ -17,12 +19,17 @@
 5. A missed chance comes round again. Nothing I've earned is lost, and nothing I do or fail to do
    puts the ending out of reach.
 6. The story ends only when the sun really is on the keeper's bed, and I'm there to see it.
-7. A line that the game refuses costs me no time and changes nothing.
+7. A line that the game refuses costs me no time and changes nothing, in the game or on disk.
 8. Waiting never moves me.
 9. No command takes a reflector or turns a mirror other than the one that I named, except that SET
    may swap with what stands there, so long as it says so.
 10. No line with a word that the game doesn't know turns a crank, moves a reflector or changes
     anybody's turn.
+11. After RESTORE or UNDO, the village answers every later line exactly as it would have at that
+    point.
+12. Only SAVE writes to disk, and it leaves no file changed but the one that I named. A failed or
+    interrupted SAVE leaves the old file whole.
+13. No file, however it was made, crashes the game or gives a village that breaks its rules.
 
 ## Other rules
 - A step or a remark takes five minutes, and the path takes thirty. Looking, aiming, asking a favour
@@ -51,8 +58,7 @@
 - A mirror stays as it's left, so it does the same the next day. Aiming or holding it partway through
   its hours therefore changes where it begins tomorrow. A neighbour's turn doesn't.
 - HOLD works the mirror that has the sun. Naming another is refused, by the name that I gave, and so
-  is naming something that was lent, which ASK refuses too. In any command, "until noon" is a time
-  and not a mirror.
+  is naming something that was lent, which ASK refuses too. "Until noon" is a time and not a mirror.
 - The mirrors are also the first, second and third, or the early, middle and late. Where such a word
   might mean something else, as in "aim at the sill first", the game asks which mirror. So it does
   for "the last mirror" or "mirror 2".
@@ -73,7 +79,10 @@
   stop. Aksel and Hedda have to make peace first. People set off an hour before their turn, and the
   patch drifts until they arrive.
 - When somebody is told to stop while they're working the crank, the patch goes at once to that
-  mirror's own aim, and the reply says so.
+  mirror's own aim, and the reply says so. It goes there too if they're given another mirror, or are
+  let off for somebody who isn't up there yet, and then the reply says so if the patch has moved.
+- UNTIL and TILL are refused, as words that the game doesn't know, in a line that would aim, crank,
+  or give or end a turn. My own HOLD takes them.
 - A request begins with ASK, TELL or the person's name, and is the first HOLD or STOP after the name.
   So "hold the pump for Jorun" asks her nothing. What follows "about" is only talk, and a request
   after "not" or "don't", or with "I" anywhere in it, is refused.
@@ -92,5 +101,17 @@
   the program exits. The glimpse is a near miss, and needn't come round again once I've seen the sun
   held steady on her.
 - HINT may know what has ripened in the dark.
+- SAVE, RESTORE, LOAD, SAVES and UNDO count only as a line's first word, work anywhere and take no
+  time. Punctuation round that word is skipped, but a name is read as typed, so "save mine." is
+  refused. So is RESTORE with ANYWAY, and UNDO or SAVES with any other word.
+- SAVE replaces a file only with ANYWAY, or if this run wrote that name, or restored it and hasn't
+  undone that. UNDO never takes back a SAVE.
+- UNDO passes over lines that left the game as it was, even a RESTORE of the very same game. Going
+  back to before such a RESTORE counts as undoing it.
+- QUIT leaves only if the game is just as it began, or as it was at the latest SAVE or RESTORE. QUIT
+  ANYWAY always leaves, and so does the end of the input or of the story.
+- A folder, a link or a pipe with a saved game's name is listed as one that can't be read, and SAVE
+  doesn't replace it, even with ANYWAY. If the current folder can't be listed, SAVES says so.
+- A SAVE that's killed may leave a hidden, unfinished copy, which the next SAVE of that name removes.
 - Lines are wrapped at 76 columns, and there's a prompt only at a terminal. A row of the timetable
   keeps its columns, and a stop that doesn't fit goes whole onto the next line, under the first.
