@@ -863,8 +863,27 @@ test "a named mirror is held just as an unnamed one is, if it has the sun" {
 
 test "a time isn't the name of a mirror" {
   expect reply_to("hold {each("for a second", "until 1 in the afternoon")}").starts_with("You keep")
-  expect reply_to("aim at the pump until noon").starts_with("You lean on the crank.")
-  expect reply_to("{make_peace}; ask Hedda to hold the pump until noon").contains("morning mirror")
+}
+
+test "an aim or a turn can't be given an end, but your own HOLD can" {
+  var game = game_at_the_cranks()
+  word = each("until", "till")
+  for order in [
+    "aim at the pump",
+    "aim afternoon behind the bench",
+    "crank west",
+    "ask Hedda to hold the pump",
+    "Hedda, keep the morning mirror on the sill",
+    "tell Hedda to stop",
+  ] {
+    for end in ["noon", "12", "the afternoon", "the sun is on the wall", ""] {
+      game.expect_refusal("{order} {word.upper_ascii()} {end}", unknown(word))
+    }
+
+    game.expect_refusal("{word} noon, {order}", unknown(word))
+  }
+
+  expect reply_to("hold the pump {word} 10").contains("It's 10:00.")
 }
 
 test "naming something that was lent turns no crank" {
