@@ -496,7 +496,12 @@ fn Game.ask(edit self, named: Person, wanted: Mirror?, spot: Spot) -> Reply {
     reply += " That lets {turn.person.label} off."
   }
 
+  patch = @world.patch()
   @world.assign(mirror, Turn { person, spot })
+  if @world.patch() != patch and @world.turn_in_hand() is none {
+    reply += " The {mirrors.current(@world.now).name} mirror swings back to your chalk mark."
+  }
+
   [reply]
 }
 

@@ -1490,6 +1490,44 @@ test "whoever is told to stop says that the mirror swings back just when they're
   expect at_work == 24
 }
 
+test "the patch doesn't leap without a word when whoever has the crank is moved or let off" {
+  swing = "The morning mirror swings back to your chalk mark."
+  var moved = game_after("{make_peace}; ask Hedda to hold the sill; wait until 10:25")
+  var let_off = copy moved
+  expect moved.play("up; ask Hedda to hold noon on the sill").ends_with("each day. {swing}")
+  let_off.find(:aksel)
+  expect let_off.play("ask Aksel to hold morning on the sill").ends_with("Hedda off. {swing}")
+}
+
+test "any request for a turn says that the mirror swings back just when the patch leaps there" {
+  var start = game_before("talk to signe")
+  person = each(Person.hedda, Person.aksel, Person.berta, Person.orm)
+  _ = start.play("sleep")
+  var leaps = 0
+  while start.world.now <= hours.sunset {
+    now = start.world.now
+    sunny = mirrors.current(now)
+    for mirror in Mirror.all {
+      var game = Game { ..start, you: start.world.place_of(person) }
+      reply = game.respond("ask {person} to hold {mirror} on the sill")
+      is_held =
+        game.world.rota.at(sunny) is some(turn) and game.world.place_of(turn.person) is :ridge
+      has_leapt = game.world.patch() != start.world.patch() and not is_held
+      swing = " The {sunny} mirror swings back to your chalk mark."
+      expect (reply, reply.ends_with(swing), reply.contains("swings"))
+        == (reply, has_leapt, has_leapt)
+      if has_leapt {
+        expect game.world.patch() == start.world.cranks.spot(sunny, now)
+        leaps += 1
+      }
+    }
+
+    _ = start.play("wait 5")
+  }
+
+  expect leaps > 0
+}
+
 fn unknown(word: Str) -> Text { "The game doesn't know the word \"{word}\"." }
 
 test "a slip of the keys turns no mirror" {
