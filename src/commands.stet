@@ -32,7 +32,6 @@ pub type Command =
   | map
   | hint
   | help
-  | quit
 
 pub type Nudge = east | west
 
@@ -729,8 +728,8 @@ fn Words.command(self, you: Place) -> Command {
     :map => :map
     :hint => :hint
     :help => :help
-    :quit if @all.size == 1 and @word(0) == "quit" => :quit
-    :quit => fail refusal("To leave the game, which isn't saved, type QUIT by itself.")
+    // A QUIT that's by itself is the session's, and never gets here.
+    :quit => fail refusal("To leave the game, type QUIT by itself.")
   }
 }
 
@@ -745,7 +744,6 @@ pub fn parse(line: Str, you: Place) -> Command {
     result is :wait(_)
   }
 
-  claim if succeeds and result is :quit { first_word(line) == "quit" and word_count(line) == 1 }
   claim if succeeds and result is :ask(_, _, _) | :release(_, _) { not words_in(line).has("i") }
   claim if succeeds and result.needs_every_word() { words_in(line).all(word => is_known(word)) }
 

@@ -40,6 +40,7 @@ const help = """
   MIRRORS                   where the patch will be, and when
   SLEEP                     climb to the hut and sleep until morning
   MAP, HINT                 if you're lost
+  UNDO                      take back the last line that changed anything
   QUIT                      leave the game, which isn't saved
 
   On the ridge:
@@ -64,7 +65,6 @@ pub type Game {
   you: Place = :ridge,
   visited: Set<Place> = Set.of([Place.ridge]),
   heard: Set<Text> = Set(),
-  has_quit: Bool = false,
 }
   // A refusal costs no time, and changes nothing.
   claim every method {
@@ -78,18 +78,15 @@ type Reply = List<Text>
 
 pub fn Game.new() -> Game { Game { world: World() } }
 
-pub fn Game.is_over(self) -> Bool { @has_quit or @world.story.is_told(:ending) }
+pub fn Game.is_over(self) -> Bool { @world.story.is_told(:ending) }
 
-pub fn Game.opening(self) -> Text { "{prologue}\n\n{view.look(@world, @you)}" }
+pub fn Game.look(self) -> Text { view.look(@world, @you) }
+
+pub fn Game.opening(self) -> Text { "{prologue}\n\n{@look()}" }
 
 pub fn Game.respond(edit self, line: Str) -> Text {
   // Waiting never moves the player.
   claim if commands.first_word(line) is "wait" | "watch" | "listen" | "stay" { @you == old @you }
-
-  // The game isn't saved, so nothing but the one word leaves it.
-  claim if @has_quit and not old @has_quit {
-    commands.first_word(line) == "quit" and commands.word_count(line) == 1
-  }
 
   // No line with a word that the game doesn't know turns a crank, moves a reflector or changes
   // anybody's turn.
@@ -125,7 +122,7 @@ fn Game.perform(edit self, command: Command) -> Reply {
   }
 
   match command {
-    :look => [view.look(@world, @you)]
+    :look => [@look()]
     :look_at_person(person) => [view.look_at_person(@world, @you, person)]
     :look_at_place(place) => [view.look_at_place(@world, @you, place)]
     :step(direction) => @step(direction)
@@ -146,10 +143,6 @@ fn Game.perform(edit self, command: Command) -> Reply {
     :map => [scenery.map, "You're {@you.preposition} {@you.label}."]
     :hint => [hints.of(@world)]
     :help => [help]
-    :quit => {
-      @has_quit = true
-      ["You hang the mittens on the crank."]
-    }
   }
 }
 

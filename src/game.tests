@@ -1,4 +1,5 @@
 import ./people { Person }
+import ./session_commands
 
 // Types each of the commands, which are separated by semicolons, and returns the last reply.
 fn Game.play(edit self, script: Str) -> Text {
@@ -1031,15 +1032,13 @@ test "a reflector can still be aimed at or toward a place" {
     .starts_with("You stand Berta's milk pan facing west.")
 }
 
-const quit_alone = "To leave the game, which isn't saved, type QUIT by itself."
+const quit_alone = "To leave the game, type QUIT by itself."
 
 test "telling Hedda to quit doesn't throw the game away" {
   var game = game_after("{make_peace}; ask Hedda to hold the pump")
   for line in ["Hedda, quit holding the mirror", "how do I quit?", "don't quit"] {
     game.expect_refusal(line, quit_alone)
   }
-
-  expect game.play(" Quit!") == "You hang the mittens on the crank." and game.is_over()
 }
 
 const not_known = "That isn't something you know how to do. Try HELP."
@@ -1636,13 +1635,17 @@ test "looking, walking, waiting and plain talk skip the words that they don't kn
 test "every command that HELP shows is understood" {
   shown = """
     LOOK;LOOK AT BERTA;NORTH;SOUTH;EAST;WEST;GO TO THE PUMP;UP;DOWN;FOLLOW;WAIT;WAIT FOR SUN;WAIT 20
-    WAIT UNTIL 13:00;TALK TO BERTA;MIRRORS;SLEEP;MAP;HINT;QUIT;AIM AT THE PUMP;CRANK WEST;CRANK EAST
+    WAIT UNTIL 13:00;TALK TO BERTA;MIRRORS;SLEEP;MAP;HINT;AIM AT THE PUMP;CRANK WEST;CRANK EAST
     AIM NOON AT THE BENCH;HOLD;SET PAN SOUTH;TAKE;INVENTORY;ASK ORM TO HOLD THE PUMP;ASK ORM TO STOP
     """
 
   for line in shown.split_in(ascii_set(";\n")) {
     expect help.contains(line)
     for you in [Place.ridge, Place.pump] { _ = commands.parse(line, you) }
+  }
+
+  for line in ["UNDO", "QUIT"] {
+    expect help.contains(line) and session_commands.parse(line) is not none
   }
 
   for mirror in Mirror.all {

@@ -3,8 +3,8 @@ import cli
 import io
 import unix { Terminal }
 import unicode/wrapping
-import ./game { Game }
 import ./prose { columns }
+import ./session { Session }
 
 // A text adventure in a shadowed winter village. Type HELP in the game to see what you can do.
 data Options {}
@@ -32,12 +32,12 @@ fn prompt() {
 }
 
 fn play() {
-  var game = Game()
-  say(game.opening())
+  var session = Session()
+  say(session.opening())
   prompt()
   io.each_stdin_line(line => {
-    if not line.trim().is_empty() { say(game.respond(line.utf8_lossy())) }
-    if game.is_over() { fail Finished {} }
+    if not line.trim().is_empty() { say(session.respond(line.utf8_lossy())) }
+    if session.is_over() { fail Finished {} }
     prompt()
   }) catch Finished(_) {
     return

@@ -1,5 +1,6 @@
 // These tests run the real main on a simulated machine.
 import server/scenarios { becomes_true, run_command, start_command }
+import ./game { Game }
 
 fn with_game(scene: fn()) { scenarios.run(main, autostart: false, scene) }
 

@@ -39,10 +39,7 @@ spec fn Game.has_kept_to(self, command: Command, earlier: Game) -> Bool {
       or @world.cranks == earlier.world.cranks)
     and (command is :set(_, _) | :pick_up(_) or identical(@world.stands, earlier.world.stands))
     and (command is :ask(_, _, _) | :release(_, _) or identical(@world.rota, earlier.world.rota))
-    and (command is :quit or @has_quit == earlier.has_quit)
-    and (command is :quit
-      or @is_over() == earlier.is_over()
-      or @world.has_just_ended(earlier.world))
+    and (@is_over() == earlier.is_over() or @world.has_just_ended(earlier.world))
 }
 
 spec fn Game.has_carried_out(self, command: Command, earlier: Game) -> Bool {
