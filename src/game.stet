@@ -1,6 +1,7 @@
 // The player's side of things: carries out each command, and says what came of it.
 part rules
 
+import bytes { Bytes }
 import ./commands { Command, NamedMirror, Nudge, Pick, refusal }
 import ./hints
 import ./hours
@@ -76,9 +77,13 @@ pub type Game {
 // What a command prints, as paragraphs.
 type Reply = List<Text>
 
+pub Game is Bytes { is_saved = true }
+
 pub fn Game.new() -> Game { Game { world: World() } }
 
 pub fn Game.is_over(self) -> Bool { @world.story.is_told(:ending) }
+
+pub fn Game.day(self) -> Int { @world.day }
 
 pub fn Game.look(self) -> Text { view.look(@world, @you) }
 

@@ -1,4 +1,5 @@
 // The three mirrors on the ridge, and where their one patch of light falls.
+import bytes { Bytes }
 import ./hours { Time }
 import ./village { Place }
 
@@ -42,6 +43,8 @@ pub fn current(now: Time) -> Mirror { in_sun(now) else :morning }
 // A mirror stays as it's left, and the sun keeps the same hours, so its whole aim is one number:
 // the time of day at which its light reaches the sill, or would if the mirror had the sun then.
 pub type Cranks { reaches_sill: [Time; 3] }
+
+pub Cranks is Bytes
 
 pub fn Cranks.new() -> Cranks {
   var cranks = Cranks { reaches_sill: [0; 3] }

@@ -1,4 +1,5 @@
 // The villagers, and the shape of their days.
+import bytes { Bytes }
 import ./hours { Time, hour }
 import ./village { Doors, Place }
 
@@ -27,6 +28,8 @@ pub fn Person.goal(self, now: Time, warmth: Place?) -> Place {
 
 // Where everyone is.
 pub type Crowd { places: [Place; 8] }
+
+pub Crowd is Bytes
 
 pub fn Crowd.new() -> Crowd {
   var crowd = Crowd { places: [:bench; 8] }

@@ -1,4 +1,5 @@
 // The wardrobe mirrors and copper pans that people lend, and where they've been stood.
+import bytes { Bytes }
 import ./village { Direction, Place }
 
 // Glass throws the beam until something stops it. Copper throws it only as far as the next place.
@@ -22,6 +23,8 @@ pub type Stands { by_place: Map<Place, Stand> = Map() }
       one == other
     }
   }
+
+pub Stands is Bytes
 
 pub fn Stands.new() -> Stands { Stands {} }
 

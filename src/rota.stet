@@ -1,4 +1,5 @@
 // Who has promised to take a turn at which crank. A promise holds every day until it's released.
+import bytes { Bytes }
 import ./hours { Time }
 import ./mirrors { Mirror, Spot }
 import ./people { Person }
@@ -13,6 +14,8 @@ pub type Rota { turns: Map<Mirror, Turn> = Map() }
   claim every one: Mirror, other: Mirror {
     if @turns.get(one) is some(turn) and @turns.get(other)?.person == turn.person { one == other }
   }
+
+pub Rota is Bytes
 
 pub fn Rota.new() -> Rota { Rota {} }
 

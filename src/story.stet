@@ -1,5 +1,6 @@
 // What the sun has done for the village so far. Each scene ripens with sunlight on one place,
 // whether or not the player is there, and then waits for as long as it takes to be told.
+import bytes { Bytes }
 import ./hours
 import ./people { Person }
 import ./reflectors { Reflector }
@@ -61,6 +62,8 @@ pub table trust_from(person: Person) -> Scene? {
 
 pub type Story { sunned: Map<Scene, Int> = Map(), told: Set<Scene> = Set() }
   claim every _, minutes in @sunned { minutes >= 0 }
+
+pub Story is Bytes
 
 pub fn Story.new() -> Story { Story {} }
 

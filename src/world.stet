@@ -1,5 +1,6 @@
 // Everything that goes on by itself. The player is no part of it, so it can't matter who's
 // watching.
+import bytes { Bytes }
 import ./beam { Beam }
 import ./hours { Time }
 import ./mirrors { Cranks, Mirror, Spot }
@@ -63,6 +64,8 @@ pub spec fn World.has_just_ended(self, earlier: World) -> Bool {
 pub spec fn World.holds_sun_on_bed(self) -> Bool {
   @is_lit(:bedroom) and @turn_in_hand() is not none
 }
+
+pub World is Bytes
 
 pub fn World.new() -> World {
   World { cranks: Cranks(), crowd: Crowd(), story: Story(), stands: Stands(), rota: Rota() }

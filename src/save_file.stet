@@ -1,0 +1,29 @@
+// The bytes of a saved game: a title, the game, and a checksum of both.
+import bytes
+import crc
+import ./game { Game }
+
+const title = "Sun for the Old Keeper\n"
+const checksum_size = 4
+
+// Nobody could play for this long, or for as long again, so the count of days never overflows.
+const last_day = Int.max_value() / 2
+
+pub fn encode(game: Game) -> List<u8> { sealed(bytes.encode(game)) }
+
+fn sealed(body: [u8]) -> List<u8> {
+  var contents = concat([title, body])
+  contents.put_be32(crc.crc32(0, contents))
+  contents
+}
+
+// The checksum only catches accidents, since anyone can work it out. What stops a forgery is that
+// the reader tests the claims of Game and of each type inside it.
+pub fn decode(contents: [u8]) -> Game? {
+  claim if result is some(game) { not game.is_over() }
+
+  end = contents.size - checksum_size
+  if try contents.be32(end) != crc.crc32(0, contents[..end]) { return none }
+  game = try bytes.try_decode<Game>(try contents[..end].strip_prefix(title))
+  if game.is_over() or game.day() > last_day { none } else { game }
+}
