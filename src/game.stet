@@ -67,12 +67,14 @@ pub type Game {
   visited: Set<Place> = Set.of([Place.ridge]),
   heard: Set<Text> = Set(),
 }
+  // From anywhere else, every place but the shut workshop can be reached.
+  claim not village.is_shut_off(@you, @world.doors())
+
   // A refusal costs no time, and changes nothing.
   claim every method {
     if fails { identical(self, old self) }
   }
   claim every method { @may_follow(old self) }
-  claim every method { (old self).is_locked_in() or not @is_locked_in() }
 
 // What a command prints, as paragraphs.
 type Reply = List<Text>

@@ -1,3 +1,4 @@
+import bytes
 import ./people { Person }
 import ./session_commands
 
@@ -459,6 +460,25 @@ test "however a player strays, from any point in the story, all of it can still 
   if game.is_over() { return }  // They have stumbled on the ending.
   game.finish()
   expect game.has_heard_it_all()
+}
+
+// The checksum is left out of this, as a forger would mend it.
+test "whatever byte of a saved game is forged, it can't be read or it can still be finished" {
+  set_time_limit(120s)
+  saved = bytes.encode(game_before(each("ask berta", "ask aksel", "talk to signe")))
+  var readable = 0
+  for at in 0..saved.size {
+    for change in [u8(1), 5, 128, 251] {
+      var forged = copy saved
+      forged[at] +%= change
+      var game = bytes.try_decode<Game>(forged) else continue
+      game.finish()
+      expect game.has_heard_it_all()
+      readable += 1
+    }
+  }
+
+  expect readable > 0
 }
 
 // The walkthrough up to its first line that begins like this.

@@ -43,11 +43,19 @@ pub fn current(now: Time) -> Mirror { in_sun(now) else :morning }
 // A mirror stays as it's left, and the sun keeps the same hours, so its whole aim is one number:
 // the time of day at which its light reaches the sill, or would if the mirror had the sun then.
 pub type Cranks { reaches_sill: [Time; 3] }
+  // Each mirror was aimed on a tick, at a spot that it lights at some time in its own hours.
+  claim every mirror in Mirror.all {
+    time = @reaches_sill[Int(mirror)]
+    time % 5 == 0 and mirror.opens - dwell * Int(Spot.steps) <= time < mirror.closes()
+  }
 
 pub Cranks is Bytes
 
 pub fn Cranks.new() -> Cranks {
-  var cranks = Cranks { reaches_sill: [0; 3] }
+  var cranks = Cranks {
+    reaches_sill: [Mirror.morning.opens, Mirror.noon.opens, Mirror.afternoon.opens],
+  }
+
   cranks.aim(:morning, :bench, 0)
   cranks.aim(:noon, :pump, 0)
   cranks.aim(:afternoon, :wall, 0)
@@ -76,6 +84,8 @@ pub fn Mirror.aiming_time(self, now: Time) -> Time {
 }
 
 pub fn Cranks.aim(edit self, mirror: Mirror, spot: Spot, now: Time) {
+  proved require now % 5 == 0
+
   // The light lands where it's aimed, and has its full half hour there.
   claim every time: Time {
     if 0 <= time - mirror.aiming_time(now) < 30 { @spot(mirror, time) == spot }

@@ -16,9 +16,19 @@ pub table Reflector | material: Material | label: Str {
 // `facing` is the way that it sends whatever light reaches it.
 pub data Stand { reflector: Reflector, facing: Direction }
 
+// None stands on the mountain, in the bedroom or facing a wall, and glass doesn't fit the kitchen.
+pub fn has_room(place: Place, stand: Stand) -> Bool {
+  place.zone is not :mountain
+    and place is not :bedroom
+    and (place is not :kitchen or stand.reflector.material is :copper)
+    and village.neighbour(place, stand.facing) is not none
+}
+
 pub type Stands { by_place: Map<Place, Stand> = Map() }
+  claim every place, stand in @by_place { has_room(place, stand) }
+
   // Nothing stands in two places.
-  claim every one: Place, other: Place {
+  claim every one in Place.all, other in Place.all {
     if @by_place.get(one) is some(stand) and @by_place.get(other)?.reflector == stand.reflector {
       one == other
     }
@@ -43,6 +53,7 @@ pub spec fn Stands.differs_only_at(self, place: Place, earlier: Stands) -> Bool 
 
 // Stands a reflector at a place. It leaves wherever it was, and replaces whatever was there.
 pub fn Stands.set(edit self, place: Place, stand: Stand) {
+  proved require has_room(place, stand)
   claim @at(place) == stand
   claim every other: Place {
     if other != place {

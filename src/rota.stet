@@ -11,7 +11,7 @@ const climbing_time = hours.hour
 
 pub type Rota { turns: Map<Mirror, Turn> = Map() }
   // Nobody has two turns.
-  claim every one: Mirror, other: Mirror {
+  claim every one in Mirror.all, other in Mirror.all {
     if @turns.get(one) is some(turn) and @turns.get(other)?.person == turn.person { one == other }
   }
 

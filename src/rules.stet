@@ -9,9 +9,6 @@ spec fn Game.may_follow(self, earlier: Game) -> Bool {
       or (@you is :bedroom and @world.holds_sun_on_bed()))
 }
 
-// From anywhere else, every place but the shut workshop can be reached.
-spec fn Game.is_locked_in(self) -> Bool { @you is :workshop and @world.doors() is :shut }
-
 // How far it is to a place, by the shortest way that's open.
 spec fn Game.steps_to(self, goal: Place) -> Int? { village.distance(@you, goal, @world.doors()) }
 

@@ -1,3 +1,10 @@
+import bytes { Bytes }
+import ./mirrors { Mirror }
+import ./people { Person }
+import ./reflectors { Stand }
+import ./rota { Turn }
+import ./story { Scene }
+import ./village { Place }
 import ./world { World }
 
 const walkthrough: [u8] = embed "../test/walkthrough.txt"
@@ -40,4 +47,79 @@ test "a file that isn't a saved game can't be read, whatever its checksum" (body
 
 test "a story that has ended can't be taken up again" {
   expect decode(encode(game_after(walkthrough_lines()))) is none
+}
+
+// A forger's copy of the layout, with none of its rules.
+data Forgery is Bytes { world: ForgedWorld, you: Place, visited: List<Place>, heard: List<Text> }
+
+data ForgedWorld {
+  day: Int,
+  now: Int,
+  cranks: ForgedCranks,
+  crowd: ForgedCrowd,
+  story: ForgedStory,
+  stands: ForgedStands,
+  rota: ForgedRota,
+}
+
+data ForgedCranks { reaches_sill: List<Int> }
+data ForgedCrowd { places: List<Place> }
+data ForgedStory { sunned: Map<Scene, Int>, told: List<Scene> }
+data ForgedStands { by_place: Map<Place, Stand> }
+data ForgedRota { turns: Map<Mirror, Turn> }
+
+// Berta's pan is at the steps, Jorun's is on the sledge, Berta has a turn, and the workshop is
+// shut.
+fn forgery() -> Forgery {
+  game = game_after(walkthrough_lines()[..16])
+  bytes.try_decode<Forgery>(bytes.encode(game)) else panic("the layout has changed")
+}
+
+fn Forgery.restored(self) -> Game? { decode(sealed(bytes.encode(self))) }
+
+test "a forgery with a good checksum can't be read if it breaks a rule" {
+  var forged = forgery()
+  expect forged.restored() is not none
+
+  edit world = forged.world
+  jam_pan = Stand { reflector: :jam_pan, facing: :west }
+  match each(0..24) {
+    0 => world.day = each(0, -1, Int.min_value(), last_day + 1, Int.max_value())
+    1 => world.now = each(-5, 601, 1440)
+    2 => world.cranks.reaches_sill[0] = each(-5, 415, 541, 660)
+    3 => world.cranks.reaches_sill.truncate(2)
+    4 => world.crowd.places[Int(each(Person.all))] = :workshop
+    5 => world.crowd.places[Int(Person.signe)] = :bench
+    6 => world.crowd.places.push(:bench)
+    7 => world.story.sunned[:bean] = each(-5, 7, 185, Int.max_value())
+    8 => world.story.sunned[:father] = 5
+    9 => world.story.sunned[:dough] = 15
+    10 => world.story.told.push(each(Scene.grave, Scene.peace, Scene.ending))
+    11 => world.stands.by_place[:cairn] = Stand { ..jam_pan, facing: :south }
+    12 => world.stands.by_place[:bedroom] = jam_pan
+    13 => world.stands.by_place[:workshop] = jam_pan
+    14 => world.stands.by_place[:sill] = jam_pan
+    15 => world.stands.by_place[:pump] = Stand { ..jam_pan, reflector: :milk_pan }
+    16 => world.stands.by_place[:pump] = Stand { ..jam_pan, reflector: :oak_mirror }
+    17 => world.rota.turns[:noon] = Turn { person: :berta, spot: :pump }
+    18 => world.rota.turns[:noon] = Turn { person: each(Person.orm, Person.cat), spot: :pump }
+    19 => world.rota.turns = Map.of_pairs([(Mirror.morning, Turn { person: :berta, spot: :pump })])
+    20 => world.story.told.retain(scene => scene is not :dough)
+    21 => world.story.told.retain(scene => scene is not :letters)
+    22 => {
+      world.story.sunned[:grave] = 15
+      world.story.told.push(:grave)
+      world.stands.by_place[:kitchen] = Stand { reflector: :vestry_mirror, facing: :east }
+    }
+    else => forged.you = :workshop
+  }
+
+  expect forged.restored() is none
+}
+
+test "the last day that a file can have is far from the end of the count" {
+  var forged = forgery()
+  forged.world.day = last_day
+  var game = forged.restored() else panic("it can't be read")
+  expect game.respond("sleep").contains("on day {last_day + 1}")
 }

@@ -4,7 +4,7 @@ import bytes { Bytes }
 import ./hours
 import ./people { Person }
 import ./reflectors { Reflector }
-import ./village { Place }
+import ./village { Doors, Place }
 
 // A favour needs only the sun, and is thanked for wherever you next talk to its teller. A
 // confidence ripens and is told only while its speakers are together in the sun at its place. At
@@ -61,7 +61,13 @@ pub table trust_from(person: Person) -> Scene? {
 }
 
 pub type Story { sunned: Map<Scene, Int> = Map(), told: Set<Scene> = Set() }
-  claim every _, minutes in @sunned { minutes >= 0 }
+  claim every scene, minutes in @sunned { 0 <= minutes <= scene.minutes and minutes % 5 == 0 }
+
+  // A scene has no sun before the one that it follows is told, and isn't told without enough.
+  claim every scene, _ in @sunned {
+    if scene.follows is some(earlier) { @told.has(earlier) }
+  }
+  claim every scene in @told { @sunned.get(scene) == scene.minutes }
 
 pub Story is Bytes
 
@@ -77,6 +83,10 @@ pub fn Story.is_waiting(self, scene: Scene) -> Bool { @is_ripe(scene) and not @i
 
 pub fn Story.has_reached(self, scene: Scene) -> Bool {
   if scene.follows is some(earlier) { @is_told(earlier) } else { true }
+}
+
+pub fn Story.doors(self) -> Doors {
+  if @is_told(:peace) { :open } else { :shut }
 }
 
 pub fn Story.will_crank(self, person: Person) -> Bool {
@@ -105,6 +115,7 @@ pub spec fn Story.has_only_ripened(self, earlier: Story) -> Bool {
 
 // Gives a scene one tick of sun.
 pub fn Story.warm(edit self, scene: Scene) {
+  proved require @has_reached(scene)
   claim @has_only_ripened(old self)
   claim every other: Scene {
     @minutes_of_sun(other)
@@ -123,6 +134,7 @@ pub fn Story.cool(edit self) {
 }
 
 pub fn Story.tell(edit self, scene: Scene) {
+  proved require @is_ripe(scene)
   claim @keeps_all_of(old self)
   claim every other: Scene {
     @is_told(other) == (other == scene or (old self).is_told(other))

@@ -36,6 +36,8 @@ pub table Place | zone: Zone | title: Str           | preposition: Str | label: 
 // The village's only doors that can be shut are those at the two ends of the workshop.
 pub type Doors = shut | open
 
+pub fn is_shut_off(place: Place, doors: Doors) -> Bool { place is :workshop and doors is :shut }
+
 pub table neighbour(place: Place, direction: Direction) -> Place? {
   :ridge      | :south => :cairn
   :cairn      | :north => :ridge

@@ -19,15 +19,25 @@ pub type World {
   pub readonly stands: Stands,
   pub readonly rota: Rota,
 }
-  claim @now % 5 == 0
+  claim @day >= 1 and @now % 5 == 0
+
+  // Nobody and nothing is locked in the workshop, and Signe keeps to her bed.
+  claim every place in Place.all {
+    if village.is_shut_off(place, @story.doors()) { @stands.at(place) is none }
+  }
+
+  claim every person in Person.all {
+    not village.is_shut_off(@crowd.place_of(person), @story.doors())
+  }
+  claim @crowd.place_of(:signe) is :bedroom
 
   // Only what has been lent is standing, and only those who trust the player have a turn, which
   // begins after their work is done.
-  claim every place: Place {
+  claim every place in Place.all {
     if @stands.at(place) is some(stand) { @story.is_told(story.lent_in(stand.reflector)) }
   }
 
-  claim every mirror: Mirror {
+  claim every mirror in Mirror.all {
     if @rota.at(mirror) is some(turn) {
       @story.will_crank(turn.person) and turn.person.works_until <= mirror.opens
     }
@@ -71,9 +81,7 @@ pub fn World.new() -> World {
   World { cranks: Cranks(), crowd: Crowd(), story: Story(), stands: Stands(), rota: Rota() }
 }
 
-pub fn World.doors(self) -> Doors {
-  if @story.is_told(:peace) { :open } else { :shut }
-}
+pub fn World.doors(self) -> Doors { @story.doors() }
 
 // The turn that's being worked. A promise alone holds nothing: its maker has to have got there.
 pub fn World.turn_in_hand(self) -> Turn? {
@@ -157,7 +165,8 @@ pub fn World.sledge(self) -> List<Reflector> {
 }
 
 pub fn World.set_stand(edit self, place: Place, stand: Stand) {
-  proved require @is_lent(stand.reflector)
+  proved require @is_lent(stand.reflector) and reflectors.has_room(place, stand)
+  proved require not village.is_shut_off(place, @doors())
 
   @stands.set(place, stand)
 }
