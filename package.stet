@@ -1,5 +1,7 @@
 stet 55 sha384:26ddffcae810c9e652173bd82c143449b901fbec22662ef3d37be99e9c436ea6b13803723d2f2c6d0cbd96cded67af8a
 
-// The game reads standard input and prints. It uses no files, network or other programs.
+// The game reads standard input and prints, and keeps saved games in the current folder.
 limits src/main.stet
-  nobody may use files, network, programs
+  may edit .
+  only src/shelf may use files
+  nobody may use network, programs

@@ -41,8 +41,12 @@ const help = """
   MIRRORS                   where the patch will be, and when
   SLEEP                     climb to the hut and sleep until morning
   MAP, HINT                 if you're lost
-  UNDO                      take back the last line that changed anything
-  QUIT                      leave the game, which isn't saved
+
+  SAVE, SAVE MINE           write the game to a file in this folder
+  SAVE MINE ANYWAY          even if that name is taken
+  RESTORE, RESTORE MINE     go on with a saved game (LOAD does too)
+  UNDO                      take back the last line that changed the game
+  QUIT                      leave the game
 
   On the ridge:
   AIM AT THE PUMP           or CRANK WEST, CRANK EAST
@@ -86,6 +90,8 @@ pub fn Game.new() -> Game { Game { world: World() } }
 pub fn Game.is_over(self) -> Bool { @world.story.is_told(:ending) }
 
 pub fn Game.day(self) -> Int { @world.day }
+
+pub fn Game.heading(self) -> Text { view.where_and_when(@world, @you) }
 
 pub fn Game.look(self) -> Text { view.look(@world, @you) }
 

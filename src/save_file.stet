@@ -9,7 +9,15 @@ const checksum_size = 4
 // Nobody could play for this long, or for as long again, so the count of days never overflows.
 const last_day = Int.max_value() / 2
 
-pub fn encode(game: Game) -> List<u8> { sealed(bytes.encode(game)) }
+// A game with every remark heard takes a few kilobytes, so a larger file than this isn't one.
+pub const max_size = 1 << 20
+
+// It's none for a game that couldn't be read back, such as a forged one that has outlived
+// `last_day`.
+pub fn encode(game: Game) -> List<u8>? {
+  contents = sealed(bytes.encode(game))
+  if contents.size <= max_size and decode(contents) == game { contents } else { none }
+}
 
 fn sealed(body: [u8]) -> List<u8> {
   var contents = concat([title, body])

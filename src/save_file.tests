@@ -17,17 +17,19 @@ fn game_after(lines: [Text]) -> Game {
   game
 }
 
+fn file_of(game: Game) -> List<u8> { encode(game) else panic("it can't be saved") }
+
 test "a game that's read back at any line of the walkthrough answers the rest as it would have" {
   lines = walkthrough_lines()
   end = each(0..lines.size)
   var game = game_after(lines[..end])
-  var restored = decode(encode(game)) else panic("it can't be read")
+  var restored = decode(file_of(game)) else panic("it can't be read")
   expect restored == game
   for line in lines[end..] { expect restored.respond(line) == game.respond(line) }
 }
 
 test "a file that's cut short, added to or changed in any one bit can't be read" {
-  contents = encode(game_after(walkthrough_lines()[..40]))
+  contents = file_of(game_after(walkthrough_lines()[..40]))
   for at in 0..contents.size {
     expect decode(contents[..at]) is none and decode(contents[at + 1..]) is none
     for bit in 0..8 {
@@ -46,7 +48,7 @@ test "a file that isn't a saved game can't be read, whatever its checksum" (body
 }
 
 test "a story that has ended can't be taken up again" {
-  expect decode(encode(game_after(walkthrough_lines()))) is none
+  expect decode(sealed(bytes.encode(game_after(walkthrough_lines())))) is none
 }
 
 // A forger's copy of the layout, with none of its rules.
@@ -122,4 +124,5 @@ test "the last day that a file can have is far from the end of the count" {
   forged.world.day = last_day
   var game = forged.restored() else panic("it can't be read")
   expect game.respond("sleep").contains("on day {last_day + 1}")
+  expect encode(game) is none
 }

@@ -1,12 +1,22 @@
-// One run of the program: the game that's being played, and the earlier ones that UNDO goes back
-// to.
+// One run of the program: the game that's being played, the earlier ones that UNDO goes back to,
+// and which saved games are this run's to replace.
 import ./commands { refusal }
 import ./game { Game }
-import ./session_commands { SessionCommand }
+import ./session_commands
+import ./shelf { Name }
 
 const undo_limit = 100
 
-pub type Session { game: Game, past: Deque<Game> = Deque(), has_quit: Bool = false }
+// What UNDO puts back. It leaves the files alone, so a name that was written stays written.
+data Earlier { game: Game, restored: Set<Name> }
+
+pub type Session {
+  game: Game,
+  restored: Set<Name> = Set(),
+  written: Set<Name> = Set(),
+  past: Deque<Earlier> = Deque(),
+  has_quit: Bool = false,
+}
   // A refusal changes nothing.
   claim every method {
     if fails { identical(self, old self) }
@@ -28,6 +38,9 @@ pub fn Session.respond(edit self, line: Str) -> Text {
 fn Session.obey(edit self, line: Str) -> Text {
   command = session_commands.parse(line) else return @play(line)
   match command {
+    :save(name) => @save(name, may_replace: @written.has(name) or @restored.has(name))
+    :save_anyway(name) => @save(name, may_replace: true)
+    :restore(name) => @restore(name)
     :undo => @undo()
     :quit => @quit()
   }
@@ -36,17 +49,48 @@ fn Session.obey(edit self, line: Str) -> Text {
 fn Session.play(edit self, line: Str) -> Text {
   before = copy @game
   reply = @game.respond(line)
-  if @game != before { @remember(before) }
+  @remember(before)
   reply
 }
 
-fn Session.remember(edit self, take earlier: Game) {
+// Keeps the game as it was before this line, if the line changed it.
+fn Session.remember(edit self, take before: Game) {
+  if before == @game { return }
   if @past.size == undo_limit { _ = @past.pop_front() }
-  @past.push_back(earlier)
+  @past.push_back(Earlier { game: before, restored: @restored })
+}
+
+fn Session.save(edit self, name: Name, may_replace: Bool) -> Text {
+  shelf.store(name, @game, may_replace) catch e {
+    fail refusal(match e {
+      :name_taken =>
+        "There's already a saved game called \"{name}\". Choose another name, or add ANYWAY."
+      :not_written => "The game couldn't be saved."
+    })
+  }
+
+  @written.add(name)
+  "Saved \"{name}\": {@game.heading()}."
+}
+
+fn Session.restore(edit self, name: Name) -> Text {
+  saved = shelf.load(name) catch e {
+    fail refusal(match e {
+      :missing => "There's no saved game called \"{name}\"."
+      :unreadable => "The saved game \"{name}\" can't be read."
+    })
+  }
+
+  before = replace(edit @game, saved)
+  @remember(before)
+  @restored.add(name)
+  "Restored \"{name}\".\n\n{@game.look()}"
 }
 
 fn Session.undo(edit self) -> Text {
-  @game = @past.pop_back() else fail refusal("There's nothing to undo.")
+  earlier = @past.pop_back() else fail refusal("There's nothing to undo.")
+  @game = earlier.game
+  @restored = earlier.restored
   "Undone.\n\n{@game.look()}"
 }
 

@@ -1,3 +1,8 @@
+import file_details
+import system { FakeDisk }
+
+with Fs, Disk, FileInfo, FileControl = FakeDisk.new()
+
 // Types each of the lines, which are separated by semicolons, and returns the last reply.
 fn Session.type_in(edit self, script: Str) -> Text {
   var reply = ""
@@ -13,8 +18,9 @@ fn session_after(script: Str) -> Session {
 
 fn Session.expect_refusal(edit self, line: Str, reason: Str) {
   before = copy self
+  files = copy Fs.files
   expect (line, @respond(line)) == (line, "{reason}")
-  expect self == before
+  expect self == before and Fs.files == files
 }
 
 const nothing_to_undo = "There's nothing to undo."
@@ -62,4 +68,123 @@ test "QUIT has to be the whole line" {
 
   expect session.respond(each(" Quit!", "... quit")) == "You hang the mittens on the crank."
   expect session.is_over()
+}
+
+fn taken(name: Str) -> Text {
+  "There's already a saved game called \"{name}\". Choose another name, or add ANYWAY."
+}
+
+fn unreadable(name: Str) -> Text { "The saved game \"{name}\" can't be read." }
+
+const not_saved = "The game couldn't be saved."
+
+test "each way of naming a game saves it under that name, and restores it in another run" {
+  (typed, name) = each(
+    ("", "game"),
+    ("the game", "game"),
+    ("MY  Game", "game"),
+    ("\tMine ", "mine"),
+    ("north", "north"),
+    ("quit", "quit"),
+    ("the", "the"),
+    ("7", "7"),
+    ("abcdefghij0123456789", "abcdefghij0123456789"),
+  )
+
+  var session = session_after("down"), later = Session()
+  expect session.respond("save {typed} {each("", "ANYWAY")}")
+    == "Saved \"{name}\": The Bench, 9:30 on day 1."
+  expect Fs.files.keys() == ["{name}.keeper"]
+  expect later.respond("{each("restore", "LOAD")} {typed}")
+    == "Restored \"{name}\".\n\n{session.respond("look")}"
+  expect later.game == session.game
+}
+
+test "anything else is no name" {
+  var session = session_after("down")
+  names = `../x;/x;a/b;.;two words;a game;the game x;mine.keeper;mine.;"mine";a_b;a-b;mine's;øl`
+  for name in names.split(';').map(each => "{each}") + ["a".repeat(21), "\u{212a}", "a\u{0}"] {
+    for line in ["save {name}", "save {name} anyway", "restore {name}", "load {name}"] {
+      session.expect_refusal(line, "A name is one word, of up to 20 letters and digits.")
+    }
+  }
+
+  for line in ["save anyway anyway", "save anyway x", "restore anyway", "load x anyway", "save/x"] {
+    session.expect_refusal(line, "A name is one word, of up to 20 letters and digits.")
+  }
+}
+
+test "SAVE and RESTORE count only as the first word" {
+  var session = session_after("save; down")
+  for line in ["please save", "don't restore", "saved", "unload"] {
+    session.expect_refusal(line, "That isn't something you know how to do. Try HELP.")
+  }
+
+  expect session.respond("Save!").starts_with("Saved \"game\": The Bench")
+}
+
+test "SAVE replaces only a game that this run wrote, or restored and hasn't undone" {
+  _ = session_after("down; save mine")
+  var session = Session()
+  session.expect_refusal("save mine", taken("mine"))
+  _ = session.type_in("restore mine; undo")
+  session.expect_refusal("save mine", taken("mine"))
+  expect session.type_in("restore mine; west; restore mine; undo; save mine").starts_with("Saved")
+  expect session.type_in("undo; undo; save mine") == "Saved \"mine\": The Ridge, 9:00 on day 1."
+
+  // A RESTORE that changes nothing has nothing to undo, but still makes the name this run's.
+  var same = session_after("restore mine")
+  same.expect_refusal("undo", nothing_to_undo)
+  expect same.type_in("down; undo; save mine").starts_with("Saved")
+
+  var forced = session_after("save mine anyway; down")
+  expect forced.respond("save mine").starts_with("Saved")
+}
+
+test "a file that's missing or isn't a saved game isn't restored" {
+  Fs.files["old.keeper"] = copy "not a game".bytes
+  Fs.files["folder.keeper/inside"] = []
+  Fs.files["huge.keeper"] = List.filled(2_000_000, u8(0))
+  var session = session_after("save locked; down")
+  Fs.denied = ["locked.keeper"]
+  session.expect_refusal("restore mine", "There's no saved game called \"mine\".")
+  for name in ["old", "folder", "huge", "locked"] {
+    session.expect_refusal("restore {name}", unreadable(name))
+  }
+
+  session.expect_refusal("save old", taken("old"))
+  session.expect_refusal("save folder", taken("folder"))
+  session.expect_refusal("save folder anyway", not_saved)
+}
+
+test "a link with a saved game's name leads SAVE to no other file" {
+  var session = session_after("save other; down")
+  file_details.make_symlink(each("other.keeper", "nowhere"), "mine.keeper")
+  session.expect_refusal("save mine", taken("mine"))
+  session.expect_refusal("save mine anyway", not_saved)
+  session.expect_refusal("restore mine", unreadable("mine"))
+}
+
+test "a full disk leaves the old file, and gives this run no claim on the name" {
+  _ = session_after("save mine")
+  var session = session_after("down")
+  Fs.free_bytes = 0
+  session.expect_refusal("save mine", taken("mine"))
+  session.expect_refusal("save mine anyway", not_saved)
+  session.expect_refusal("save other", not_saved)
+}
+
+test "whichever step of a SAVE fails, its reply says what's on the disk" {
+  _ = session_after("save mine")
+  name = each("mine", "other")
+  files = copy Fs.files
+  var session = session_after("down")
+  Fs.failing_changes = [each(0..12)]
+  reply = session.respond(if name == "mine" { "save mine anyway" } else { "save other" })
+  if reply == not_saved {
+    expect Fs.files == files
+  } else {
+    expect session_after("restore {name}").game == session.game
+    expect Fs.files.keys().all(file => file is "mine.keeper" | "other.keeper")
+  }
 }

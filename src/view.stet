@@ -153,9 +153,13 @@ pub fn timetable(world: World) -> Text {
   "It's {hours.shown(world.now)}. As the cranks stand, every day goes like this:\n{rows}"
 }
 
+pub fn where_and_when(world: World, you: Place) -> Text {
+  "{you.title}, {hours.shown(world.now)} on day {world.day}"
+}
+
 // The scenery can be left out for a player who has seen it before.
 pub fn look(world: World, you: Place, has_scenery: Bool = true) -> Text {
-  var lines: List<Text> = ["{you.title}, {hours.shown(world.now)} on day {world.day}"]
+  var lines: List<Text> = [where_and_when(world, you)]
   if has_scenery { lines.push(scenery.of_place(you)) }
   lines.push(surroundings(world, you))
   lines.push(ways_out(you, world.doors()))

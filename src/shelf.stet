@@ -1,0 +1,53 @@
+// The saved games in the current folder. No other module touches the disk. It goes through a
+// Folder, which follows no link and opens no pipe, so a planted name can't lead to another file or
+// hang.
+import io
+import ./game { Game }
+import ./save_file
+
+pub type Name = Text where is_name(it)
+
+fn is_name(word: Str) -> Bool {
+  1 <= word.size <= 20
+    and word != "anyway"
+    and word.bytes.all(byte => byte is 'a'..='z' | '0'..='9')
+}
+
+pub fn file_name(name: Name) -> Text { "{name}.keeper" }
+
+pub type LoadError = missing | unreadable
+pub type StoreError = name_taken | not_written
+
+pub fn load(name: Name) -> Game {
+  contents = read_file(name) catch e {
+    fail if e.reason is :missing { LoadError.missing } else { LoadError.unreadable }
+  }
+
+  save_file.decode(contents) else fail LoadError.unreadable
+}
+
+fn read_file(name: Name) -> List<u8> {
+  io.Folder.open_to_read(".").read(file_name(name), max_bytes: save_file.max_size)
+}
+
+pub fn store(name: Name, game: Game, may_replace: Bool) {
+  contents = save_file.encode(game) else fail StoreError.not_written
+  write_file(name, contents, may_replace) catch e {
+    if e.reason is :exists and not may_replace { fail StoreError.name_taken }
+
+    // The last step of a save is to sync the folder. If only that failed, the old file has gone and
+    // the new one is whole, so it would be wrong to say that nothing was saved.
+    is_in_place = (read_file(name) == contents) catch _ { false }
+    if not is_in_place { fail StoreError.not_written }
+  }
+}
+
+fn write_file(name: Name, contents: [u8], may_replace: Bool) {
+  folder = io.Folder.open_to_edit(".")
+  file = file_name(name)
+  if may_replace { return folder.save(file, contents) }
+
+  // Looking first means that a refusal writes nothing at all. `save_new` settles any race.
+  if folder.exists(file) { fail folder.error(file, :exists) }
+  folder.save_new(file, contents)
+}
