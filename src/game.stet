@@ -45,6 +45,7 @@ const help = """
   SAVE, SAVE MINE           write the game to a file in this folder
   SAVE MINE ANYWAY          even if that name is taken
   RESTORE, RESTORE MINE     go on with a saved game (LOAD does too)
+  SAVES                     list the saved games
   UNDO                      take back the last line that changed the game
   QUIT                      leave the game
 

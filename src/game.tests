@@ -1664,7 +1664,9 @@ test "every command that HELP shows is understood" {
     for you in [Place.ridge, Place.pump] { _ = commands.parse(line, you) }
   }
 
-  for line in ["SAVE", "SAVE MINE", "SAVE MINE ANYWAY", "RESTORE MINE", "LOAD", "UNDO", "QUIT"] {
+  for line in [
+    "SAVE", "SAVE MINE", "SAVE MINE ANYWAY", "RESTORE MINE", "LOAD", "SAVES", "UNDO", "QUIT",
+  ] {
     expect help.contains(line) and session_commands.parse(line) is not none
   }
 

@@ -26,7 +26,12 @@ pub fn Session.new() -> Session { Session { game: Game() } }
 
 pub fn Session.is_over(self) -> Bool { @has_quit or @game.is_over() }
 
-pub fn Session.opening(self) -> Text { @game.opening() }
+pub fn Session.opening(self) -> Text {
+  // A folder that can't be listed is no reason not to play.
+  names = shelf.names() catch _ { return @game.opening() }
+  if names.is_empty() { return @game.opening() }
+  "{@game.opening()}\n\n(Type SAVES to list your saved games, and RESTORE to go on with one.)"
+}
 
 pub fn Session.respond(edit self, line: Str) -> Text {
   // Nothing but the one word leaves the game.
@@ -41,6 +46,7 @@ fn Session.obey(edit self, line: Str) -> Text {
     :save(name) => @save(name, may_replace: @written.has(name) or @restored.has(name))
     :save_anyway(name) => @save(name, may_replace: true)
     :restore(name) => @restore(name)
+    :saves => list_of_saves()
     :undo => @undo()
     :quit => @quit()
   }
@@ -85,6 +91,18 @@ fn Session.restore(edit self, name: Name) -> Text {
   @remember(before)
   @restored.add(name)
   "Restored \"{name}\".\n\n{@game.look()}"
+}
+
+fn list_of_saves() -> Text {
+  names = shelf.names() catch _ { fail refusal("The saved games here can't be listed.") }
+  if names.is_empty() { return "There are no saved games here." }
+  var lines = List<Text>()
+  for name in names {
+    heading = shelf.load(name).heading() catch _ { "can't be read" }
+    lines.push("{name}: {heading}")
+  }
+
+  lines.join("\n")
 }
 
 fn Session.undo(edit self) -> Text {

@@ -188,3 +188,38 @@ test "whichever step of a SAVE fails, its reply says what's on the disk" {
     expect Fs.files.keys().all(file => file is "mine.keeper" | "other.keeper")
   }
 }
+
+test "SAVES lists in byte order, and it and the opening skip what RESTORE couldn't name" {
+  for stem in ["", "Mine", "two words", "anyway", "a.b", "øl", "abcdefghij0123456789x"] {
+    Fs.files["{stem}.keeper"] = []
+  }
+
+  for file in ["notes.txt", "keeper", "mine.KEEPER", "mine.keeper.bak", "below/mine.keeper"] {
+    Fs.files[file] = []
+  }
+
+  expect Session().opening() == Game().opening()
+  var session = Session()
+  expect session.respond("saves") == "There are no saved games here."
+
+  Fs.files["old.keeper"] = []
+  expect Session().opening()
+    == "{Game().opening()}\n\n(Type SAVES to list your saved games, and RESTORE to go on with one.)"
+  expect session.type_in("save b; save 9; down; save a1; save 10; sleep; save a; SAVES") == """
+    10: The Bench, 9:30 on day 1
+    9: The Ridge, 9:00 on day 1
+    a: The Ridge, 8:30 on day 2
+    a1: The Bench, 9:30 on day 1
+    b: The Ridge, 9:00 on day 1
+    old: can't be read
+    """
+
+  session.expect_refusal("saves please", "To list your saved games, type SAVES by itself.")
+}
+
+test "a folder that can't be listed isn't said to have no saved games" {
+  var session = session_after("save")
+  Fs.denied = ["."]
+  expect Session().opening() == Game().opening()
+  session.expect_refusal("saves", "The saved games here can't be listed.")
+}

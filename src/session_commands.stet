@@ -2,7 +2,7 @@
 import ./commands { refusal }
 import ./shelf { Name }
 
-pub type SessionCommand = save(Name) | save_anyway(Name) | restore(Name) | undo | quit
+pub type SessionCommand = save(Name) | save_anyway(Name) | restore(Name) | saves | undo | quit
 
 // Returns the first piece of the line that isn't all punctuation, and whatever was typed after it.
 // Only that piece is read closely, since most lines turn out to be for the village.
@@ -46,6 +46,8 @@ pub fn parse(line: Str) -> SessionCommand? {
   match try first.first() {
     "save" => save_in(words_after_verb(first, rest))
     "restore" | "load" => :restore(name_in(words_after_verb(first, rest)))
+    "saves" if commands.word_count(line) == 1 => :saves
+    "saves" => fail refusal("To list your saved games, type SAVES by itself.")
     "undo" if commands.word_count(line) == 1 => :undo
     "undo" => fail refusal("To take back a line, type UNDO by itself.")
     "quit" if commands.words_in(line) == ["quit"] => :quit

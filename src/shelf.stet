@@ -13,7 +13,14 @@ fn is_name(word: Str) -> Bool {
     and word.bytes.all(byte => byte is 'a'..='z' | '0'..='9')
 }
 
-pub fn file_name(name: Name) -> Text { "{name}.keeper" }
+const extension = ".keeper"
+
+fn file_name(name: Name) -> Text { "{name}{extension}" }
+
+// The names that RESTORE could be given, whether or not their files can be read.
+pub fn names() -> List<Name> {
+  io.list_names(".").filter_map(file => Name.of(try file.strip_suffix(extension))).sorted()
+}
 
 pub type LoadError = missing | unreadable
 pub type StoreError = name_taken | not_written
