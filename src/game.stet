@@ -47,7 +47,7 @@ const help = """
   RESTORE, RESTORE MINE     go on with a saved game (LOAD does too)
   SAVES                     list the saved games
   UNDO                      take back the last line that changed the game
-  QUIT                      leave the game
+  QUIT, QUIT ANYWAY         leave the game once it's saved, or unsaved
 
   On the ridge:
   AIM AT THE PUMP           or CRANK WEST, CRANK EAST

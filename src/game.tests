@@ -1666,6 +1666,7 @@ test "every command that HELP shows is understood" {
 
   for line in [
     "SAVE", "SAVE MINE", "SAVE MINE ANYWAY", "RESTORE MINE", "LOAD", "SAVES", "UNDO", "QUIT",
+    "QUIT ANYWAY",
   ] {
     expect help.contains(line) and session_commands.parse(line) is not none
   }

@@ -6,7 +6,7 @@ fn with_game(scene: fn()) { scenarios.run(main, autostart: false, scene) }
 
 test "it answers each line until the player quits" with scenarios {
   with_game(() => {
-    run = run_command("", input: "\ndown\r\nquit\nwest\n")
+    run = run_command("", input: "\ndown\r\nquit anyway\nwest\n")
     expect run.exit_code == 0 and run.stderr == ""
     expect run.stdout.starts_with("SUN FOR THE OLD KEEPER\n")
     expect run.stdout.contains("The Bench") and not run.stdout.contains("The Pump")

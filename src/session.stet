@@ -15,6 +15,7 @@ pub type Session {
   restored: Set<Name> = Set(),
   written: Set<Name> = Set(),
   past: Deque<Earlier> = Deque(),
+  last_kept: Game? = none,  // the game at the latest SAVE or RESTORE
   has_quit: Bool = false,
 }
   // A refusal changes nothing.
@@ -34,8 +35,11 @@ pub fn Session.opening(self) -> Text {
 }
 
 pub fn Session.respond(edit self, line: Str) -> Text {
-  // Nothing but the one word leaves the game.
-  claim if @has_quit and not old @has_quit { commands.words_in(line) == ["quit"] }
+  // Only QUIT ANYWAY leaves a game that hasn't been saved, and only a plain QUIT leaves otherwise.
+  claim if @has_quit and not old @has_quit {
+    words = commands.words_in(line)
+    words == ["quit", "anyway"] or (words == ["quit"] and (@game == Game() or @game == @last_kept))
+  }
 
   @obey(line) catch e { e.reason }
 }
@@ -48,7 +52,8 @@ fn Session.obey(edit self, line: Str) -> Text {
     :restore(name) => @restore(name)
     :saves => list_of_saves()
     :undo => @undo()
-    :quit => @quit()
+    :quit if @has_unsaved_play() => fail refusal("You haven't saved. Type SAVE, or QUIT ANYWAY.")
+    :quit | :quit_anyway => @quit()
   }
 }
 
@@ -76,6 +81,7 @@ fn Session.save(edit self, name: Name, may_replace: Bool) -> Text {
   }
 
   @written.add(name)
+  @last_kept = @game
   "Saved \"{name}\": {@game.heading()}."
 }
 
@@ -90,6 +96,7 @@ fn Session.restore(edit self, name: Name) -> Text {
   before = replace(edit @game, saved)
   @remember(before)
   @restored.add(name)
+  @last_kept = @game
   "Restored \"{name}\".\n\n{@game.look()}"
 }
 
@@ -111,6 +118,8 @@ fn Session.undo(edit self) -> Text {
   @restored = earlier.restored
   "Undone.\n\n{@game.look()}"
 }
+
+fn Session.has_unsaved_play(self) -> Bool { @game != Game() and @game != @last_kept }
 
 fn Session.quit(edit self) -> Text {
   @has_quit = true

@@ -62,7 +62,9 @@ test "UNDO has to be the whole line" {
 
 test "QUIT has to be the whole line" {
   var session = Session()
-  for line in ["quit game", "quit quit", "please quit", "Hedda, quit", "don't quit"] {
+  for line in [
+    "quit game", "quit anyway now", "anyway quit", "please quit", "Hedda, quit", "don't quit",
+  ] {
     session.expect_refusal(line, "To leave the game, type QUIT by itself.")
   }
 
@@ -222,4 +224,40 @@ test "a folder that can't be listed isn't said to have no saved games" {
   Fs.denied = ["."]
   expect Session().opening() == Game().opening()
   session.expect_refusal("saves", "The saved games here can't be listed.")
+}
+
+test "QUIT leaves a game that's as it began, or as it was last saved or restored" {
+  _ = session_after("down; west; save old")
+  var session = session_after(
+    each(
+      "look; aim at the bench; xyzzy",
+      "down; undo",
+      "down; save; undo",
+      "down; save; look",
+      "down; save; west; undo",
+      "down; save; undo; down",
+      "down; restore old",
+    )
+  )
+
+  expect session.respond("quit") == "You hang the mittens on the crank." and session.is_over()
+}
+
+test "any other game is left only by QUIT ANYWAY" {
+  _ = session_after("down; west; save old")
+  var session = session_after(
+    each(
+      "aim at the pump",
+      "down; save old",
+      "down; restore missing",
+      "down; save; wait",
+      "down; west; save; undo",
+      "down; restore old; undo",
+      "restore old; west; save old; undo",
+    )
+  )
+
+  session.expect_refusal("quit", "You haven't saved. Type SAVE, or QUIT ANYWAY.")
+  expect session.respond("Quit, anyway.") == "You hang the mittens on the crank."
+    and session.is_over()
 }

@@ -2,7 +2,14 @@
 import ./commands { refusal }
 import ./shelf { Name }
 
-pub type SessionCommand = save(Name) | save_anyway(Name) | restore(Name) | saves | undo | quit
+pub type SessionCommand =
+  | save(Name)
+  | save_anyway(Name)
+  | restore(Name)
+  | saves
+  | undo
+  | quit
+  | quit_anyway
 
 // Returns the first piece of the line that isn't all punctuation, and whatever was typed after it.
 // Only that piece is read closely, since most lines turn out to be for the village.
@@ -41,6 +48,9 @@ fn save_in(words: [Text]) -> SessionCommand {
 // It's none for a line that's the village's to answer.
 pub fn parse(line: Str) -> SessionCommand? {
   claim if succeeds and result is some(:quit) { commands.words_in(line) == ["quit"] }
+  claim if succeeds and result is some(:quit_anyway) {
+    commands.words_in(line) == ["quit", "anyway"]
+  }
 
   (first, rest) = cut_first_word(line)
   match try first.first() {
@@ -51,6 +61,7 @@ pub fn parse(line: Str) -> SessionCommand? {
     "undo" if commands.word_count(line) == 1 => :undo
     "undo" => fail refusal("To take back a line, type UNDO by itself.")
     "quit" if commands.words_in(line) == ["quit"] => :quit
+    "quit" if commands.words_in(line) == ["quit", "anyway"] => :quit_anyway
     else => none
   }
 }
