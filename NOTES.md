@@ -1,6 +1,10 @@
 # Notes
 
 ## Open questions
+- The ticket says to say so whenever a request makes the patch leap back to the mirror's own aim. But
+  in its fourth case, "ask orm to hold the afternoon mirror on the pump" makes it leap from the bench
+  to the pump, and the reply is given with no word of that. So nothing is added when the patch lands
+  on the very spot that was just asked for at that mirror. Should that be announced too?
 - QUIT goes by the one latest SAVE or RESTORE, even a RESTORE that has been undone. So "save a",
   "restore b", "undo", "quit" is told that you haven't saved, though "a" holds that game. Should it
   leave?
@@ -80,7 +84,8 @@ earned, and with them the cranks, reflectors and turns. Every other line keeps a
   patch drifts until they arrive.
 - When somebody is told to stop while they're working the crank, the patch goes at once to that
   mirror's own aim, and the reply says so. It goes there too if they're given another mirror, or are
-  let off for somebody who isn't up there yet, and then the reply says so if the patch has moved.
+  let off for somebody who isn't up there yet, and then the reply says so if the patch has moved,
+  unless it's now on the spot that was just asked for at that mirror.
 - UNTIL and TILL are refused, as words that the game doesn't know, in a line that would aim, crank,
   or give or end a turn. My own HOLD takes them.
 - A request begins with ASK, TELL or the person's name, and is the first HOLD or STOP after the name.

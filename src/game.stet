@@ -505,7 +505,10 @@ fn Game.ask(edit self, named: Person, wanted: Mirror?, spot: Spot) -> Reply {
 
   patch = @world.patch()
   @world.assign(mirror, Turn { person, spot })
-  if @world.patch() != patch and @world.turn_in_hand() is none {
+
+  // If the patch has gone to the very spot that was asked for, the reply has said so already.
+  is_as_asked = mirror.has_sun(@world.now) and @world.patch() == spot
+  if @world.patch() != patch and @world.turn_in_hand() is none and not is_as_asked {
     reply += " The {mirrors.current(@world.now).name} mirror swings back to your chalk mark."
   }
 

@@ -1518,6 +1518,15 @@ test "the patch doesn't leap without a word when whoever has the crank is moved 
   expect let_off.play("ask Aksel to hold morning on the sill").ends_with("Hedda off. {swing}")
 }
 
+test "a patch that goes to just where it was asked for needs no more words" {
+  var game = game_before("ask orm")
+  var elsewhere = copy game
+  expect game.world.patch() == :bench
+  expect game.play("ask Orm to hold afternoon on the pump").ends_with("That lets Berta off.")
+  expect game.world.patch() == :pump
+  expect elsewhere.play("ask Orm to hold afternoon on the wall").ends_with("your chalk mark.")
+}
+
 test "any request for a turn says that the mirror swings back just when the patch leaps there" {
   var start = game_before("talk to signe")
   person = each(Person.hedda, Person.aksel, Person.berta, Person.orm)
@@ -1531,7 +1540,8 @@ test "any request for a turn says that the mirror swings back just when the patc
       reply = game.respond("ask {person} to hold {mirror} on the sill")
       is_held =
         game.world.rota.at(sunny) is some(turn) and game.world.place_of(turn.person) is :ridge
-      has_leapt = game.world.patch() != start.world.patch() and not is_held
+      is_as_asked = mirror == sunny and game.world.patch() == :sill
+      has_leapt = game.world.patch() != start.world.patch() and not is_held and not is_as_asked
       swing = " The {sunny} mirror swings back to your chalk mark."
       expect (reply, reply.ends_with(swing), reply.contains("swings"))
         == (reply, has_leapt, has_leapt)
