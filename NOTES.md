@@ -117,6 +117,8 @@ earned, and with them the cranks, reflectors and turns. Every other line keeps a
   ANYWAY always leaves, and so does the end of the input or of the story.
 - A folder, a link or a pipe with a saved game's name is listed as one that can't be read, and SAVE
   doesn't replace it, even with ANYWAY. If the current folder can't be listed, SAVES says so.
+- If a failing disk takes the new file but won't sync it, even at a second try, it's too late to keep
+  the old one. SAVE then says that the disk may not keep the file, and QUIT doesn't count it as saved.
 - A SAVE that's killed may leave a hidden, unfinished copy, which the next SAVE of that name removes.
 - Lines are wrapped at 76 columns, and there's a prompt only at a terminal. A row of the timetable
   keeps its columns, and a stop that doesn't fit goes whole onto the next line, under the first.

@@ -1,5 +1,5 @@
 // These tests run the real main on a simulated machine.
-import server/scenarios { becomes_true, run_command, start_command, write_file }
+import server/scenarios { becomes_true, check_concurrent, run_command, start_command, write_file }
 import ./game { Game }
 
 fn with_game(scene: fn()) { scenarios.run(main, autostart: false, scene) }
@@ -443,5 +443,33 @@ test "the story is the same in two sittings as in one" with scenarios {
         afternoon 13:00-15:00  Berta holds it on the bench
         """,
     )
+  })
+}
+
+test "a SAVE that's killed, loses power or meets a bad disk leaves the old game or the new"
+    with scenarios {
+  with_game(() => {
+    _ = run_command("", input: "save mine\n")
+    _ = run_command("", input: "save other\n")
+
+    // The game exits with 0 after a SAVE that failed, so this goes by the reply.
+    var printed = ""
+    simulate(() => {
+      printed = run_command("", input: "down\nsave mine anyway\n").stdout
+    })
+
+    listed = run_command("", input: "saves\n").stdout
+    others = "\nother: The Ridge, 9:00 on day 1\n\n"
+    is_old = listed.ends_with("\n\nmine: The Ridge, 9:00 on day 1{others}")
+    is_new = listed.ends_with("\n\nmine: The Bench, 9:30 on day 1{others}")
+    expect is_old or is_new
+    if printed.contains("Saved \"mine\"") { expect is_new }
+    if printed.contains("couldn't be saved") { expect is_old }
+  })
+}
+
+test "of two runs that save under one new name at once, only one does" with scenarios {
+  with_game(() => {
+    check_concurrent("", "", first_input: "down\nsave mine\n", second_input: "save mine\n")
   })
 }

@@ -77,6 +77,7 @@ fn Session.save(edit self, name: Name, may_replace: Bool) -> Text {
       :name_taken =>
         "There's already a saved game called \"{name}\". Choose another name, or add ANYWAY."
       :not_written => "The game couldn't be saved."
+      :not_synced => "The file was written, but the disk is failing and may not keep it."
     })
   }
 

@@ -174,6 +174,8 @@ test "a full disk leaves the old file, and gives this run no claim on the name" 
   session.expect_refusal("save mine", taken("mine"))
   session.expect_refusal("save mine anyway", not_saved)
   session.expect_refusal("save other", not_saved)
+  _ = session.respond("undo")
+  session.expect_refusal("save mine anyway", not_saved)
 }
 
 test "whichever step of a SAVE fails, its reply says what's on the disk" {
@@ -189,6 +191,15 @@ test "whichever step of a SAVE fails, its reply says what's on the disk" {
     expect session_after("restore {name}").game == session.game
     expect Fs.files.keys().all(file => file is "mine.keeper" | "other.keeper")
   }
+}
+
+test "a disk that stops syncing partway through a SAVE isn't trusted with the game" {
+  var session = session_after("save mine; down")
+  Fs.syncs_before_failure = 1
+  expect session.respond("save mine")
+    == "The file was written, but the disk is failing and may not keep it."
+  session.expect_refusal("quit", "You haven't saved. Type SAVE, or QUIT ANYWAY.")
+  expect session_after("restore mine").game == session.game
 }
 
 test "SAVES lists in byte order, and it and the opening skip what RESTORE couldn't name" {
@@ -260,4 +271,107 @@ test "any other game is left only by QUIT ANYWAY" {
   session.expect_refusal("quit", "You haven't saved. Type SAVE, or QUIT ANYWAY.")
   expect session.respond("Quit, anyway.") == "You hang the mittens on the crank."
     and session.is_over()
+}
+
+type Slot = a | b
+
+type Step = play(u8) | save(Slot) | save_anyway(Slot) | restore(Slot) | undo | quit | start_again
+
+type Steps = List<Step> where it.size <= 40
+
+const plays: List<Text> = [
+  "down", "up", "west", "wait", "sleep", "aim at the pump", "talk to hedda", "look", "xyzzy",
+]
+
+// The ticket's rules, slowly. A game is just the lines that led to it, so nothing here depends on
+// what a file or a copy holds.
+type Model {
+  files: Map<Slot, List<Text>> = Map(),
+  lines: List<Text> = [],
+  // Each change, with the lines before it and the name that it restored.
+  changes: List<(List<Text>, Slot?)> = [],
+  // A RESTORE that changed nothing, and how many changes came before it.
+  idle_restores: List<(Int, Slot)> = [],
+  written: List<Slot> = [],
+  last_kept: List<Text> = [],
+}
+
+fn replayed(lines: [Text]) -> Game {
+  var game = Game()
+  for line in lines { _ = game.respond(line) }
+  game
+}
+
+fn Model.owns(self, slot: Slot) -> Bool {
+  @written.has(slot)
+    or @changes.any(change => change.1 == slot)
+    or @idle_restores.any(idle => idle.1 == slot)
+}
+
+// Takes a step, and returns the line to type for it and the reply that's due.
+fn Model.take_step(edit self, step: Step) -> (Text, Text) {
+  var game = replayed(@lines)
+  match step {
+    :play(choice) => {
+      line = plays[Int(choice) % plays.size]
+      reply = game.respond(line)
+      if game != replayed(@lines) { @changes.push((@lines, none)) }
+      @lines.push(line)
+      (line, reply)
+    }
+    :save(slot) if @files.has(slot) and not @owns(slot) => ("save {slot}", taken(slot.name))
+    :save(slot) | :save_anyway(slot) => {
+      @files[slot] = @lines
+      @written.push(slot)
+      @last_kept = @lines
+      line = if step is :save(_) { "save {slot}" } else { "save {slot} anyway" }
+      (line, "Saved \"{slot}\": {game.respond("look").cut('\n').0}.")
+    }
+    :restore(slot) => {
+      saved = copy @files.get(slot)
+        else return ("restore {slot}", "There's no saved game called \"{slot}\".")
+      if replayed(saved) == game {
+        @idle_restores.push((@changes.size, slot))
+      } else {
+        @changes.push((@lines, some(slot)))
+      }
+
+      @lines = saved
+      @last_kept = saved
+      ("restore {slot}", "Restored \"{slot}\".\n\n{replayed(saved).look()}")
+    }
+    :undo => {
+      (before, _) = @changes.pop() else return ("undo", nothing_to_undo)
+      @lines = before
+      count = @changes.size
+      @idle_restores.retain(idle => idle.0 <= count)
+      ("undo", "Undone.\n\n{replayed(before).look()}")
+    }
+    :quit if game == Game() or game == replayed(@last_kept) =>
+      ("quit", "You hang the mittens on the crank.")
+    :quit => ("quit", "You haven't saved. Type SAVE, or QUIT ANYWAY.")
+    :start_again => ("quit anyway", "You hang the mittens on the crank.")
+  }
+}
+
+test "run after run, the session answers as a plain model of it does" (steps: Steps) {
+  set_time_limit(120s)
+  var session = Session(), model = Model {}
+  for step in steps {
+    (line, reply) = model.take_step(step)
+    var files = copy Fs.files
+    expect (line, session.respond(line)) == (line, reply)
+    expect session.game == replayed(model.lines)
+
+    if step is :save(slot) | :save_anyway(slot) and reply.starts_with("Saved") {
+      files["{slot}.keeper"] = Fs.files.get("{slot}.keeper") else panic("it wasn't written")
+    }
+
+    expect Fs.files == files
+    expect session.is_over() == reply.starts_with("You hang")
+    if session.is_over() {
+      session = Session()
+      model = Model { files: model.files }
+    }
+  }
 }

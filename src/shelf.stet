@@ -23,7 +23,7 @@ pub fn names() -> List<Name> {
 }
 
 pub type LoadError = missing | unreadable
-pub type StoreError = name_taken | not_written
+pub type StoreError = name_taken | not_written | not_synced
 
 pub fn load(name: Name) -> Game {
   contents = read_file(name) catch e {
@@ -39,14 +39,19 @@ fn read_file(name: Name) -> List<u8> {
 
 pub fn store(name: Name, game: Game, may_replace: Bool) {
   contents = save_file.encode(game) else fail StoreError.not_written
+  was_in_place = holds(name, contents)
   write_file(name, contents, may_replace) catch e {
     if e.reason is :exists and not may_replace { fail StoreError.name_taken }
+    if was_in_place or not holds(name, contents) { fail StoreError.not_written }
 
-    // The last step of a save is to sync the folder. If only that failed, the old file has gone and
-    // the new one is whole, so it would be wrong to say that nothing was saved.
-    is_in_place = (read_file(name) == contents) catch _ { false }
-    if not is_in_place { fail StoreError.not_written }
+    // Only the last step failed, which is to sync the folder. It's too late to keep the old file,
+    // and a power cut could still undo the new one, so it's written again.
+    write_file(name, contents, may_replace: true) catch _ { fail StoreError.not_synced }
   }
+}
+
+fn holds(name: Name, contents: [u8]) -> Bool {
+  (read_file(name) == contents) catch _ { false }
 }
 
 fn write_file(name: Name, contents: [u8], may_replace: Bool) {
