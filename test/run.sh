@@ -27,3 +27,32 @@ grep -q 'the word "xyzzy"' out
 # The village is still there after three years of mornings.
 yes sleep | head -n 1000 | "$PROGRAM" > out
 grep -q '8:30 on day 1001' out
+
+# The session's commands read such lines too, and a long run of punctuation may come before them.
+{ long save a; long restore 'the game'; long undo it; long quit anyway; long '' '?'; } |
+  "$PROGRAM" > out
+test "$(grep -c '^A name is one word' out)" = 2
+grep -q 'type UNDO by itself' out
+grep -q 'type QUIT by itself' out
+test "$(ls -A)" = out
+
+# A saved game lasts from one run to the next, on a real disk.
+{ head -n 40 "$walkthrough"; echo 'save mine'; } | "$PROGRAM" > out
+{ echo 'restore mine'; tail -n +41 "$walkthrough"; } | "$PROGRAM" > out
+grep -q '^THE END$' out
+
+# A pipe, an endless link or a huge file can't hang the game or use up its memory.
+mkfifo pipe.keeper
+ln -s /dev/zero zero.keeper
+dd if=/dev/null of=huge.keeper bs=1 seek=100000000000 2> /dev/null
+printf 'saves\nsave pipe anyway\nsave zero anyway\n' | "$PROGRAM" > out
+test "$(grep -c ": can't be read$" out)" = 3
+test "$(grep -c "^The game couldn't be saved" out)" = 2
+rm pipe.keeper zero.keeper huge.keeper
+
+# SAVE leaves alone a file that's another name for the one that it replaces.
+cp mine.keeper before
+ln mine.keeper twin
+echo 'save mine anyway' | "$PROGRAM" > out
+grep -q '^Saved "mine"' out
+cmp twin before
