@@ -746,6 +746,9 @@ pub fn parse(line: Str, you: Place) -> Command {
 
   claim if succeeds and result is :ask(_, _, _) | :release(_, _) { not words_in(line).has("i") }
   claim if succeeds and result.needs_every_word() { words_in(line).all(word => is_known(word)) }
+  claim if succeeds and result is :aim(_, _) | :nudge(_, _) | :ask(_, _, _) | :release(_, _) {
+    words_in(line).all(word => word is not "until" | "till")
+  }
 
   words = Words(line)
   command = words.command(you)

@@ -113,6 +113,12 @@ pub fn Game.respond(edit self, line: Str) -> Text {
   // What I offer to do myself is nobody else's turn.
   claim if commands.words_in(line).has("i") { identical(@world.rota, old @world.rota) }
 
+  // A turn or an aim has no end, so a line that gives one changes neither, unless it's my own HOLD.
+  claim if commands.words_in(line).any(word => word is "until" | "till") {
+    identical(@world.rota, old @world.rota)
+      and (@world.cranks == old @world.cranks or commands.parse returned :hold(_, _, _))
+  }
+
   // A line that isn't understood, or can't be carried out, changes nothing.
   claim if commands.parse failed _ or Game.perform failed _ { identical(self, old self) }
   claim if commands.parse(line, old @you) returns command {

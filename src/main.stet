@@ -5,6 +5,11 @@ import unix { Terminal }
 import unicode/wrapping
 import ./prose { columns }
 import ./session { Session }
+import ./shelf
+
+// Nothing writes to the disk but `shelf.store`, and that's called only in answer to a line.
+claim never uses files except [files.read, shelf.store]
+claim never uses shelf.store except [Session.obey]
 
 // A text adventure in a shadowed winter village. Type HELP in the game to see what you can do.
 data Options {}

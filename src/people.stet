@@ -49,6 +49,11 @@ pub fn Crowd.walk(edit self, doors: Doors, goal: fn(Person) -> Place) {
     has_walked((old self).place_of(person), @place_of(person), doors)
   }
 
+  // Whoever is at their goal stays there.
+  claim every person: Person {
+    if goal(person) == (old self).place_of(person) { @place_of(person) == goal(person) }
+  }
+
   for at, person in Person.all {
     if village.step_toward(@places[at], goal(person), doors) is some(next) { @places[at] = next }
   }

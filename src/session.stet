@@ -6,6 +6,7 @@ import ./session_commands
 import ./shelf { Name }
 
 const undo_limit = 100
+const first_game = Game()
 
 // What UNDO puts back. It leaves the files alone, so a name that was written stays written.
 data Earlier { game: Game, restored: Set<Name> }
@@ -18,12 +19,36 @@ pub type Session {
   last_kept: Game? = none,  // the game at the latest SAVE or RESTORE
   has_quit: Bool = false,
 }
+  claim @past.size <= undo_limit
+
   // A refusal changes nothing.
   claim every method {
     if fails { identical(self, old self) }
   }
 
-pub fn Session.new() -> Session { Session { game: Game() } }
+spec fn Session.may_leave_by(self, words: [Text]) -> Bool {
+  words == ["quit", "anyway"]
+    or (words == ["quit"] and (@game == first_game or @game == @last_kept))
+}
+
+spec fn Session.has_undone(self, was: Session) -> Bool {
+  was.past.last() is some(earlier)
+    and identical(@game, earlier.game)
+    and @past.size == was.past.size - 1
+    and every i in 0..@past.size { identical(@past[i], was.past[i]) }
+}
+
+// If the game has changed, the one before is the latest of up to 100, and only the oldest is let
+// go.
+spec fn Session.has_remembered(self, before: Game, past: Deque<Earlier>) -> Bool {
+  if before == @game { return identical(@past, past) }
+  forgotten = past.size + 1 - @past.size
+  @past.size == min(past.size + 1, 100)
+    and identical(@past[@past.size - 1].game, before)
+    and every i in 0..@past.size - 1 { identical(@past[i], past[i + forgotten]) }
+}
+
+pub fn Session.new() -> Session { Session { game: first_game } }
 
 pub fn Session.is_over(self) -> Bool { @has_quit or @game.is_over() }
 
@@ -36,15 +61,41 @@ pub fn Session.opening(self) -> Text {
 
 pub fn Session.respond(edit self, line: Str) -> Text {
   // Only QUIT ANYWAY leaves a game that hasn't been saved, and only a plain QUIT leaves otherwise.
-  claim if @has_quit and not old @has_quit {
-    words = commands.words_in(line)
-    words == ["quit", "anyway"] or (words == ["quit"] and (@game == Game() or @game == @last_kept))
-  }
+  claim if @has_quit and not old @has_quit { @may_leave_by(commands.words_in(line)) }
+
+  // A line that's refused changes nothing.
+  claim if Session.obey failed _ { identical(self, old self) }
 
   @obey(line) catch e { e.reason }
 }
 
 fn Session.obey(edit self, line: Str) -> Text {
+  claim if @has_quit and not old @has_quit { @may_leave_by(commands.words_in(line)) }
+
+  // SAVE, SAVES and QUIT leave the game as it is, and leave UNDO the same lines to take back.
+  claim if session_commands.parse(line) returns some(command)
+      and command is not :restore(_) | :undo {
+    identical(@game, old @game) and identical(@past, old @past)
+  }
+
+  // UNDO puts back the latest game that was remembered. Any other line that changes the game has it
+  // remembered as it was, and the rest leave UNDO alone.
+  claim if succeeds {
+    if session_commands.parse returned some(:undo) {
+      @has_undone(old self)
+    } else {
+      @has_remembered(old @game, old @past)
+    }
+  }
+
+  // A file is written only for a SAVE of its name, and replaced only if this run may.
+  claim before shelf.store(name, game, may_replace) {
+    identical(game, old @game)
+      and (session_commands.parse returned some(:save_anyway(name))
+        or (session_commands.parse returned some(:save(name))
+          and (not may_replace or (old @written).has(name) or (old @restored).has(name))))
+  }
+
   command = session_commands.parse(line) else return @play(line)
   match command {
     :save(name) => @save(name, may_replace: @written.has(name) or @restored.has(name))
@@ -58,6 +109,8 @@ fn Session.obey(edit self, line: Str) -> Text {
 }
 
 fn Session.play(edit self, line: Str) -> Text {
+  claim @has_remembered(old @game, old @past)
+
   before = copy @game
   reply = @game.respond(line)
   @remember(before)
@@ -66,6 +119,9 @@ fn Session.play(edit self, line: Str) -> Text {
 
 // Keeps the game as it was before this line, if the line changed it.
 fn Session.remember(edit self, take before: Game) {
+  claim @has_remembered(before, old @past)
+  claim identical(@game, old @game)
+
   if before == @game { return }
   if @past.size == undo_limit { _ = @past.pop_front() }
   @past.push_back(Earlier { game: before, restored: @restored })
@@ -87,6 +143,8 @@ fn Session.save(edit self, name: Name, may_replace: Bool) -> Text {
 }
 
 fn Session.restore(edit self, name: Name) -> Text {
+  claim if succeeds { @has_remembered(old @game, old @past) }
+
   saved = shelf.load(name) catch e {
     fail refusal(match e {
       :missing => "There's no saved game called \"{name}\"."
@@ -120,7 +178,7 @@ fn Session.undo(edit self) -> Text {
   "Undone.\n\n{@game.look()}"
 }
 
-fn Session.has_unsaved_play(self) -> Bool { @game != Game() and @game != @last_kept }
+fn Session.has_unsaved_play(self) -> Bool { @game != first_game and @game != @last_kept }
 
 fn Session.quit(edit self) -> Text {
   @has_quit = true

@@ -38,6 +38,20 @@ fn read_file(name: Name) -> List<u8> {
 }
 
 pub fn store(name: Name, game: Game, may_replace: Bool) {
+  // It writes no file but the one that's named, and unless it may replace that, only a new one or
+  // one that holds this very game already.
+  claim before io.Folder.save(_, file, _, _, _) {
+    file == "{name}.keeper" and (may_replace or last holds returned true)
+  }
+
+  claim before io.Folder.save_new(_, file, _, _, _) { file == "{name}.keeper" }
+  claim never uses files except [
+    files.read,
+    io.Folder.open_to_edit,
+    io.Folder.save,
+    io.Folder.save_new,
+  ]
+
   contents = save_file.encode(game) else fail StoreError.not_written
   was_in_place = holds(name, contents)
   write_file(name, contents, may_replace) catch e {

@@ -51,6 +51,10 @@ pub fn is_known(word: Str) -> Bool {
 // Returns the first word that the game doesn't know, or that this command would have to skip.
 fn Words.first_strange(self, command: Command) -> Text? {
   claim if result is none { @all.all(word => is_known(word)) }
+  claim if result is none
+      and command is :aim(_, _) | :nudge(_, _) | :ask(_, _, _) | :release(_, _) {
+    @all.all(word => word is not "until" | "till")
+  }
 
   for at, word in @all {
     if not is_known(word) or not @has_use_for(at, command) { return word }

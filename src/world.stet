@@ -215,6 +215,8 @@ fn World.warmth_for(self, person: Person) -> Place? {
 }
 
 fn World.goal_of(self, person: Person) -> Place {
+  claim if person is :signe { result is :bedroom }
+
   if @rota.calls(person, @now) { return :ridge }
   if person is :jorun and @is_washing_time() { return :wash_lane }
   person.goal(@now, @warmth_for(person))
@@ -254,5 +256,6 @@ pub fn World.tick(edit self) {
   }
 
   goals = Person.all.map(person => @goal_of(person))
+  prove goals[Int(Person.signe)] is :bedroom
   @crowd.walk(@doors(), person => goals[Int(person)])
 }
