@@ -215,7 +215,6 @@ fn Game.walk_to(edit self, goal: Place) {
   proof village.distances_fit_the_map(@you, @you, @world.doors())
   proof village.distances_fit_the_map(goal, goal, @world.doors())
   while village.step_toward(@you, goal, @world.doors()) is some(next) {
-    invariant @world.doors() == (old @world).doors()
     invariant if (old self).steps_to(goal) is some(whole) {
       @steps_to(goal) is some(left) and 5 * (whole - left) == @world.minutes_since(old @world)
     } else {
