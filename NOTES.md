@@ -1,10 +1,10 @@
 # Notes
 
 ## Open questions
-- The ticket says to say so whenever a request makes the patch leap back to the mirror's own aim. But
-  in its fourth case, "ask orm to hold the afternoon mirror on the pump" makes it leap from the bench
-  to the pump, and the reply is given with no word of that. So nothing is added when the patch lands
-  on the very spot that was just asked for at that mirror. Should that be announced too?
+- The ticket says to say so whenever a request makes the patch leap back to the mirror's own aim.
+  But in its fourth case, "ask orm to hold the afternoon mirror on the pump" makes it leap from the
+  bench to the pump, and the reply is given with no word of that. So nothing is added when the patch
+  lands on the very spot that was just asked for at that mirror. Should that be announced too?
 - QUIT goes by the one latest SAVE or RESTORE, even a RESTORE that has been undone. So "save a",
   "restore b", "undo", "quit" is told that you haven't saved, though "a" holds that game. Should it
   leave?
@@ -117,8 +117,11 @@ earned, and with them the cranks, reflectors and turns. Every other line keeps a
   ANYWAY always leaves, and so does the end of the input or of the story.
 - A folder, a link or a pipe with a saved game's name is listed as one that can't be read, and SAVE
   doesn't replace it, even with ANYWAY. If the current folder can't be listed, SAVES says so.
-- If a failing disk takes the new file but won't sync it, even at a second try, it's too late to keep
-  the old one. SAVE then says that the disk may not keep the file, and QUIT doesn't count it as saved.
-- A SAVE that's killed may leave a hidden, unfinished copy, which the next SAVE of that name removes.
+- If a failing disk takes the new file but won't sync it, even at a second try, it's too late to
+  keep the old one. SAVE then says that the disk may not keep the file, and QUIT doesn't count it as
+  saved.
+- A SAVE that's killed may leave a hidden, unfinished copy, which a later SAVE removes.
+- A file of over a megabyte, or from a day past 2^62, can't have been saved in play, and can't be
+  read.
 - Lines are wrapped at 76 columns, and there's a prompt only at a terminal. A row of the timetable
   keeps its columns, and a stop that doesn't fit goes whole onto the next line, under the first.
