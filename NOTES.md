@@ -1,15 +1,10 @@
 # Notes
 
 ## Open questions
-- The ticket says to say so whenever a request makes the patch leap back to the mirror's own aim.
-  But in its fourth case, "ask orm to hold the afternoon mirror on the pump" makes it leap from the
-  bench to the pump, and the reply is given with no word of that. So nothing is added when the patch
-  lands on the very spot that was just asked for at that mirror. Should that be announced too?
-- QUIT goes by the one latest SAVE or RESTORE, even a RESTORE that has been undone. So "save a",
-  "restore b", "undo", "quit" is told that you haven't saved, though "a" holds that game. Should it
-  leave?
-- SET and TAKE still skip UNTIL, so "set the pan south until noon" stands it for good. Should they
-  refuse it, as AIM and ASK do?
+- WHERE is meant to work though she isn't with me, but rule 3 says that from the ridge I see only
+  what is lit. The rule wins. So on the ridge, WHERE and GO TO know only of those who are up there
+  or in sight in the light, and of Signe, who never moves. Anyone else, even on the path, gets "You
+  don't know where Berta is." One step down, they work in full. Should they on the ridge too?
 
 ## Rules that must always hold
 RESTORE and UNDO put back a whole earlier game, so they may take back time, steps and what I've
@@ -34,12 +29,22 @@ earned, and with them the cranks, reflectors and turns. Every other line keeps a
 12. Only SAVE writes to disk, and it leaves no file changed but the one that I named. A failed or
     interrupted SAVE leaves the old file whole.
 13. No file, however it was made, crashes the game or gives a village that breaks its rules.
+14. WHERE takes no time and changes nothing, and a place that it gives is where that person really
+    is.
+15. GO TO a person takes just as long as walking to that place, and never moves them to meet me.
 
 ## Other rules
 - A step or a remark takes five minutes, and the path takes thirty. Looking, aiming, asking a favour
   and moving a reflector take none.
 - A line with no known verb is a walk if it only says where to, as "north" and "run back to the pump"
-  do. With any other word in it, as in "thaw the pump", it's refused.
+  do. With any other word in it, as in "thaw the pump" or "run to Berta", it's refused.
+- WHERE, WHERE'S and FIND count only as a line's first word. Then nothing else in the line matters
+  but the first person that it names, so "find Hedda and ask her to stop" only says where she is.
+- Anywhere but on the ridge, I know where everyone is unless they've gone in for the night. Whoever
+  has gone in isn't "here", even at their door.
+- GO walks to a person only if the line gives no place or direction, and UP and DOWN count as those.
+  It's the first person after the verb, other than one that I'm going from. So "Berta, go home" and
+  "walk away from Berta" are refused.
 - The grave yard, the church yard and the chapel yard are the churchyard, in any command.
 - In WAIT and HOLD, a length is one whole number of minutes or hours, up to a day, in digits or in
   words from one to sixty. "A minute", "an hour" and "half an hour" work too. Any other fraction,
@@ -87,7 +92,7 @@ earned, and with them the cranks, reflectors and turns. Every other line keeps a
   let off for somebody who isn't up there yet, and then the reply says so if the patch has moved,
   unless it's now on the spot that was just asked for at that mirror.
 - UNTIL and TILL are refused, as words that the game doesn't know, in a line that would aim, crank,
-  or give or end a turn. My own HOLD takes them.
+  or give or end a turn, and in SET and TAKE, whatever they name. My own HOLD takes them.
 - A request begins with ASK, TELL or the person's name, and is the first HOLD or STOP after the name.
   So "hold the pump for Jorun" asks her nothing. What follows "about" is only talk, and a request
   after "not" or "don't", or with "I" anywhere in it, is refused.
@@ -113,8 +118,9 @@ earned, and with them the cranks, reflectors and turns. Every other line keeps a
   undone that. UNDO never takes back a SAVE.
 - UNDO passes over lines that left the game as it was, even a RESTORE of the very same game. Going
   back to before such a RESTORE counts as undoing it.
-- QUIT leaves only if the game is just as it began, or as it was at the latest SAVE or RESTORE. QUIT
-  ANYWAY always leaves, and so does the end of the input or of the story.
+- QUIT leaves only if the game is just as it began, or as it was at the latest SAVE or RESTORE, even
+  a RESTORE that has been undone. QUIT ANYWAY always leaves, and so does the end of the input or of
+  the story.
 - A folder, a link or a pipe with a saved game's name is listed as one that can't be read, and SAVE
   doesn't replace it, even with ANYWAY. If the current folder can't be listed, SAVES says so.
 - If a failing disk takes the new file but won't sync it, even at a second try, it's too late to
