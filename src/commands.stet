@@ -760,5 +760,11 @@ pub fn parse(line: Str, you: Place) -> Command {
     fail unknown_word(word)
   }
 
+  // "Take it until noon" is read as naming something else, so its words weren't checked above.
+  if command is :set(_, _) | :pick_up(_)
+      and words.all.first_where(word => word is "until" | "till") is some(word) {
+    fail unknown_word(word)
+  }
+
   command
 }

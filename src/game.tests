@@ -907,6 +907,28 @@ test "an aim or a turn can't be given an end, but your own HOLD can" {
   expect reply_to("hold the pump {word} 10").contains("It's 10:00.")
 }
 
+test "SET and TAKE can't be given an end either, whatever they name" {
+  var game = game_after("{earn_both_pans}; set milk pan east")
+  word = each("until", "till")
+  for order in [
+    "set the jam pan south",
+    "turn it west",
+    "point the pan at the yard",
+    "set off south",
+    "take the pan",
+    "take",
+    "take it",
+    "pick it up",
+    "take a nap",
+  ] {
+    for end in ["noon", "12", "the afternoon", "the sun is here", ""] {
+      game.expect_refusal("{order} {word.upper_ascii()} {end}", unknown(word))
+    }
+
+    game.expect_refusal("{word} noon, {order}", unknown(word))
+  }
+}
+
 test "naming something that was lent turns no crank" {
   for name in ["the oak mirror", "the wardrobe mirror", "Hedda's mirror", "the pan"] {
     for line in ["hold {name} on the pump", "aim {name} at the pump", "turn {name} west"] {

@@ -74,7 +74,7 @@ fn Words.has_use_for(self, at: Int, command: Command) -> Bool {
   match word {
     "stop" | "rest" => false
     "behind" => not is_about_loan
-    "until" | "till" => is_about_loan or command is :hold(_, _, _)
+    "until" | "till" => command is :hold(_, _, _)
     "off" | "back" => command is :pick_up(_)
     "away" => command is :pick_up(_) or (next == "from" and command is not :hold(_, none, _))
     "and" => person_named(previous) is not none or (is_request and order_named(next) is not none)
