@@ -14,6 +14,7 @@ pub type Command =
   | look
   | look_at_person(Person)
   | look_at_place(Place)
+  | locate(Person)
   | step(Direction)
   | go(Place)
   | follow
@@ -703,8 +704,15 @@ fn Words.look(self) -> Command {
   :look
 }
 
+fn Words.locate(self) -> Command {
+  :locate(@named(person_named) else fail refusal("Name somebody, as in WHERE IS BERTA."))
+}
+
 fn Words.command(self, you: Place) -> Command {
   if @all == ["i"] { return :inventory }
+
+  // A question obeys no verb that follows, as in "where did Berta go?"
+  if @word(0) is "where" | "find" { return @locate() }
   aimed = @without_origin()
   if @is_addressed() and aimed.request() is some(request) { return request }
   verb = @named(verb_named) else {

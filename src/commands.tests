@@ -361,3 +361,30 @@ test "whose a place is makes no difference to what's aimed at it, anywhere" {
     }
   }
 }
+
+test "a line that begins with WHERE or FIND asks after the first person named, and nothing else" {
+  opening = each("where is", "Where's", "WHERE’S", "where", "find", "... where on earth is")
+  shapes = """
+    P;P?;P and Orm;old P's pan;P at the pump;the wall, north of P;it that P will go
+    P and ask her to hold the pump;P, stop;P until noon;the map or P;P, or I quit
+    """
+
+  names: List<(Text, Person)> = [("the baker", :berta), ("the keeper", :signe)]
+  for (name, person) in names + Person.all.map(person => ("{person.label}", person)) {
+    for shape in shapes.split_in(ascii_set(";\n")) {
+      line = "{opening} {shape.replace("P", name)}"
+      expect (line, at_pump(line)) == (line, :locate(person))
+    }
+  }
+
+  for rest in ["", "the pump", "north", "breta", "the map", "to go down", "to aim at the sill"] {
+    expect reading("{opening} {rest}", :ridge) == "Name somebody, as in WHERE IS BERTA."
+  }
+}
+
+test "WHERE and FIND mean nothing later in a line" {
+  expect at_pump("ask Jorun where Berta is") == :talk(some(:jorun))
+  expect at_pump("go to the sill and find Berta") == :go(:sill)
+  expect reading("please find Berta", :pump).ends_with("Try HELP.")
+  expect reading("aim at the sill where the dough is", :ridge).ends_with("the word \"where\".")
+}

@@ -38,6 +38,7 @@ const help = """
   WAIT                      until something happens, or for half an hour
   WAIT FOR SUN              or WAIT 20, or WAIT UNTIL 13:00
   TALK TO BERTA             people have more than one thing to say
+  WHERE IS BERTA            where she is now (from the ridge, if she's lit)
   MIRRORS                   where the patch will be, and when
   SLEEP                     climb to the hut and sleep until morning
   MAP, HINT                 if you're lost
@@ -145,6 +146,7 @@ fn Game.perform(edit self, command: Command) -> Reply {
     :look => [@look()]
     :look_at_person(person) => [view.look_at_person(@world, @you, person)]
     :look_at_place(place) => [view.look_at_place(@world, @you, place)]
+    :locate(person) => [view.whereabouts(@world, @you, person)]
     :step(direction) => @step(direction)
     :go(place) => @go(place)
     :follow => @follow()

@@ -631,6 +631,8 @@ fn Game.watch_from_ridge(edit self) {
     for person in Person.all.filter(person => not @is_in_view(@world.place_of(person))) {
       expect @play("look at {person}") == "You can't see {person.label} from here."
       expect @play("talk to {person}") == "You can't see {person.label} here."
+      if person is :signe { continue }
+      expect @play("where is {person}") == "You don't know where {person.label} is."
     }
   }
 }
@@ -1093,7 +1095,7 @@ test "trying to move the patch doesn't walk you off the ridge" {
 
 test "a line with no known verb is a walk if it only says where to, and is otherwise refused" {
   start = Game { ..Game(), you: each(Place.ridge, Place.pump, Place.court) }
-  others = ["thaw", "light", "move the sun to", "linger at", "wiat in", "where is", "leave", "give"]
+  others = ["thaw", "light", "move the sun to", "linger at", "wiat in", "how far", "leave", "give"]
   walking = ["", "to", "back to", "run to", "head for", "move", "let's return to"]
   goals: List<Text> = ["north", "e", "up", "down", "Signe", "the old keeper"]
   for goal in goals + Place.all.map(place => "{place.label}") {
@@ -1689,6 +1691,7 @@ test "every command that HELP shows is understood" {
     LOOK;LOOK AT BERTA;NORTH;SOUTH;EAST;WEST;GO TO THE PUMP;UP;DOWN;FOLLOW;WAIT;WAIT FOR SUN;WAIT 20
     WAIT UNTIL 13:00;TALK TO BERTA;MIRRORS;SLEEP;MAP;HINT;AIM AT THE PUMP;CRANK WEST;CRANK EAST
     AIM NOON AT THE BENCH;HOLD;SET PAN SOUTH;TAKE;INVENTORY;ASK ORM TO HOLD THE PUMP;ASK ORM TO STOP
+    WHERE IS BERTA
     """
 
   for line in shown.split_in(ascii_set(";\n")) {
@@ -1763,5 +1766,65 @@ test "a word that's out of place in one line is still understood in another" {
       expect (line, game.respond(line)) == (line, plain.respond(meant))
       expect game != start
     }
+  }
+}
+
+test "from the ridge, WHERE knows only of those who are up there or lit, and of Signe" {
+  var game = Game()
+  expect game.play("where is Berta") == "You don't know where Berta is."
+  expect game.play("where is the cat") == "The cat is at the bench."
+  expect game.play("where is Signe") == "Signe is in her bed."
+  expect game.play("aim at the sill; where is Berta") == "Berta is at the bakehouse sill."
+  expect game.play("where is the cat") == "You don't know where the cat is."
+  expect game.play("south; where is Orm") == "Orm is on the chapel steps."
+  game = game_at_the_cranks()
+  expect game.play("where is Hedda") == "Hedda is here."
+}
+
+test "somebody can be followed home by WHERE, until they've gone in" {
+  var game = game_after("go to goat lane; wait until 17")
+  expect game.play("where is Pim") == "Pim is on the chapel steps."
+  expect game.play("wait 5; where is Pim") == "Pim is in the churchyard."
+  expect game.play("wait 5; where is Pim") == "You don't know where Pim is."
+  expect game.play("wait until 7:55 am; where is Pim") == "You don't know where Pim is."
+  expect game.play("wait 5; where is Pim") == "Pim is in the churchyard."
+}
+
+// What WHERE should say, going by the beam, the clock and MAP's words, and not by `sight`.
+fn Game.whereabouts_due(self, person: Person) -> Text {
+  place = @world.place_of(person)
+  is_in = place == person.home and not 8 * 60 <= @world.now < 17 * 60
+  if person is not :signe and (is_in or (@you is :ridge and not @is_in_view(place))) {
+    return "You don't know where {person.label} is."
+  }
+
+  name = if person is :cat { "The cat" } else { person.label }
+  if place == @you { return "{name} is here." }
+  if person is :signe { return "Signe is in her bed." }
+  var there = Game { ..self, you: place }
+  map = there.respond("map")
+  "{name} is {map.cut_text("You're ").1 else panic("MAP doesn't say where you are")}"
+}
+
+test "all day and night, anywhere, WHERE says where people really are, and changes nothing" (
+  progress: u16,
+  whims: Whims,
+  you: Place,
+) {
+  set_time_limit(120s)
+  var start = game_astray(progress, whims)
+  if village.is_shut_off(you, start.world.doors()) { return }
+  for _ in 0..42 {
+    for place in [you, Place.ridge] {
+      before = Game { ..start, you: place }
+      var game = copy before
+      for person in Person.all {
+        expect game.respond("where is {person.label}") == before.whereabouts_due(person)
+      }
+
+      expect game == before
+    }
+
+    _ = start.play("wait 35")
   }
 }

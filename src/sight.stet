@@ -26,3 +26,11 @@ pub fn people_at(world: World, you: Place, place: Place) -> List<Person> {
 
   Person.all.filter(person => world.place_of(person) == place and sees(world, you, person))
 }
+
+// Where the player knows someone to be. Below the ridge, that's anyone who hasn't gone in for the
+// night. On it, they know only what they see, and that Signe can't have moved.
+pub fn known_place(world: World, you: Place, person: Person) -> Place? {
+  if person is :signe { return :bedroom }
+  is_known = if you is :ridge { sees(world, you, person) } else { not world.has_gone_in(person) }
+  if is_known { world.place_of(person) } else { none }
+}

@@ -199,6 +199,13 @@ pub fn look_at_place(world: World, you: Place, asked: Place) -> Text {
   "You can't see {asked.label} from here."
 }
 
+pub fn whereabouts(world: World, you: Place, who: Person) -> Text {
+  place = sight.known_place(world, you, who) else return "You don't know where {who.label} is."
+  if place == you { return prose.sentence("{who.label} is here.") }
+  if who is :signe { return "Signe is in her bed." }
+  prose.sentence("{who.label} is {place.preposition} {place.label}.")
+}
+
 // What the player learns by sighting along a reflector that they have just set.
 pub fn sighting(world: World, you: Place) -> Text {
   light = world.beam_from(you)

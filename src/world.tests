@@ -80,6 +80,7 @@ fn World.all_views_from_ridge(self) -> List<Text> {
   [view.look(self, :ridge), view.time_passed(self, :ridge, []), view.timetable(self)]
     + Place.all.map(place => view.look_at_place(self, :ridge, place))
     + Person.all.map(person => view.look_at_person(self, :ridge, person))
+    + Person.all.map(person => view.whereabouts(self, :ridge, person))
 }
 
 // This catches a leak in any words, where game.tests has to know what to look for.
