@@ -17,6 +17,7 @@ pub type Command =
   | locate(Person)
   | step(Direction)
   | go(Place)
+  | go_to_person(Person)
   | follow
   | wait(Wait)
   | sleep
@@ -479,6 +480,21 @@ fn Words.journey(self) -> Command? {
   none
 }
 
+// Whom a GO is after. There's nobody in "Berta, go home" or "walk away from Berta".
+fn Words.person_sought(self) -> Person? {
+  for at in (try @find_verb()) + 1..@all.size {
+    person = person_named(@word(at)) else continue
+    if @word(@link_before(at)) != "from" { return person }
+  }
+
+  none
+}
+
+fn Words.go(self) -> Command {
+  if @journey() is some(journey) { return journey }
+  :go_to_person(@person_sought() else fail refusal("Go where? Name a place or a direction."))
+}
+
 // A line with no verb is a walk only if it does nothing but say where to. Any other word may be a
 // verb that the game doesn't know, as in "thaw the pump".
 fn Words.bare_journey(self) -> Command? {
@@ -722,7 +738,7 @@ fn Words.command(self, you: Place) -> Command {
 
   match verb {
     :look => @look()
-    :go => aimed.journey() else fail refusal("Go where? Name a place or a direction.")
+    :go => aimed.go()
     :wait => @wait(you)
     :sit => @sit(you)
     :sleep => @sleep()

@@ -388,3 +388,29 @@ test "WHERE and FIND mean nothing later in a line" {
   expect reading("please find Berta", :pump).ends_with("Try HELP.")
   expect reading("aim at the sill where the dough is", :ridge).ends_with("the word \"where\".")
 }
+
+test "GO is after a person only if it names no place or direction" {
+  for (line, command) in [
+    ("go to Berta", Command.go_to_person(:berta)),
+    ("visit the sexton", :go_to_person(:orm)),
+    ("walk quickly to the cat", :go_to_person(:cat)),
+    ("go and find Pim and Jorun", :go_to_person(:pim)),
+    ("go from the pump to Berta", :go_to_person(:berta)),
+    ("go from the baker to Orm", :go_to_person(:orm)),
+    ("go to Signe", :go(:bedroom)),
+    ("go to the old keeper and Berta", :go(:bedroom)),
+    ("go to Berta at the wall", :go(:wall)),
+    ("go to Orm's steps", :go(:steps)),
+    ("go west to Berta", :step(:west)),
+    ("go up to Berta", :go(:ridge)),
+    ("go down to Berta", :go(:bench)),
+  ] {
+    expect (line, at_pump(line)) == (line, command)
+  }
+
+  for line in ["go to nobody", "go to breta", "Berta, go home", "walk away from the cat"] {
+    expect (line, reading(line, :pump)) == (line, "Go where? Name a place or a direction.")
+  }
+
+  for line in ["Berta", "run to Berta"] { expect reading(line, :pump).ends_with("Try HELP.") }
+}

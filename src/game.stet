@@ -39,6 +39,7 @@ const help = """
   WAIT FOR SUN              or WAIT 20, or WAIT UNTIL 13:00
   TALK TO BERTA             people have more than one thing to say
   WHERE IS BERTA            where she is now (from the ridge, if she's lit)
+  GO TO BERTA               walk there, though she may have moved on
   MIRRORS                   where the patch will be, and when
   SLEEP                     climb to the hut and sleep until morning
   MAP, HINT                 if you're lost
@@ -149,6 +150,7 @@ fn Game.perform(edit self, command: Command) -> Reply {
     :locate(person) => [view.whereabouts(@world, @you, person)]
     :step(direction) => @step(direction)
     :go(place) => @go(place)
+    :go_to_person(person) => @go_to_person(person)
     :follow => @follow()
     :wait(wait) => @wait(wait)
     :sleep => @sleep()
@@ -195,6 +197,12 @@ fn Game.go(edit self, goal: Place) -> Reply {
   is_new = not @visited.has(@you)
   @visited.add(@you)
   [view.look(@world, @you, has_scenery: is_new)] + @witness()
+}
+
+// Walks to where someone is now. They may have moved on by the time that the player gets there.
+fn Game.go_to_person(edit self, person: Person) -> Reply {
+  if sight.known_place(@world, @you, person) is some(place) and place != @you { return @go(place) }
+  fail refusal(view.whereabouts(@world, @you, person))
 }
 
 fn Game.follow(edit self) -> Reply {

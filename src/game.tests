@@ -394,6 +394,7 @@ fn Game.finish(edit self) {
 // Something that a player might do, wisely or not.
 type Whim =
   | go(Place)
+  | go_to_person(Person)
   | step(Direction)
   | wait(u8)
   | wait_for_sun
@@ -416,6 +417,7 @@ fn Game.indulge(edit self, whim: Whim) {
   if whim is :talk(person) | :ask(person, _, _) { @find(person) }
   _ = @play(match whim {
     :go(place) => "go {place.label}"
+    :go_to_person(person) => "go to {person.label}"
     :step(direction) => "{direction}"
     :wait(minutes) => "wait {minutes}"
     :wait_for_sun => "wait for sun"
@@ -632,7 +634,9 @@ fn Game.watch_from_ridge(edit self) {
       expect @play("look at {person}") == "You can't see {person.label} from here."
       expect @play("talk to {person}") == "You can't see {person.label} here."
       if person is :signe { continue }
-      expect @play("where is {person}") == "You don't know where {person.label} is."
+      for opening in ["where is", "go to"] {
+        @expect_refusal("{opening} {person}", "You don't know where {person.label} is.")
+      }
     }
   }
 }
@@ -1691,7 +1695,7 @@ test "every command that HELP shows is understood" {
     LOOK;LOOK AT BERTA;NORTH;SOUTH;EAST;WEST;GO TO THE PUMP;UP;DOWN;FOLLOW;WAIT;WAIT FOR SUN;WAIT 20
     WAIT UNTIL 13:00;TALK TO BERTA;MIRRORS;SLEEP;MAP;HINT;AIM AT THE PUMP;CRANK WEST;CRANK EAST
     AIM NOON AT THE BENCH;HOLD;SET PAN SOUTH;TAKE;INVENTORY;ASK ORM TO HOLD THE PUMP;ASK ORM TO STOP
-    WHERE IS BERTA
+    WHERE IS BERTA;GO TO BERTA
     """
 
   for line in shown.split_in(ascii_set(";\n")) {
@@ -1826,5 +1830,47 @@ test "all day and night, anywhere, WHERE says where people really are, and chang
     }
 
     _ = start.play("wait 35")
+  }
+}
+
+test "from the ridge, you can go to somebody only if they're lit" {
+  var game = Game()
+  game.expect_refusal("go to Berta", "You don't know where Berta is.")
+  expect game.play("aim at the sill; go to Berta").starts_with("The Bakehouse Sill, 9:40")
+  expect reply_to("go to Signe").starts_with("The Bedside")
+}
+
+test "whoever you go to carries on with their day, even if you pass them on the way" {
+  var game = game_after("{make_peace}; ask Hedda to hold noon on the sill; go cairn")
+
+  // It's 10:15, and she has come four steps up from the bench.
+  expect game.play("where is Hedda") == "Hedda is on the scree."
+  expect game.play("go to Hedda").starts_with("The Scree, 10:20")
+  expect game.play("where is Hedda") == "Hedda is at the cairn."
+}
+
+test "GO TO a person is GO TO the place that WHERE gives, or is refused in WHERE's words" (
+  progress: u16,
+  whims: Whims,
+  you: Place,
+) {
+  set_time_limit(120s)
+  var start = game_astray(progress, whims)
+  if village.is_shut_off(you, start.world.doors()) { return }
+  for _ in 0..16 {
+    before = Game { ..start, you }
+    for person in Person.all {
+      var game = copy before, plain = copy before
+      line = "go to {person.label}"
+      due = before.whereabouts_due(person)
+      if person is not :signe and (due.starts_with("You don't know") or due.ends_with("here.")) {
+        game.expect_refusal(line, due)
+      } else {
+        expect game.respond(line) == plain.respond("go to {before.world.place_of(person).label}")
+        expect game == plain
+      }
+    }
+
+    _ = start.play("wait 95")
   }
 }
