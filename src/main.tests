@@ -473,3 +473,334 @@ test "of two runs that save under one new name at once, only one does" with scen
     check_concurrent("", "", first_input: "down\nsave mine\n", second_input: "save mine\n")
   })
 }
+
+// The cases for WHERE and GO TO a person, and the paragraphs that they share.
+const sill_in_shadow = """
+  The Bakehouse Sill, 9:40 on day 1
+  The west end of the square. The bakehouse has a deep stone sill, and a very
+  small woodpile.
+  You're in shadow. The sun is on the school wall. A bowl of dough sits out,
+  flat as a stone. Berta is kneading, with the hatch open.
+  You can go east to the pump.
+  """
+
+const steps_in_shadow = """
+  The Chapel Steps, 9:50 on day 1
+  The east end of the square. Beside the chapel, a gate stands open on the
+  churchyard.
+  You're in shadow. The sun is on the school wall. Orm is sweeping the steps.
+  You can go south to the churchyard and west to the school wall.
+  """
+
+const pan_earned = """
+  You lean on the crank. The morning mirror lights one patch of the dark: a
+  stone sill and half a shop sign. A bowl of dough sits out, flat as a stone.
+  Berta is kneading, with the hatch open.
+
+  You wind the noon mirror to its chalk mark.
+  noon      11:00-13:00  pump 11:00, bench 11:30, wall 12:00, steps 12:30
+
+  You wind the afternoon mirror to its chalk mark.
+  afternoon 13:00-15:00  pump 13:00, bench 13:30, wall 14:00, steps 14:30
+
+  The Bakehouse Sill, 9:40 on day 1
+  The west end of the square. The bakehouse has a deep stone sill, and a very
+  small woodpile.
+  You're in shadow. The sun is on the pump. The dough has risen, and lifted
+  its cloth. Berta is kneading, with the hatch open.
+  You can go east to the pump.
+
+  Berta shows you one floury knuckle.
+  "I pressed it, and it came back," she says. "I'd begun to think it was me.
+  That's eleven loaves, and the small one."
+  She doesn't say who the small one is for.
+
+  She has a copper milk pan ready for you, bright as a new coin. "Signe always
+  said you could bounce it off this. Only across the street, mind."
+
+  The Bench, 9:55 on day 1
+  The middle of the square. One bench, facing the ridge, worn pale at both
+  ends.
+  You're in shadow. The sun is on the pump.
+  You can go north to the stile, east to the school wall and west to the pump.
+
+  It's 10:00. You're standing in the sun. Aksel and Hedda sit at opposite
+  ends, not speaking. The cat is soaking up the warmth.
+
+  It's 10:10.
+
+  The bench ticks as it warms. Hedda undoes one button.
+  "You might tell that man," she says to you, "that he is sitting on my
+  husband's coat."
+  Aksel shifts an inch.
+  "He made Nils's coffin," she says, in a while, to the mountain. "And then he
+  didn't come to see it go in."
+
+  The Chapel Steps, 10:20 on day 1
+  The east end of the square. Beside the chapel, a gate stands open on the
+  churchyard.
+  You're in shadow. The sun is on the bench.
+  You can go south to the churchyard and west to the school wall.
+  """
+
+const earn_pan = "aim at the sill;aim noon at the pump;aim afternoon at the pump;go to the sill;talk to berta;go to the bench;wait for sun;wait;go to the steps"
+
+test "WHERE finds anybody, and leaves UNDO nothing to take back" with scenarios {
+  with_game(() => {
+    expect_sitting(
+      "down;where is berta;Where's Jorun?;find orm;WHERE IS THE CAT;where is signe;where are pim and berta;look;undo;undo",
+      """
+        {bench_in_shadow}
+
+        Berta is at the bakehouse sill.
+
+        Jorun is at the pump.
+
+        Orm is on the chapel steps.
+
+        The cat is at the school wall.
+
+        Signe is in her bed.
+
+        Pim is at the school wall.
+
+        {bench_in_shadow}
+
+        Undone.
+
+        {ridge_at_first}
+
+        There's nothing to undo.
+        """,
+    )
+  })
+}
+
+test "GO TO a person walks to them, and can be undone" with scenarios {
+  with_game(() => {
+    expect_sitting(
+      "down;go to berta;where is berta;go to berta;walk to orm;undo;look",
+      """
+        {bench_in_shadow}
+
+        {sill_in_shadow}
+
+        Berta is here.
+
+        Berta is here.
+
+        The Chapel Steps, 10:00 on day 1
+        The east end of the square. Beside the chapel, a gate stands open on the
+        churchyard.
+        You're standing in the sun. Aksel and Hedda stand well apart, not speaking.
+        Orm and the cat are soaking up the warmth.
+        You can go south to the churchyard and west to the school wall.
+
+        Undone.
+
+        {sill_in_shadow}
+
+        {sill_in_shadow}
+        """,
+    )
+  })
+}
+
+test "somebody may have moved on by the time that you arrive" with scenarios {
+  with_game(() => {
+    expect_sitting(
+      "go to the sill;wait until 9:55;where is aksel;go to aksel;where is aksel;go to the cat;find the cat",
+      """
+        {sill_in_shadow}
+
+        It's 9:55. You're in shadow. The sun is on the school wall. A bowl of dough
+        sits out, flat as a stone. Berta is kneading, with the hatch open.
+
+        Aksel is at the school wall.
+
+        The School Wall, 10:10 on day 1
+        A low wall outside the school, scribbled with chalk outlines of where the
+        sun has been.
+        You're in shadow. The sun is on the chapel steps. There's a jam jar full of
+        earth. Pim is doing sums on the wall.
+        You can go east to the chapel steps and west to the bench.
+
+        Aksel is on the chapel steps.
+
+        The Chapel Steps, 10:15 on day 1
+        The east end of the square. Beside the chapel, a gate stands open on the
+        churchyard.
+        You're standing in the sun. Aksel and Hedda stand well apart, not speaking.
+        Orm and the cat are soaking up the warmth.
+        You can go south to the churchyard and west to the school wall.
+
+        The cat is here.
+        """,
+    )
+  })
+}
+
+test "at night, only Signe can be found" with scenarios {
+  with_game(() => {
+    expect_sitting(
+      "go to the sill;wait until 18:00;where is berta;go to orm;where is the cat;where is signe;go to signe;where is signe;go to signe",
+      """
+        {sill_in_shadow}
+
+        It's 18:00. It's night. A bowl of dough sits out, flat as a stone. Berta has
+        gone.
+
+        You don't know where Berta is.
+
+        You don't know where Orm is.
+
+        You don't know where the cat is.
+
+        Signe is in her bed.
+
+        The Bedside, 18:45 on day 1
+        A box bed, a quilt, a window that looks at a rock.
+        It's night. Signe is asleep.
+        You can go west to the keeper's kitchen.
+
+        Signe is here.
+
+        You're there already.
+        """,
+    )
+  })
+}
+
+test "Berta can be found on her way up, and at the crank" with scenarios {
+  with_game(() => {
+    expect_sitting(
+      "{earn_pan};set pan south;go to the pump;wait until 11:25;talk to jorun;go to the bench;wait;ask berta to hold the afternoon mirror on the bench;go to the churchyard;where is berta;where is jorun;wait until 12:30;wait until 13;where is berta;go to berta;where is berta",
+      """
+        {pan_earned}
+
+        You stand Berta's milk pan facing south. When the sun is here, it will go to
+        the churchyard. Coming off copper, it spreads and carries no farther.
+
+        The Pump, 10:35 on day 1
+        An iron pump and a trough. Wash Lane runs off to the south, straight as a
+        rule.
+        You're in shadow. The sun is on the school wall. The ice on the spout is
+        thinner, but it holds. Jorun is busy with her buckets.
+        You can go east to the bench, south to Wash Lane and west to the bakehouse
+        sill.
+
+        It's 11:25. You're standing in the sun. The pump has thawed. Aksel and Hedda
+        stand well apart, not speaking. Jorun is busy with her buckets. Berta, Orm
+        and the cat are soaking up the warmth.
+
+        Jorun is wet to the shoulders.
+        "It coughed, it spat a plug of ice at me, and it ran," she says. "Three
+        weeks I've been melting snow in a kettle. I could kiss you. I won't."
+
+        She scours her copper jam pan with a handful of snow, and hangs it on your
+        sledge.
+
+        It's 11:30. You're in shadow. The sun is on the bench. The pump has thawed.
+        Berta, Jorun, Orm, Aksel, Hedda and the cat have gone.
+
+        The Bench, 11:35 on day 1
+        You're standing in the sun. Aksel and Hedda sit at opposite ends, not
+        speaking. Berta, Orm and the cat are soaking up the warmth.
+        You can go north to the stile, east to the school wall and west to the pump.
+
+        It's 11:45.
+
+        Berta sits with her palms turned up, as if the sun were being weighed out to
+        her.
+        "The small loaf's for my Liv," she says. "She went down to the coast. I told
+        her, if you go, you needn't write." She brushes flour from her knee. "She
+        was always an obedient girl."
+
+        She gets out her handkerchief, and puts it away again. "I've good arms. Ask,
+        if you want that thing held still. Noon or afternoon."
+
+        Berta will hold the afternoon mirror on the bench, from 13:00 to 15:00 each
+        day.
+
+        The Churchyard, 12:00 on day 1
+        Slate crosses, shoulder deep in snow. Close under the wall is a mound too
+        short for anyone.
+        There's no sun here.
+        You can go north to the chapel steps and west to Goat Lane.
+
+        Berta is at the stile.
+
+        Jorun is in Wash Lane.
+
+        It's 12:30. The beam comes in from the north. Coming off copper, it spreads
+        and carries no farther.
+
+        It's 13:00. There's no sun here. The snow has melted off the short mound.
+
+        Berta is on the ridge.
+
+        The Ridge, 13:45 on day 1
+        The afternoon mirror lights one patch of the dark: a bench. Aksel and Hedda
+        sit at opposite ends, not speaking. Jorun, Orm, Pim and the cat are soaking
+        up the warmth. Berta is at the crank, holding the patch still.
+        The path goes down.
+
+        Berta is here.
+        """,
+    )
+  })
+}
+
+test "WHERE needs a name, and GO puts a place first" with scenarios {
+  with_game(() => {
+    expect_sitting(
+      "down;where;where is the pump;find breta;go to berta at the pump;go to orm's steps;go to nobody;look",
+      """
+        {bench_in_shadow}
+
+        Name somebody, as in WHERE IS BERTA.
+
+        Name somebody, as in WHERE IS BERTA.
+
+        Name somebody, as in WHERE IS BERTA.
+
+        The Pump, 9:35 on day 1
+        An iron pump and a trough. Wash Lane runs off to the south, straight as a
+        rule.
+        You're in shadow. The sun is on the school wall. The pump is frozen solid.
+        Jorun is busy with her buckets.
+        You can go east to the bench, south to Wash Lane and west to the bakehouse
+        sill.
+
+        {steps_in_shadow}
+
+        Go where? Name a place or a direction.
+
+        {steps_in_shadow}
+        """,
+    )
+  })
+}
+
+test "SET and TAKE refuse UNTIL and TILL" with scenarios {
+  with_game(() => {
+    expect_sitting(
+      "{earn_pan};set the pan south until noon;i;set the pan south;take the pan till noon;i",
+      """
+        {pan_earned}
+
+        The game doesn't know the word "until".
+
+        You have Signe's mittens and her hand sledge, with Berta's milk pan.
+
+        You stand Berta's milk pan facing south. When the sun is here, it will go to
+        the churchyard. Coming off copper, it spreads and carries no farther.
+
+        The game doesn't know the word "till".
+
+        You have Signe's mittens and her hand sledge, with nothing on it.
+        Berta's milk pan is on the chapel steps, facing south.
+        """,
+    )
+  })
+}

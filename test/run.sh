@@ -24,6 +24,12 @@ grep -q "^You haven't left" out
 { printf 'aim '; yes 'at the pump' | head -n 830000 | tr '\n' ' '; echo xyzzy; } | "$PROGRAM" > out
 grep -q 'the word "xyzzy"' out
 
+# So is the person that WHERE or GO names.
+far() { printf '%s ' "$1"; yes "$2" | head -n 700000 | tr '\n' ' '; echo orm; }
+{ echo down; far where 'is it, or is it'; far go 'from the baker'; } | "$PROGRAM" > out
+grep -q '^Orm is on the chapel steps' out
+grep -q '^The Chapel Steps, 9:40' out
+
 # The village is still there after three years of mornings.
 yes sleep | head -n 1000 | "$PROGRAM" > out
 grep -q '8:30 on day 1001' out
