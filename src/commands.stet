@@ -725,6 +725,8 @@ fn Words.locate(self) -> Command {
 }
 
 fn Words.command(self, you: Place) -> Command {
+  claim if succeeds and @word(0) is "wait" | "watch" | "listen" | "stay" { result is :wait(_) }
+
   if @all == ["i"] { return :inventory }
 
   // A question obeys no verb that follows, as in "where did Berta go?"
@@ -768,9 +770,14 @@ pub fn parse(line: Str, you: Place) -> Command {
     result is :wait(_)
   }
 
+  claim if succeeds and first_word(line) is "where" | "find" { result is :locate(_) }
   claim if succeeds and result is :ask(_, _, _) | :release(_, _) { not words_in(line).has("i") }
   claim if succeeds and result.needs_every_word() { words_in(line).all(word => is_known(word)) }
   claim if succeeds and result is :aim(_, _) | :nudge(_, _) | :ask(_, _, _) | :release(_, _) {
+    words_in(line).all(word => word is not "until" | "till")
+  }
+
+  claim if succeeds and result is :set(_, _) | :pick_up(_) {
     words_in(line).all(word => word is not "until" | "till")
   }
 

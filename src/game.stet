@@ -104,6 +104,9 @@ pub fn Game.respond(edit self, line: Str) -> Text {
   // Waiting never moves the player.
   claim if commands.first_word(line) is "wait" | "watch" | "listen" | "stay" { @you == old @you }
 
+  // WHERE takes no time and changes nothing.
+  claim if commands.first_word(line) is "where" | "find" { identical(self, old self) }
+
   // No line with a word that the game doesn't know turns a crank, moves a reflector or changes
   // anybody's turn.
   claim if commands.words_in(line).any(word => not commands.is_known(word)) {
@@ -115,9 +118,11 @@ pub fn Game.respond(edit self, line: Str) -> Text {
   // What I offer to do myself is nobody else's turn.
   claim if commands.words_in(line).has("i") { identical(@world.rota, old @world.rota) }
 
-  // A turn or an aim has no end, so a line that gives one changes neither, unless it's my own HOLD.
+  // A turn, an aim or a stand has no end, so a line that gives one changes none of them, unless
+  // it's my own HOLD.
   claim if commands.words_in(line).any(word => word is "until" | "till") {
     identical(@world.rota, old @world.rota)
+      and identical(@world.stands, old @world.stands)
       and (@world.cranks == old @world.cranks or commands.parse returned :hold(_, _, _))
   }
 
@@ -133,6 +138,7 @@ pub fn Game.respond(edit self, line: Str) -> Text {
 
 fn Game.perform(edit self, command: Command) -> Reply {
   claim if succeeds { @has_obeyed(command, old self) }
+  claim if command is :locate(_) { identical(self, old self) }
 
   // Any way that's open can be walked.
   claim if command is :step(direction) {
@@ -201,6 +207,10 @@ fn Game.go(edit self, goal: Place) -> Reply {
 
 // Walks to where someone is now. They may have moved on by the time that the player gets there.
 fn Game.go_to_person(edit self, person: Person) -> Reply {
+  claim succeeds
+    == (sight.known_place(old @world, old @you, person) is some(place) and place != old @you)
+  claim if succeeds { @has_gone_to(person, old self) }
+
   if sight.known_place(@world, @you, person) is some(place) and place != @you { return @go(place) }
   fail refusal(view.whereabouts(@world, @you, person))
 }

@@ -1,4 +1,5 @@
-// The terms that the game's claims are written in. None of this is built into the program.
+// The terms that the game's claims are written in, and a rule that compares two commands. None of
+// this is built into the program.
 part of game
 
 // Nothing that was earned is undone, and if the story has just ended, the player is at the bedside
@@ -28,7 +29,7 @@ spec fn Game.has_obeyed(self, command: Command, earlier: Game) -> Bool {
 // Each thing is changed only by the commands that are listed for it, so a new command can change
 // nothing until it's added here.
 spec fn Game.has_kept_to(self, command: Command, earlier: Game) -> Bool {
-  is_walk = command is :step(_) | :go(_) | :follow | :sleep
+  is_walk = command is :step(_) | :go(_) | :go_to_person(_) | :follow | :sleep
   takes_time = is_walk or command is :wait(_) | :hold(_, _, _) | :talk(_)
   (is_walk or @you == earlier.you)
     and (takes_time or @world.has_stood_still(earlier.world))
@@ -43,6 +44,7 @@ spec fn Game.has_carried_out(self, command: Command, earlier: Game) -> Bool {
   match command {
     :step(direction) => @has_stepped(direction, earlier)
     :go(goal) => @you == goal and @has_walked_from(earlier)
+    :go_to_person(person) => @has_gone_to(person, earlier)
     :follow => @has_walked_from(earlier)
     :sleep => @has_had_time_to_walk_from(earlier)
     :talk(_) => @is_over() or @world.minutes_since(earlier.world) == 5
@@ -62,6 +64,11 @@ spec fn Game.has_carried_out(self, command: Command, earlier: Game) -> Bool {
 spec fn Game.has_stepped(self, direction: Direction, earlier: Game) -> Bool {
   village.walk(earlier.you, direction, earlier.world.doors()) == @you
     and @world.minutes_since(earlier.world) == 5
+}
+
+// The walk ends where they were when it began, and takes as long as any walk to that place.
+spec fn Game.has_gone_to(self, person: Person, earlier: Game) -> Bool {
+  @you == earlier.world.place_of(person) and @has_walked_from(earlier)
 }
 
 // A wait until a time is over by the first tick at which the clock has got there, counting now.
@@ -130,4 +137,15 @@ spec fn Game.has_released(self, person: Person, wanted: Mirror?, earlier: Game) 
   (wanted is none or wanted == earlier.world.rota.mirror_of(person)) and every mirror: Mirror {
     @world.rota.at(mirror) == earlier.world.rota.at_without(mirror, person)
   }
+}
+
+// Going to a person leaves everyone just where going to that place would, so nobody comes to meet
+// the player.
+pub fn is_like_going_to_the_place(game: Game, person: Person) -> Bool {
+  claim result
+
+  var to_person = copy game, to_place = copy game
+  _ = to_person.go_to_person(person) catch _ { return true }
+  _ = to_place.go(game.world.place_of(person)) catch _ { return false }
+  to_person == to_place
 }

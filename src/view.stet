@@ -200,6 +200,13 @@ pub fn look_at_place(world: World, you: Place, asked: Place) -> Text {
 }
 
 pub fn whereabouts(world: World, you: Place, who: Person) -> Text {
+  // From the ridge, the answer is the same wherever in the dark someone is.
+  claim if you is :ridge and who is not :signe {
+    world.place_of(who) is :ridge
+      or world.is_lit(world.place_of(who))
+      or result == "You don't know where {who.label} is."
+  }
+
   place = sight.known_place(world, you, who) else return "You don't know where {who.label} is."
   if place == you { return prose.sentence("{who.label} is here.") }
   if who is :signe { return "Signe is in her bed." }

@@ -51,8 +51,7 @@ pub fn is_known(word: Str) -> Bool {
 // Returns the first word that the game doesn't know, or that this command would have to skip.
 fn Words.first_strange(self, command: Command) -> Text? {
   claim if result is none { @all.all(word => is_known(word)) }
-  claim if result is none
-      and command is :aim(_, _) | :nudge(_, _) | :ask(_, _, _) | :release(_, _) {
+  claim if result is none and command is not :hold(_, _, _) {
     @all.all(word => word is not "until" | "till")
   }
 
