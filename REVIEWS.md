@@ -81,3 +81,90 @@ README.md or NOTES.md allows each of these, but a player could be hurt by it.
   neither that way. After 34 lines, each breaks the relay.
 - **From the ridge, `where is berta` doesn't know** unless she's lit or up there, and that's where
   the game begins. This is the open question in NOTES.md.
+
+## 2027-01-06, a second look, at e99e85c
+
+I looked where the review above didn't: when scenes are told, whether the replies agree with each
+other, and the terminal. In 2,000 random games of up to 150 well-formed commands, I compared LOOK
+with MIRRORS, WHERE and SET's reply. I played through a terminal, with arrow keys and Ctrl-D, and
+with CRLF, capitals and a full output device. I killed 150 runs that were saving, saved under a file
+size limit, ran eight savers at once, and listed 20,000 saves. I also tried about 50 new lines.
+
+Nothing crashed, hung or lost a file. The program hasn't changed, so the eight bugs above still
+stand. These eight are new. UNDO takes back any harm, and a scene that's missed comes round again.
+
+### Bugs, worst first
+"After N lines" is as above.
+
+1. **Taking a pan from the sledge takes the one that's standing.** After 36 lines you're in the
+   court, where the milk pan stands, with two other pans on the sledge. Type
+   `take a pan from the sledge`.
+   - Right: a refusal, as `take the glue pan from the sledge` gets. By rule 9 the pan that's named
+     is on the sledge.
+   - Got: "You put Berta's milk pan back on the sledge", which breaks the relay.
+   - `get the pan off the sledge` does the same, and `set the pan from the sledge facing west` turns
+     the standing one.
+
+2. **A scene that's ready is lost if you talk to somebody else and then wait.** Type
+   `aim at the steps`, `down` and `wait for sun`. Then `talk to orm` twice, `talk to berta` twice,
+   `pet the cat` and `wait`.
+   - Right: Hedda's first confidence is told. It's ripe from 11:40, and you're with her and Aksel on
+     the sunlit bench until 12:00. NOTES.md says that it's told when you join them there, and
+     somebody who walks up in the last five minutes of sun does hear it.
+   - Got: nothing is told, and the wait says "It's 12:00. You're in shadow."
+   - The ending is lost in the same way, until the next day. After 57 lines, type `pet the cat`
+     seven times and then `wait`. With six, the story ends.
+
+3. **A request that begins with a name and GO walks you there.** After 30 lines, type
+   `Hedda, go to the cranks and hold the pump`.
+   - Right: Hedda takes the turn, as for `ask Hedda to go to the cranks and hold the pump`. NOTES.md
+     says that a request may begin with the name, and is the first HOLD or STOP after it.
+   - Got: "The Ridge, 14:55". You climb for half an hour, and she's asked nothing.
+   - `Hedda, go up and hold the pump` walks you to the pump.
+
+4. **TALK TO is read as a request.** After 30 lines, type `talk to Jorun and help with the pump`.
+   - Right: talk, or a refusal. NOTES.md says that a request begins with ASK, TELL or the name.
+   - Got: "Jorun will hold the afternoon mirror on the pump ... That lets Berta off", and the patch
+     leaves the bench.
+   - `talk to Hedda and rest` ends her turn. After 41 lines and `wait until 9:30`,
+     `talk to Hedda at the crank` gets "Hold it where?", though that's where she is.
+
+5. **Signe says that you missed the sun, though you watched it on her bed.** After 41 lines, type
+   `wait until 13:05`, `ask berta to stop`, `aim at the bench`, `sleep`, `go to the bedside` and
+   `wait for sun`. At 13:00 the beam "lies across the bed". Then `wait` and `talk to signe`.
+   - Right: the glimpse, since you were there for all of its five minutes, or at least no reproach.
+   - Got: no scene, and then "You missed it ... You might do it again, and be here."
+
+6. **A backtick or an opening quote, typed for an apostrophe, means south.** After 9 lines you're on
+   the steps. Type ``set Berta`s pan west``, with a backtick.
+   - Right: the pan faces west, as with `'`, or the line is refused, as with `´`.
+   - Got: "You stand Berta's milk pan facing south."
+   - ``go to Berta`s`` steps south. After 36 lines, so does ``let`s go north``, and
+     `set Berta‘s pan west` leaves the pan facing south.
+
+7. **"The middle of the mirrors" turns the morning one.** Type
+   `aim the middle of the mirrors at the pump`.
+   - Right: the noon mirror is aimed, as by `aim the second of the mirrors at the pump`, or the game
+     asks which (rule 9).
+   - Got: "The morning mirror lights one patch of the dark: a pump".
+
+8. **WAIT guesses at two things that it should obey or refuse.** Type `wait until 12 midnight`.
+   - Right: 0:00, or a refusal, as `wait until 12 at night` gets. NOTES.md says that a part of the
+     day is obeyed.
+   - Got: "It's 12:00", which is noon.
+   - `wait a tenth of an hour` waits a whole hour, though NOTES.md says that it's refused, like any
+     fraction but a half.
+
+### For the owner to decide
+README.md or NOTES.md allows each of these, but a player could be hurt by it.
+
+- **"Stop the patch" ends the turn.** After 30 lines, `ask Hedda to stop the patch at the pump`
+  releases her, which is the opposite of what's meant. Should STOP with a place be refused?
+- **Thanks can move a turn,** since HELP counts as HOLD. After 30 lines,
+  `Hedda, thanks for your help with the pump` moves her turn from the wall to the pump.
+- **FOLLOW ignores a person.** After `down`, `follow Berta` walks east to the patch, while she's to
+  the west. Now that GO TO takes a person, should FOLLOW too, or else refuse one?
+- **`wait til 11` is 11 minutes,** since "til" is skipped, and **`wait until 07:30` ends at 19:30,**
+  in spite of the zero.
+- **`go to bed` walks to Signe's bedside,** which is half an hour or more from the bench, and
+  `let Signe sleep` sends you to the hut until morning.
