@@ -88,10 +88,10 @@ I looked where the review above didn't: when scenes are told, whether the replie
 other, and the terminal. In 2,000 random games of up to 150 well-formed commands, I compared LOOK
 with MIRRORS, WHERE and SET's reply. I played through a terminal, with arrow keys and Ctrl-D, and
 with CRLF, capitals and a full output device. I killed 150 runs that were saving, saved under a file
-size limit, ran eight savers at once, and listed 20,000 saves. I also tried about 50 new lines.
+size limit, ran eight savers at once, and listed 20,000 saves. I also tried about 120 new lines.
 
 Nothing crashed, hung or lost a file. The program hasn't changed, so the eight bugs above still
-stand. These eight are new. UNDO takes back any harm, and a scene that's missed comes round again.
+stand. These ten are new. UNDO takes back any harm, and a scene that's missed comes round again.
 
 ### Bugs, worst first
 "After N lines" is as above.
@@ -115,45 +115,61 @@ stand. These eight are new. UNDO takes back any harm, and a scene that's missed 
    - The ending is lost in the same way, until the next day. After 57 lines, type `pet the cat`
      seven times and then `wait`. With six, the story ends.
 
-3. **A request that begins with a name and GO walks you there.** After 30 lines, type
+3. **Asking somebody to take Berta's turn ends Aksel's.** After 30 lines, Aksel has the noon mirror
+   and Berta the afternoon one. Type `ask Orm to take Berta's turn at the pump`.
+   - Right: Orm takes the afternoon mirror and Berta is let off, as by
+     `ask Orm to take the afternoon turn at the pump`, or the game asks which. The line says whose.
+   - Got: "Orm will hold the noon mirror on the pump ... That lets Aksel off." Berta keeps her turn.
+   - `ask Orm to take over from Berta and hold the pump` does the same.
+
+4. **The light goes to the place that it's sent from, if that has a long name.** Type
+   `aim from Aksel and Hedda's bench to the pump`.
+   - Right: the pump is lit, as by `aim from Hedda's bench to the pump`. NOTES.md says that "from
+     the bench" is ignored, and that whose a place is makes no difference.
+   - Got: the bench is lit.
+   - After 30 lines, `ask Hedda to turn the light from Pim's jam jar to the pump` has her hold the
+     wall. After 38, `set the pan from the old keeper's court to the bed` turns the pan north, which
+     breaks the relay. After `down`, `go from the old keeper's court to the pump` ends in the court.
+
+5. **A request that begins with a name and GO walks you there.** After 30 lines, type
    `Hedda, go to the cranks and hold the pump`.
    - Right: Hedda takes the turn, as for `ask Hedda to go to the cranks and hold the pump`. NOTES.md
      says that a request may begin with the name, and is the first HOLD or STOP after it.
    - Got: "The Ridge, 14:55". You climb for half an hour, and she's asked nothing.
    - `Hedda, go up and hold the pump` walks you to the pump.
 
-4. **TALK TO is read as a request.** After 30 lines, type `talk to Jorun and help with the pump`.
+6. **TALK TO is read as a request.** After 30 lines, type `talk to Jorun and help with the pump`.
    - Right: talk, or a refusal. NOTES.md says that a request begins with ASK, TELL or the name.
    - Got: "Jorun will hold the afternoon mirror on the pump ... That lets Berta off", and the patch
      leaves the bench.
    - `talk to Hedda and rest` ends her turn. After 41 lines and `wait until 9:30`,
      `talk to Hedda at the crank` gets "Hold it where?", though that's where she is.
 
-5. **Signe says that you missed the sun, though you watched it on her bed.** After 41 lines, type
+7. **Signe says that you missed the sun, though you watched it on her bed.** After 41 lines, type
    `wait until 13:05`, `ask berta to stop`, `aim at the bench`, `sleep`, `go to the bedside` and
    `wait for sun`. At 13:00 the beam "lies across the bed". Then `wait` and `talk to signe`.
    - Right: the glimpse, since you were there for all of its five minutes, or at least no reproach.
    - Got: no scene, and then "You missed it ... You might do it again, and be here."
 
-6. **A backtick or an opening quote, typed for an apostrophe, means south.** After 9 lines you're on
+8. **A backtick or an opening quote, typed for an apostrophe, means south.** After 9 lines you're on
    the steps. Type ``set Berta`s pan west``, with a backtick.
    - Right: the pan faces west, as with `'`, or the line is refused, as with `´`.
    - Got: "You stand Berta's milk pan facing south."
    - ``go to Berta`s`` steps south. After 36 lines, so does ``let`s go north``, and
      `set Berta‘s pan west` leaves the pan facing south.
 
-7. **"The middle of the mirrors" turns the morning one.** Type
+9. **"The middle of the mirrors" turns the morning one.** Type
    `aim the middle of the mirrors at the pump`.
    - Right: the noon mirror is aimed, as by `aim the second of the mirrors at the pump`, or the game
      asks which (rule 9).
    - Got: "The morning mirror lights one patch of the dark: a pump".
 
-8. **WAIT guesses at two things that it should obey or refuse.** Type `wait until 12 midnight`.
-   - Right: 0:00, or a refusal, as `wait until 12 at night` gets. NOTES.md says that a part of the
-     day is obeyed.
-   - Got: "It's 12:00", which is noon.
-   - `wait a tenth of an hour` waits a whole hour, though NOTES.md says that it's refused, like any
-     fraction but a half.
+10. **WAIT guesses at two things that it should obey or refuse.** Type `wait until 12 midnight`.
+    - Right: 0:00, or a refusal, as `wait until 12 at night` gets. NOTES.md says that a part of the
+      day is obeyed.
+    - Got: "It's 12:00", which is noon.
+    - `wait a tenth of an hour` waits a whole hour, though NOTES.md says that it's refused, like any
+      fraction but a half.
 
 ### For the owner to decide
 README.md or NOTES.md allows each of these, but a player could be hurt by it.
@@ -168,3 +184,9 @@ README.md or NOTES.md allows each of these, but a player could be hurt by it.
   in spite of the zero.
 - **`go to bed` walks to Signe's bedside,** which is half an hour or more from the bench, and
   `let Signe sleep` sends you to the hut until morning.
+- **GO TO a reflector walks to its lender.** After 36 lines, `go to Berta's pan` is a 55-minute
+  climb to the ridge, though the pan stands beside you. `go to the milk pan` is refused.
+- **`ask Aksel to stop at noon` stops him at once,** since noon is his mirror's name. Try it after
+  41 lines and `wait until 11:10`. Should it be refused, as UNTIL is?
+- **SLEEP can skip the coming morning.** After `go to the pump` and `wait until 7:55am`, it's day 2,
+  and `sleep` ends at 8:30 on day 3. From 7:50 it ends at 8:30 on day 2.
