@@ -273,6 +273,22 @@ test "any other game is left only by QUIT ANYWAY" {
     and session.is_over()
 }
 
+const unsaved = "You haven't saved. Type SAVE, or QUIT ANYWAY."
+
+test "QUIT doesn't leave once a second window has replaced my save" {
+  var session = session_after("down; save")
+  _ = session_after("wait; save anyway")
+  session.expect_refusal("quit", unsaved)
+  expect session.type_in("save mine; quit") == "You hang the mittens on the crank."
+}
+
+test "SAVE doesn't replace what a second window saved over mine" {
+  var session = session_after("down; save")
+  _ = session_after("wait; save anyway")
+  session.expect_refusal("save", taken("game"))
+  expect session.type_in("save anyway; west; save").starts_with("Saved \"game\": The Pump")
+}
+
 type Slot = a | b
 
 type Step = play(u8) | save(Slot) | save_anyway(Slot) | restore(Slot) | undo | quit | start_again
