@@ -1,4 +1,5 @@
 import file_details
+import io
 import system { FakeDisk }
 
 with Fs, Disk, FileInfo, FileControl = FakeDisk.new()
@@ -293,23 +294,27 @@ type Slot = a | b
 
 type Step = play(u8) | save(Slot) | save_anyway(Slot) | restore(Slot) | undo | quit | start_again
 
+// What happens next in a folder that two windows share.
+type Event = in_first(Step) | in_second(Step) | remove(Slot)
+
 type Steps = List<Step> where it.size <= 40
+type Events = List<Event> where it.size <= 60
 
 const plays: List<Text> = [
   "down", "up", "west", "wait", "sleep", "aim at the pump", "talk to hedda", "look", "xyzzy",
 ]
+
+// A SAVE or a RESTORE. UNDO takes back a RESTORE by leaving fewer changes than it did.
+data Dealing { slot: Slot, lines: List<Text>, changes: Int? = none, is_undone: Bool = false }
 
 // The ticket's rules, slowly. A game is just the lines that led to it, so nothing here depends on
 // what a file or a copy holds.
 type Model {
   files: Map<Slot, List<Text>> = Map(),
   lines: List<Text> = [],
-  // Each change, with the lines before it and the name that it restored.
-  changes: List<(List<Text>, Slot?)> = [],
-  // A RESTORE that changed nothing, and how many changes came before it.
-  idle_restores: List<(Int, Slot)> = [],
-  written: List<Slot> = [],
-  last_kept: List<Text> = [],
+  // The lines before each change.
+  changes: List<List<Text>> = [],
+  dealings: List<Dealing> = [],
 }
 
 fn replayed(lines: [Text]) -> Game {
@@ -318,10 +323,18 @@ fn replayed(lines: [Text]) -> Game {
   game
 }
 
+fn Model.is_on_disk(self, dealing: Dealing) -> Bool {
+  @files.get(dealing.slot) is some(lines) and replayed(lines) == replayed(dealing.lines)
+}
+
+// The file holds what this run last wrote or restored, and not just by a RESTORE that's undone.
 fn Model.owns(self, slot: Slot) -> Bool {
-  @written.has(slot)
-    or @changes.any(change => change.1 == slot)
-    or @idle_restores.any(idle => idle.1 == slot)
+  for dealing in @dealings.filter(dealing => dealing.slot == slot).reversed() {
+    if not @is_on_disk(dealing) { return false }
+    if not dealing.is_undone { return true }
+  }
+
+  false
 }
 
 // Takes a step, and returns the line to type for it and the reply that's due.
@@ -331,63 +344,102 @@ fn Model.take_step(edit self, step: Step) -> (Text, Text) {
     :play(choice) => {
       line = plays[Int(choice) % plays.size]
       reply = game.respond(line)
-      if game != replayed(@lines) { @changes.push((@lines, none)) }
+      if game != replayed(@lines) { @changes.push(@lines) }
       @lines.push(line)
       (line, reply)
     }
     :save(slot) if @files.has(slot) and not @owns(slot) => ("save {slot}", taken(slot.name))
     :save(slot) | :save_anyway(slot) => {
       @files[slot] = @lines
-      @written.push(slot)
-      @last_kept = @lines
+      @dealings.push(Dealing { slot, lines: @lines })
       line = if step is :save(_) { "save {slot}" } else { "save {slot} anyway" }
       (line, "Saved \"{slot}\": {game.respond("look").cut('\n').0}.")
     }
     :restore(slot) => {
       saved = copy @files.get(slot)
         else return ("restore {slot}", "There's no saved game called \"{slot}\".")
-      if replayed(saved) == game {
-        @idle_restores.push((@changes.size, slot))
-      } else {
-        @changes.push((@lines, some(slot)))
-      }
-
+      if replayed(saved) != game { @changes.push(@lines) }
       @lines = saved
-      @last_kept = saved
+      @dealings.push(Dealing { slot, lines: saved, changes: @changes.size })
       ("restore {slot}", "Restored \"{slot}\".\n\n{replayed(saved).look()}")
     }
     :undo => {
-      (before, _) = @changes.pop() else return ("undo", nothing_to_undo)
+      before = @changes.pop() else return ("undo", nothing_to_undo)
       @lines = before
-      count = @changes.size
-      @idle_restores.retain(idle => idle.0 <= count)
+      for edit dealing in @dealings {
+        if dealing.changes is some(count) and count > @changes.size { dealing.is_undone = true }
+      }
+
       ("undo", "Undone.\n\n{replayed(before).look()}")
     }
-    :quit if game == Game() or game == replayed(@last_kept) =>
-      ("quit", "You hang the mittens on the crank.")
+    :quit
+      if game == Game()
+        or (@dealings.last() is some(latest)
+          and @is_on_disk(latest)
+          and game == replayed(latest.lines)) => ("quit", "You hang the mittens on the crank.")
     :quit => ("quit", "You haven't saved. Type SAVE, or QUIT ANYWAY.")
     :start_again => ("quit anyway", "You hang the mittens on the crank.")
   }
 }
 
-test "run after run, the session answers as a plain model of it does" (steps: Steps) {
-  set_time_limit(120s)
-  var session = Session(), model = Model {}
-  for step in steps {
-    (line, reply) = model.take_step(step)
-    var files = copy Fs.files
-    expect (line, session.respond(line)) == (line, reply)
-    expect session.game == replayed(model.lines)
+// A run of the program, beside its model. Once it quits, another starts.
+type Window { session: Session = Session(), model: Model = Model {} }
 
-    if step is :save(slot) | :save_anyway(slot) and reply.starts_with("Saved") {
-      files["{slot}.keeper"] = Fs.files.get("{slot}.keeper") else panic("it wasn't written")
-    }
+fn Window.expect_step(edit self, step: Step, edit folder: Map<Slot, List<Text>>) {
+  @model.files = folder
+  (line, reply) = @model.take_step(step)
+  folder = copy @model.files
+  var files = copy Fs.files
+  expect (line, @session.respond(line)) == (line, reply)
+  expect @session.game == replayed(@model.lines)
 
-    expect Fs.files == files
-    expect session.is_over() == reply.starts_with("You hang")
-    if session.is_over() {
-      session = Session()
-      model = Model { files: model.files }
+  if step is :save(slot) | :save_anyway(slot) and reply.starts_with("Saved") {
+    files["{slot}.keeper"] = Fs.files.get("{slot}.keeper") else panic("it wasn't written")
+  }
+
+  expect Fs.files == files
+  expect @session.is_over() == reply.starts_with("You hang")
+  if @session.is_over() { self = Window {} }
+}
+
+fn expect_as_modeled(events: [Event]) {
+  var first = Window {}, second = Window {}, folder = Map<Slot, List<Text>>()
+  for event in events {
+    match event {
+      :in_first(step) => first.expect_step(step, edit folder)
+      :in_second(step) => second.expect_step(step, edit folder)
+      :remove(slot) => {
+        _ = folder.swap_remove(slot)
+        io.remove("./{slot}.keeper")
+      }
     }
   }
+}
+
+test "run after run, the session answers as a plain model of it does" (steps: Steps) {
+  set_time_limit(120s)
+  expect_as_modeled(steps.map(step => Event.in_first(step)))
+}
+
+test "so do two windows that take turns in one folder, while files go missing" (events: Events) {
+  set_time_limit(120s)
+  expect_as_modeled(events)
+}
+
+// Random events seldom line up on one file, so this goes through those cases in turn.
+test "however a file became this run's, SAVE and QUIT go by what has happened to it since" {
+  set_time_limit(120s)
+  later: List<Step> = [:play(3), :save(:a), :save(:b), :restore(:a), :undo]
+  expect_as_modeled([
+    :in_second(:play(0)),
+    :in_second(:save(:a)),
+    :in_first(:play(each(u8(0), u8(3)))),
+    :in_first(each(Step.save_anyway(:a), Step.restore(:a))),
+    :in_second(:play(each(u8(2), u8(7)))),
+    each(Event.in_second(:save(:a)), Event.in_second(:save_anyway(:a)), Event.remove(:a)),
+    :in_first(each(later)),
+    :in_first(each(later)),
+    :in_first(each(Step.save(:a), Step.quit)),
+    :in_second(:quit),
+  ])
 }
