@@ -32,6 +32,8 @@ earned, and with them the cranks, reflectors and turns. Every other line keeps a
 14. WHERE takes no time and changes nothing, and a place that it gives is where that person really
     is.
 15. GO TO a person takes just as long as walking to that place, and never moves them to meet me.
+16. Without ANYWAY, SAVE doesn't destroy a game that this run neither saved nor restored, and QUIT
+    doesn't leave play that's no longer on disk.
 
 ## Other rules
 - A step or a remark takes five minutes, and the path takes thirty. Looking, aiming, asking a favour
@@ -114,18 +116,17 @@ earned, and with them the cranks, reflectors and turns. Every other line keeps a
 - SAVE, RESTORE, LOAD, SAVES and UNDO count only as a line's first word, work anywhere and take no
   time. Punctuation round that word is skipped, but a name is read as typed, so "save mine." is
   refused. So is RESTORE with ANYWAY, and UNDO or SAVES with any other word.
-- SAVE replaces a file only with ANYWAY, or if this run wrote that name, or restored it and hasn't
-  undone that. UNDO never takes back a SAVE.
+- A plain SAVE is refused over another run's file even if that holds just the game that I'm saving,
+  and over my own if it can no longer be read. UNDO never takes back a SAVE.
 - UNDO passes over lines that left the game as it was, even a RESTORE of the very same game. Going
   back to before such a RESTORE counts as undoing it.
-- QUIT leaves only if the game is just as it began, or as it was at the latest SAVE or RESTORE, even
-  a RESTORE that has been undone. QUIT ANYWAY always leaves, and so does the end of the input or of
-  the story.
+- QUIT looks only at the file of the latest SAVE or RESTORE, even a RESTORE that has been undone.
+  QUIT ANYWAY always leaves, and so does the end of the input or of the story.
 - A folder, a link or a pipe with a saved game's name is listed as one that can't be read, and SAVE
   doesn't replace it, even with ANYWAY. If the current folder can't be listed, SAVES says so.
 - If a failing disk takes the new file but won't sync it, even at a second try, it's too late to
   keep the old one. SAVE then says that the disk may not keep the file, and QUIT doesn't count it as
-  saved.
+  saved. A plain SAVE may replace it.
 - A SAVE that's killed may leave a hidden, unfinished copy, which a later SAVE removes.
 - A file of over a megabyte, or from a day past 2^62, can't have been saved in play, and can't be
   read.

@@ -378,6 +378,33 @@ test "UNDO goes back line by line to the beginning" with scenarios {
   })
 }
 
+test "QUIT doesn't count a save that this run has since replaced" with scenarios {
+  with_game(() => {
+    expect_sitting(
+      "down;save;wait;save;undo;quit;save;quit",
+      """
+        {bench_in_shadow}
+
+        Saved "game": The Bench, 9:30 on day 1.
+
+        It's 10:00. You're in shadow. The sun is on the chapel steps.
+
+        Saved "game": The Bench, 10:00 on day 1.
+
+        Undone.
+
+        {bench_in_shadow}
+
+        You haven't saved. Type SAVE, or QUIT ANYWAY.
+
+        Saved "game": The Bench, 9:30 on day 1.
+
+        You hang the mittens on the crank.
+        """,
+    )
+  })
+}
+
 test "a SAVE that fails doesn't let QUIT leave" with scenarios {
   with_game(() => {
     write_file("old.keeper", "x")

@@ -8,15 +8,16 @@ import ./shelf { Name }
 const undo_limit = 100
 const first_game = Game()
 
-// What UNDO puts back. It leaves the files alone, so a name that was written stays written.
-data Earlier { game: Game, restored: Set<Name> }
+// What this run last wrote to a file or restored from it. It's this run's to replace until UNDO
+// leaves fewer changes than `since`. UNDO leaves the files alone, so for a SAVE that's 0.
+data Owned { game: Game, since: Int }
 
 pub type Session {
   game: Game,
-  restored: Set<Name> = Set(),
-  written: Set<Name> = Set(),
-  past: Deque<Earlier> = Deque(),
-  last_kept: Game? = none,  // the game at the latest SAVE or RESTORE
+  past: Deque<Game> = Deque(),
+  changes: Int = 0,  // those that haven't been undone, even if they're too old to be
+  owned: Map<Name, Owned> = Map(),
+  last_kept: (Name, Game)? = none,  // the latest SAVE or RESTORE
   has_quit: Bool = false,
 }
   claim @past.size <= undo_limit
@@ -26,25 +27,30 @@ pub type Session {
     if fails { identical(self, old self) }
   }
 
+// The file was read in answer to this very line, and held that game.
+spec fn is_found_on_disk(name: Name, game: Game) -> Bool {
+  any shelf.load(loaded) returned found { loaded == name and found == game }
+}
+
 spec fn Session.may_leave_by(self, words: [Text]) -> Bool {
-  words == ["quit", "anyway"]
-    or (words == ["quit"] and (@game == first_game or @game == @last_kept))
+  is_kept = @last_kept is some((name, kept)) and kept == @game and is_found_on_disk(name, kept)
+  words == ["quit", "anyway"] or (words == ["quit"] and (@game == first_game or is_kept))
 }
 
 spec fn Session.has_undone(self, was: Session) -> Bool {
   was.past.last() is some(earlier)
-    and identical(@game, earlier.game)
+    and identical(@game, earlier)
     and @past.size == was.past.size - 1
     and every i in 0..@past.size { identical(@past[i], was.past[i]) }
 }
 
 // If the game has changed, the one before is the latest of up to 100, and only the oldest is let
 // go.
-spec fn Session.has_remembered(self, before: Game, past: Deque<Earlier>) -> Bool {
+spec fn Session.has_remembered(self, before: Game, past: Deque<Game>) -> Bool {
   if before == @game { return identical(@past, past) }
   forgotten = past.size + 1 - @past.size
   @past.size == min(past.size + 1, 100)
-    and identical(@past[@past.size - 1].game, before)
+    and identical(@past[@past.size - 1], before)
     and every i in 0..@past.size - 1 { identical(@past[i], past[i + forgotten]) }
 }
 
@@ -88,17 +94,19 @@ fn Session.obey(edit self, line: Str) -> Text {
     }
   }
 
-  // A file is written only for a SAVE of its name, and replaced only if this run may.
+  // A file is written only for a SAVE of its name, and without ANYWAY it's replaced only if it
+  // still holds this run's own game.
   claim before shelf.store(name, game, may_replace) {
     identical(game, old @game)
       and (session_commands.parse returned some(:save_anyway(name))
         or (session_commands.parse returned some(:save(name))
-          and (not may_replace or (old @written).has(name) or (old @restored).has(name))))
+          and (not may_replace
+            or ((old @owned).get(name) is some(own) and is_found_on_disk(name, own.game)))))
   }
 
   command = session_commands.parse(line) else return @play(line)
   match command {
-    :save(name) => @save(name, may_replace: @written.has(name) or @restored.has(name))
+    :save(name) => @save(name, may_replace: @still_owns(name))
     :save_anyway(name) => @save(name, may_replace: true)
     :restore(name) => @restore(name)
     :saves => list_of_saves()
@@ -124,21 +132,34 @@ fn Session.remember(edit self, take before: Game) {
 
   if before == @game { return }
   if @past.size == undo_limit { _ = @past.pop_front() }
-  @past.push_back(Earlier { game: before, restored: @restored })
+  @past.push_back(before)
+  @changes += 1
+}
+
+// Another run may have replaced the file since this one used it.
+fn Session.still_owns(self, name: Name) -> Bool {
+  @owned.get(name) is some(own) and shelf.has_game(name, own.game)
 }
 
 fn Session.save(edit self, name: Name, may_replace: Bool) -> Text {
+  written = Owned { game: @game, since: 0 }
   shelf.store(name, @game, may_replace) catch e {
-    fail refusal(match e {
-      :name_taken =>
+    match e {
+      :name_taken => fail refusal(
         "There's already a saved game called \"{name}\". Choose another name, or add ANYWAY."
-      :not_written => "The game couldn't be saved."
-      :not_synced => "The file was written, but the disk is failing and may not keep it."
-    })
+      )
+      :not_written => fail refusal("The game couldn't be saved.")
+      // This is no refusal. The file is this run's to save over again, but QUIT can't rely on it.
+      :not_synced => {
+        @owned[name] = written
+        if @last_kept is some(kept) and kept.0 == name { @last_kept = none }
+        return "The file was written, but the disk is failing and may not keep it."
+      }
+    }
   }
 
-  @written.add(name)
-  @last_kept = @game
+  @owned[name] = written
+  @last_kept = (name, @game)
   "Saved \"{name}\": {@game.heading()}."
 }
 
@@ -154,8 +175,8 @@ fn Session.restore(edit self, name: Name) -> Text {
 
   before = replace(edit @game, saved)
   @remember(before)
-  @restored.add(name)
-  @last_kept = @game
+  if @owned.get(name)?.game != @game { @owned[name] = Owned { game: @game, since: @changes } }
+  @last_kept = (name, @game)
   "Restored \"{name}\".\n\n{@game.look()}"
 }
 
@@ -172,13 +193,17 @@ fn list_of_saves() -> Text {
 }
 
 fn Session.undo(edit self) -> Text {
-  earlier = @past.pop_back() else fail refusal("There's nothing to undo.")
-  @game = earlier.game
-  @restored = earlier.restored
+  @game = @past.pop_back() else fail refusal("There's nothing to undo.")
+  @changes -= 1
+  @owned.retain((_, own) => own.since <= @changes)
   "Undone.\n\n{@game.look()}"
 }
 
-fn Session.has_unsaved_play(self) -> Bool { @game != first_game and @game != @last_kept }
+fn Session.has_unsaved_play(self) -> Bool {
+  if @game == first_game { return false }
+  (name, kept) = @last_kept else return true
+  kept != @game or not shelf.has_game(name, kept)
+}
 
 fn Session.quit(edit self) -> Text {
   @has_quit = true

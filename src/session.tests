@@ -79,6 +79,7 @@ fn taken(name: Str) -> Text {
 
 fn unreadable(name: Str) -> Text { "The saved game \"{name}\" can't be read." }
 
+const unsaved = "You haven't saved. Type SAVE, or QUIT ANYWAY."
 const not_saved = "The game couldn't be saved."
 
 test "each way of naming a game saves it under that name, and restores it in another run" {
@@ -199,7 +200,7 @@ test "a disk that stops syncing partway through a SAVE isn't trusted with the ga
   Fs.syncs_before_failure = 1
   expect session.respond("save mine")
     == "The file was written, but the disk is failing and may not keep it."
-  session.expect_refusal("quit", "You haven't saved. Type SAVE, or QUIT ANYWAY.")
+  session.expect_refusal("quit", unsaved)
   expect session_after("restore mine").game == session.game
 }
 
@@ -269,12 +270,10 @@ test "any other game is left only by QUIT ANYWAY" {
     )
   )
 
-  session.expect_refusal("quit", "You haven't saved. Type SAVE, or QUIT ANYWAY.")
+  session.expect_refusal("quit", unsaved)
   expect session.respond("Quit, anyway.") == "You hang the mittens on the crank."
     and session.is_over()
 }
-
-const unsaved = "You haven't saved. Type SAVE, or QUIT ANYWAY."
 
 test "QUIT doesn't leave once a second window has replaced my save" {
   var session = session_after("down; save")
@@ -288,6 +287,31 @@ test "SAVE doesn't replace what a second window saved over mine" {
   _ = session_after("wait; save anyway")
   session.expect_refusal("save", taken("game"))
   expect session.type_in("save anyway; west; save").starts_with("Saved \"game\": The Pump")
+}
+
+test "a save that has been damaged or locked since is neither relied on nor replaced" {
+  var session = session_after("down; save")
+  is_locked = each(true, false)  // Then the disk won't even say whether the file is there.
+  if is_locked { Fs.denied = ["game.keeper"] } else { Fs.files["game.keeper"] = [] }
+  session.expect_refusal("quit", unsaved)
+  session.expect_refusal("save", if is_locked { "{not_saved}" } else { taken("game") })
+}
+
+test "a file that the disk took but didn't sync is this run's to save over, and not to quit on" {
+  var session = session_after("down; save")
+  _ = session_after("save anyway")
+  sound = Fs.syncs_before_failure
+  Fs.syncs_before_failure = 1
+  expect session.type_in("{each("look", "west")}; save anyway").contains("the disk is failing")
+  session.expect_refusal("quit", unsaved)
+  Fs.syncs_before_failure = sound
+  expect session.type_in("wait; save").starts_with("Saved")
+}
+
+test "a RESTORE can be undone after more changes than UNDO remembers" {
+  _ = session_after("down; save")
+  var session = session_after("{"wait 5;".repeat(103)} restore; undo")
+  session.expect_refusal("save", taken("game"))
 }
 
 type Slot = a | b
@@ -377,7 +401,7 @@ fn Model.take_step(edit self, step: Step) -> (Text, Text) {
         or (@dealings.last() is some(latest)
           and @is_on_disk(latest)
           and game == replayed(latest.lines)) => ("quit", "You hang the mittens on the crank.")
-    :quit => ("quit", "You haven't saved. Type SAVE, or QUIT ANYWAY.")
+    :quit => ("quit", unsaved)
     :start_again => ("quit anyway", "You hang the mittens on the crank.")
   }
 }

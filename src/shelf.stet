@@ -33,6 +33,11 @@ pub fn load(name: Name) -> Game {
   save_file.decode(contents) else fail LoadError.unreadable
 }
 
+// A file that's missing or can't be read has no game that anyone can count on.
+pub fn has_game(name: Name, game: Game) -> Bool {
+  (load(name) == game) catch _ { false }
+}
+
 fn read_file(name: Name) -> List<u8> {
   io.Folder.open_to_read(".").read(file_name(name), max_bytes: save_file.max_size)
 }
