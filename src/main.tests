@@ -831,3 +831,73 @@ test "SET and TAKE refuse UNTIL and TILL" with scenarios {
     )
   })
 }
+
+// The first lines of the walkthrough.
+fn walked(count: Int) -> Text { walkthrough.utf8_lossy().lines()[..count].join(";") }
+
+// Plays one script and then another, and checks all that the second prints.
+fn expect_sequel(start: Str, script: Str, replies: Str) {
+  before = run_command("", input: start.replace(";", "\n")).stdout
+  run = run_command("", input: "{start};{script}".replace(";", "\n"))
+  expect run.exit_code == 0 and run.stderr == ""
+  expect run.stdout.strip_prefix(before) == "{replies}\n\n"
+}
+
+test "a wait in the bench's last five minutes of sun tells the confidence" with scenarios {
+  with_game(() => {
+    expect_sequel(
+      "aim at the steps;down;wait for sun;talk to orm;talk to orm;talk to berta;talk to berta;pet the cat",
+      "wait;wait",
+      """
+        It's 11:55.
+
+        The bench ticks as it warms. Hedda undoes one button.
+        "You might tell that man," she says to you, "that he is sitting on my
+        husband's coat."
+        Aksel shifts an inch.
+        "He made Nils's coffin," she says, in a while, to the mountain. "And then he
+        didn't come to see it go in."
+
+        It's 12:00. You're in shadow. The sun is on the school wall. Berta, Orm,
+        Aksel, Hedda and the cat have gone after the sun.
+        """,
+    )
+  })
+}
+
+test "a wait in the bed's last five minutes of sun tells the ending" with scenarios {
+  with_game(() => {
+    expect_sequel(
+      walked(57) + ";pet the cat".repeat(7),
+      "wait",
+      """
+        It's 14:55.
+
+        You shift her pillows, so that it falls on her face. She shuts her eyes and
+        lifts her chin, the way they all do.
+        You wait, in case there's something that she has been saving up to say.
+        "You can keep the mittens," she says.
+        And later, when you think she's asleep: "Same time tomorrow?"
+
+        Berta posts a small loaf to the coast, with no letter. The answer runs to
+        eleven pages.
+
+        Jorun brings the sheets on Friday, and takes off her boots.
+
+        The cat discovers that Orm holds his door a moment at night, and begins
+        going in.
+
+        Somebody sweeps Wash Lane right across.
+
+        Pim moves her bean to the foot of Signe's bed. It flowers on a Tuesday. Her
+        father comes on the Thursday, which she says is near enough.
+
+        In February the sun clears the mountain by itself, and fills the square from
+        end to end. Somebody goes up to the cranks anyway. It still needs help with
+        the corners.
+
+        THE END
+        """,
+    )
+  })
+}
