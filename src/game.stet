@@ -282,6 +282,7 @@ fn Game.linger(edit self, wait: Wait) {
 
 fn Game.wait(edit self, wait: Wait) -> Reply {
   claim if succeeds { @has_not_overstayed(wait, old self) }
+  claim if succeeds { @has_missed_no_scene(old self) }
 
   before = @watched_light()
   company = @company()

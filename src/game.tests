@@ -1874,3 +1874,43 @@ test "GO TO a person is GO TO the place that WHERE gives, or is refused in WHERE
     _ = start.play("wait 95")
   }
 }
+
+// Checks every kind of wait, at a moment when this scene is ready.
+fn Game.expect_told_at_once(self, scene: Scene) {
+  now = hours.shown(@world.now)
+  ready = Scene.all.filter(each => @can_hear(each))
+  for line in ["wait", "z", "listen", "sit", "stay 1", "watch 24 hours", "wait until 8"] {
+    var game = copy self
+    expect game.respond(line).starts_with("It's {now}.\n\n{script.words(scene)}")
+    expect (game.world.day, game.world.now) == (@world.day, @world.now)
+    expect ready.all(each => game.world.story.is_told(each) or game.can_hear(each))
+  }
+
+  var game = copy self
+  game.expect_refusal("wait for sun", "You have the sun already. A plain WAIT will stay with it.")
+  game.expect_refusal("wait until {now}", "It's {now} now.")
+  game.expect_refusal("wait at the pump", not_there)
+  game.expect_refusal("wait 0", bad_length)
+}
+
+test "whenever a scene is ready, any wait that isn't refused tells it at once, and loses no other" {
+  set_time_limit(120s)
+  var start = Game(), met = Set<Scene>()
+  for line in walkthrough_lines() {
+    for you in [Place.bench, Place.bedroom] {
+      var game = Game { ..start, you }
+      for _ in 0..hours.whole_day / hours.tick {
+        if game.unfolding() is some(scene) {
+          game.expect_told_at_once(scene)
+          met.add(scene)
+        }
+
+        game.world.tick()
+      }
+    }
+
+    _ = start.respond(line)
+  }
+
+  expect met == Set.of(Scene.all.filter(scene => scene.kind is not :favour))
+}

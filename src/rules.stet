@@ -50,7 +50,7 @@ spec fn Game.has_carried_out(self, command: Command, earlier: Game) -> Bool {
     :talk(_) => @is_over() or @world.minutes_since(earlier.world) == 5
     :aim(named, spot) => @has_turned_only(named, earlier) and @is_aimed(named, spot)
     :nudge(named, _) => @has_turned_only(named, earlier)
-    :wait(wait) => @has_not_overstayed(wait, earlier)
+    :wait(wait) => @has_not_overstayed(wait, earlier) and @has_missed_no_scene(earlier)
     :hold(named, _, wait) =>
       @has_turned_only(named?.mirror, earlier) and @has_not_overstayed(wait, earlier)
     :set(pick, facing) => @has_set(pick, facing, earlier)
@@ -75,6 +75,25 @@ spec fn Game.has_gone_to(self, person: Person, earlier: Game) -> Bool {
 spec fn Game.has_not_overstayed(self, wait: Wait, earlier: Game) -> Bool {
   :until(time) = wait else return true
   @world.minutes_since(earlier.world) < (time - earlier.world.now).floor_mod(24 * 60) + 5
+}
+
+// A scene has had its sun and is still to be told, and the player is there with all that it needs.
+// Thanks for a favour aren't among these, since they keep until the next talk.
+spec fn Game.is_ready(self, scene: Scene) -> Bool {
+  scene.kind is not :favour
+    and @world.story.is_waiting(scene)
+    and @you == scene.place
+    and @world.is_staged(scene)
+}
+
+// If any scene was ready, one such has been told, and no time has passed in which to lose another.
+spec fn Game.has_missed_no_scene(self, earlier: Game) -> Bool {
+  every scene: Scene {
+    if earlier.is_ready(scene) {
+      @world.minutes_since(earlier.world) == 0
+        and any told: Scene { earlier.is_ready(told) and @world.story.is_told(told) }
+    }
+  }
 }
 
 // With no name, a command means the mirror that has the sun, or else the morning one.
