@@ -34,6 +34,7 @@ earned, and with them the cranks, reflectors and turns. Every other line keeps a
 15. GO TO a person takes just as long as walking to that place, and never moves them to meet me.
 16. Without ANYWAY, SAVE doesn't destroy a game that this run neither saved nor restored, and QUIT
     doesn't leave play that's no longer on disk.
+17. Waiting never loses me a scene that was ready when I began.
 
 ## Other rules
 - A step or a remark takes five minutes, and the path takes thirty. Looking, aiming, asking a favour
@@ -52,6 +53,9 @@ earned, and with them the cranks, reflectors and turns. Every other line keeps a
   words from one to sixty. "A minute", "an hour" and "half an hour" work too. Any other fraction,
   a minus sign, days, or two numbers, as in "1 hour 30" and "a minute or two", are refused. A wait
   is rounded up to five minutes, and is cut short by a scene.
+- A wait that begins when a scene is ready tells it at once, and takes no time. If two are ready, the
+  next wait tells the other. A scene doesn't excuse a wait that's refused, such as WAIT FOR SUN in
+  the sun.
 - A time is 11, eleven, 11:30, 11.30 or noon. An am, a pm or a part of the day is obeyed, and without
   one, 1 to 7 mean the afternoon. Anything else with a number in it, such as "half past eleven", is
   refused, and so is a length together with UNTIL.

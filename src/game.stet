@@ -265,18 +265,20 @@ fn Game.watched_light(self) -> Place? {
   if @world.is_lit(@you) { @you } else { none }
 }
 
-// Lets time pass until the wait is over, or a scene is about to begin.
+// Lets time pass until the wait is over, or a scene is ready, which may be at once.
 fn Game.linger(edit self, wait: Wait) {
   claim @world.story.has_only_ripened(old @world.story)
   claim if succeeds { @has_not_overstayed(wait, old self) }
+  claim if (old self).unfolding() is not none { identical(self, old self) }
 
   before = @watched_light()
   for ticks in 0..@patience(wait) {
     invariant @world.minutes_since(old @world) == 5 * ticks
+    invariant if (old self).unfolding() is not none { identical(self, old self) }
 
+    if @unfolding() is not none { break }
     @world.tick()
     if wait is :a_while | :for_sun and @watched_light() != before { break }
-    if @unfolding() is not none { break }
   }
 }
 
@@ -422,14 +424,24 @@ fn Game.can_hear(self, scene: Scene) -> Bool {
 
 // The scene that's about to happen in front of the player, without their asking.
 fn Game.unfolding(self) -> Scene? {
+  claim if result is some(scene) { @is_ready(scene) }
+  claim every scene: Scene {
+    if @is_ready(scene) { result is not none }
+  }
+
   Scene.all.first_where(scene => scene.kind is not :favour and @can_hear(scene))
 }
 
-fn Game.witness(edit self) -> Reply { @tell(@unfolding() else return []) }
+fn Game.witness(edit self) -> Reply {
+  claim if (old self).unfolding() is some(scene) { @world.story.is_told(scene) }
+
+  @tell(@unfolding() else return [])
+}
 
 fn Game.tell(edit self, scene: Scene) -> Reply {
   proved require @world.story.is_waiting(scene)
   proved require if scene is :ending { @you is :bedroom and @world.holds_sun_on_bed() }
+  claim @world.story.is_told(scene)
 
   @world.tell(scene)
   loans = Reflector.all.filter(reflector => story.lent_in(reflector) == scene)
