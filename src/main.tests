@@ -901,3 +901,48 @@ test "a wait in the bed's last five minutes of sun tells the ending" with scenar
     )
   })
 }
+
+test "the mirror in the yard doesn't answer to the pump's name" with scenarios {
+  with_game(() => {
+    expect_sequel(
+      walked(34),
+      "take the pump mirror;take the mirror by the pump;turn the pump mirror north;i;take the yard mirror",
+      """
+        That isn't something you've left here.
+
+        That isn't something you've left here.
+
+        You aren't there.
+
+        You have Signe's mittens and her hand sledge, with Berta's milk pan, Jorun's
+        jam pan and Aksel's glue pan.
+        Hedda's oak mirror is at the pump, facing south.
+        The vestry mirror is in the timber yard, facing east.
+
+        You put the vestry mirror back on the sledge.
+        """,
+    )
+  })
+}
+
+test "a pan from the sledge isn't the one that's standing" with scenarios {
+  with_game(() => {
+    expect_sequel(
+      walked(36),
+      "take a pan from the sledge;set the pan from the sledge facing west;i",
+      """
+        That isn't something you've left here.
+
+        You put Berta's milk pan back on the sledge. You stand Jorun's jam pan
+        facing west. When the sun is here, it will go to the workshop. Coming off
+        copper, it spreads and carries no farther.
+
+        You have Signe's mittens and her hand sledge, with Berta's milk pan and
+        Aksel's glue pan.
+        Hedda's oak mirror is at the pump, facing south.
+        The vestry mirror is in the timber yard, facing east.
+        Jorun's jam pan is in the keeper's court, facing west.
+        """,
+    )
+  })
+}
