@@ -1914,3 +1914,109 @@ test "whenever a scene is ready, any wait that isn't refused tells it at once, a
 
   expect met == Set.of(Scene.all.filter(scene => scene.kind is not :favour))
 }
+
+// Puts the player at a place, with the jam pan standing there if there's room for it.
+fn Game.with_pan_at(self, you: Place) -> Game {
+  var game = Game { ..self, you }
+  for way in Direction.all { _ = game.respond("set the jam pan {way}") }
+  game
+}
+
+// The ways to say where a reflector is, with R for the reflector and P for the place.
+const sited_names: List<Text> = [
+  "P R", "P's R", "P's old R", "the R by P", "the R near P", "the R of P", "the R just by P",
+]
+
+test "a reflector that's named by a place is treated as the one at that place, anywhere" {
+  set_time_limit(120s)
+  start = game_after(walkthrough_lines()[..30].join(";"))
+  thing = each("pan", "jam pan", "reflector")
+  name = each(sited_names).replace("R", thing)
+  for you in Place.all.filter(place => place is not :ridge) {
+    before = start.with_pan_at(you)
+    for place in Place.all {
+      for order in ["take N", "pick N up", "turn N north", "set N facing west"] {
+        var game = copy before, plain = copy before
+        line = order.replace("N", name.replace("P", place.label))
+        expect (you, line, game.respond(line))
+          == (you, line, plain.respond(order.replace("N", "the {thing} at {place.label}")))
+        expect (you, line, game == before or place == you) == (you, line, true)
+      }
+    }
+  }
+}
+
+test "a reflector's own place isn't what it's aimed at, and another's still is" {
+  start = game_after(walkthrough_lines()[..34].join(";"))
+  for name in sited_names.map(shape => shape.replace("R", "mirror")) {
+    for goal in [
+      "at the pump",
+      "toward Wash Lane",
+      "at the pump mirror",
+      "to the Wash Lane mirror",
+    ] {
+      var game = copy start
+      game.expect_refusal("turn {name.replace("P", "the court")} {goal}", not_there)
+      line = "turn {name.replace("P", "the yard")} {goal}"
+      expect (line, game.respond(line).starts_with("You stand the vestry mirror facing north."))
+        == (line, true)
+    }
+
+    var game = copy start
+    game.expect_refusal("turn {name.replace("P", "the pump")}", not_there)
+    game.expect_refusal("set facing north {name.replace("P", "the pump")}", not_there)
+  }
+}
+
+test "TAKE goes by where the reflector is said to be, and not by where it's going" {
+  start = game_with_everything()
+  standing = start.with_pan_at(:pump)
+  for words in [
+    "pump", "east of the sill", "west of the bench", "by the square", "to the yard",
+    "into the yard", "up the steps", "for the court", "facing the sill", "back on the sledge",
+    "onto the sledge",
+  ] {
+    var game = copy standing
+    _ = game.respond("take the pan {words}")
+    expect (words, game == start) == (words, true)
+  }
+
+  for words in ["yard", "east of the pump", "west of the sill", "by Berta's sill"] {
+    var game = copy standing
+    game.expect_refusal("take the pan {words}", not_left_here)
+  }
+}
+
+test "whatever stands here, a reflector on the sledge isn't taken, and is all that SET chooses from" {
+  set_time_limit(120s)
+  bare = game_with_everything()
+  shape = each(
+    "N from the sledge",
+    "N from my old sledge",
+    "N on Signe's sledge",
+    "N in the sledge",
+    "the sledge's N",
+  )
+
+  for standing in Reflector.all {
+    var start = copy bare
+    _ = start.play("set {standing.label} south")
+    for (name, meant) in things {
+      sought = shape.replace("N", name.trim_prefix("the "))
+      start.expect_refusal("take {sought}", not_left_here)
+      for facing in ["west", "facing west", "toward the sill"] {
+        var game = copy start, plain = copy start
+        line = "set {sought} {facing}"
+        due = if meant.first_where(reflector => reflector != standing) is some(chosen) {
+          plain.respond("set {chosen.label} west")
+        } else {
+          "{not_on_sledge}"
+        }
+
+        expect (line, game.respond(line), game == plain) == (line, due, true)
+      }
+    }
+
+    start.expect_refusal("get the {standing.label} off the sledge", not_left_here)
+  }
+}
