@@ -109,6 +109,9 @@ earned, and with them the cranks, reflectors and turns. Every other line keeps a
   nothing. SET needs a name, a kind, IT or just the facing, so "set off south" turns nothing.
 - Setting or taking a reflector on or in a place where I'm not is refused. "At" a place is what SET
   aims for, unless the line gives another facing, and then it's where the reflector stands.
+- "The pump mirror" and the mirror by, near or of the pump say where it stands, so anywhere else
+  they get the refusal that "the mirror at the pump" does, even in a SET with no other facing. "Turn
+  it toward the pump mirror" still aims there.
 - The workshop is locked until Aksel and Hedda make peace. Once Jorun has her pump back, her sheets
   stop the light in Wash Lane while she works there, but they don't stop people.
 - The bed can be reached from the pump with two mirrors and two pans, or from the steps with one

@@ -177,8 +177,11 @@ fn names_a_thing(word: Str) -> Bool {
     or (reflector_named(word) is not none and person_named(word) is none)
 }
 
-// How a line speaks of the name that comes next.
-type Relation = at | on | within | taken_from | awaited | west_of | east_of | other
+fn is_a_thing(word: Str) -> Bool { names_a_thing(word) or word == "reflector" }
+
+// How a line speaks of the name that comes next. A `site` is where something is, and unlike `at`
+// it's never what a reflector is aimed for.
+type Relation = at | on | within | site | toward | taken_from | awaited | west_of | east_of | other
 
 table relation_named(previous: Str, word: Str) -> Relation? {
   _             | "behind"                   => :west_of
@@ -189,7 +192,9 @@ table relation_named(previous: Str, word: Str) -> Relation? {
   _             | "in"                       => :within
   _             | "for" or "until" or "till" => :awaited
   _             | "from" or "off"            => :taken_from
-  _             | "to" or "toward" or "towards" or "onto" or "facing" or "by" or "near" or "of" => :other
+  _             | "by" or "near"             => :site
+  _             | "to" or "toward" or "towards" or "onto" or "facing" => :toward
+  _             | "of"                       => :other
   _             | _                          => none
 }
 
@@ -198,6 +203,8 @@ data Mention { word: Text, place: Place, relation: Relation }
 
 // The square and the village mean the bench as somewhere to go, but there's more to them than that.
 fn Mention.includes(self, you: Place) -> Bool {
+  if @relation is :west_of { return village.neighbour(@place, :west) == you }
+  if @relation is :east_of { return village.neighbour(@place, :east) == you }
   match @word {
     "square" => you.zone is :square
     "village" => you.zone is not :mountain
@@ -293,14 +300,18 @@ fn Words.before(self, end: Int) -> Words { Words { all: @all[..end] } }
 
 fn Words.find_verb(self) -> Int? { @all.find_where(word => verb_named(word) is not none) }
 
-fn Words.relation_at(self, at: Int) -> Relation? { relation_named(@word(at - 1), @word(at)) }
+fn Words.relation_at(self, at: Int) -> Relation? {
+  if @word(at) == "of" and is_a_thing(@word(at - 1)) { return :site }
+  relation_named(@word(at - 1), @word(at))
+}
 
 // How the line speaks of each of its words.
 fn Words.relations(self) -> List<Relation> {
   var found = List<Relation>(), relation = Relation.other
   for at, word in @all {
     // In "wait in silence while the dough rises", the "in" has been used up.
-    is_stale = word == "the" and @relation_at(at - 1) is none and relation is :at | :on | :within
+    is_stale =
+      word == "the" and @relation_at(at - 1) is none and relation is :at | :on | :within | :toward
     relation = if is_stale { :other } else { @relation_at(at) else relation }
     found.push(relation)
     if place_named(word) is not none { relation = :other }
@@ -315,9 +326,24 @@ fn Words.mentions(self) -> List<Mention> {
     place = place_named(@word(at)) else continue
     is_same_name = place_named(@word(at - 1)) == place  // As in "the school wall".
     if not is_same_name { found.push(Mention { word: @word(at), place, relation }) }
+    edit mention = found[found.size - 1]
+    if mention.relation is not :other { continue }
+    if @is_before_a_thing(at) {
+      mention.relation = :site
+    } else if is_a_thing(@word(@link_before(at))) {
+      mention.relation = :taken_from  // As in "take pan, pump". SET still aims for such a place.
+    }
   }
 
   found
+}
+
+// Whether a reflector's name comes next, as in "the Goat Lane pan" and "the pump's old mirror".
+fn Words.is_before_a_thing(self, at: Int) -> Bool {
+  next = @all[at + 1..].first_where(
+    word => word is not "lane" | "old" | "warm" and person_named(word) is none
+  )
+  is_a_thing(next else "")
 }
 
 // Whether the line speaks in one of these ways of a place where the player isn't.
@@ -598,16 +624,15 @@ fn Words.pick_up(self, you: Place) -> Command {
   if not is_named and not names_nothing { return :pick_up(:something_else) }
   if @is_elsewhere(you, [:on, :within]) { fail refusal(not_there) }
   is_on_ridge = @find_mirror() is some(at) and @word(at + 1) == "mirror"
-  :pick_up(
-    if is_on_ridge or @is_elsewhere(you, [:at, :taken_from]) { :something_else } else { pick }
-  )
+  is_away = is_on_ridge or @is_elsewhere(you, [:at, :site, :taken_from, :west_of, :east_of])
+  :pick_up(if is_away { :something_else } else { pick })
 }
 
-// A reflector is stood on or in a place, and aimed at any other that the line names. But if the
+// A reflector is stood on, in or by a place, and aimed at any other that the line names. But if the
 // facing is given some other way, "at the yard" is where it stands.
 fn Words.set(self, you: Place) -> Command {
-  if @is_elsewhere(you, [:on, :within]) { fail refusal(not_there) }
-  targets = @mentions().filter(mention => mention.relation is not :on | :within)
+  if @is_elsewhere(you, [:on, :within, :site]) { fail refusal(not_there) }
+  targets = @mentions().filter(mention => mention.relation is not :on | :within | :site)
   toward = targets.filter_map(mention => village.bearing(you, mention.place)).first()
   direction = @named(direction_named)
   is_faced = direction is not none or targets.any(mention => mention.relation is not :at)
@@ -627,8 +652,8 @@ fn Words.has_direction_before_at(self) -> Bool {
 fn Words.has_strange_object(self) -> Bool {
   at = (@find_verb() else return false) + 1
   next = @word(at)
-  is_where =
-    direction_named(next) is not none or @relation_at(at) is some(:at | :on | :within | :other)
+  is_where = direction_named(next) is not none
+    or @relation_at(at) is some(:at | :on | :within | :site | :toward | :other)
   not (is_where or next is "it" | "this" | "that" or @has_any(["reflector"]))
 }
 
