@@ -112,6 +112,9 @@ earned, and with them the cranks, reflectors and turns. Every other line keeps a
 - "The pump mirror" and the mirror by, near or of the pump say where it stands, so anywhere else
   they get the refusal that "the mirror at the pump" does, even in a SET with no other facing. "Turn
   it toward the pump mirror" still aims there.
+- A reflector from, on or in the sledge, like "the sledge pan", is never the one that stands here.
+  TAKE refuses it, and SET chooses only among what's on the sledge. "Take the pan back on the sledge"
+  and "to the sledge" only say where it's going.
 - The workshop is locked until Aksel and Hedda make peace. Once Jorun has her pump back, her sheets
   stop the light in Wash Lane while she works there, but they don't stop people.
 - The bed can be reached from the pump with two mirrors and two pans, or from the steps with one

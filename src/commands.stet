@@ -28,7 +28,7 @@ pub type Command =
   | talk(Person?)
   | ask(Person, Mirror?, Spot)
   | release(Person, Mirror?)
-  | set(Pick, Direction)
+  | set(Pick, Source, Direction)
   | pick_up(Pick)
   | inventory
   | map
@@ -51,6 +51,9 @@ pub fn Pick.fits(self, reflector: Reflector) -> Bool {
     :something_else => false
   }
 }
+
+// Where SET may find its reflector.
+pub type Source = here_or_sledge | sledge
 
 // A line that can't be understood or carried out, and what to tell the player.
 pub data Refusal { reason: Text }
@@ -488,6 +491,7 @@ fn Words.without_origin(self) -> Words {
 // word in front, as in "the keeper's court".
 fn Words.end_of_name(self, start: Int) -> Int? {
   first = if @word(start) == "the" { start + 1 } else { start }
+  if @word(first) == "sledge" { return none }
   for at in first..=first + 1 {
     if direction_named(@word(at)) is not none { return at + 1 }
     place = place_named(@word(at)) else continue
@@ -612,6 +616,19 @@ fn Words.pick(self) -> Pick {
   if is_real { :just(reflector) } else { :something_else }
 }
 
+// The sledge is where a reflector is, unless it's going there, as in "back on the sledge".
+fn Words.source(self) -> Source {
+  at = @all.find("sledge") else return :here_or_sledge
+  is_on_sledge = match @relations()[at] {
+    :taken_from => true
+    :on | :within => not @has_any(["back"])
+    :other => @is_before_a_thing(at)
+    else => false
+  }
+
+  if is_on_sledge { :sledge } else { :here_or_sledge }
+}
+
 // TAKE and GET have many other uses, as in "get up" or "take Berta's hand", and those mustn't break
 // a relay. So the line has to speak of the thing itself, or of nothing at all.
 fn Words.pick_up(self, you: Place) -> Command {
@@ -624,7 +641,9 @@ fn Words.pick_up(self, you: Place) -> Command {
   if not is_named and not names_nothing { return :pick_up(:something_else) }
   if @is_elsewhere(you, [:on, :within]) { fail refusal(not_there) }
   is_on_ridge = @find_mirror() is some(at) and @word(at + 1) == "mirror"
-  is_away = is_on_ridge or @is_elsewhere(you, [:at, :site, :taken_from, :west_of, :east_of])
+  is_away = is_on_ridge
+    or @source() is :sledge
+    or @is_elsewhere(you, [:at, :site, :taken_from, :west_of, :east_of])
   :pick_up(if is_away { :something_else } else { pick })
 }
 
@@ -640,7 +659,8 @@ fn Words.set(self, you: Place) -> Command {
   if is_faced and not is_aimed_along and @is_elsewhere(you, [:at]) { fail refusal(not_there) }
   facing = direction else toward else fail refusal("Facing which way? Try SET PAN SOUTH.")
   pick = @pick()
-  :set(if pick is :whichever and @has_strange_object() { :something_else } else { pick }, facing)
+  is_strange = pick is :whichever and @has_strange_object()
+  :set(if is_strange { :something_else } else { pick }, @source(), facing)
 }
 
 // As in "aim the pan south at the yard".
@@ -802,7 +822,7 @@ pub fn parse(line: Str, you: Place) -> Command {
     words_in(line).all(word => word is not "until" | "till")
   }
 
-  claim if succeeds and result is :set(_, _) | :pick_up(_) {
+  claim if succeeds and result is :set(_, _, _) | :pick_up(_) {
     words_in(line).all(word => word is not "until" | "till")
   }
 
@@ -817,7 +837,7 @@ pub fn parse(line: Str, you: Place) -> Command {
   }
 
   // "Take it until noon" is read as naming something else, so its words weren't checked above.
-  if command is :set(_, _) | :pick_up(_)
+  if command is :set(_, _, _) | :pick_up(_)
       and words.all.first_where(word => word is "until" | "till") is some(word) {
     fail unknown_word(word)
   }

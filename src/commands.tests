@@ -39,16 +39,16 @@ test "a wait has to be one that the clock can keep" {
 fn at_pump(line: Str) -> Command { parse(line, :pump) }
 
 test at_pump {
-  "set pan south"                          => :set(:made_of(:copper), :south)
-  "turn the mirror east"                   => :set(:made_of(:glass), :east)
-  "aim Hedda's mirror at the yard"         => :set(:just(:oak_mirror), :south)
-  "turn it west"                           => :set(:whichever, :west)
+  "set pan south"                          => :set(:made_of(:copper), :here_or_sledge, :south)
+  "turn the mirror east"                   => :set(:made_of(:glass), :here_or_sledge, :east)
+  "aim Hedda's mirror at the yard"         => :set(:just(:oak_mirror), :here_or_sledge, :south)
+  "turn it west"                           => :set(:whichever, :here_or_sledge, :west)
   "crank west"                             => :nudge(none, :west)
   "ask hedda to hold the pump"             => :ask(:hedda, none, :pump)
   "Orm, keep the noon mirror on the steps" => :ask(:orm, some(:noon), :steps)
   "tell berta to stop"                     => :release(:berta, none)
   "ask berta about the dough"              => :talk(some(:berta))
-  "set Berta’s pan east"                   => :set(:just(:milk_pan), :east)
+  "set Berta’s pan east"                   => :set(:just(:milk_pan), :here_or_sledge, :east)
   "sit in the sun"                         => :wait(:a_while)
   "sit on the bench"                       => :go(:bench)
   "i"                                      => :inventory
@@ -343,7 +343,8 @@ test "each name for what's turned on the ridge is read as CRANK is, anywhere" {
 
 test "the cranks are still a place to go to, or to face" {
   expect parse("go to the cranks", :bench) == :go(:ridge)
-  expect parse("set the pan toward the cranks", :bench) == :set(:made_of(:copper), :north)
+  expect parse("set the pan toward the cranks", :bench)
+    == :set(:made_of(:copper), :here_or_sledge, :north)
   expect reading("aim at the cranks", :ridge) == "The ridge mirrors can only reach the square."
 }
 

@@ -2,7 +2,7 @@
 part rules
 
 import bytes { Bytes }
-import ./commands { Command, NamedMirror, Nudge, Pick, refusal }
+import ./commands { Command, NamedMirror, Nudge, Pick, Source, refusal }
 import ./hints
 import ./hours
 import ./mirrors { Mirror, Spot }
@@ -165,7 +165,7 @@ fn Game.perform(edit self, command: Command) -> Reply {
     :hold(mirror, spot, wait) => @hold(mirror, spot, wait)
     :timetable => [view.timetable(@world)]
     :talk(person) => @talk(person)
-    :set(pick, facing) => @set(pick, facing)
+    :set(pick, source, facing) => @set(pick, source, facing)
     :pick_up(pick) => @pick_up(pick)
     :inventory => [view.belongings(@world)]
     :ask(person, mirror, spot) => @ask(person, mirror, spot)
@@ -472,24 +472,30 @@ fn Game.take_a_moment(edit self) -> Reply {
 }
 
 // Returns the reflector that the player means: the one that stands here, or one from the sledge.
-fn Game.to_hand(self, pick: Pick) -> Reflector {
+fn Game.to_hand(self, pick: Pick, source: Source) -> Reflector {
   claim if succeeds {
     pick.fits(result)
       and @world.is_lent(result)
       and (@world.stands.place_of(result) else @you) == @you
+      and (source is not :sledge or @world.stands.place_of(result) is none)
   }
 
-  if @world.stands.at(@you) is some(stand) and pick.fits(stand.reflector) { return stand.reflector }
+  if source is :here_or_sledge
+      and @world.stands.at(@you) is some(stand)
+      and pick.fits(stand.reflector) {
+    return stand.reflector
+  }
+
   choices = @world.sledge().filter(reflector => pick.fits(reflector))
   first = choices.first() else fail refusal("You have nothing like that on the sledge.")
   if choices.any(other => other.material != first.material) { fail refusal("A pan, or a mirror?") }
   first
 }
 
-fn Game.set(edit self, pick: Pick, facing: Direction) -> Reply {
-  claim if succeeds { @has_set(pick, facing, old self) }
+fn Game.set(edit self, pick: Pick, source: Source, facing: Direction) -> Reply {
+  claim if succeeds { @has_set(pick, source, facing, old self) }
 
-  reflector = @to_hand(pick)
+  reflector = @to_hand(pick, source)
   if @you.zone is :mountain {
     fail refusal("The wind would have it. It's wanted in the village.")
   }

@@ -35,7 +35,7 @@ spec fn Game.has_kept_to(self, command: Command, earlier: Game) -> Bool {
     and (takes_time or @world.has_stood_still(earlier.world))
     and (command is :aim(_, _) | :nudge(_, _) | :hold(_, _, _)
       or @world.cranks == earlier.world.cranks)
-    and (command is :set(_, _) | :pick_up(_) or identical(@world.stands, earlier.world.stands))
+    and (command is :set(_, _, _) | :pick_up(_) or identical(@world.stands, earlier.world.stands))
     and (command is :ask(_, _, _) | :release(_, _) or identical(@world.rota, earlier.world.rota))
     and (@is_over() == earlier.is_over() or @world.has_just_ended(earlier.world))
 }
@@ -53,7 +53,7 @@ spec fn Game.has_carried_out(self, command: Command, earlier: Game) -> Bool {
     :wait(wait) => @has_not_overstayed(wait, earlier) and @has_missed_no_scene(earlier)
     :hold(named, _, wait) =>
       @has_turned_only(named?.mirror, earlier) and @has_not_overstayed(wait, earlier)
-    :set(pick, facing) => @has_set(pick, facing, earlier)
+    :set(pick, source, facing) => @has_set(pick, source, facing, earlier)
     :pick_up(pick) => @has_picked_up(pick, earlier)
     :ask(person, wanted, spot) => @has_asked(person, wanted, spot, earlier)
     :release(person, wanted) => @has_released(person, wanted, earlier)
@@ -115,9 +115,10 @@ spec fn Game.is_aimed(self, named: Mirror?, spot: Spot) -> Bool {
   }
 }
 
-spec fn Game.has_set(self, pick: Pick, facing: Direction, earlier: Game) -> Bool {
+spec fn Game.has_set(self, pick: Pick, source: Source, facing: Direction, earlier: Game) -> Bool {
   @world.stands.at(@you) is some(stand)
     and pick.fits(stand.reflector)
+    and (source is not :sledge or earlier.world.stands.place_of(stand.reflector) is none)
     and stand.facing == facing
     and @world.stands.differs_only_at(@you, earlier.world.stands)
 }

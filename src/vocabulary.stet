@@ -6,7 +6,7 @@ part of commands
 fn Command.needs_every_word(self) -> Bool {
   match self {
     :aim(_, _) | :nudge(_, _) | :hold(_, _, _) | :ask(_, _, _) | :release(_, _) => true
-    :set(pick, _) | :pick_up(pick) => pick is not :something_else
+    :set(pick, _, _) | :pick_up(pick) => pick is not :something_else
     else => false
   }
 }
@@ -66,7 +66,7 @@ fn Words.first_strange(self, command: Command) -> Text? {
 fn Words.has_use_for(self, at: Int, command: Command) -> Bool {
   (previous, word, next) = (@word(at - 1), @word(at), @word(at + 1))
   is_request = command is :ask(_, _, _) | :release(_, _)
-  is_about_loan = command is :set(_, _) | :pick_up(_)
+  is_about_loan = command is :set(_, _, _) | :pick_up(_)
   if is_request and (order_named(word) is not none or is_request_filler(word)) { return true }
   if verb_named(word) is some(verb) { return word == "mirrors" or verb.goes_with(command) }
   if direction_named(word) is not none { return @has_use_for_direction(at, command) }
@@ -90,7 +90,7 @@ fn Verb.goes_with(self, command: Command) -> Bool {
   match command {
     :aim(_, _) | :nudge(_, _) => self is :aim
     :hold(_, _, _) => self is :hold | :aim
-    :set(_, _) => self is :aim | :inventory
+    :set(_, _, _) => self is :aim | :inventory
     :pick_up(_) => self is :pick_up | :inventory
     else => self is :talk | :go | :pick_up | :aim | :hold
   }
@@ -98,7 +98,7 @@ fn Verb.goes_with(self, command: Command) -> Bool {
 
 // Only SET faces any way. The light goes east or west, as in "west of" or "west to" a place.
 fn Words.has_use_for_direction(self, at: Int, command: Command) -> Bool {
-  if command is :set(_, _) or @word(@link_before(at)) == "from" { return true }
+  if command is :set(_, _, _) or @word(@link_before(at)) == "from" { return true }
   direction_named(@word(at)) is some(:east | :west)
     and (command is :nudge(_, _) or @relation_at(at + 1) is not none)
 }
