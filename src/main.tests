@@ -946,3 +946,27 @@ test "a pan from the sledge isn't the one that's standing" with scenarios {
     )
   })
 }
+
+test "a request that names a second person costs nobody their turn" with scenarios {
+  with_game(() => {
+    expect_sequel(
+      walked(30),
+      "ask Orm to take Berta's turn at the pump;tell Aksel that Hedda can stop;ask Hedda to hold the pump for Jorun;mirrors;ask Hedda to hold Berta's sill",
+      """
+        Try ASK ORM TO HOLD THE BENCH, or ASK ORM TO STOP.
+
+        Try ASK AKSEL TO HOLD THE BENCH, or ASK AKSEL TO STOP.
+
+        Try ASK HEDDA TO HOLD THE BENCH, or ASK HEDDA TO STOP.
+
+        It's 14:25. As the cranks stand, every day goes like this:
+        morning    9:00-11:00  Hedda holds it on the school wall
+        noon      11:00-13:00  Aksel holds it on the school wall
+        afternoon 13:00-15:00  Berta holds it on the bench
+
+        Hedda will hold the morning mirror on the bakehouse sill, from 9:00 to 11:00
+        each day.
+        """,
+    )
+  })
+}
