@@ -727,6 +727,39 @@ fn Words.find_order(self) -> Int? {
   none
 }
 
+// "Berta's cranks" are her turn, and not the ridge.
+fn is_a_place(word: Str) -> Bool { place_named(word) is not none and word != "cranks" }
+
+// Whether a place's name begins here, other than as in "Berta's pump turn".
+fn Words.is_at_a_place(self, start: Int) -> Bool {
+  for at in start..@all.size {
+    word = @word(at)
+    is_part = word is "bit" | "of" or (word == "the" and @word(at - 1) == "of")
+    if is_part or word is "old" | "warm" | "jam" { continue }
+    return is_a_place(word) and @word(at + 1) is not "turn" | "crank" | "cranks" | "mirror" | "dial"
+  }
+
+  false
+}
+
+// Everyone that the line names, other than as a place's owners, as in "Aksel and Hedda's bench" or
+// "the sill of the baker".
+fn Words.people(self) -> List<Person> {
+  var found = List<Person>(), group = List<Person>(), follows_place = false
+  for at, word in @all {
+    if person_named(word) is some(person) {
+      group.push(person)
+      if follows_place or @is_at_a_place(at + 1) { group.clear() }
+    } else if word is not "and" | "the" | "old" {
+      found.extend(group)
+      group.clear()
+      follows_place = word == "of" and is_a_place(@word(at - 1))
+    }
+  }
+
+  found + group
+}
+
 fn how_to_ask(person: Person) -> Text { "ASK {person.name.upper_ascii()} TO" }
 
 fn unclear_request(person: Person) -> Refusal {
@@ -810,6 +843,8 @@ pub fn word_count(line: Str) -> Int { Words(line).all.size }
 
 pub fn words_in(line: Str) -> List<Text> { Words(line).all }
 
+pub spec fn people_in(line: Str) -> List<Person> { Words(line).people() }
+
 pub fn parse(line: Str, you: Place) -> Command {
   claim if succeeds and first_word(line) is "wait" | "watch" | "listen" | "stay" {
     result is :wait(_)
@@ -817,6 +852,10 @@ pub fn parse(line: Str, you: Place) -> Command {
 
   claim if succeeds and first_word(line) is "where" | "find" { result is :locate(_) }
   claim if succeeds and result is :ask(_, _, _) | :release(_, _) { not words_in(line).has("i") }
+  claim if succeeds and result is :ask(asked, _, _) | :release(asked, _) {
+    people_in(line).all(person => person == asked)
+  }
+
   claim if succeeds and result.needs_every_word() { words_in(line).all(word => is_known(word)) }
   claim if succeeds and result is :aim(_, _) | :nudge(_, _) | :ask(_, _, _) | :release(_, _) {
     words_in(line).all(word => word is not "until" | "till")

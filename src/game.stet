@@ -118,6 +118,11 @@ pub fn Game.respond(edit self, line: Str) -> Text {
   // What I offer to do myself is nobody else's turn.
   claim if commands.words_in(line).has("i") { identical(@world.rota, old @world.rota) }
 
+  // Nobody loses or gains a turn by a line that's about two people.
+  claim every one in commands.people_in(line), other in commands.people_in(line) {
+    one == other or identical(@world.rota, old @world.rota)
+  }
+
   // A turn, an aim or a stand has no end, so a line that gives one changes none of them, unless
   // it's my own HOLD.
   claim if commands.words_in(line).any(word => word is "until" | "till") {

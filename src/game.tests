@@ -2020,3 +2020,58 @@ test "whatever stands here, a reflector on the sledge isn't taken, and is all th
     start.expect_refusal("get the {standing.label} off the sledge", not_left_here)
   }
 }
+
+// Each name for each person.
+const person_names: List<(Text, Person)> = Person.all.map(person => ("{person.label}", person)) + [
+  ("the baker", Person.berta),
+  ("the old sexton", :orm),
+  ("the joiner", :aksel),
+  ("the keeper", :signe),
+]
+
+test "a line that would give or end a turn is refused if it names anyone else, anywhere in it" {
+  set_time_limit(120s)
+  var game = game_after(walkthrough_lines()[..30].join(";"))
+  shapes = """
+    ask A to take B's turn at the pump;ask A to take over from B and hold the pump
+    ask A to take a turn from B, west of the pump;ask A to take B's cranks at the pump
+    ask A to take B's pump turn;ask A to hold for B the pump;ask A to hold the pump for B
+    ask A and B to hold the wall;A and B, hold the wall;ask A to hold Pim's wall with B
+    tell A that B can stop;ask A to tell B to stop;A, stop B's turn;tell A to rest, so B can
+    """
+
+  for first in Person.all {
+    name = first.name.upper_ascii()
+    reason = "Try ASK {name} TO HOLD THE BENCH, or ASK {name} TO STOP."
+    for (other, second) in person_names {
+      for shape in shapes.split_in(ascii_set(";\n")) {
+        line = shape.replace("B", other.lower_ascii()).replace("A", first.name)
+        if second != first { game.expect_refusal(line, reason) }
+      }
+    }
+  }
+}
+
+test "whose a place is makes no difference to a request, and nor does a name that's said twice" {
+  start = game_after(walkthrough_lines()[..30].join(";"))
+  shape =
+    each("ask Hedda to hold noon on P", "Orm, keep it behind P", "tell Aksel to stop holding P")
+  places = """
+    A's wall;old A's school wall;A's jam jar;A's warm old wall;A and B's wall
+    A's and B's wall;A, Orm and B's wall;the wall of A;the wall of A and B
+    the wall, away from A's sill
+    """
+
+  for (name, _) in person_names {
+    for place in places.split_in(ascii_set(";\n")) {
+      var game = copy start, plain = copy start
+      line = shape.replace("P", place.replace("B", "the cat").replace("A", name.lower_ascii()))
+      expect (line, game.respond(line)) == (line, plain.respond(shape.replace("P", "the wall")))
+      expect game == plain and game != start
+    }
+  }
+
+  var game = copy start
+  expect game.play("ask Aksel the joiner to stop").starts_with("Aksel will leave the noon mirror")
+  expect game.play("ask Hedda about Berta and Orm").contains("\"")
+}
