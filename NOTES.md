@@ -102,6 +102,10 @@ earned, and with them the cranks, reflectors and turns. Every other line keeps a
 - A request begins with ASK, TELL or the person's name, and is the first HOLD or STOP after the name.
   So "hold the pump for Jorun" asks her nothing. What follows "about" is only talk, and a request
   after "not" or "don't", or with "I" anywhere in it, is refused.
+- A line that would give or end a turn is refused if it names a second person, other than as a place's
+  owner, and the reply names the first. An owner's name comes just before the place's, with or
+  without an apostrophe, or after its OF. "Berta's cranks" and "Berta's pump turn" aren't places.
+  "The neighbours" is one name, Aksel's. A word that the game doesn't know is reported first.
 - Glass throws the light until something stops it, and copper throws it one place. A place has room
   for one reflector. None stands on the mountain or in the bedroom, and glass doesn't fit the kitchen.
 - TAKE needs the name or the kind of the reflector that stands here, or else no name at all: TAKE,

@@ -875,6 +875,11 @@ pub fn parse(line: Str, you: Place) -> Command {
     fail unknown_word(word)
   }
 
+  if command is :ask(asked, _, _) | :release(asked, _)
+      and not words.people().all(person => person == asked) {
+    fail unclear_request(asked)
+  }
+
   // "Take it until noon" is read as naming something else, so its words weren't checked above.
   if command is :set(_, _, _) | :pick_up(_)
       and words.all.first_where(word => word is "until" | "till") is some(word) {

@@ -956,12 +956,11 @@ test "a neighbour who's asked to hold something that was lent takes no turn at a
   game.expect_refusal("hold Hedda's mirror on the pump", "That has no crank.")
 }
 
-test "a request can still name other people, the jam jar or a plain mirror" {
+test "a request can still name a place's owner, the jam jar or a plain mirror" {
   line = each(
     "ask Hedda to hold the mirror on the wall",
     "Hedda, hold the morning mirror on the jam jar",
-    "ask Hedda and Aksel to hold the wall",
-    "ask Hedda to hold Orm's bit of the wall for Berta",
+    "ask Hedda to hold Orm's bit of the wall",
   )
   expect reply_to("{make_peace}; {line}")
     .starts_with("Hedda will hold the morning mirror on the school wall")
@@ -1155,7 +1154,7 @@ test "a request is what the person is asked to do, whatever else the line says" 
   start = game_after("{make_peace}; ask Hedda to hold morning on the sill")
   order = each("hold the pump", "keep it on the pump", "take a turn at the pump", "stop", "rest")
   for opening in ["ask Hedda to", "Hedda, please"] {
-    for aside in ["for the rest of the winter", "so you can rest", "to help Berta"] {
+    for aside in ["for the rest of the winter", "so you can rest", "to help me"] {
       var game = copy start, plain = copy start
       line = "{opening} {order} {aside}"
       expect (line, game.respond(line)) == (line, plain.respond("ask Hedda to {order}"))
@@ -1169,6 +1168,7 @@ test "a request is what the person is asked to do, whatever else the line says" 
 
   var unasked = copy start
   unasked.expect_refusal("ask Hedda to {order} so I can rest", unclear_request)
+  unasked.expect_refusal("ask Hedda to {order} to help Berta", unclear_request)
   unasked.expect_refusal("ask Hedda to {order} for the rest of the day", unknown("day"))
   unasked.expect_refusal("ask Hedda to {order} and never stop", unknown("and"))
 
@@ -1286,7 +1286,9 @@ test "turning the mirror from the bench to the pump lights the pump" {
 }
 
 test "taking over from somebody isn't a place to start from" {
-  expect reply_to("{make_peace}; ask Hedda to take over from Aksel and hold the pump")
+  var game = game_after(make_peace)
+  game.expect_refusal("ask Hedda to take over from Aksel and hold the pump", unclear_request)
+  expect game.play("ask Hedda to take over from me, hold the pump")
     .starts_with("Hedda will hold the morning mirror on the pump")
 }
 
