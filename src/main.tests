@@ -951,7 +951,7 @@ test "a request that names a second person costs nobody their turn" with scenari
   with_game(() => {
     expect_sequel(
       walked(30),
-      "ask Orm to take Berta's turn at the pump;tell Aksel that Hedda can stop;ask Hedda to hold the pump for Jorun;mirrors;ask Hedda to hold Berta's sill",
+      "ask Orm to take Berta's turn at the pump;tell Aksel that Hedda can stop;ask Hedda to hold the pump for Jorun;mirrors;ask Hedda to hold Berta's sill;ask Hedda to hold the village pump",
       """
         Try ASK ORM TO HOLD THE BENCH, or ASK ORM TO STOP.
 
@@ -966,6 +966,53 @@ test "a request that names a second person costs nobody their turn" with scenari
 
         Hedda will hold the morning mirror on the bakehouse sill, from 9:00 to 11:00
         each day.
+
+        Hedda will hold the morning mirror on the pump, from 9:00 to 11:00 each day.
+        """,
+    )
+  })
+}
+
+test "the village pump is the pump, and the village is still the bench" with scenarios {
+  with_game(() => {
+    expect_sitting(
+      "aim at the village pump;aim at the village square;hold the village pump;go to the village bakery;go to the village",
+      """
+        You lean on the crank. The morning mirror lights one patch of the dark: a
+        pump, and its long blue shadow. The pump is frozen solid. Jorun is busy with
+        her buckets.
+
+        You lean on the crank. The morning mirror lights one patch of the dark: a
+        bench. Aksel and Hedda sit at opposite ends, not speaking. The cat is
+        soaking up the warmth.
+
+        You keep the light on the pump, one tooth of the crank at a time.
+
+        It's 9:30. The morning mirror lights one patch of the dark: a pump, and its
+        long blue shadow. The ice on the spout is thinner, but it holds. Aksel and
+        Hedda stand well apart, not speaking. Jorun is busy with her buckets. The
+        cat is soaking up the warmth.
+
+        The Bakehouse Sill, 10:10 on day 1
+        The west end of the square. The bakehouse has a deep stone sill, and a very
+        small woodpile.
+        You're in shadow. The sun is on the bench. A bowl of dough sits out, flat as
+        a stone. Berta is kneading, with the hatch open.
+        You can go east to the pump.
+
+        The Bench, 10:20 on day 1
+        The middle of the square. One bench, facing the ridge, worn pale at both
+        ends.
+        You're standing in the sun. Aksel and Hedda sit at opposite ends, not
+        speaking. Orm and the cat are soaking up the warmth.
+        You can go north to the stile, east to the school wall and west to the pump.
+
+        The bench ticks as it warms. Hedda undoes one button.
+        "You might tell that man," she says to you, "that he is sitting on my
+        husband's coat."
+        Aksel shifts an inch.
+        "He made Nils's coffin," she says, in a while, to the mountain. "And then he
+        didn't come to see it go in."
         """,
     )
   })
