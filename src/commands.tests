@@ -415,3 +415,38 @@ test "GO is after a person only if it names no place or direction" {
 
   for line in ["Berta", "run to Berta"] { expect reading(line, :pump).ends_with("Try HELP.") }
 }
+
+test "VILLAGE adds nothing to another place's name, in any command, anywhere" {
+  set_time_limit(120s)
+  shapes = """
+    P;run to the P;go to the P;go from the P to the pump;look at the P;wait at the P;sit by the P
+    aim at the P;aim behind the P;turn it from the P to the sill;hold the P;ask Orm to hold the P
+    ask Orm to hold Berta's P;set the pan toward the P;set the pan in the P west;take the P pan
+    take the pan from the P
+    """
+
+  others: List<Text> = ["bakery", "school", "church", "hut", "jam jar", "grave yard", "church yard"]
+  names = Place.all
+    .flat_map(place => [place.name, place.label.trim_prefix("the ")])
+    .filter(name => not name.contains("_"))
+    .map(name => "{name}")
+
+  village_word = each("village", "Village's")
+  for you in [Place.ridge, Place.cairn, Place.pump, Place.bench, Place.yard, Place.bedroom] {
+    for name in names + others {
+      for shape in shapes.split_in(ascii_set(";\n")) {
+        line = shape.replace("P", "{village_word} {name}")
+        expect (line, reading(line, you)) == (line, reading(shape.replace("P", name), you))
+      }
+    }
+  }
+}
+
+test "the village and the village square are the bench to go to, and anywhere below to wait in" {
+  name = each("the village", "the village square")
+  expect on_ridge("go to {name}") == :go(:bench)
+  expect on_ridge("aim at {name}") == :aim(none, :bench)
+  expect on_ridge("go from {name} to the pump") == :go(:pump)
+  expect parse("wait in {name}", :yard) == :wait(:a_while)
+  expect reading("wait in {name}", :cairn) == not_there
+}
