@@ -49,6 +49,8 @@ earned, and with them the cranks, reflectors and turns. Every other line keeps a
   It's the first person after the verb, other than one that I'm going from. So "Berta, go home" and
   "walk away from Berta" are refused.
 - The grave yard, the church yard and the chapel yard are the churchyard, in any command.
+- Just before another place's name, "village" adds nothing, in any command. "The village" and "the
+  village square" are the bench.
 - In WAIT and HOLD, a length is one whole number of minutes or hours, up to a day, in digits or in
   words from one to sixty. "A minute", "an hour" and "half an hour" work too. Any other fraction,
   a minus sign, days, or two numbers, as in "1 hour 30" and "a minute or two", are refused. A wait
