@@ -30,6 +30,18 @@ far() { printf '%s ' "$1"; yes "$2" | head -n 700000 | tr '\n' ' '; echo orm; }
 grep -q '^Orm is on the chapel steps' out
 grep -q '^The Chapel Steps, 9:40' out
 
+# So are a reflector's place, the sledge and a second person, past any number of other names.
+ends() { printf '%s ' "$1"; yes "$2" | head -n 700000 | tr '\n' ' '; echo "$3"; }
+{
+  head -n 34 "$walkthrough"
+  ends take 'yard lane old' 'pump mirror'
+  ends 'set a pan' 'village yard' 'from the sledge north'
+  ends 'ask orm to hold' 'berta old sill' 'for jorun'
+} | "$PROGRAM" > out
+grep -q "^That isn't something you've left" out
+grep -q '^You put the vestry mirror back on the sledge. You stand' out
+grep -q '^Try ASK ORM' out
+
 # The village is still there after three years of mornings.
 yes sleep | head -n 1000 | "$PROGRAM" > out
 grep -q '8:30 on day 1001' out
@@ -46,6 +58,18 @@ test "$(ls -A)" = out
 { head -n 40 "$walkthrough"; echo 'save mine'; } | "$PROGRAM" > out
 { echo 'restore mine'; tail -n +41 "$walkthrough"; } | "$PROGRAM" > out
 grep -q '^THE END$' out
+
+# A run that's still going notices when a second one replaces its save.
+{
+  printf 'down\nsave shared\n'
+  tries=0
+  until [ -e shared.keeper ] || [ $((tries += 1)) -gt 300 ]; do sleep 0.1; done
+  printf 'wait\nsave shared anyway\n' | "$PROGRAM" > /dev/null
+  printf 'quit\nsave shared\n'
+} | "$PROGRAM" > out
+grep -q "^You haven't saved" out
+grep -q "^There's already a saved game" out
+rm shared.keeper
 
 # A pipe, an endless link or a huge file can't hang the game or use up its memory.
 mkfifo pipe.keeper
