@@ -1,10 +1,7 @@
 # Notes
 
 ## Open questions
-- WHERE is meant to work though she isn't with me, but rule 3 says that from the ridge I see only
-  what is lit. The rule wins. So on the ridge, WHERE and GO TO know only of those who are up there
-  or in sight in the light, and of Signe, who never moves. Anyone else, even on the path, gets "You
-  don't know where Berta is." One step down, they work in full. Should they on the ridge too?
+None.
 
 ## Rules that must always hold
 RESTORE and UNDO put back a whole earlier game, so they may take back time, steps and what I've
@@ -44,13 +41,14 @@ earned, and with them the cranks, reflectors and turns. Every other line keeps a
 - WHERE, WHERE'S and FIND count only as a line's first word. Then nothing else in the line matters
   but the first person that it names, so "find Hedda and ask her to stop" only says where she is.
 - Anywhere but on the ridge, I know where everyone is unless they've gone in for the night. Whoever
-  has gone in isn't "here", even at their door.
+  has gone in isn't "here", even at their door. On the ridge, rule 3 holds for WHERE and GO TO, so
+  anyone who's out of sight, even on the path, gets "You don't know where Berta is."
 - GO walks to a person only if the line gives no place or direction, and UP and DOWN count as those.
   It's the first person after the verb, other than one that I'm going from. So "Berta, go home" and
   "walk away from Berta" are refused.
 - The grave yard, the church yard and the chapel yard are the churchyard, in any command.
 - Just before another place's name, "village" adds nothing, in any command. "The village" and "the
-  village square" are the bench.
+  village square" are the bench, as somewhere to go or to aim at.
 - In WAIT and HOLD, a length is one whole number of minutes or hours, up to a day, in digits or in
   words from one to sixty. "A minute", "an hour" and "half an hour" work too. Any other fraction,
   a minus sign, days, or two numbers, as in "1 hour 30" and "a minute or two", are refused. A wait
