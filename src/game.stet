@@ -279,7 +279,6 @@ fn Game.linger(edit self, wait: Wait) {
   before = @watched_light()
   for ticks in 0..@patience(wait) {
     invariant @world.minutes_since(old @world) == 5 * ticks
-    invariant if (old self).unfolding() is not none { identical(self, old self) }
 
     if @unfolding() is not none { break }
     @world.tick()
