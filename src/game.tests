@@ -1,4 +1,5 @@
 import bytes
+import ./helpers { game_after, walked, walkthrough }
 import ./people { Person }
 import ./session_commands
 
@@ -12,12 +13,6 @@ fn Game.play(edit self, script: Str) -> Text {
 fn reply_to(script: Str) -> Text {
   var game = Game()
   game.play(script)
-}
-
-fn game_after(script: Str) -> Game {
-  var game = Game()
-  _ = game.play(script)
-  game
 }
 
 test "you can walk by steps or by name" {
@@ -315,7 +310,7 @@ test "a reflector can be chosen by name, and turned or swapped where it stands" 
 }
 
 test "a turn has to fit the person's day, and by default isn't someone else's" {
-  var game = game_before("ask berta")
+  var game = game_after(helpers.to_bertas_trust)
   expect game.play("ask berta to hold morning on pump") == "Berta has work to do until 11:00."
   expect game.play("ask berta to hold the yard").starts_with("Hold it where?")
   expect game.play("ask berta to stop") == "Berta hasn't promised you a turn."
@@ -324,13 +319,9 @@ test "a turn has to fit the person's day, and by default isn't someone else's" {
     .starts_with("Aksel will hold the noon mirror")
 }
 
-const walkthrough: [u8] = embed "../test/walkthrough.txt"
-
-fn walkthrough_lines() -> List<Text> { walkthrough.utf8_lossy().lines().map(line => "{line}") }
-
 test "the walkthrough hears every confidence, and each has its line in the epilogue" {
   var game = Game(), reply = ""
-  for line in walkthrough_lines() {
+  for line in walkthrough {
     expect not game.is_over()
     reply = game.respond(line)
   }
@@ -442,9 +433,7 @@ fn Game.indulge(edit self, whim: Whim) {
 
 // Plays some of the walkthrough, and then strays.
 fn game_astray(progress: u16, whims: [Whim]) -> Game {
-  var game = Game()
-  lines = walkthrough_lines()
-  for line in lines[..Int(progress) % lines.size] { _ = game.respond(line) }
+  var game = game_after(walked(Int(progress) % walkthrough.size))
   for whim in whims { game.indulge(whim) }
   game
 }
@@ -467,7 +456,9 @@ test "however a player strays, from any point in the story, all of it can still 
 // The checksum is left out of this, as a forger would mend it.
 test "whatever byte of a saved game is forged, it can't be read or it can still be finished" {
   set_time_limit(120s)
-  saved = bytes.encode(game_before(each("ask berta", "ask aksel", "talk to signe")))
+  saved = bytes.encode(
+    game_after(each(helpers.to_bertas_trust, helpers.to_peace, helpers.to_whole_relay))
+  )
   var readable = 0
   for at in 0..saved.size {
     for change in [u8(1), 5, 128, 251] {
@@ -483,18 +474,11 @@ test "whatever byte of a saved game is forged, it can't be read or it can still 
   expect readable > 0
 }
 
-// The walkthrough up to its first line that begins like this.
-fn game_before(beginning: Str) -> Game {
-  lines = walkthrough_lines()
-  end = lines.find_where(line => line.starts_with(beginning)) else panic("there's no such line")
-  game_after(lines[..end].join(";"))
-}
-
 // A random whim seldom finds someone at the crank, so this goes through those cases in turn.
 test "the story can be finished after a turn is called off, on the way up or at the crank" {
   set_time_limit(120s)
   mirror = each(Mirror.all)
-  var game = game_before("talk to signe")
+  var game = game_after(helpers.to_whole_relay)
   time = hours.shown(mirror.opens + each(-45, 0, 60))
   _ = game.play("sleep; wait until {time}")
   expect game.world.rota.at(mirror) is not none
@@ -510,9 +494,7 @@ test "the story can be finished after a turn is called off, on the way up or at 
 
 test "the story can be finished after idling at any line of the walkthrough" {
   set_time_limit(120s)
-  lines = walkthrough_lines()
-  var game = Game()
-  for line in lines[..each(0..lines.size)] { _ = game.respond(line) }
+  var game = game_after(walked(each(0..walkthrough.size)))
   _ = game.play("wait 24 hours; wait 7 hours")
   game.finish()
   expect game.is_over()
@@ -523,9 +505,7 @@ test "the village has the same day wherever you spend it" (
   here: Place,
   there: Place,
 ) {
-  var game = Game()
-  lines = walkthrough_lines()
-  for line in lines[..Int(progress) % lines.size] { _ = game.respond(line) }
+  game = game_astray(progress, [])
 
   // Hearing a scene does change things, so these two keep away from where scenes unfold.
   var one = copy game, other = copy game
@@ -565,8 +545,7 @@ fn Game.expect_same_day(edit self, line: Str) {
 
 test "the village has the same day with you on the bench, at the bedside or passing through" {
   set_time_limit(120s)
-  lines = walkthrough_lines()
-  var game = game_after(lines[..each(0..lines.size)].join(";"))
+  var game = game_after(walked(each(0..walkthrough.size)))
   place = each("bench", "bedside")
   for _ in 0..12 {
     for line in ["follow", "west", "go {place}", "wait 25", "look", "wait", "wait 60"] {
@@ -1411,7 +1390,7 @@ test "Jorun doesn't kick the pump from the chapel steps, nor Signe speak of a su
   expect game.company().has(:jorun)
   expect not game.play("talk to Jorun").contains("kicks the pump")
 
-  game = game_after(walkthrough_lines()[..walkthrough_lines().size - 2].join(";"))
+  game = game_after(helpers.to_sun_on_bed)
   expect not game.play("west; wait until 16; east; talk to Signe").contains("while it's here")
 }
 
@@ -1484,7 +1463,7 @@ test "the grave yard isn't the timber yard, and the church yard isn't the chapel
 }
 
 test "offering Aksel my help doesn't move his turn" {
-  var game = game_after(walkthrough_lines()[..30].join(";"))
+  var game = game_after(helpers.to_three_turns)
   expect game.world.rota.at(:noon) == Turn { person: :aksel, spot: :wall }
   for line in [
     "ask Aksel if I can help with the pump",
@@ -1506,7 +1485,7 @@ test "the cranks can be aimed, and so can the light at Aksel and Hedda's bench" 
 }
 
 test "the patch doesn't leap without a word when Berta is told to stop" {
-  var game = game_before("ask berta")
+  var game = game_after(helpers.to_bertas_trust)
   request = "ask berta to hold the afternoon mirror on the bench"
   expect game.play("{request}; ask berta to stop")
     == "Berta will leave the afternoon mirror to drift."
@@ -1518,7 +1497,7 @@ test "the patch doesn't leap without a word when Berta is told to stop" {
 
 test "whoever is told to stop says that the mirror swings back just when they're working it" {
   mirror = each(Mirror.all)
-  var start = game_before("talk to signe")
+  var start = game_after(helpers.to_whole_relay)
   person = start.world.rota.at(mirror)?.person else panic("nobody has that turn")
   _ = start.play("sleep")
   var at_work = 0
@@ -1549,7 +1528,7 @@ test "the patch doesn't leap without a word when whoever has the crank is moved 
 }
 
 test "a patch that goes to just where it was asked for needs no more words" {
-  var game = game_before("ask orm")
+  var game = game_after(helpers.to_second_afternoon)
   var elsewhere = copy game
   expect game.world.patch() == :bench
   expect game.play("ask Orm to hold afternoon on the pump").ends_with("That lets Berta off.")
@@ -1558,7 +1537,7 @@ test "a patch that goes to just where it was asked for needs no more words" {
 }
 
 test "any request for a turn says that the mirror swings back just when the patch leaps there" {
-  var start = game_before("talk to signe")
+  var start = game_after(helpers.to_whole_relay)
   person = each(Person.hedda, Person.aksel, Person.berta, Person.orm)
   _ = start.play("sleep")
   var leaps = 0
@@ -1617,7 +1596,7 @@ test "a slip of the keys moves no pan, but walking and talk still skip words" {
 }
 
 test "a slip of the keys gives nobody a turn" {
-  var game = game_before("ask berta")
+  var game = game_after(helpers.to_bertas_trust)
   game.expect_refusal("ask berta to hold afternon on the bench", unknown("afternon"))
 }
 
@@ -1898,7 +1877,7 @@ fn Game.expect_told_at_once(self, scene: Scene) {
 test "whenever a scene is ready, any wait that isn't refused tells it at once, and loses no other" {
   set_time_limit(120s)
   var start = Game(), met = Set<Scene>()
-  for line in walkthrough_lines() {
+  for line in walkthrough {
     for you in [Place.bench, Place.bedroom] {
       var game = Game { ..start, you }
       for _ in 0..hours.whole_day / hours.tick {
@@ -1931,7 +1910,7 @@ const sited_names: List<Text> = [
 
 test "a reflector that's named by a place is treated as the one at that place, anywhere" {
   set_time_limit(120s)
-  start = game_after(walkthrough_lines()[..30].join(";"))
+  start = game_after(helpers.to_three_turns)
   thing = each("pan", "jam pan", "reflector")
   name = each(sited_names).replace("R", thing)
   for you in Place.all.filter(place => place is not :ridge) {
@@ -1949,7 +1928,7 @@ test "a reflector that's named by a place is treated as the one at that place, a
 }
 
 test "a reflector's own place isn't what it's aimed at, and another's still is" {
-  start = game_after(walkthrough_lines()[..34].join(";"))
+  start = game_after(helpers.to_mirror_in_yard)
   for name in sited_names.map(shape => shape.replace("R", "mirror")) {
     for goal in [
       "at the pump",
@@ -2033,7 +2012,7 @@ const person_names: List<(Text, Person)> = Person.all.map(person => ("{person.la
 
 test "a line that would give or end a turn is refused if it names anyone else, anywhere in it" {
   set_time_limit(120s)
-  var game = game_after(walkthrough_lines()[..30].join(";"))
+  var game = game_after(helpers.to_three_turns)
   shapes = """
     ask A to take B's turn at the pump;ask A to take over from B and hold the pump
     ask A to take a turn from B, west of the pump;ask A to take B's cranks at the pump
@@ -2055,7 +2034,7 @@ test "a line that would give or end a turn is refused if it names anyone else, a
 }
 
 test "whose a place is makes no difference to a request, and nor does a name that's said twice" {
-  start = game_after(walkthrough_lines()[..30].join(";"))
+  start = game_after(helpers.to_three_turns)
   shape =
     each("ask Hedda to hold noon on P", "Orm, keep it behind P", "tell Aksel to stop holding P")
   places = """

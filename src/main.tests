@@ -1,6 +1,7 @@
 // These tests run the real main on a simulated machine.
 import server/scenarios { becomes_true, check_concurrent, run_command, start_command, write_file }
 import ./game { Game }
+import ./helpers
 
 fn with_game(scene: fn()) { scenarios.run(main, autostart: false, scene) }
 
@@ -160,11 +161,15 @@ const quarrel = """
 
 const saves_hint = "(Type SAVES to list your saved games, and RESTORE to go on with one.)"
 
-// Runs the game on these lines, and checks all that it prints after the first view of the ridge.
-fn expect_sitting(script: Str, replies: Str) {
+fn printed_by(script: Str) -> Text {
   run = run_command("", input: script.replace(";", "\n"))
   expect run.exit_code == 0 and run.stderr == ""
-  expect run.stdout.cut_text("{ridge_at_first}\n\n").1 == "{replies}\n\n"
+  run.stdout
+}
+
+// Runs the game on these lines, and checks all that it prints after the first view of the ridge.
+fn expect_sitting(script: Str, replies: Str) {
+  expect printed_by(script).cut_text("{ridge_at_first}\n\n").1 == "{replies}\n\n"
 }
 
 test "a game is put down in one run, and taken up in the next" with scenarios {
@@ -428,15 +433,14 @@ test "a SAVE that fails doesn't let QUIT leave" with scenarios {
   })
 }
 
-const walkthrough: [u8] = embed "../test/walkthrough.txt"
-
 test "the story is the same in two sittings as in one" with scenarios {
   with_game(() => {
-    lines = walkthrough.utf8_lossy().lines().map(line => "{line}\n")
+    first_day = helpers.to_end_of_first_day
+    second_day = helpers.to_the_end.trim_prefix("{first_day};")
     saved = "Saved \"day1\": The Bedside, 15:05 on day 1.\n\n"
-    unbroken = run_command("", input: walkthrough).stdout
-    first = run_command("", input: "{lines[..40].join("")}SAVE Day1\n").stdout
-    second = run_command("", input: "restore DAY1\n{lines[40..].join("")}").stdout
+    unbroken = printed_by(helpers.to_the_end)
+    first = printed_by("{first_day};SAVE Day1")
+    second = printed_by("restore DAY1;{second_day}")
     (_, some(rest)) =
       second.cut_text("You can go west to the keeper's kitchen.\n\n") else panic("{second}")
     expect first.ends_with(saved) and second.contains("Restored \"day1\".\n\nThe Bedside, 15:05")
@@ -570,8 +574,6 @@ const pan_earned = """
   You can go south to the churchyard and west to the school wall.
   """
 
-const earn_pan = "aim at the sill;aim noon at the pump;aim afternoon at the pump;go to the sill;talk to berta;go to the bench;wait for sun;wait;go to the steps"
-
 test "WHERE finds anybody, and leaves UNDO nothing to take back" with scenarios {
   with_game(() => {
     expect_sitting(
@@ -701,7 +703,7 @@ test "at night, only Signe can be found" with scenarios {
 test "Berta can be found on her way up, and at the crank" with scenarios {
   with_game(() => {
     expect_sitting(
-      "{earn_pan};set pan south;go to the pump;wait until 11:25;talk to jorun;go to the bench;wait;ask berta to hold the afternoon mirror on the bench;go to the churchyard;where is berta;where is jorun;wait until 12:30;wait until 13;where is berta;go to berta;where is berta",
+      "{helpers.to_first_pan};set pan south;go to the pump;wait until 11:25;talk to jorun;go to the bench;wait;ask berta to hold the afternoon mirror on the bench;go to the churchyard;where is berta;where is jorun;wait until 12:30;wait until 13;where is berta;go to berta;where is berta",
       """
         {pan_earned}
 
@@ -812,7 +814,7 @@ test "WHERE needs a name, and GO puts a place first" with scenarios {
 test "SET and TAKE refuse UNTIL and TILL" with scenarios {
   with_game(() => {
     expect_sitting(
-      "{earn_pan};set the pan south until noon;i;set the pan south;take the pan till noon;i",
+      "{helpers.to_first_pan};set the pan south until noon;i;set the pan south;take the pan till noon;i",
       """
         {pan_earned}
 
@@ -831,9 +833,6 @@ test "SET and TAKE refuse UNTIL and TILL" with scenarios {
     )
   })
 }
-
-// The first lines of the walkthrough.
-fn walked(count: Int) -> Text { walkthrough.utf8_lossy().lines()[..count].join(";") }
 
 // Plays one script and then another, and checks all that the second prints.
 fn expect_sequel(start: Str, script: Str, replies: Str) {
@@ -868,7 +867,7 @@ test "a wait in the bench's last five minutes of sun tells the confidence" with 
 test "a wait in the bed's last five minutes of sun tells the ending" with scenarios {
   with_game(() => {
     expect_sequel(
-      walked(57) + ";pet the cat".repeat(7),
+      helpers.to_last_scene + ";pet the cat".repeat(7),
       "wait",
       """
         It's 14:55.
@@ -905,7 +904,7 @@ test "a wait in the bed's last five minutes of sun tells the ending" with scenar
 test "the mirror in the yard doesn't answer to the pump's name" with scenarios {
   with_game(() => {
     expect_sequel(
-      walked(34),
+      helpers.to_mirror_in_yard,
       "take the pump mirror;take the mirror by the pump;turn the pump mirror north;i;take the yard mirror",
       """
         That isn't something you've left here.
@@ -928,7 +927,7 @@ test "the mirror in the yard doesn't answer to the pump's name" with scenarios {
 test "a pan from the sledge isn't the one that's standing" with scenarios {
   with_game(() => {
     expect_sequel(
-      walked(36),
+      helpers.to_pan_in_court,
       "take a pan from the sledge;set the pan from the sledge facing west;i",
       """
         That isn't something you've left here.
@@ -950,7 +949,7 @@ test "a pan from the sledge isn't the one that's standing" with scenarios {
 test "a request that names a second person costs nobody their turn" with scenarios {
   with_game(() => {
     expect_sequel(
-      walked(30),
+      helpers.to_three_turns,
       "ask Orm to take Berta's turn at the pump;tell Aksel that Hedda can stop;ask Hedda to hold the pump for Jorun;mirrors;ask Hedda to hold Berta's sill;ask Hedda to hold the village pump",
       """
         Try ASK ORM TO HOLD THE BENCH, or ASK ORM TO STOP.

@@ -1,4 +1,5 @@
 import bytes { Bytes }
+import ./helpers { game_after, walked, walkthrough }
 import ./mirrors { Mirror }
 import ./people { Person }
 import ./reflectors { Stand }
@@ -7,29 +8,18 @@ import ./story { Scene }
 import ./village { Place }
 import ./world { World }
 
-const walkthrough: [u8] = embed "../test/walkthrough.txt"
-
-fn walkthrough_lines() -> List<Text> { walkthrough.utf8_lossy().lines().map(line => "{line}") }
-
-fn game_after(lines: [Text]) -> Game {
-  var game = Game()
-  for line in lines { _ = game.respond(line) }
-  game
-}
-
 fn file_of(game: Game) -> List<u8> { encode(game) else panic("it can't be saved") }
 
 test "a game that's read back at any line of the walkthrough answers the rest as it would have" {
-  lines = walkthrough_lines()
-  end = each(0..lines.size)
-  var game = game_after(lines[..end])
+  end = each(0..walkthrough.size)
+  var game = game_after(walked(end))
   var restored = decode(file_of(game)) else panic("it can't be read")
   expect restored == game
-  for line in lines[end..] { expect restored.respond(line) == game.respond(line) }
+  for line in walkthrough[end..] { expect restored.respond(line) == game.respond(line) }
 }
 
 test "a file that's cut short, added to or changed in any one bit can't be read" {
-  contents = file_of(game_after(walkthrough_lines()[..40]))
+  contents = file_of(game_after(helpers.to_end_of_first_day))
   for at in 0..contents.size {
     expect decode(contents[..at]) is none and decode(contents[at + 1..]) is none
     for bit in 0..8 {
@@ -48,7 +38,7 @@ test "a file that isn't a saved game can't be read, whatever its checksum" (body
 }
 
 test "a story that has ended can't be taken up again" {
-  expect decode(sealed(bytes.encode(game_after(walkthrough_lines())))) is none
+  expect decode(sealed(bytes.encode(game_after(helpers.to_the_end)))) is none
 }
 
 // A forger's copy of the layout, with none of its rules.
@@ -73,7 +63,7 @@ data ForgedRota { turns: Map<Mirror, Turn> }
 // Berta's pan is at the steps, Jorun's is on the sledge, Berta has a turn, and the workshop is
 // shut.
 fn forgery() -> Forgery {
-  game = game_after(walkthrough_lines()[..16])
+  game = game_after(helpers.to_bertas_turn)
   bytes.try_decode<Forgery>(bytes.encode(game)) else panic("the layout has changed")
 }
 
