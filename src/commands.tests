@@ -2,6 +2,13 @@ import ./hours
 
 fn on_ridge(line: Str) -> Command { parse(line, :ridge) }
 
+fn at_pump(line: Str) -> Command { parse(line, :pump) }
+
+// The command that a line is read as, or why it's refused.
+fn reading(line: Str, you: Place) -> Text {
+  "{parse(line, you)}" catch e { e.reason }
+}
+
 test on_ridge {
   "look"                    => :look
   "  Go to the PUMP!"       => :go(:pump)
@@ -35,8 +42,6 @@ test "a wait has to be one that the clock can keep" {
   wait = each("0", "25 hours", "99999999999999999999", "until", "until 25:00", "9:75")
   expect on_ridge("wait {wait}") fails Refusal { .. }
 }
-
-fn at_pump(line: Str) -> Command { parse(line, :pump) }
 
 test at_pump {
   "set pan south"                          => :set(:made_of(:copper), :here_or_sledge, :south)
@@ -140,17 +145,17 @@ test "a length that isn't a whole number of minutes or hours is refused, and not
     for shape in "{shapes}\n{others}".split_in(ascii_set(";\n")) {
       for number in ["1", "2", "one", "five"] {
         line = "{order} {shape.replace("N", number)}"
-        answer = "{wait_in(line)}" catch e { e.reason }
-        expect (line, answer) == (line, reason)
+        expect (line, reading(line, :ridge)) == (line, reason)
       }
     }
   }
 }
 
+const until_when = "Until when? Try WAIT UNTIL 13:00."
+
 test "a time that can't be read is refused, and not guessed at" {
   for time in ["13 am", "0 pm", "11.5", "11.75", "11 30", "half past eleven", "ten to two", "-5"] {
-    answer = "{wait_in("wait until {time}")}" catch e { e.reason }
-    expect (time, answer) == (time, "Until when? Try WAIT UNTIL 13:00.")
+    expect (time, reading("wait until {time}", :ridge)) == (time, until_when)
   }
 }
 
@@ -181,8 +186,7 @@ test "a time is never read from a length, or from part of a longer time" {
   for shape in shapes.split_in(ascii_set(";\n")) {
     for number in spellings(2) + spellings(10) + spellings(20) {
       line = "{order} {shape.replace("N", number)}"
-      answer = "{wait_in(line)}" catch e { e.reason }
-      expect (line, answer) == (line, "Until when? Try WAIT UNTIL 13:00.")
+      expect (line, reading(line, :ridge)) == (line, until_when)
     }
   }
 }
@@ -263,8 +267,7 @@ test "SLEEP is refused with a length or a time, whether or not WAIT could read i
   for shape in shapes.split_in(ascii_set(";\n")) {
     for number in spellings(1) + spellings(8) + spellings(25) {
       line = "sleep {shape.replace("N", number)}"
-      answer = "{on_ridge(line)}" catch e { e.reason }
-      expect (line, answer) == (line, "SLEEP lasts until morning. Try WAIT 20.")
+      expect (line, reading(line, :ridge)) == (line, "SLEEP lasts until morning. Try WAIT 20.")
     }
   }
 }
@@ -287,12 +290,17 @@ test "SLEEP with no end but the morning still sleeps" {
 
 test "a minute is read as 1 minute is, wherever it stands" {
   order = each(waiting_orders)
-  for shape in ["L", "for L", "just L please", "L more", "L or 10", "10 and L", "L until noon"] {
+  readable: List<Text> = ["L", "for L", "just L please", "L more"]
+  for shape in readable + ["L or 10", "10 and L", "L until noon"] {
     for unit in ["minute", "min"] {
       line = "{order} {shape.replace("L", "a {unit}")}"
-      answer = "{wait_in(line)}" catch e { e.reason }
-      plain = "{wait_in("{order} {shape.replace("L", "1 {unit}")}")}" catch e { e.reason }
-      expect (line, answer) == (line, plain)
+      plain = "{order} {shape.replace("L", "1 {unit}")}"
+      expect (line, reading(line, :ridge)) == (line, reading(plain, :ridge))
+      if readable.has(shape) {
+        expect wait_in(line) == :minutes(1)
+      } else {
+        expect wait_in(line) fails Refusal { .. }
+      }
     }
   }
 }
@@ -303,11 +311,6 @@ test "a minute or an hour with no number is one" {
   for words in ["a", "an", "another", "for just a", ""] {
     expect (words, wait_in("{order} {words} {unit}")) == (words, :minutes(size))
   }
-}
-
-// The command that a line is read as, or why it's refused.
-fn reading(line: Str, you: Place) -> Text {
-  "{parse(line, you)}" catch e { e.reason }
 }
 
 test "each name for the churchyard is read as CHURCHYARD is, in any command, anywhere" {

@@ -101,7 +101,8 @@ test "nothing that's laid out with spaces is wrapped as prose" {
   }
 }
 
-// The ticket's cases, and the paragraphs that come up in more than one place.
+// The rest of these tests are whole sittings, checked to the letter. First come the paragraphs that
+// more than one of them prints.
 const ridge_at_first = """
   The Ridge, 9:00 on day 1
   Three mirrors, each the size of a barn door, and three iron cranks. Behind
@@ -149,14 +150,75 @@ const ridge_on_pump = """
   """
 
 const quarrel = """
-  It's 9:40.
-
   The bench ticks as it warms. Hedda undoes one button.
   "You might tell that man," she says to you, "that he is sitting on my
   husband's coat."
   Aksel shifts an inch.
   "He made Nils's coffin," she says, in a while, to the mountain. "And then he
   didn't come to see it go in."
+  """
+
+const sill_in_shadow = """
+  The Bakehouse Sill, 9:40 on day 1
+  The west end of the square. The bakehouse has a deep stone sill, and a very
+  small woodpile.
+  You're in shadow. The sun is on the school wall. A bowl of dough sits out,
+  flat as a stone. Berta is kneading, with the hatch open.
+  You can go east to the pump.
+  """
+
+const steps_in_shadow = """
+  The Chapel Steps, 9:50 on day 1
+  The east end of the square. Beside the chapel, a gate stands open on the
+  churchyard.
+  You're in shadow. The sun is on the school wall. Orm is sweeping the steps.
+  You can go south to the churchyard and west to the school wall.
+  """
+
+const pan_earned = """
+  You lean on the crank. The morning mirror lights one patch of the dark: a
+  stone sill and half a shop sign. A bowl of dough sits out, flat as a stone.
+  Berta is kneading, with the hatch open.
+
+  You wind the noon mirror to its chalk mark.
+  noon      11:00-13:00  pump 11:00, bench 11:30, wall 12:00, steps 12:30
+
+  You wind the afternoon mirror to its chalk mark.
+  afternoon 13:00-15:00  pump 13:00, bench 13:30, wall 14:00, steps 14:30
+
+  The Bakehouse Sill, 9:40 on day 1
+  The west end of the square. The bakehouse has a deep stone sill, and a very
+  small woodpile.
+  You're in shadow. The sun is on the pump. The dough has risen, and lifted
+  its cloth. Berta is kneading, with the hatch open.
+  You can go east to the pump.
+
+  Berta shows you one floury knuckle.
+  "I pressed it, and it came back," she says. "I'd begun to think it was me.
+  That's eleven loaves, and the small one."
+  She doesn't say who the small one is for.
+
+  She has a copper milk pan ready for you, bright as a new coin. "Signe always
+  said you could bounce it off this. Only across the street, mind."
+
+  The Bench, 9:55 on day 1
+  The middle of the square. One bench, facing the ridge, worn pale at both
+  ends.
+  You're in shadow. The sun is on the pump.
+  You can go north to the stile, east to the school wall and west to the pump.
+
+  It's 10:00. You're standing in the sun. Aksel and Hedda sit at opposite
+  ends, not speaking. The cat is soaking up the warmth.
+
+  It's 10:10.
+
+  {quarrel}
+
+  The Chapel Steps, 10:20 on day 1
+  The east end of the square. Beside the chapel, a gate stands open on the
+  churchyard.
+  You're in shadow. The sun is on the bench.
+  You can go south to the churchyard and west to the school wall.
   """
 
 const saves_hint = "(Type SAVES to list your saved games, and RESTORE to go on with one.)"
@@ -167,9 +229,11 @@ fn printed_by(script: Str) -> Text {
   run.stdout
 }
 
-// Runs the game on these lines, and checks all that it prints after the first view of the ridge.
-fn expect_sitting(script: Str, replies: Str) {
-  expect printed_by(script).cut_text("{ridge_at_first}\n\n").1 == "{replies}\n\n"
+// Runs the game on a script, and checks all that it prints after the first view of the ridge. With
+// `after`, that's played first, and its replies are passed over too.
+fn expect_sitting(script: Str, replies: Str, after: Str = "") {
+  lead_in = if after.is_empty() { "{ridge_at_first}\n\n" } else { printed_by(after) }
+  expect printed_by("{after};{script}").cut_text(lead_in).1 == "{replies}\n\n"
 }
 
 test "a game is put down in one run, and taken up in the next" with scenarios {
@@ -182,6 +246,8 @@ test "a game is put down in one run, and taken up in the next" with scenarios {
         her buckets.
 
         {bench_in_sun}
+
+        It's 9:40.
 
         {quarrel}
 
@@ -355,11 +421,15 @@ test "UNDO goes back line by line to the beginning" with scenarios {
 
         {bench_in_sun}
 
+        It's 9:40.
+
         {quarrel}
 
         Undone.
 
         {bench_in_sun}
+
+        It's 9:40.
 
         {quarrel}
 
@@ -504,75 +574,6 @@ test "of two runs that save under one new name at once, only one does" with scen
     check_concurrent("", "", first_input: "down\nsave mine\n", second_input: "save mine\n")
   })
 }
-
-// The cases for WHERE and GO TO a person, and the paragraphs that they share.
-const sill_in_shadow = """
-  The Bakehouse Sill, 9:40 on day 1
-  The west end of the square. The bakehouse has a deep stone sill, and a very
-  small woodpile.
-  You're in shadow. The sun is on the school wall. A bowl of dough sits out,
-  flat as a stone. Berta is kneading, with the hatch open.
-  You can go east to the pump.
-  """
-
-const steps_in_shadow = """
-  The Chapel Steps, 9:50 on day 1
-  The east end of the square. Beside the chapel, a gate stands open on the
-  churchyard.
-  You're in shadow. The sun is on the school wall. Orm is sweeping the steps.
-  You can go south to the churchyard and west to the school wall.
-  """
-
-const pan_earned = """
-  You lean on the crank. The morning mirror lights one patch of the dark: a
-  stone sill and half a shop sign. A bowl of dough sits out, flat as a stone.
-  Berta is kneading, with the hatch open.
-
-  You wind the noon mirror to its chalk mark.
-  noon      11:00-13:00  pump 11:00, bench 11:30, wall 12:00, steps 12:30
-
-  You wind the afternoon mirror to its chalk mark.
-  afternoon 13:00-15:00  pump 13:00, bench 13:30, wall 14:00, steps 14:30
-
-  The Bakehouse Sill, 9:40 on day 1
-  The west end of the square. The bakehouse has a deep stone sill, and a very
-  small woodpile.
-  You're in shadow. The sun is on the pump. The dough has risen, and lifted
-  its cloth. Berta is kneading, with the hatch open.
-  You can go east to the pump.
-
-  Berta shows you one floury knuckle.
-  "I pressed it, and it came back," she says. "I'd begun to think it was me.
-  That's eleven loaves, and the small one."
-  She doesn't say who the small one is for.
-
-  She has a copper milk pan ready for you, bright as a new coin. "Signe always
-  said you could bounce it off this. Only across the street, mind."
-
-  The Bench, 9:55 on day 1
-  The middle of the square. One bench, facing the ridge, worn pale at both
-  ends.
-  You're in shadow. The sun is on the pump.
-  You can go north to the stile, east to the school wall and west to the pump.
-
-  It's 10:00. You're standing in the sun. Aksel and Hedda sit at opposite
-  ends, not speaking. The cat is soaking up the warmth.
-
-  It's 10:10.
-
-  The bench ticks as it warms. Hedda undoes one button.
-  "You might tell that man," she says to you, "that he is sitting on my
-  husband's coat."
-  Aksel shifts an inch.
-  "He made Nils's coffin," she says, in a while, to the mountain. "And then he
-  didn't come to see it go in."
-
-  The Chapel Steps, 10:20 on day 1
-  The east end of the square. Beside the chapel, a gate stands open on the
-  churchyard.
-  You're in shadow. The sun is on the bench.
-  You can go south to the churchyard and west to the school wall.
-  """
 
 test "WHERE finds anybody, and leaves UNDO nothing to take back" with scenarios {
   with_game(() => {
@@ -834,40 +835,26 @@ test "SET and TAKE refuse UNTIL and TILL" with scenarios {
   })
 }
 
-// Plays one script and then another, and checks all that the second prints.
-fn expect_sequel(start: Str, script: Str, replies: Str) {
-  before = run_command("", input: start.replace(";", "\n")).stdout
-  run = run_command("", input: "{start};{script}".replace(";", "\n"))
-  expect run.exit_code == 0 and run.stderr == ""
-  expect run.stdout.strip_prefix(before) == "{replies}\n\n"
-}
-
 test "a wait in the bench's last five minutes of sun tells the confidence" with scenarios {
   with_game(() => {
-    expect_sequel(
-      "aim at the steps;down;wait for sun;talk to orm;talk to orm;talk to berta;talk to berta;pet the cat",
+    expect_sitting(
       "wait;wait",
       """
         It's 11:55.
 
-        The bench ticks as it warms. Hedda undoes one button.
-        "You might tell that man," she says to you, "that he is sitting on my
-        husband's coat."
-        Aksel shifts an inch.
-        "He made Nils's coffin," she says, in a while, to the mountain. "And then he
-        didn't come to see it go in."
+        {quarrel}
 
         It's 12:00. You're in shadow. The sun is on the school wall. Berta, Orm,
         Aksel, Hedda and the cat have gone after the sun.
         """,
+      after: "aim at the steps;down;wait for sun;talk to orm;talk to orm;talk to berta;talk to berta;pet the cat",
     )
   })
 }
 
 test "a wait in the bed's last five minutes of sun tells the ending" with scenarios {
   with_game(() => {
-    expect_sequel(
-      helpers.to_last_scene + ";pet the cat".repeat(7),
+    expect_sitting(
       "wait",
       """
         It's 14:55.
@@ -897,14 +884,14 @@ test "a wait in the bed's last five minutes of sun tells the ending" with scenar
 
         THE END
         """,
+      after: helpers.to_last_scene + ";pet the cat".repeat(7),
     )
   })
 }
 
 test "the mirror in the yard doesn't answer to the pump's name" with scenarios {
   with_game(() => {
-    expect_sequel(
-      helpers.to_mirror_in_yard,
+    expect_sitting(
       "take the pump mirror;take the mirror by the pump;turn the pump mirror north;i;take the yard mirror",
       """
         That isn't something you've left here.
@@ -920,14 +907,14 @@ test "the mirror in the yard doesn't answer to the pump's name" with scenarios {
 
         You put the vestry mirror back on the sledge.
         """,
+      after: helpers.to_mirror_in_yard,
     )
   })
 }
 
 test "a pan from the sledge isn't the one that's standing" with scenarios {
   with_game(() => {
-    expect_sequel(
-      helpers.to_pan_in_court,
+    expect_sitting(
       "take a pan from the sledge;set the pan from the sledge facing west;i",
       """
         That isn't something you've left here.
@@ -942,14 +929,14 @@ test "a pan from the sledge isn't the one that's standing" with scenarios {
         The vestry mirror is in the timber yard, facing east.
         Jorun's jam pan is in the keeper's court, facing west.
         """,
+      after: helpers.to_pan_in_court,
     )
   })
 }
 
 test "a request that names a second person costs nobody their turn" with scenarios {
   with_game(() => {
-    expect_sequel(
-      helpers.to_three_turns,
+    expect_sitting(
       "ask Orm to take Berta's turn at the pump;tell Aksel that Hedda can stop;ask Hedda to hold the pump for Jorun;mirrors;ask Hedda to hold Berta's sill;ask Hedda to hold the village pump",
       """
         Try ASK ORM TO HOLD THE BENCH, or ASK ORM TO STOP.
@@ -968,6 +955,7 @@ test "a request that names a second person costs nobody their turn" with scenari
 
         Hedda will hold the morning mirror on the pump, from 9:00 to 11:00 each day.
         """,
+      after: helpers.to_three_turns,
     )
   })
 }
@@ -1006,12 +994,7 @@ test "the village pump is the pump, and the village is still the bench" with sce
         speaking. Orm and the cat are soaking up the warmth.
         You can go north to the stile, east to the school wall and west to the pump.
 
-        The bench ticks as it warms. Hedda undoes one button.
-        "You might tell that man," she says to you, "that he is sitting on my
-        husband's coat."
-        Aksel shifts an inch.
-        "He made Nils's coffin," she says, in a while, to the mountain. "And then he
-        didn't come to see it go in."
+        {quarrel}
         """,
     )
   })

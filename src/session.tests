@@ -331,8 +331,8 @@ const plays: List<Text> = [
 // A SAVE or a RESTORE. UNDO takes back a RESTORE by leaving fewer changes than it did.
 data Dealing { slot: Slot, lines: List<Text>, changes: Int? = none, is_undone: Bool = false }
 
-// The ticket's rules, slowly. A game is just the lines that led to it, so nothing here depends on
-// what a file or a copy holds.
+// The rules for saving, undoing and quitting, slowly. A game is just the lines that led to it, so
+// nothing here depends on what a file or a copy holds.
 type Model {
   files: Map<Slot, List<Text>> = Map(),
   lines: List<Text> = [],
