@@ -158,6 +158,16 @@ const quarrel = """
   didn't come to see it go in."
   """
 
+const pump_in_shadow = """
+  The Pump, 9:35 on day 1
+  An iron pump and a trough. Wash Lane runs off to the south, straight as a
+  rule.
+  You're in shadow. The sun is on the school wall. The pump is frozen solid.
+  Jorun is busy with her buckets.
+  You can go east to the bench, south to Wash Lane and west to the bakehouse
+  sill.
+  """
+
 const sill_in_shadow = """
   The Bakehouse Sill, 9:40 on day 1
   The west end of the square. The bakehouse has a deep stone sill, and a very
@@ -794,13 +804,7 @@ test "WHERE needs a name, and GO puts a place first" with scenarios {
 
         Name somebody, as in WHERE IS BERTA.
 
-        The Pump, 9:35 on day 1
-        An iron pump and a trough. Wash Lane runs off to the south, straight as a
-        rule.
-        You're in shadow. The sun is on the school wall. The pump is frozen solid.
-        Jorun is busy with her buckets.
-        You can go east to the bench, south to Wash Lane and west to the bakehouse
-        sill.
+        {pump_in_shadow}
 
         {steps_in_shadow}
 
@@ -995,6 +999,449 @@ test "the village pump is the pump, and the village is still the bench" with sce
         You can go north to the stile, east to the school wall and west to the pump.
 
         {quarrel}
+        """,
+    )
+  })
+}
+
+test "HELP, MAP and HINT are there for a newcomer" with scenarios {
+  with_game(() => {
+    expect_sitting(
+      "help;map;hint;look at berta;look at the cat;look at the pump;talk to hedda;crank west;crank west;crank west;look at berta;wait 20;hint",
+      """
+        LOOK, LOOK AT BERTA       look around, or closer
+        NORTH, SOUTH, EAST, WEST  take a step
+        GO TO THE PUMP, UP, DOWN  walk all the way
+        FOLLOW                    walk to the patch, or one step along the beam
+        WAIT                      until something happens, or for half an hour
+        WAIT FOR SUN              or WAIT 20, or WAIT UNTIL 13:00
+        TALK TO BERTA             people have more than one thing to say
+        WHERE IS BERTA            where she is now (from the ridge, if she's lit)
+        GO TO BERTA               walk there, though she may have moved on
+        MIRRORS                   where the patch will be, and when
+        SLEEP                     climb to the hut and sleep until morning
+        MAP, HINT                 if you're lost
+
+        SAVE, SAVE MINE           write the game to a file in this folder
+        SAVE MINE ANYWAY          even if that name is taken
+        RESTORE, RESTORE MINE     go on with a saved game (LOAD does too)
+        SAVES                     list the saved games
+        UNDO                      take back the last line that changed the game
+        QUIT, QUIT ANYWAY         leave the game once it's saved, or unsaved
+
+        On the ridge:
+        AIM AT THE PUMP           or CRANK WEST, CRANK EAST
+        AIM NOON AT THE BENCH     set the MORNING, NOON or AFTERNOON mirror ahead
+        HOLD                      work the crank, so that the patch stays put
+
+        Once people lend you things:
+        SET PAN SOUTH             stand a pan or a mirror here, or turn it
+        TAKE                      put it back on the sledge
+        INVENTORY                 what you have, and where you left it
+
+        Once they have confided in you:
+        ASK ORM TO HOLD THE PUMP  add MORNING, NOON or AFTERNOON to choose the turn
+        ASK ORM TO STOP           or he'll go up every day
+
+        Signe has chalked the village on the seat of the sledge. North is up.
+
+                              ridge
+                                :
+           sill ---- pump --- bench ---- wall ------ steps
+                      |                                |
+                  Wash Lane            Goat Lane - churchyard
+                      |                    |
+                     yard -- workshop -- court
+                                           |
+                                        kitchen --- bedside
+
+        You're on the ridge.
+
+        - Berta's dough wants twenty minutes of sun on the sill.
+        - The pump wants fifty minutes of sun in one day. You could HOLD the light
+          on it.
+        - Pim's bean wants three hours of sun on the school wall, over as many
+          days as you like.
+        - Orm would like the sun in the churchyard. Something bright on the chapel
+          steps would turn it south.
+        - Be on the bench when the sun is. The walk down takes half an hour, so
+          aim at the pump.
+        - Signe lives at the bottom of Goat Lane, beyond the churchyard.
+
+        You can't see Berta from here.
+
+        The cat belongs to nobody. It has never once been late for the sun.
+
+        You can't see the pump from here.
+
+        Your voice won't carry that far.
+
+        You lean on the crank. The morning mirror lights one patch of the dark: a
+        pump, and its long blue shadow. The pump is frozen solid. Jorun is busy with
+        her buckets.
+
+        You lean on the crank. The morning mirror lights one patch of the dark: a
+        stone sill and half a shop sign. A bowl of dough sits out, flat as a stone.
+        Berta is kneading, with the hatch open.
+
+        There's only snow that way.
+
+        Berta, the baker. Floury to the elbows, and wearing two cardigans.
+
+        It's 9:20. The morning mirror lights one patch of the dark: a stone sill and
+        half a shop sign. The dough has risen, and lifted its cloth. Aksel and Hedda
+        stand well apart, not speaking. Berta is kneading, with the hatch open. The
+        cat is soaking up the warmth.
+
+        - Berta has something to tell you.
+        - The pump wants fifty minutes of sun in one day. You could HOLD the light
+          on it.
+        - Pim's bean wants three hours of sun on the school wall, over as many
+          days as you like.
+        - Orm would like the sun in the churchyard. Something bright on the chapel
+          steps would turn it south.
+        - Be on the bench when the sun is. The walk down takes half an hour, so
+          aim at the pump.
+        - Signe lives at the bottom of Goat Lane, beyond the churchyard.
+        """,
+    )
+  })
+}
+
+test "a mirror's name, a place or a time that can't be made out is refused" with scenarios {
+  with_game(() => {
+    expect_sitting(
+      "aim mirror 2 at the pump;aim at the sill first;aim the third at the sill;aim the middle mirror behind the wall;turn the mirror from the bench to the pump;crank west 2;aim north of the bench;aim at the yard;hold the pan on the pump;mirrors;thaw the pump;run to Berta;wait until half past eleven;wait 20 minutes until noon;head for the yard;east;go to the workshop;follow;wait in the square;wait in the village for 10 minutes;wait until 8 in the evening;go to the bedside;talk to signe",
+      """
+        Which mirror? They're MORNING, NOON and AFTERNOON.
+
+        Which mirror? They're MORNING, NOON and AFTERNOON.
+
+        You wind the afternoon mirror to its chalk mark.
+        afternoon 13:00-15:00  sill 13:00, pump 13:30, bench 14:00, wall 14:30
+
+        You wind the noon mirror to its chalk mark.
+        noon      11:00-13:00  bench 11:00, wall 11:30, steps 12:00
+
+        You lean on the crank. The morning mirror lights one patch of the dark: a
+        pump, and its long blue shadow. The pump is frozen solid. Jorun is busy with
+        her buckets.
+
+        The game doesn't know the word "2".
+
+        The game doesn't know the word "north".
+
+        The ridge mirrors can only reach the square.
+
+        That has no crank.
+
+        It's 9:00. As the cranks stand, every day goes like this:
+        morning    9:00-11:00  pump 9:00, bench 9:30, wall 10:00, steps 10:30
+        noon      11:00-13:00  bench 11:00, wall 11:30, steps 12:00
+        afternoon 13:00-15:00  sill 13:00, pump 13:30, bench 14:00, wall 14:30
+
+        That isn't something you know how to do. Try HELP.
+
+        That isn't something you know how to do. Try HELP.
+
+        Until when? Try WAIT UNTIL 13:00.
+
+        Until when? Try WAIT UNTIL 13:00.
+
+        The Timber Yard, 9:45 on day 1
+        Planks, stacked and greying. The joiner's workshop takes up the east side.
+        There's no sun here.
+        You can go north to Wash Lane.
+
+        The workshop's doors are locked.
+
+        The workshop's doors are locked.
+
+        There's no light here to follow.
+
+        You aren't there.
+
+        It's 9:55. There's no sun here.
+
+        It's 20:00. It's night.
+
+        The Bedside, 20:50 on day 1
+        A box bed, a quilt, a window that looks at a rock.
+        It's night. Signe is asleep.
+        You can go west to the keeper's kitchen.
+
+        Let her sleep.
+        """,
+    )
+  })
+}
+
+test "a request with two things wrong gets the refusal that comes first" with scenarios {
+  with_game(() => {
+    expect_sitting(
+      "ask Hedda to hold the pump for Jorun xyzzy;ask Hedda if I can hold the pump xyzzy;ask Hedda to hold the pump for Jorun until noon;ask Hedda not to hold the pump;ask Hedda and Aksel to hold the yard;ask Hedda to hold the oak mirror on the pump;tell Hedda to stop the noon mirror;ask Jorun to hold noon on the pump;ask Pim to hold the pump;ask Orm to stop;ask Hedda to hold Orm's bit of the wall;ask Hedda to hold the sill of the baker;ask Orm to hold afternoon on the wall;mirrors",
+      """
+        The game doesn't know the word "xyzzy".
+
+        Try ASK HEDDA TO HOLD THE BENCH, or ASK HEDDA TO STOP.
+
+        The game doesn't know the word "until".
+
+        Try ASK HEDDA TO HOLD THE BENCH, or ASK HEDDA TO STOP.
+
+        Hold it where? Try ASK HEDDA TO HOLD THE BENCH.
+
+        That has no crank.
+
+        Hedda's turn is at the morning mirror.
+
+        Jorun has work to do until 13:00.
+
+        "I can't reach," says Pim. "I've tried."
+
+        Orm hasn't promised you a turn.
+
+        Hedda will hold the morning mirror on the school wall, from 9:00 to 11:00
+        each day.
+
+        Hedda will hold the morning mirror on the bakehouse sill, from 9:00 to 11:00
+        each day.
+
+        Orm will hold the afternoon mirror on the school wall, from 13:00 to 15:00
+        each day. That lets Berta off.
+
+        It's 14:25. As the cranks stand, every day goes like this:
+        morning    9:00-11:00  Hedda holds it on the bakehouse sill
+        noon      11:00-13:00  Aksel holds it on the school wall
+        afternoon 13:00-15:00  Orm holds it on the school wall
+        """,
+      after: helpers.to_three_turns,
+    )
+  })
+}
+
+test "SET and TAKE go by what is named, and say where the light will go" with scenarios {
+  with_game(() => {
+    expect_sitting(
+      "south;set pan east;set the vestry mirror east;take it until noon;set off north;take Berta's mirror;take the court's old pan;take the kitchen's old pan;set it east;go to the stile;set pan south;go to the bench;set pan north;set pan at the sill;i",
+      """
+        The Kitchen, 14:55 on day 1
+        You stoop under the beams. A stove, one chair, and other people's covered
+        dishes. A doorway opens to the east.
+        There's no sun here.
+        You can go north to the keeper's court and east to the keeper's bedside.
+
+        You stand Jorun's jam pan facing east. When the sun is here, it will go to
+        the keeper's bedside.
+
+        You have nothing like that on the sledge.
+
+        The game doesn't know the word "until".
+
+        You have nothing like that on the sledge.
+
+        That isn't something you've left here.
+
+        That isn't something you've left here.
+
+        You put Jorun's jam pan back on the sledge.
+
+        You stand Jorun's jam pan facing east. When the sun is here, it will go to
+        the keeper's bedside.
+
+        The Stile, 15:30 on day 1
+        A stile, worn to a shine. You can smell the village's smoke.
+        The sun has gone for today.
+        You can go north to the spring and south to the bench.
+
+        The wind would have it. It's wanted in the village.
+
+        The Bench, 15:35 on day 1
+        The sun has gone for today. Aksel and Hedda are arguing comfortably. The cat
+        is here.
+        You can go north to the stile, east to the school wall and west to the pump.
+
+        You stand Aksel's glue pan facing north. When the sun is here, it will go
+        nowhere. It's lost on the hillside.
+
+        You stand Aksel's glue pan facing west. When the sun is here, it will go to
+        the pump, Wash Lane, the timber yard, the workshop, the keeper's court, the
+        keeper's kitchen and the keeper's bedside.
+
+        You have Signe's mittens and her hand sledge, with nothing on it.
+        Hedda's oak mirror is at the pump, facing south.
+        Aksel's glue pan is at the bench, facing west.
+        The vestry mirror is in the timber yard, facing east.
+        Berta's milk pan is in the keeper's court, facing south.
+        Jorun's jam pan is in the keeper's kitchen, facing east.
+        """,
+      after: helpers.to_pan_in_court,
+    )
+  })
+}
+
+test "Jorun's sheets stop a held beam, and draw people to Wash Lane" with scenarios {
+  with_game(() => {
+    expect_sitting(
+      "sleep;go to wash lane;ask jorun to hold noon on the pump;go to the ridge;ask hedda to hold the pump;look at jorun;aim at the sill;go to wash lane;follow;wait until 13",
+      """
+        You sleep in the hut, in the hollow that Signe left in the mattress.
+
+        The Ridge, 8:30 on day 2
+        The sun isn't up yet.
+        The path goes down.
+
+        Wash Lane, 9:10 on day 2
+        Narrow and straight, with lines strung across it. Two front doors stand side
+        by side. The snow before each has been swept exactly to the middle.
+        There's no sun here. Sheets hang right across the lane. Jorun is here.
+        You can go north to the pump and south to the timber yard.
+
+        Jorun has work to do until 13:00.
+
+        The Ridge, 9:50 on day 2
+        The morning mirror lights one patch of the dark: a low wall, and a row of
+        small pegs. The earth in a jam jar has a crack in it. Pim is doing sums on
+        the wall. Aksel and the cat are soaking up the warmth. Hedda is at the
+        crank, holding the patch still.
+        The path goes down.
+
+        Hedda will hold the morning mirror on the pump, from 9:00 to 11:00 each day.
+
+        Jorun, who takes in washing. She keeps her red hands in her armpits.
+
+        Hedda has that crank. You could ask.
+
+        Wash Lane, 10:30 on day 2
+        The beam comes in from the north. It ends on Jorun's sheets, which glow like
+        a lamp. Sheets hang right across the lane. Jorun, Orm and the cat are
+        soaking up the warmth.
+        You can go north to the pump and south to the timber yard.
+
+        This is as far as the light goes.
+
+        It's 13:00. There's no sun here. Jorun, Orm and the cat have gone.
+        """,
+      after: helpers.to_end_of_first_day,
+    )
+  })
+}
+
+test "Signe gets a glimpse when nobody has the crank" with scenarios {
+  with_game(() => {
+    expect_sitting(
+      "sleep;wait until 13:05;ask berta to stop;sleep;aim afternoon at the pump;go to the bedside;wait for sun;wait;talk to signe;hint",
+      """
+        You sleep in the hut, in the hollow that Signe left in the mattress.
+
+        The Ridge, 8:30 on day 2
+        The sun isn't up yet.
+        The path goes down.
+
+        It's 13:05. The afternoon mirror lights one patch of the dark: a bench.
+        Jorun, Orm, Pim, Hedda and the cat are soaking up the warmth. Berta is at
+        the crank, holding the patch still.
+
+        Berta will leave the afternoon mirror to drift. It swings back to your chalk
+        mark.
+
+        You sleep in the hut, in the hollow that Signe left in the mattress.
+
+        The Ridge, 8:30 on day 3
+        The sun isn't up yet.
+        The path goes down.
+
+        You wind the afternoon mirror to its chalk mark.
+        afternoon 13:00-15:00  pump 13:00, bench 13:30, wall 14:00, steps 14:30
+
+        The Bedside, 9:35 on day 3
+        There's no sun here. Signe lies propped on two pillows.
+        You can go west to the keeper's kitchen.
+
+        It's 13:00. The beam comes in from the west. It lies across the bed. Signe
+        lies propped on two pillows.
+
+        A piece of the sun has got onto the bed. Signe keeps still, as you would for
+        a bird. It shivers with every yard that it has come, and it's already
+        creeping toward the edge of the quilt.
+        "Nobody on the crank," she says, when she can. "You can't be at both ends,
+        you know. Ask somebody."
+
+        It's 13:30. There's no sun here. Signe lies propped on two pillows.
+
+        "Get somebody on the crank," says Signe, "and then come and sit with me."
+
+        - Pim has something to tell you.
+        - The way to Signe's bed is ready. ASK someone to hold the sun where it
+          begins, and be at her bedside during their turn. If it goes by Wash Lane,
+          mind the sheets.
+        """,
+      after: helpers.to_end_of_first_day,
+    )
+  })
+}
+
+test "a file isn't this run's once its RESTORE is undone, unless it was this run's already"
+    with scenarios {
+  with_game(() => {
+    expect_sitting(
+      "down;save mine",
+      """
+        {bench_in_shadow}
+
+        Saved "mine": The Bench, 9:30 on day 1.
+        """,
+    )
+
+    expect_sitting(
+      "restore mine;undo;save mine;restore mine;west;restore mine;undo;save mine;undo 2;saves please;undo;undo;save mine;saves;quit",
+      """
+        {saves_hint}
+
+        Restored "mine".
+
+        {bench_in_shadow}
+
+        Undone.
+
+        {ridge_at_first}
+
+        There's already a saved game called "mine". Choose another name, or add
+        ANYWAY.
+
+        Restored "mine".
+
+        {bench_in_shadow}
+
+        {pump_in_shadow}
+
+        Restored "mine".
+
+        {bench_in_shadow}
+
+        Undone.
+
+        {pump_in_shadow}
+
+        Saved "mine": The Pump, 9:35 on day 1.
+
+        To take back a line, type UNDO by itself.
+
+        To list your saved games, type SAVES by itself.
+
+        Undone.
+
+        {bench_in_shadow}
+
+        Undone.
+
+        {ridge_at_first}
+
+        Saved "mine": The Ridge, 9:00 on day 1.
+
+        mine: The Ridge, 9:00 on day 1
+
+        You hang the mittens on the crank.
         """,
     )
   })
