@@ -1,6 +1,6 @@
 // Turns a typed line into a command. The first word that's a verb says what to do, and the names in
 // the line say to what, in any order. Words such as "behind" say how a name is meant.
-part vocabulary
+part commands/vocabulary, commands/checks
 
 import printf
 import unicode
@@ -63,143 +63,6 @@ pub fn refusal(reason: Str) -> Refusal { Refusal { reason } }
 pub const only_snow = "There's only snow that way."
 const not_there = "You aren't there."
 const no_crank = "That has no crank."
-
-type Verb =
-  | look
-  | go
-  | follow
-  | wait
-  | sit
-  | sleep
-  | aim
-  | hold
-  | timetable
-  | talk
-  | pick_up
-  | inventory
-  | map
-  | hint
-  | help
-  | quit
-
-table verb_named(word: Str) -> Verb? {
-  "look" or "l" or "examine" or "x" or "inspect" => :look
-  "go" or "walk" or "climb" or "visit" or "enter" => :go
-  "wait" or "z" or "listen" or "watch" or "stay" => :wait
-  "sit"                                 => :sit
-  "sleep"                               => :sleep
-  "aim" or "crank" or "turn" or "point" or "set" or "put" or "place" or "stand" or "face" => :aim
-  "hold" or "keep"                      => :hold
-  "mirrors" or "timetable" or "time"    => :timetable
-  "talk" or "t" or "speak" or "greet" or "ask" or "tell" or "pet" or "stroke" => :talk
-  "take" or "get" or "pick" or "remove" => :pick_up
-  "inventory" or "inv" or "sledge"      => :inventory
-  "follow" or "f" or "trace"            => :follow
-  "map" or "m"                          => :map
-  "hint" or "hints" or "think"          => :hint
-  "help" or "commands"                  => :help
-  "quit"                                => :quit
-  else                                  => none
-}
-
-// What a person can be asked to do.
-type Order = hold | stop
-
-table order_named(word: Str) -> Order? {
-  "hold" or "keep" or "crank" or "cranks" or "turn" or "aim" or "help" => :hold
-  "stop" or "rest" => :stop
-  else             => none
-}
-
-table direction_named(word: Str) -> Direction? {
-  "north" or "n" => :north
-  "east" or "e"  => :east
-  "south" or "s" => :south
-  "west" or "w"  => :west
-  else           => none
-}
-
-table place_named(word: Str) -> Place? {
-  "ridge" or "hut" or "cranks"       => :ridge
-  "bakehouse" or "bakery" or "dough" => :sill
-  "square" or "village"              => :bench
-  "school" or "jar" or "bean"        => :wall
-  "chapel" or "church"               => :steps
-  "wash"                             => :wash_lane
-  "timber"                           => :yard
-  "graveyard"                        => :churchyard
-  "goat"                             => :goat_lane
-  "bed" or "bedside"                 => :bedroom
-  else                               => Place.from_name(word)
-}
-
-table mirror_named(word: Str) -> Mirror? {
-  "early" or "first" or "1st"               => :morning
-  "midday" or "middle" or "second" or "2nd" => :noon
-  "late" or "evening" or "third" or "3rd"   => :afternoon
-  else                                      => Mirror.from_name(word)
-}
-
-table person_named(word: Str) -> Person? {
-  "baker"                                 => :berta
-  "washerwoman"                           => :jorun
-  "sexton"                                => :orm
-  "child" or "girl"                       => :pim
-  "joiner" or "neighbours" or "neighbors" => :aksel
-  "keeper"                                => :signe
-  else                                    => Person.from_name(word)
-}
-
-table lent_by(person: Person) -> Reflector? {
-  :berta                 => :milk_pan
-  :jorun                 => :jam_pan
-  :aksel                 => :glue_pan
-  :hedda                 => :oak_mirror
-  :orm                   => :vestry_mirror
-  :pim or :cat or :signe => none
-}
-
-table reflector_named(word: Str) -> Reflector? {
-  "milk"   => :milk_pan
-  "jam"    => :jam_pan
-  "glue"   => :glue_pan
-  "oak"    => :oak_mirror
-  "vestry" => :vestry_mirror
-  else     => lent_by(try Person.from_name(word))
-}
-
-table material_named(word: Str) -> Material? {
-  "pan" or "copper"                 => :copper
-  "mirror" or "glass" or "wardrobe" => :glass
-  else                              => none
-}
-
-// Whether a word names a reflector or its kind, and not just an owner.
-fn names_a_thing(word: Str) -> Bool {
-  material_named(word) is not none
-    or (reflector_named(word) is not none and person_named(word) is none)
-}
-
-fn is_a_thing(word: Str) -> Bool { names_a_thing(word) or word == "reflector" }
-
-// How a line speaks of the name that comes next. A `site` is where something is, and unlike `at`
-// it's never what a reflector is aimed for.
-type Relation = at | on | within | site | toward | taken_from | awaited | west_of | east_of | other
-
-table relation_named(previous: Str, word: Str) -> Relation? {
-  _             | "behind"                   => :west_of
-  "west" or "w" | "of"                       => :west_of
-  "east" or "e" | "of"                       => :east_of
-  _             | "at"                       => :at
-  _             | "on"                       => :on
-  _             | "in"                       => :within
-  _             | "for" or "until" or "till" => :awaited
-  _             | "from" or "off"            => :taken_from
-  _             | "by" or "near"             => :site
-  _             | "to" or "toward" or "towards" or "onto" or "facing" => :toward
-  _             | "of"                       => :other
-  _             | _                          => none
-}
 
 // A place that a line names.
 data Mention { word: Text, place: Place, relation: Relation }
@@ -550,17 +413,6 @@ fn Words.bare_journey(self) -> Command? {
   if is_bare { @journey() } else { none }
 }
 
-fn is_about_walking(word: Str) -> Bool {
-  word is "run" | "head" | "move" | "step" | "hurry" | "return" | "descend" | "come"
-    or word is "up" | "u" | "down" | "d" | "back" | "over" | "to" | "toward" | "towards" | "into"
-    or word is "for" | "the" | "lane" | "path" | "old" | "keeper" | "signe"
-    or word is "let" | "now" | "then" | "please"
-}
-
-fn is_sun(word: Str) -> Bool {
-  word is "sun" | "sunlight" | "sunshine" | "light" | "patch" | "beam"
-}
-
 // Whether the line names the sun, other than as "sit in the sun" does.
 fn Words.awaits_sun(self) -> Bool {
   @all.find_where(word => is_sun(word)) is some(at) and @relations()[at] is not :within
@@ -741,9 +593,6 @@ fn Words.find_order(self) -> Int? {
 
   none
 }
-
-// "Berta's cranks" are her turn, and not the ridge.
-fn is_a_place(word: Str) -> Bool { place_named(word) is not none and word != "cranks" }
 
 // Whether a place's name begins here, other than as in "Berta's pump turn".
 fn Words.is_at_a_place(self, start: Int) -> Bool {
