@@ -1,6 +1,6 @@
 // Turns a typed line into a command. The first word that's a verb says what to do, and the names in
 // the line say to what, in any order. Words such as "behind" say how a name is meant.
-part commands/words, commands/vocabulary, commands/checks
+part commands/words, commands/vocabulary, commands/places, commands/cranks, commands/checks
 
 import printf
 import unicode
@@ -64,71 +64,6 @@ pub const only_snow = "There's only snow that way."
 const not_there = "You aren't there."
 const no_crank = "That has no crank."
 
-// A place that a line names.
-data Mention { word: Text, place: Place, relation: Relation }
-
-// The square and the village mean the bench as somewhere to go, but there's more to them than that.
-fn Mention.includes(self, you: Place) -> Bool {
-  if @relation is :west_of { return village.neighbour(@place, :west) == you }
-  if @relation is :east_of { return village.neighbour(@place, :east) == you }
-  match @word {
-    "square" => you.zone is :square
-    "village" => you.zone is not :mountain
-    else => @place == you
-  }
-}
-
-fn Words.relation_at(self, at: Int) -> Relation? {
-  if @word(at) == "of" and is_a_thing(@word(at - 1)) { return :site }
-  relation_named(@word(at - 1), @word(at))
-}
-
-// How the line speaks of each of its words.
-fn Words.relations(self) -> List<Relation> {
-  var found = List<Relation>(), relation = Relation.other
-  for at, word in @all {
-    // In "wait in silence while the dough rises", the "in" has been used up.
-    is_stale =
-      word == "the" and @relation_at(at - 1) is none and relation is :at | :on | :within | :toward
-    relation = if is_stale { :other } else { @relation_at(at) else relation }
-    found.push(relation)
-    if place_named(word) is not none { relation = :other }
-  }
-
-  found
-}
-
-fn Words.mentions(self) -> List<Mention> {
-  var found = List<Mention>()
-  for at, relation in @relations() {
-    place = place_named(@word(at)) else continue
-    is_same_name = place_named(@word(at - 1)) == place  // As in "the school wall".
-    if not is_same_name { found.push(Mention { word: @word(at), place, relation }) }
-    edit mention = found[found.size - 1]
-    if mention.relation is not :other { continue }
-    if @is_before_a_thing(at) {
-      mention.relation = :site
-    } else if is_a_thing(@word(@link_before(at))) {
-      mention.relation = :taken_from  // As in "take pan, pump". SET still aims for such a place.
-    }
-  }
-
-  found
-}
-
-// Whether a reflector's name comes next, as in "the Goat Lane pan" and "the pump's old mirror".
-fn Words.is_before_a_thing(self, at: Int) -> Bool {
-  next = @all[at + 1..].first_where(
-    word => word is not "lane" | "old" | "warm" and person_named(word) is none
-  )
-  is_a_thing(next else "")
-}
-
-// Whether the line speaks in one of these ways of a place where the player isn't.
-fn Words.is_elsewhere(self, you: Place, relations: [Relation]) -> Bool {
-  @mentions().any(mention => relations.has(mention.relation) and not mention.includes(you))
-}
-
 // The reflectors that the line names. "At Berta", "at Aksel and Hedda's bench" and "the jam jar"
 // aren't among them.
 fn Words.reflectors(self) -> List<Reflector> {
@@ -149,80 +84,6 @@ fn Words.names_a_loan(self) -> Bool {
   not @reflectors().is_empty() or @named(material_named) is some(:copper) or @has_any(["wardrobe"])
 }
 
-// How surely a word names a ridge mirror, with the surest first.
-type Naming =
-  | spelled_out  // "the noon mirror"
-  | plain        // "aim at the pump, noon"
-  | as_object    // "aim the third at the pump"
-  | doubtful     // "aim at the pump first"
-
-// The words that might name a ridge mirror. They have other meanings too, so "until noon", "a
-// second", "first aim" and "the middle of the square" aren't among them.
-fn Words.namings(self) -> List<(Int, Naming)> {
-  verb_at = @find_verb() else 0
-  until_at = @all.find_where(word => word is "until" | "till") else @all.size
-  var found = List<(Int, Naming)>()
-  for at, word in @all {
-    if mirror_named(word) is none { continue }
-    (previous, next) = (@word(at - 1), @word(at + 1))
-    is_plain = word is "morning" | "noon" | "midday" | "afternoon" | "evening"
-    has_noun = next is "crank" | "one" | "turn" and (is_plain or previous == "the")
-    if next == "mirror" or has_noun {
-      found.push((at, :spelled_out))
-    } else if at > until_at or previous == "a" or (word == "middle" and next == "of") {
-      continue
-    } else if is_plain {
-      found.push((at, :plain))
-    } else if at > verb_at {
-      is_object = verb_named(@word(@link_before(at))) is not none
-      found.push((at, if is_object { :as_object } else { :doubtful }))
-    }
-  }
-
-  found
-}
-
-// Finds the word that names a ridge mirror.
-fn Words.find_mirror(self) -> Int? {
-  (at, naming) = try @namings().min_by(each => Int(each.1))
-  if naming is :doubtful { none } else { at }
-}
-
-// Whether the line picks out a mirror in words that aren't known, as "the last mirror" and
-// "mirror 2" do.
-fn Words.has_strange_mirror(self) -> Bool {
-  for at in (@find_verb() else 0) + 1..@all.size {
-    if @word(at) is not "mirror" | "crank" { continue }
-    previous = @word(at - 1)
-    is_numbered = @word(at + 1) is "number" | "1" | "2" | "3" | "one" | "two" | "three"
-    is_undescribed = previous is "the" | "a" | "this" | "that" | "my" | "her" | "his" | "your"
-      or previous is "ridge" | "with" | "and" | "please"
-      or verb_named(previous) is not none
-      or @relation_at(at - 1) is not none
-    if not is_undescribed or (is_numbered and verb_named(previous) is not none) { return true }
-  }
-
-  false
-}
-
-// It's none if the line names no mirror. A name that can't be made out is refused, or the command
-// would turn whichever has the sun.
-fn Words.mirror(self) -> NamedMirror? {
-  at = @find_mirror() else {
-    if @namings().is_empty() and not @has_strange_mirror() { return none }
-    fail refusal("Which mirror? They're MORNING, NOON and AFTERNOON.")
-  }
-
-  NamedMirror { mirror: try mirror_named(@word(at)), name: @word(at) }
-}
-
-// Leaves out a mirror's name, so that "the noon one" is neither a time nor a length.
-fn Words.without_mirror(self) -> Words {
-  at = @find_mirror() else return self
-  size = if @word(at - 1) == "the" and @word(at + 1) == "one" { 2 } else { 1 }
-  Words { all: @all[..at] + @all[at + size..] }
-}
-
 // Leaves out people's names, apart from an owner's, as in "Hedda's mirror".
 fn Words.without_people(self) -> Words {
   var all = List<Text>()
@@ -231,83 +92,6 @@ fn Words.without_people(self) -> Words {
   }
 
   Words { all }
-}
-
-// Has "crank" for "cranks" and "ridge mirror", so that what's turned isn't taken for the ridge. In
-// "toward the cranks", they are a place.
-fn Words.with_plain_cranks(self) -> Words {
-  var all = List<Text>(), at = 0
-  while at < @all.size {
-    is_pair = @word(at) == "ridge" and @word(at + 1) is "mirror" | "mirrors" | "crank" | "cranks"
-    is_turned = (is_pair or @word(at) == "cranks") and @relation_at(@link_before(at)) is none
-    all.push(if is_turned { "crank" } else { @word(at) })
-    at += if is_turned and is_pair { 2 } else { 1 }
-  }
-
-  Words { all }
-}
-
-// Leaves out "from the school wall" or "from east", so that it isn't taken for the goal.
-fn Words.without_origin(self) -> Words {
-  var all = List<Text>(), at = 0
-  while at < @all.size {
-    if @word(at) == "from" and @end_of_name(at + 1) is some(end) {
-      at = end
-    } else {
-      all.push(@word(at))
-      at += 1
-    }
-  }
-
-  Words { all }
-}
-
-// Where the name of a place or a direction ends, if one begins here. It may have "the" and one more
-// word in front, as in "the keeper's court".
-fn Words.end_of_name(self, start: Int) -> Int? {
-  first = if @word(start) == "the" { start + 1 } else { start }
-  if @word(first) == "sledge" { return none }
-  for at in first..=first + 1 {
-    if direction_named(@word(at)) is not none { return at + 1 }
-    place = place_named(@word(at)) else continue
-    return if place_named(@word(at + 1)) == place { at + 2 } else { at + 1 }
-  }
-
-  none
-}
-
-fn Words.journey(self) -> Command? {
-  if @named(place_named) is some(place) { return :go(place) }
-  if @named(direction_named) is some(direction) { return :step(direction) }
-  if @named(person_named) is some(:signe) { return :go(:bedroom) }
-  if @has_any(["up", "u"]) { return :go(:ridge) }
-  if @has_any(["down", "d"]) { return :go(:bench) }
-  none
-}
-
-// Whom a GO is after. There's nobody in "Berta, go home" or "walk away from Berta".
-fn Words.person_sought(self) -> Person? {
-  for at in (try @find_verb()) + 1..@all.size {
-    person = person_named(@word(at)) else continue
-    if @word(@link_before(at)) != "from" { return person }
-  }
-
-  none
-}
-
-fn Words.go(self) -> Command {
-  if @journey() is some(journey) { return journey }
-  :go_to_person(@person_sought() else fail refusal("Go where? Name a place or a direction."))
-}
-
-// A line with no verb is a walk only if it does nothing but say where to. Any other word may be a
-// verb that the game doesn't know, as in "thaw the pump".
-fn Words.bare_journey(self) -> Command? {
-  is_bare = @all.all(word => {
-    place_named(word) is not none or direction_named(word) is not none or is_about_walking(word)
-  })
-
-  if is_bare { @journey() } else { none }
 }
 
 // Whether the line names the sun, other than as "sit in the sun" does.
@@ -342,25 +126,6 @@ fn Words.sit(self, you: Place) -> Command {
   end = @all.find_where(word => verb_named(word) is some(:wait)) else @all.size
   seat = @before(end).mentions().first_where(each => each.relation is not :awaited)
   if seat?.place is some(place) and place != you { :go(place) } else { @wait(you) }
-}
-
-// Where the light is wanted.
-fn Mention.spot(self) -> Spot {
-  named = Spot.at(@place) else fail refusal("The ridge mirrors can only reach the square.")
-  shift = match @relation {
-    :west_of => -1
-    :east_of => 1
-    else => 0
-  }
-
-  Spot.all.get(Int(named) + shift) else fail refusal(only_snow)
-}
-
-fn Words.spot(self) -> Spot {
-  mention = @mentions().first()
-    else fail refusal("Where? The dials are marked SILL, PUMP, BENCH, WALL and STEPS.")
-
-  mention.spot()
 }
 
 fn Words.pick(self) -> Pick {
@@ -439,42 +204,6 @@ fn Words.has_strange_object(self) -> Bool {
   is_where = direction_named(next) is not none
     or @relation_at(at) is some(:at | :on | :within | :site | :toward | :other)
   not (is_where or next is "it" | "this" | "that" or @has_any(["reflector"]))
-}
-
-// "Turn the mirror east" means one thing on the ridge, and another in the village.
-fn Words.is_about_cranks(self, you: Place) -> Bool {
-  if @names_a_loan() { return false }
-  has_facing = @named(direction_named) is not none
-    and not @mentions().any(mention => mention.relation is :west_of | :east_of)
-  you is :ridge
-    or @find_mirror() is not none
-    or @has_any(["crank"])
-    or (@named(material_named) is none and not has_facing)
-}
-
-fn Words.has_target(self) -> Bool {
-  @named(place_named) is not none or @named(person_named) is not none
-}
-
-fn Words.aim(self) -> Command {
-  mirror = @mirror()?.mirror
-  match @named(direction_named) {
-    some(:east) if not @has_target() => :nudge(mirror, :east)
-    some(:west) if not @has_target() => :nudge(mirror, :west)
-    else => :aim(mirror, @spot())
-  }
-}
-
-fn Words.aim_or_set(self, you: Place) -> Command {
-  if @is_about_cranks(you) { @aim() } else { @set(you) }
-}
-
-// In "hold the light", the light is what's held and not what's waited for.
-fn Words.hold(self) -> Command {
-  if @without_people().names_a_loan() { fail refusal(no_crank) }
-  spot = if @has_target() { some(@spot()) } else { none }
-  rest = @without_mirror().all.filter(word => not is_sun(word))
-  :hold(@mirror(), spot, Words { all: rest }.how_long())
 }
 
 // Finds the word that says what a person is asked to do. It's the first after their name, unless
