@@ -46,7 +46,7 @@ fn Words.has_use_for(self, at: Int, command: Command) -> Bool {
     "off" | "back" => command is :pick_up(_)
     "away" => command is :pick_up(_) or (next == "from" and command is not :hold(_, none, _))
     "and" => person_named(previous) is not none or (is_request and order_named(next) is not none)
-    "one" if mirror_named(previous) is not none or names_a_thing(previous) => true
+    "one" if mirror_named(previous) is not none or tells_which_reflector(previous) => true
     "one" if previous is "this" | "that" => true
     _ if waits.is_known(word) => command is :hold(_, _, _)
     else => not is_request_filler(word)

@@ -114,7 +114,7 @@ fn Words.has_target(self) -> Bool {
 
 // "Turn the mirror east" means one thing on the ridge, and another in the village.
 fn Words.is_about_cranks(self, you: Place) -> Bool {
-  if @names_a_loan() { return false }
+  if @rules_out_ridge_mirror() { return false }
   has_facing = @named(direction_named) is not none
     and not @mentions().any(mention => mention.relation is :west_of | :east_of)
   you is :ridge
@@ -138,7 +138,7 @@ fn Words.aim(self) -> Command {
 
 // In "hold the light", the light is what's held and not what's waited for.
 fn Words.hold(self) -> Command {
-  if @without_people().names_a_loan() { fail refusal(no_crank) }
+  if @without_people().rules_out_ridge_mirror() { fail refusal(no_crank) }
   spot = if @has_target() { some(@spot()) } else { none }
   rest = @without_mirror().all.filter(word => not is_sun(word))
   :hold(@mirror(), spot, Words { all: rest }.how_long())

@@ -11,14 +11,14 @@ fn Words.reflectors(self) -> List<Reflector> {
     is_target = @relation_at(at - 1) is not none or (is_target and is_among_people)
     reflector = reflector_named(word) else continue
     next = @word(at + 1)
-    if names_a_thing(next) or (not is_target and next != "jar") { found.push(reflector) }
+    if tells_which_reflector(next) or (not is_target and next != "jar") { found.push(reflector) }
   }
 
   found
 }
 
-// Whether the line is about something that was lent. A plain "mirror" might be either kind.
-fn Words.names_a_loan(self) -> Bool {
+// Whether the line can only be about something that was lent. A plain "mirror" might be either.
+fn Words.rules_out_ridge_mirror(self) -> Bool {
   not @reflectors().is_empty() or @named(material_named) is some(:copper) or @has_any(["wardrobe"])
 }
 
@@ -69,14 +69,14 @@ fn Words.pick_up(self, you: Place) -> Command {
   rest = @all[verb_at + 1..].join(" ")
   names_nothing = rest is "" | "it" or (@all[verb_at] == "pick" and rest is "up" | "it up")
   pick = @pick()
-  is_named =
-    @has_any(["reflector"]) or (@all.any(word => names_a_thing(word)) and pick is not :whichever)
+  is_named = @has_any(["reflector"])
+    or (@all.any(word => tells_which_reflector(word)) and pick is not :whichever)
   if not is_named and not names_nothing { return :pick_up(:something_else) }
   if @is_elsewhere(you, [:on, :within]) { fail refusal(not_there) }
   is_on_ridge = @find_mirror() is some(at) and @word(at + 1) == "mirror"
   is_away = is_on_ridge
     or @source() is :sledge
-    or @is_elsewhere(you, [:at, :site, :taken_from, :west_of, :east_of])
+    or @is_elsewhere(you, [:at, :site, :taken_from, :after_reflector, :west_of, :east_of])
   :pick_up(if is_away { :something_else } else { pick })
 }
 

@@ -4,7 +4,8 @@ part of commands
 // A place that a line names.
 data Mention { word: Text, place: Place, relation: Relation }
 
-// The square and the village mean the bench as somewhere to go, but there's more to them than that.
+// Whether the player is where this says. "West of" and "east of" a place mean its neighbour on that
+// side. The square and the village are the bench as somewhere to go, but take in all their places.
 fn Mention.includes(self, you: Place) -> Bool {
   if @relation is :west_of { return village.neighbour(@place, :west) == you }
   if @relation is :east_of { return village.neighbour(@place, :east) == you }
@@ -16,7 +17,7 @@ fn Mention.includes(self, you: Place) -> Bool {
 }
 
 fn Words.relation_at(self, at: Int) -> Relation? {
-  if @word(at) == "of" and is_a_thing(@word(at - 1)) { return :site }
+  if @word(at) == "of" and is_word_for_reflector(@word(at - 1)) { return :site }
   relation_named(@word(at - 1), @word(at))
 }
 
@@ -45,8 +46,8 @@ fn Words.mentions(self) -> List<Mention> {
     if mention.relation is not :other { continue }
     if @is_before_a_thing(at) {
       mention.relation = :site
-    } else if is_a_thing(@word(@link_before(at))) {
-      mention.relation = :taken_from  // As in "take pan, pump". SET still aims for such a place.
+    } else if is_word_for_reflector(@word(@link_before(at))) {
+      mention.relation = :after_reflector
     }
   }
 
@@ -58,7 +59,7 @@ fn Words.is_before_a_thing(self, at: Int) -> Bool {
   next = @all[at + 1..].first_where(
     word => word is not "lane" | "old" | "warm" and person_named(word) is none
   )
-  is_a_thing(next else "")
+  is_word_for_reflector(next else "")
 }
 
 // Whether the line speaks in one of these ways of a place where the player isn't.

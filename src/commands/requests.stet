@@ -60,7 +60,7 @@ fn Words.request(self) -> Command? {
   mention = @mentions().first_where(each => Spot.at(each.place) is not none)
     else fail refusal("Hold it where? Try {how_to_ask(person)} HOLD THE BENCH.")
 
-  if @without_people().names_a_loan() { fail refusal(no_crank) }
+  if @without_people().rules_out_ridge_mirror() { fail refusal(no_crank) }
   :ask(person, @mirror()?.mirror, mention.spot())
 }
 

@@ -114,17 +114,29 @@ table material_named(word: Str) -> Material? {
   else                              => none
 }
 
-// Whether a word names a reflector or its kind, and not just an owner.
-fn names_a_thing(word: Str) -> Bool {
+// Whether a word picks out a reflector or its kind, as "oak" and "pan" do. An owner's name alone
+// doesn't, and nor does "reflector".
+fn tells_which_reflector(word: Str) -> Bool {
   material_named(word) is not none
     or (reflector_named(word) is not none and person_named(word) is none)
 }
 
-fn is_a_thing(word: Str) -> Bool { names_a_thing(word) or word == "reflector" }
+// Whether a word speaks of a reflector at all, even without saying which.
+fn is_word_for_reflector(word: Str) -> Bool { tells_which_reflector(word) or word == "reflector" }
 
-// How a line speaks of the name that comes next. A `site` is where something is, and unlike `at`
-// it's never what a reflector is aimed for.
-type Relation = at | on | within | site | toward | taken_from | awaited | west_of | east_of | other
+// How a line speaks of a place.
+type Relation =
+  | at               // "at the pump", which SET may aim for
+  | on               // "on the pump"
+  | within           // "in the yard"
+  | site             // "by the pump" or "the pump mirror", which SET never aims for
+  | toward           // "to the pump"
+  | taken_from       // "from the pump" or "off the pump"
+  | after_reflector  // "pan, pump", which is where TAKE looks and what SET aims for
+  | awaited          // "for the dough"
+  | west_of          // "behind the pump"
+  | east_of          // "east of the pump"
+  | other
 
 table relation_named(previous: Str, word: Str) -> Relation? {
   _             | "behind"                   => :west_of
@@ -174,7 +186,7 @@ pub fn is_known(word: Str) -> Bool {
     or place_named(word) is not none
     or mirror_named(word) is not none
     or person_named(word) is not none
-    or names_a_thing(word)
+    or tells_which_reflector(word)
     or relation_named("", word) is not none
     or word is "and" | "away" | "back"
     or is_sun(word)
