@@ -1,7 +1,7 @@
 // Turns a typed line into a command. The first word that's a verb says what to do, and the names in
 // the line say to what, in any order. Words such as "behind" say how a name is meant.
-part commands/words, commands/vocabulary, commands/places, commands/cranks
-part commands/loans, commands/requests, commands/checks
+part commands/words, commands/vocabulary, commands/names, commands/places
+part commands/cranks, commands/loans, commands/requests, commands/checks
 
 import printf
 import unicode

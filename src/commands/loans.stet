@@ -2,21 +2,6 @@
 // face.
 part of commands
 
-// The reflectors that the line names. "At Berta", "at Aksel and Hedda's bench" and "the jam jar"
-// aren't among them.
-fn Words.reflectors(self) -> List<Reflector> {
-  var found = List<Reflector>(), is_target = false
-  for at, word in @all {
-    is_among_people = person_named(word) is not none or word is "and" | "the" | "old"
-    is_target = @relation_at(at - 1) is not none or (is_target and is_among_people)
-    reflector = reflector_named(word) else continue
-    next = @word(at + 1)
-    if tells_which_reflector(next) or (not is_target and next != "jar") { found.push(reflector) }
-  }
-
-  found
-}
-
 // Whether the line can only be about something that was lent. A plain "mirror" might be either.
 fn Words.rules_out_ridge_mirror(self) -> Bool {
   not @reflectors().is_empty() or @named(material_named) is some(:copper) or @has_any(["wardrobe"])
@@ -55,7 +40,7 @@ fn Words.source(self) -> Source {
   is_on_sledge = match @relations()[at] {
     :taken_from => true
     :on | :within => not @has_any(["back"])
-    :other => @is_before_a_thing(at)
+    :other => @is_before_reflector(at)
     else => false
   }
 

@@ -44,7 +44,7 @@ fn Words.mentions(self) -> List<Mention> {
     if not is_same_name { found.push(Mention { word: @word(at), place, relation }) }
     edit mention = found[found.size - 1]
     if mention.relation is not :other { continue }
-    if @is_before_a_thing(at) {
+    if @is_before_reflector(at) {
       mention.relation = :site
     } else if is_word_for_reflector(@word(@link_before(at))) {
       mention.relation = :after_reflector
@@ -52,14 +52,6 @@ fn Words.mentions(self) -> List<Mention> {
   }
 
   found
-}
-
-// Whether a reflector's name comes next, as in "the Goat Lane pan" and "the pump's old mirror".
-fn Words.is_before_a_thing(self, at: Int) -> Bool {
-  next = @all[at + 1..].first_where(
-    word => word is not "lane" | "old" | "warm" and person_named(word) is none
-  )
-  is_word_for_reflector(next else "")
 }
 
 // Whether the line speaks in one of these ways of a place where the player isn't.
@@ -71,7 +63,7 @@ fn Words.is_elsewhere(self, you: Place, relations: [Relation]) -> Bool {
 fn Words.without_origin(self) -> Words {
   var all = List<Text>(), at = 0
   while at < @all.size {
-    if @word(at) == "from" and @end_of_name(at + 1) is some(end) {
+    if @word(at) == "from" and @end_of_origin(at + 1) is some(end) {
       at = end
     } else {
       all.push(@word(at))
@@ -80,20 +72,6 @@ fn Words.without_origin(self) -> Words {
   }
 
   Words { all }
-}
-
-// Where the name of a place or a direction ends, if one begins here. It may have "the" and one more
-// word in front, as in "the keeper's court".
-fn Words.end_of_name(self, start: Int) -> Int? {
-  first = if @word(start) == "the" { start + 1 } else { start }
-  if @word(first) == "sledge" { return none }
-  for at in first..=first + 1 {
-    if direction_named(@word(at)) is not none { return at + 1 }
-    place = place_named(@word(at)) else continue
-    return if place_named(@word(at + 1)) == place { at + 2 } else { at + 1 }
-  }
-
-  none
 }
 
 fn Words.journey(self) -> Command? {

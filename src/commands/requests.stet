@@ -15,36 +15,6 @@ fn Words.find_order(self) -> Int? {
   none
 }
 
-// Whether a place's name begins here, other than as in "Berta's pump turn".
-fn Words.is_at_a_place(self, start: Int) -> Bool {
-  for at in start..@all.size {
-    word = @word(at)
-    is_part = word is "bit" | "of" or (word == "the" and @word(at - 1) == "of")
-    if is_part or word is "old" | "warm" | "jam" { continue }
-    return is_a_place(word) and @word(at + 1) is not "turn" | "crank" | "cranks" | "mirror" | "dial"
-  }
-
-  false
-}
-
-// Everyone that the line names, other than as a place's owners, as in "Aksel and Hedda's bench" or
-// "the sill of the baker".
-fn Words.people(self) -> List<Person> {
-  var found = List<Person>(), group = List<Person>(), follows_place = false
-  for at, word in @all {
-    if person_named(word) is some(person) {
-      group.push(person)
-      if follows_place or @is_at_a_place(at + 1) { group.clear() }
-    } else if word is not "and" | "the" | "old" {
-      found.extend(group)
-      group.clear()
-      follows_place = word == "of" and is_a_place(@word(at - 1))
-    }
-  }
-
-  found + group
-}
-
 fn how_to_ask(person: Person) -> Text { "ASK {person.name.upper_ascii()} TO" }
 
 fn unclear_request(person: Person) -> Refusal {

@@ -164,12 +164,15 @@ fn is_about_walking(word: Str) -> Bool {
     or word is "let" | "now" | "then" | "please"
 }
 
+fn is_adjective(word: Str) -> Bool { word is "old" | "warm" }
+
 // None of these can change what a line means, so any command may skip them.
 fn is_filler(word: Str) -> Bool {
   word is "the" | "a" | "an" | "it" | "this" | "that" | "my" | "your" | "her" | "his" | "i" | "me"
     or word is "please" | "kindly" | "thanks" | "just" | "now" | "again" | "gently" | "carefully"
     or word is "with" | "into" | "up" | "down" | "here" | "there" | "still" | "steady"
-    or word is "old" | "warm" | "lane" | "bit" | "dial" | "reflector"
+    or word is "lane" | "bit" | "dial" | "reflector"
+    or is_adjective(word)
 }
 
 // These add nothing to a request, as in "Hedda, would you stop holding it?"

@@ -22,21 +22,6 @@ fn Words.new(line: Str) -> Words {
   Words { all: if all.has("village") { without_spare_village(all) } else { all } }
 }
 
-// "The village pump" is just the pump, but "the village square" takes in more than the square does.
-fn without_spare_village(words: [Text]) -> List<Text> {
-  var kept = List<Text>()
-  for at, word in words {
-    is_spare = word == "village" and match words[at + 1..] {
-      ["village" | "square", ..] | [] => false
-      ["keeper" | "jam", name, ..] | [name, ..] => place_named(name) is not none
-    }
-
-    if not is_spare { kept.push(word) }
-  }
-
-  kept
-}
-
 // Turns a typesetter's quotes, dashes and spaces into a keyboard's.
 fn with_plain_marks(line: Str) -> Text {
   var plain = ""
