@@ -72,7 +72,7 @@ fn Words.awaits_sun(self) -> Bool {
 
 fn Words.how_long(self) -> Wait {
   if @awaits_sun() { return :for_sun }
-  if @has_any(["until", "till"]) {
+  if waits.find_until(@all) is not none {
     return :until(waits.time_in(@all) else fail refusal("Until when? Try WAIT UNTIL 13:00."))
   }
 
@@ -148,6 +148,10 @@ fn Words.command(self, you: Place) -> Command {
 
 pub spec fn people_in(line: Str) -> List<Person> { Words(line).people() }
 
+// The words are spelled out here, and not by `waits.is_until`, so that a slip there can't change
+// the rule.
+pub spec fn says_until(line: Str) -> Bool { words_in(line).any(word => word is "until" | "till") }
+
 pub fn parse(line: Str, you: Place) -> Command {
   claim if succeeds and first_word(line) is "wait" | "watch" | "listen" | "stay" {
     result is :wait(_)
@@ -160,34 +164,13 @@ pub fn parse(line: Str, you: Place) -> Command {
   }
 
   claim if succeeds and result.needs_every_word() { words_in(line).all(word => is_known(word)) }
-  claim if succeeds and result is :aim(_, _) | :nudge(_, _) | :ask(_, _, _) | :release(_, _) {
-    words_in(line).all(word => word is not "until" | "till")
-  }
-
-  claim if succeeds and result is :set(_, _, _) | :pick_up(_) {
-    words_in(line).all(word => word is not "until" | "till")
+  claim if succeeds and says_until(line) {
+    result is not :aim(_, _) | :nudge(_, _) | :ask(_, _, _) | :release(_, _)
+      and result is not :set(_, _, _) | :pick_up(_)
   }
 
   words = Words(line)
   command = words.command(you)
-  if command is :ask(person, _, _) | :release(person, _) and words.all.has("i") {
-    fail unclear_request(person)
-  }
-
-  if command.needs_every_word() and words.first_strange(command) is some(word) {
-    fail unknown_word(word)
-  }
-
-  if command is :ask(asked, _, _) | :release(asked, _)
-      and not words.people().all(person => person == asked) {
-    fail unclear_request(asked)
-  }
-
-  // "Take it until noon" is read as naming something else, so its words weren't checked above.
-  if command is :set(_, _, _) | :pick_up(_)
-      and words.all.first_where(word => word is "until" | "till") is some(word) {
-    fail unknown_word(word)
-  }
-
+  if words.objection_to(command) is some(objection) { fail objection }
   command
 }

@@ -125,7 +125,7 @@ pub fn Game.respond(edit self, line: Str) -> Text {
 
   // A turn, an aim or a stand has no end, so a line that gives one changes none of them, unless
   // it's my own HOLD.
-  claim if commands.words_in(line).any(word => word is "until" | "till") {
+  claim if commands.says_until(line) {
     identical(@world.rota, old @world.rota)
       and identical(@world.stands, old @world.stands)
       and (@world.cranks == old @world.cranks or commands.parse returned :hold(_, _, _))

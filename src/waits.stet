@@ -50,6 +50,10 @@ fn numbers_in(words: [Text]) -> List<Text> {
   numbers
 }
 
+pub fn is_until(word: Str) -> Bool { word is "until" | "till" }
+
+pub fn find_until(words: [Text]) -> Int? { words.find_where(word => is_until(word)) }
+
 fn is_minus(word: Str) -> Bool { word is "minus" | "negative" }
 fn is_one_minute(word: Str) -> Bool { word is "minute" | "min" }
 fn is_minutes(word: Str) -> Bool { is_one_minute(word) or word is "minutes" | "mins" }
@@ -101,7 +105,7 @@ fn without_mirrors(words: [Text]) -> List<Text> {
 
 // Reads the time in a line that says "until". There can't be a length too.
 pub fn time_in(words: [Text]) -> Time? {
-  until_at = try words.find_where(word => word is "until" | "till")
+  until_at = try find_until(words)
   if words[..until_at].any(word => is_number(word) or is_unit(word)) { return none }
   clock_in(without_mirrors(words[until_at..]))
 }
@@ -167,7 +171,7 @@ pub fn has_other_end_than_morning(words: [Text]) -> Bool {
       or word is "noon" | "midday" | "afternoon" | "evening" | "midnight"
   })
 
-  until_at = words.find_where(word => word is "until" | "till") else return is_timed
+  until_at = find_until(words) else return is_timed
   end = words[until_at..]
   is_morning = end.any(word => word is "morning" | "tomorrow" | "dawn" | "sunrise" | "daybreak")
   is_timed or not is_morning or end.has("night")

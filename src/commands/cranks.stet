@@ -12,7 +12,7 @@ type Naming =
 // second", "first aim" and "the middle of the square" aren't among them.
 fn Words.namings(self) -> List<(Int, Naming)> {
   verb_at = @find_verb() else 0
-  until_at = @all.find_where(word => word is "until" | "till") else @all.size
+  until_at = waits.find_until(@all) else @all.size
   var found = List<(Int, Naming)>()
   for at, word in @all {
     if mirror_named(word) is none { continue }

@@ -139,18 +139,18 @@ type Relation =
   | other
 
 table relation_named(previous: Str, word: Str) -> Relation? {
-  _             | "behind"                   => :west_of
-  "west" or "w" | "of"                       => :west_of
-  "east" or "e" | "of"                       => :east_of
-  _             | "at"                       => :at
-  _             | "on"                       => :on
-  _             | "in"                       => :within
-  _             | "for" or "until" or "till" => :awaited
-  _             | "from" or "off"            => :taken_from
-  _             | "by" or "near"             => :site
+  _             | "behind"        => :west_of
+  "west" or "w" | "of"            => :west_of
+  "east" or "e" | "of"            => :east_of
+  _             | "at"            => :at
+  _             | "on"            => :on
+  _             | "in"            => :within
+  _             | "for"           => :awaited
+  _             | "from" or "off" => :taken_from
+  _             | "by" or "near"  => :site
   _             | "to" or "toward" or "towards" or "onto" or "facing" => :toward
-  _             | "of"                       => :other
-  _             | _                          => none
+  _             | "of"            => :other
+  _             | _               => if waits.is_until(word) { :awaited } else { none }
 }
 
 fn is_sun(word: Str) -> Bool {
