@@ -8,16 +8,28 @@ import ./shelf { Name }
 const undo_limit = 100
 const first_game = Game()
 
-// What this run last wrote to a file or restored from it. It's this run's to replace until UNDO
-// leaves fewer changes than `since`. UNDO leaves the files alone, so for a SAVE that's 0.
-data Owned { game: Game, since: Int }
+// The game that this run last wrote to a file or restored from it.
+data Kept { game: Game, origin: Origin }
+
+type Origin =
+  | saved                  // UNDO leaves the files alone, so it never takes this back.
+  | restored(change: Int)  // This many changes had been made, counting the RESTORE.
+  | undone_restore         // QUIT may still rely on the file, but SAVE may not replace it.
+
+fn Kept.is_undone(self, changes_left: Int) -> Bool {
+  match @origin {
+    :saved => false
+    :restored(change) => change > changes_left
+    :undone_restore => true
+  }
+}
 
 pub type Session {
   game: Game,
   past: Deque<Game> = Deque(),
   changes: Int = 0,  // those that haven't been undone, even if they're too old to be
-  owned: Map<Name, Owned> = Map(),
-  last_kept: (Name, Game)? = none,  // the latest SAVE or RESTORE
+  kept: Map<Name, Kept> = Map(),
+  latest: Name? = none,  // of the last SAVE or RESTORE, which is the only file that QUIT looks at
   has_quit: Bool = false,
 }
   claim @past.size <= undo_limit
@@ -33,7 +45,10 @@ spec fn is_found_on_disk(name: Name, game: Game) -> Bool {
 }
 
 spec fn Session.may_leave_by(self, words: [Text]) -> Bool {
-  is_kept = @last_kept is some((name, kept)) and kept == @game and is_found_on_disk(name, kept)
+  is_kept = @latest is some(name)
+    and @kept.get(name) is some(kept)
+    and kept.game == @game
+    and is_found_on_disk(name, kept.game)
   words == ["quit", "anyway"] or (words == ["quit"] and (@game == first_game or is_kept))
 }
 
@@ -101,7 +116,9 @@ fn Session.obey(edit self, line: Str) -> Text {
       and (session_commands.parse returned some(:save_anyway(name))
         or (session_commands.parse returned some(:save(name))
           and (not may_replace
-            or ((old @owned).get(name) is some(own) and is_found_on_disk(name, own.game)))))
+            or ((old @kept).get(name) is some(own)
+              and own.origin is not :undone_restore
+              and is_found_on_disk(name, own.game)))))
   }
 
   command = session_commands.parse(line) else return @play(line)
@@ -136,30 +153,38 @@ fn Session.remember(edit self, take before: Game) {
   @changes += 1
 }
 
+// What this run may save over, if it's still what the file holds.
+fn Session.own_game(self, name: Name) -> read Game? {
+  kept = try @kept.get(name)
+  if kept.origin is :undone_restore { none } else { kept.game }
+}
+
 // Another run may have replaced the file since this one used it.
 fn Session.still_owns(self, name: Name) -> Bool {
-  @owned.get(name) is some(own) and shelf.has_game(name, own.game)
+  @own_game(name) is some(game) and shelf.loads_as(name, game)
 }
 
 fn Session.save(edit self, name: Name, may_replace: Bool) -> Text {
-  written = Owned { game: @game, since: 0 }
+  var is_synced = true
   shelf.store(name, @game, may_replace) catch e {
     match e {
       :name_taken => fail refusal(
         "There's already a saved game called \"{name}\". Choose another name, or add ANYWAY."
       )
       :not_written => fail refusal("The game couldn't be saved.")
-      // This is no refusal. The file is this run's to save over again, but QUIT can't rely on it.
-      :not_synced => {
-        @owned[name] = written
-        if @last_kept is some(kept) and kept.0 == name { @last_kept = none }
-        return "The file was written, but the disk is failing and may not keep it."
-      }
+      :not_synced => is_synced = false
     }
   }
 
-  @owned[name] = written
-  @last_kept = (name, @game)
+  @kept[name] = Kept { game: @game, origin: :saved }
+
+  // This is no refusal. The file is this run's to save over again, but QUIT can't rely on it.
+  if not is_synced {
+    if @latest == name { @latest = none }
+    return "The file was written, but the disk is failing and may not keep it."
+  }
+
+  @latest = name
   "Saved \"{name}\": {@game.heading()}."
 }
 
@@ -175,8 +200,13 @@ fn Session.restore(edit self, name: Name) -> Text {
 
   before = replace(edit @game, saved)
   @remember(before)
-  if @owned.get(name)?.game != @game { @owned[name] = Owned { game: @game, since: @changes } }
-  @last_kept = (name, @game)
+
+  // If this game was the run's own already, it has to stay so when this RESTORE is undone.
+  if @own_game(name) != @game {
+    @kept[name] = Kept { game: @game, origin: :restored(@changes) }
+  }
+
+  @latest = name
   "Restored \"{name}\".\n\n{@game.look()}"
 }
 
@@ -193,16 +223,27 @@ fn list_of_saves() -> Text {
 }
 
 fn Session.undo(edit self) -> Text {
+  claim if succeeds { @has_undone(old self) }
+
   @game = @past.pop_back() else fail refusal("There's nothing to undo.")
   @changes -= 1
-  @owned.retain((_, own) => own.since <= @changes)
+  @disown_undone_restores()
   "Undone.\n\n{@game.look()}"
+}
+
+// They're forgotten, apart from the latest, which QUIT still needs.
+fn Session.disown_undone_restores(edit self) {
+  @kept.retain((name, kept) => not kept.is_undone(@changes) or name == @latest)
+  name = @latest else return
+  edit kept = @kept.get(name) else return
+  if kept.is_undone(@changes) { kept.origin = :undone_restore }
 }
 
 fn Session.has_unsaved_play(self) -> Bool {
   if @game == first_game { return false }
-  (name, kept) = @last_kept else return true
-  kept != @game or not shelf.has_game(name, kept)
+  name = @latest else return true
+  kept = @kept.get(name) else return true
+  kept.game != @game or not shelf.loads_as(name, kept.game)
 }
 
 fn Session.quit(edit self) -> Text {

@@ -308,6 +308,18 @@ test "a file that the disk took but didn't sync is this run's to save over, and 
   expect session.type_in("wait; save").starts_with("Saved")
 }
 
+test "QUIT may rely on the file of a RESTORE that's undone, though SAVE may not replace it" {
+  _ = session_after("down; save a; west; save b")
+  var session = session_after("restore a; undo; down")
+  session.expect_refusal("save a", taken("a"))
+  var later = copy session
+  expect session.respond("quit") == "You hang the mittens on the crank."
+
+  _ = later.type_in("restore b; undo")
+  later.expect_refusal("quit", unsaved)
+  later.expect_refusal("save a", taken("a"))
+}
+
 test "a RESTORE can be undone after more changes than UNDO remembers" {
   _ = session_after("down; save")
   var session = session_after("{"wait 5;".repeat(103)} restore; undo")

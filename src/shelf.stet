@@ -33,8 +33,9 @@ pub fn load(name: Name) -> Game {
   save_file.decode(contents) else fail LoadError.unreadable
 }
 
-// A file that's missing or can't be read has no game that anyone can count on.
-pub fn has_game(name: Name, game: Game) -> Bool {
+// Whether RESTORE would give this game, though the bytes may differ. A file that's missing or can't
+// be read has no game that anyone can count on.
+pub fn loads_as(name: Name, game: Game) -> Bool {
   (load(name) == game) catch _ { false }
 }
 
@@ -46,7 +47,7 @@ pub fn store(name: Name, game: Game, may_replace: Bool) {
   // It writes no file but the one that's named, and unless it may replace that, only a new one or
   // one that holds this very game already.
   claim before io.Folder.save(_, file, _, _, _) {
-    file == "{name}.keeper" and (may_replace or last holds returned true)
+    file == "{name}.keeper" and (may_replace or last has_exact_bytes returned true)
   }
 
   claim before io.Folder.save_new(_, file, _, _, _) { file == "{name}.keeper" }
@@ -58,10 +59,10 @@ pub fn store(name: Name, game: Game, may_replace: Bool) {
   ]
 
   contents = save_file.encode(game) else fail StoreError.not_written
-  was_in_place = holds(name, contents)
+  was_in_place = has_exact_bytes(name, contents)
   write_file(name, contents, may_replace) catch e {
     if e.reason is :exists and not may_replace { fail StoreError.name_taken }
-    if was_in_place or not holds(name, contents) { fail StoreError.not_written }
+    if was_in_place or not has_exact_bytes(name, contents) { fail StoreError.not_written }
 
     // Only the last step failed, which is to sync the folder. It's too late to keep the old file,
     // and a power cut could still undo the new one, so it's written again.
@@ -69,7 +70,7 @@ pub fn store(name: Name, game: Game, may_replace: Bool) {
   }
 }
 
-fn holds(name: Name, contents: [u8]) -> Bool {
+fn has_exact_bytes(name: Name, contents: [u8]) -> Bool {
   (read_file(name) == contents) catch _ { false }
 }
 
