@@ -658,11 +658,25 @@ test "aiming behind a place, as Signe's note says, lights the one to its west" {
 
 test "aiming at Berta isn't about her pan" { expect reply_to("aim at Berta") == dials }
 
-// Types a line that has to be refused, at no cost.
-fn Game.expect_refusal(edit self, line: Str, reason: Str) {
-  before = copy self
-  expect @respond(line) == reason
-  expect self == before
+// Checks that a line is refused, at no cost.
+fn Game.expect_refusal(self, line: Str, reason: Str) {
+  var game = copy self
+  expect (line, game.respond(line)[..]) == (line, reason)
+  expect game == self
+}
+
+// The game as one line would leave it.
+fn Game.after(self, line: Str) -> Game {
+  var game = copy self
+  _ = game.respond(line)
+  game
+}
+
+// Checks that a line gets the same reply as a plainer one, and leaves the same game.
+fn Game.expect_alike(self, line: Str, plain_line: Str) {
+  var game = copy self, plain = copy self
+  expect (@you, line, game.respond(line)) == (@you, line, plain.respond(plain_line))
+  expect (@you, line, game == plain) == (@you, line, true)
 }
 
 test "each way of saying where the light should go puts it there, by the map" {
@@ -713,7 +727,7 @@ test "what's aimed at is never taken for a reflector" {
 }
 
 test "in the village, aiming east of a place is still about the cranks" {
-  var game = game_after("{earn_milk_pan}; go bench; set pan west")
+  game = game_after("{earn_milk_pan}; go bench; set pan west")
   game.expect_refusal(
     "aim {each("at", "behind", "east of")} the pump",
     "The cranks are up on the ridge.",
@@ -770,13 +784,11 @@ test "a wait is refused at, on or in another place, and otherwise the place make
         ("wait", "for sun"),
         ("wait", "in the sun"),
       ] {
-        var game = copy start, plain = copy start
         line = "{verb} {link} {place.label} {how_long}"
         if link is "at" | "on" | "in" and place != start.you {
-          game.expect_refusal(line, not_there)
+          start.expect_refusal(line, not_there)
         } else {
-          expect (line, game.respond(line)) == (line, plain.respond("{verb} {how_long}"))
-          expect game == plain
+          start.expect_alike(line, "{verb} {how_long}")
         }
       }
     }
@@ -855,12 +867,11 @@ test "a named mirror is held just as an unnamed one is, if it has the sun" {
   for (name, named) in mirror_names {
     for how_long in ["", "for an hour", "until 11:30", "until noon", "until 2 in the afternoon"] {
       for mirror in [name, "the {name} mirror", "the {name} one"] {
-        var game = copy start, plain = copy start
         line = "hold {mirror} on the pump {how_long}"
         if mirrors.in_sun(start.world.now) is some(sunny) and sunny != named {
-          game.expect_refusal(line, "The {name} mirror doesn't have the sun.")
+          start.expect_refusal(line, "The {name} mirror doesn't have the sun.")
         } else {
-          expect (line, game.respond(line)) == (line, plain.respond("hold the pump {how_long}"))
+          start.expect_alike(line, "hold the pump {how_long}")
         }
       }
     }
@@ -872,7 +883,7 @@ test "a time isn't the name of a mirror" {
 }
 
 test "an aim or a turn can't be given an end, but your own HOLD can" {
-  var game = game_at_the_cranks()
+  game = game_at_the_cranks()
   word = each("until", "till")
   for order in [
     "aim at the pump",
@@ -893,7 +904,7 @@ test "an aim or a turn can't be given an end, but your own HOLD can" {
 }
 
 test "SET and TAKE can't be given an end either, whatever they name" {
-  var game = game_after("{earn_both_pans}; set milk pan east")
+  game = game_after("{earn_both_pans}; set milk pan east")
   word = each("until", "till")
   for order in [
     "set the jam pan south",
@@ -925,7 +936,7 @@ test "naming something that was lent turns no crank" {
 }
 
 test "a neighbour who's asked to hold something that was lent takes no turn at a crank" {
-  var game = game_after(make_peace)
+  game = game_after(make_peace)
   for name in things.map(thing => thing.0).filter(name => name != "mirror") + ["Hedda's mirror"] {
     for order in ["ask Hedda to hold", "tell Aksel to turn", "Aksel, keep"] {
       game.expect_refusal("{order} {name} on the pump", "That has no crank.")
@@ -1014,8 +1025,7 @@ test "a reflector is taken by a line that names it, its kind or nothing, and by 
     }
 
     for line in taking {
-      var game = copy before
-      _ = game.respond(line)
+      game = before.after(line)
       expect (line, game == start) == (line, true)
     }
   }
@@ -1024,8 +1034,7 @@ test "a reflector is taken by a line that names it, its kind or nothing, and by 
 test "only a reflector that's named is stood" {
   start = game_with_everything()
   for (name, meant) in things {
-    var game = copy start
-    _ = game.respond("set {name} south, toward Orm")
+    game = start.after("set {name} south, toward Orm")
     stood = game.world.stands.at(:pump)?.reflector
     expect (name, stood) == (name, meant.first())
   }
@@ -1036,10 +1045,10 @@ test "a reflector is stood on or in a place only by someone who's there" {
   link = each("on", "in")
   for you in Place.all {
     for place in Place.all {
-      var game = Game { ..start, you }, plain = Game { ..start, you }
+      game = Game { ..start, you }
       line = "set the pan {link} {place.label} facing south"
       if place == you {
-        expect game.respond(line) == plain.respond("set the pan south")
+        game.expect_alike(line, "set the pan south")
       } else {
         game.expect_refusal(line, not_there)
       }
@@ -1061,7 +1070,7 @@ test "a reflector can still be aimed at or toward a place" {
 const quit_alone = "To leave the game, type QUIT by itself."
 
 test "telling Hedda to quit doesn't throw the game away" {
-  var game = game_after("{make_peace}; ask Hedda to hold the pump")
+  game = game_after("{make_peace}; ask Hedda to hold the pump")
   for line in ["Hedda, quit holding the mirror", "how do I quit?", "don't quit"] {
     game.expect_refusal(line, quit_alone)
   }
@@ -1070,7 +1079,7 @@ test "telling Hedda to quit doesn't throw the game away" {
 const not_known = "That isn't something you know how to do. Try HELP."
 
 test "trying to move the patch doesn't walk you off the ridge" {
-  var game = Game()
+  game = Game()
   game.expect_refusal("move the patch to the pump", not_known)
   game.expect_refusal("thaw the pump", not_known)
 }
@@ -1081,16 +1090,8 @@ test "a line with no known verb is a walk if it only says where to, and is other
   walking = ["", "to", "back to", "run to", "head for", "move", "let's return to"]
   goals: List<Text> = ["north", "e", "up", "down", "Signe", "the old keeper"]
   for goal in goals + Place.all.map(place => "{place.label}") {
-    for words in others {
-      var game = copy start
-      expect (words, goal, game.respond("{words} {goal}")) == (words, goal, not_known)
-      expect game == start
-    }
-
-    for words in walking {
-      var game = copy start, plain = copy start
-      expect (words, game.respond("{words} {goal}")) == (words, plain.respond("go {goal}"))
-    }
+    for words in others { start.expect_refusal("{words} {goal}", not_known) }
+    for words in walking { start.expect_alike("{words} {goal}", "go {goal}") }
   }
 }
 
@@ -1115,7 +1116,7 @@ test "asking Hedda to hold it for the rest of the winter doesn't end her turn" {
 }
 
 test "telling Hedda to stop the noon mirror doesn't stop the morning one" {
-  var game = game_after("{make_peace}; ask Hedda to hold the sill")
+  game = game_after("{make_peace}; ask Hedda to hold the sill")
   game.expect_refusal(
     "tell Hedda to stop the noon mirror",
     "Hedda's turn is at the morning mirror.",
@@ -1134,26 +1135,21 @@ test "a request is what the person is asked to do, whatever else the line says" 
   order = each("hold the pump", "keep it on the pump", "take a turn at the pump", "stop", "rest")
   for opening in ["ask Hedda to", "Hedda, please"] {
     for aside in ["for the rest of the winter", "so you can rest", "to help me"] {
-      var game = copy start, plain = copy start
-      line = "{opening} {order} {aside}"
-      expect (line, game.respond(line)) == (line, plain.respond("ask Hedda to {order}"))
+      start.expect_alike("{opening} {order} {aside}", "ask Hedda to {order}")
     }
   }
 
   for opening in ["ask Hedda not to", "tell Hedda never to", "Hedda, don't"] {
-    var game = copy start
-    game.expect_refusal("{opening} {order}", unclear_request)
+    start.expect_refusal("{opening} {order}", unclear_request)
   }
 
-  var unasked = copy start
-  unasked.expect_refusal("ask Hedda to {order} so I can rest", unclear_request)
-  unasked.expect_refusal("ask Hedda to {order} to help Berta", unclear_request)
-  unasked.expect_refusal("ask Hedda to {order} for the rest of the day", unknown("day"))
-  unasked.expect_refusal("ask Hedda to {order} and never stop", unknown("and"))
+  start.expect_refusal("ask Hedda to {order} so I can rest", unclear_request)
+  start.expect_refusal("ask Hedda to {order} to help Berta", unclear_request)
+  start.expect_refusal("ask Hedda to {order} for the rest of the day", unknown("day"))
+  start.expect_refusal("ask Hedda to {order} and never stop", unknown("and"))
 
   for topic in ["about my {order}", "about how to {order}", "for the rest of the story"] {
-    var game = copy start, plain = copy start
-    expect (topic, game.respond("ask Hedda {topic}")) == (topic, plain.respond("talk to Hedda"))
+    start.expect_alike("ask Hedda {topic}", "talk to Hedda")
   }
 }
 
@@ -1161,8 +1157,7 @@ test "a turn is ended only at the mirror that's named" {
   hers = each(Mirror.all)
   start = game_after("{make_peace}; ask Hedda to hold {hers} on the sill")
   for (name, named) in mirror_names {
-    var game = copy start
-    _ = game.respond("ask Hedda to stop holding the {name} mirror")
+    game = start.after("ask Hedda to stop holding the {name} mirror")
     expect (name, game.world.rota.at(hers) is none) == (name, named == hers)
   }
 }
@@ -1171,13 +1166,10 @@ test "HOLD asks nothing of somebody who's named after it" {
   start = game_after(each("look", make_peace))
   for person in Person.all {
     for shape in ["hold the light on P's wall", "keep it on the wall for P"] {
-      var game = copy start, plain = copy start
-      line = shape.replace("P", person.label)
-      expect (line, game.respond(line)) == (line, plain.respond("hold the wall"))
+      start.expect_alike(shape.replace("P", person.label), "hold the wall")
     }
 
-    var game = copy start
-    game.expect_refusal("hold the light on {person.label}", dials)
+    start.expect_refusal("hold the light on {person.label}", dials)
   }
 }
 
@@ -1207,7 +1199,7 @@ fn game_at_the_cranks() -> Game {
 }
 
 test "a mirror whose name isn't known is asked about, and not guessed at" {
-  var game = game_at_the_cranks()
+  game = game_at_the_cranks()
   noun = each("mirror", "crank")
   for shape in turning_shapes {
     for name in ["last", "other", "next", "mid-day", "afternon", "1 o'clock", "left", "fourth"] {
@@ -1225,9 +1217,8 @@ test "a mirror's name is read whatever punctuation is round it" {
   for shape in turning_shapes {
     for mirror in Mirror.all {
       for marked in ["(N)", "[N]", "N:", "“N”", "‘N’", "*N*", "N…", "—N—", "\u{a0}N"] {
-        var game = copy start, plain = copy start
         line = shape.replace("M", marked.replace("N", mirror.name))
-        expect (line, game.respond(line)) == (line, plain.respond(shape.replace("M", mirror.name)))
+        start.expect_alike(line, shape.replace("M", mirror.name))
       }
     }
   }
@@ -1246,14 +1237,11 @@ test "a mirror is named by a word that has other meanings only where a name goes
       (shape.replace("M", "the third"), shape.replace("M", "afternoon")),
       (shape.replace("M", "the 1st mirror"), shape.replace("M", "morning")),
     ] {
-      var game = copy start, plain = copy start
-      _ = game.respond(line)
-      _ = plain.respond(meant)
-      expect (line, game == plain) == (line, true)
+      // The replies may differ, since HOLD refuses a mirror by the name that it was given.
+      expect (line, start.after(line) == start.after(meant)) == (line, true)
     }
 
-    var game = copy start
-    for word in ["first", "early", "late"] { game.expect_refusal("{bare} {word}", which_mirror) }
+    for word in ["first", "early", "late"] { start.expect_refusal("{bare} {word}", which_mirror) }
   }
 }
 
@@ -1287,12 +1275,10 @@ test "saying where from makes no difference to where to" {
     + Direction.all.map(way => "the {way}")
   for origin in origins {
     for line in ["{order} from {origin} {goal}", "{order} {goal}, away from {origin}"] {
-      var game = copy start, plain = copy start
-      expect (line, game.respond(line)) == (line, plain.respond("{order} {goal}"))
+      start.expect_alike(line, "{order} {goal}")
     }
 
-    var game = copy start
-    _ = game.respond("{order} away from {origin}")
+    game = start.after("{order} away from {origin}")
     expect (origin, game.you, game.world.rota) == (origin, start.you, start.world.rota)
     expect game.world.stands == start.world.stands
   }
@@ -1301,7 +1287,7 @@ test "saying where from makes no difference to where to" {
 const not_on_sledge = "You have nothing like that on the sledge."
 
 test "the pan that stands here isn't moved by a line about something else" {
-  var game = game_after("{earn_milk_pan}; go pump; set pan east")
+  game = game_after("{earn_milk_pan}; go pump; set pan east")
   game.expect_refusal("turn the pan at the yard west", not_there)
   game.expect_refusal("set the pan at the steps facing south", not_there)
   game.expect_refusal("set off south", not_on_sledge)
@@ -1313,10 +1299,10 @@ test "a reflector that's given a facing is stood at a place only by someone who'
   shape = each("set the pan at P facing south", "turn the pan at P south", "set pan at P toward s")
   for you in Place.all {
     for place in Place.all {
-      var game = Game { ..start, you }, plain = Game { ..start, you }
+      game = Game { ..start, you }
       line = shape.replace("P", place.label)
       if place == you {
-        expect game.respond(line) == plain.respond("set the pan south")
+        game.expect_alike(line, "set the pan south")
       } else {
         game.expect_refusal(line, not_there)
       }
@@ -1361,8 +1347,7 @@ test "a reflector is turned by a line that names it or nothing, and by no other"
     }
 
     for thing in ["", "it", "this", "the reflector", "to the"] {
-      var game = copy start
-      _ = game.respond("{verb} {thing} south")
+      game = start.after("{verb} {thing} south")
       expect (thing, game.world.stands.at(:pump)?.facing) == (thing, some(Direction.south))
     }
   }
@@ -1596,7 +1581,7 @@ test "a slip of the keys moves no pan, but walking and talk still skip words" {
 }
 
 test "a slip of the keys gives nobody a turn" {
-  var game = game_after(helpers.to_bertas_trust)
+  game = game_after(helpers.to_bertas_trust)
   game.expect_refusal("ask berta to hold afternon on the bench", unknown("afternon"))
 }
 
@@ -1634,29 +1619,23 @@ test "no crank, reflector or turn is changed by a line with a word misspelled, o
     """
 
   for line in lines {
-    var plain = copy start
-    _ = plain.respond(line)
-    expect (line, plain.has_same_settings(start)) == (line, false)
+    expect (line, start.after(line).has_same_settings(start)) == (line, false)
 
     words = line.words().map(word => "{word}")
     for at, word in words {
       for slip in ["{word}q", "q{word}"] + strays.words().map(stray => "{stray} {word}") {
-        var game = copy start
         slipped = (words[..at] + [slip] + words[at + 1..]).join(" ")
-        _ = game.respond(slipped)
-        expect (slipped, game.has_same_settings(start)) == (slipped, true)
+        expect (slipped, start.after(slipped).has_same_settings(start)) == (slipped, true)
       }
     }
 
-    var game = copy start
-    game.expect_refusal("{line} Xyzzy plugh", unknown("xyzzy"))
-    _ = game.respond("now please just {line}, thanks")
-    expect (line, game == plain) == (line, true)
+    start.expect_refusal("{line} Xyzzy plugh", unknown("xyzzy"))
+    start.expect_alike("now please just {line}, thanks", line)
   }
 }
 
 test "an unknown word is quoted in lower case, cut by characters, and safe for a terminal" {
-  var game = Game()
+  game = Game()
   game.expect_refusal("aim ØL at the sill", unknown("øl"))
   game.expect_refusal("aim {"Ø".repeat(31)} at the sill", unknown("ø".repeat(30)))
   game.expect_refusal("aim at the sill \u{1b}c", unknown("\u{fffd}c"))
@@ -1666,8 +1645,7 @@ test "an unknown word is quoted in lower case, cut by characters, and safe for a
 test "looking, walking, waiting and plain talk skip the words that they don't know" {
   start = game_after("go pump")
   for line in ["look at Jorun", "go to the sill", "wait 10", "sleep", "talk to Jorun", "follow"] {
-    var game = copy start, plain = copy start
-    expect (line, game.respond("{line} xyzzy")) == (line, plain.respond(line))
+    start.expect_alike("{line} xyzzy", line)
   }
 }
 
@@ -1716,10 +1694,7 @@ test "no crank, reflector or turn is changed by a line that has a word it makes 
     if verb is not "ask" | "tell" | "Hedda," { strays += ["go", "ask", "stop", "rest", "will"] }
     if start.you is :ridge { strays += ["north", "s"] } else { strays += ["behind", "hold"] }
     if verb is "hold" | "ask" | "aim" | "take" { strays += ["west"] }
-    for stray in strays {
-      var game = copy start
-      game.expect_refusal("{line} {stray}", unknown(stray))
-    }
+    for stray in strays { start.expect_refusal("{line} {stray}", unknown(stray)) }
   }
 }
 
@@ -1747,9 +1722,8 @@ test "a word that's out of place in one line is still understood in another" {
     ),
   ] {
     for (line, meant) in pairs {
-      var game = copy start, plain = copy start
-      expect (line, game.respond(line)) == (line, plain.respond(meant))
-      expect game != start
+      start.expect_alike(line, meant)
+      expect start.after(line) != start
     }
   }
 }
@@ -1841,14 +1815,12 @@ test "GO TO a person is GO TO the place that WHERE gives, or is refused in WHERE
   for _ in 0..16 {
     before = Game { ..start, you }
     for person in Person.all {
-      var game = copy before, plain = copy before
       line = "go to {person.label}"
       due = before.whereabouts_due(person)
       if person is not :signe and (due.starts_with("You don't know") or due.ends_with("here.")) {
-        game.expect_refusal(line, due)
+        before.expect_refusal(line, due)
       } else {
-        expect game.respond(line) == plain.respond("go to {before.world.place_of(person).label}")
-        expect game == plain
+        before.expect_alike(line, "go to {before.world.place_of(person).label}")
       }
     }
 
@@ -1867,11 +1839,10 @@ fn Game.expect_told_at_once(self, scene: Scene) {
     expect ready.all(each => game.world.story.is_told(each) or game.can_hear(each))
   }
 
-  var game = copy self
-  game.expect_refusal("wait for sun", "You have the sun already. A plain WAIT will stay with it.")
-  game.expect_refusal("wait until {now}", "It's {now} now.")
-  game.expect_refusal("wait at the pump", not_there)
-  game.expect_refusal("wait 0", bad_length)
+  @expect_refusal("wait for sun", "You have the sun already. A plain WAIT will stay with it.")
+  @expect_refusal("wait until {now}", "It's {now} now.")
+  @expect_refusal("wait at the pump", not_there)
+  @expect_refusal("wait 0", bad_length)
 }
 
 test "whenever a scene is ready, any wait that isn't refused tells it at once, and loses no other" {
@@ -1917,11 +1888,9 @@ test "a reflector that's named by a place is treated as the one at that place, a
     before = start.with_pan_at(you)
     for place in Place.all {
       for order in ["take N", "pick N up", "turn N north", "set N facing west"] {
-        var game = copy before, plain = copy before
         line = order.replace("N", name.replace("P", place.label))
-        expect (you, line, game.respond(line))
-          == (you, line, plain.respond(order.replace("N", "the {thing} at {place.label}")))
-        expect (you, line, game == before or place == you) == (you, line, true)
+        before.expect_alike(line, order.replace("N", "the {thing} at {place.label}"))
+        expect (you, line, place == you or before.after(line) == before) == (you, line, true)
       }
     }
   }
@@ -1943,9 +1912,8 @@ test "a reflector's own place isn't what it's aimed at, and another's still is" 
         == (line, true)
     }
 
-    var game = copy start
-    game.expect_refusal("turn {name.replace("P", "the pump")}", not_there)
-    game.expect_refusal("set facing north {name.replace("P", "the pump")}", not_there)
+    start.expect_refusal("turn {name.replace("P", "the pump")}", not_there)
+    start.expect_refusal("set facing north {name.replace("P", "the pump")}", not_there)
   }
 }
 
@@ -1957,14 +1925,12 @@ test "TAKE goes by where the reflector is said to be, and not by where it's goin
     "into the yard", "up the steps", "for the court", "facing the sill", "back on the sledge",
     "onto the sledge",
   ] {
-    var game = copy standing
-    _ = game.respond("take the pan {words}")
+    game = standing.after("take the pan {words}")
     expect (words, game == start) == (words, true)
   }
 
   for words in ["yard", "east of the pump", "west of the sill", "by Berta's sill"] {
-    var game = copy standing
-    game.expect_refusal("take the pan {words}", not_left_here)
+    standing.expect_refusal("take the pan {words}", not_left_here)
   }
 }
 
@@ -1986,15 +1952,12 @@ test "whatever stands here, a reflector on the sledge isn't taken, and is all th
       sought = shape.replace("N", name.trim_prefix("the "))
       start.expect_refusal("take {sought}", not_left_here)
       for facing in ["west", "facing west", "toward the sill"] {
-        var game = copy start, plain = copy start
         line = "set {sought} {facing}"
-        due = if meant.first_where(reflector => reflector != standing) is some(chosen) {
-          plain.respond("set {chosen.label} west")
+        if meant.first_where(reflector => reflector != standing) is some(chosen) {
+          start.expect_alike(line, "set {chosen.label} west")
         } else {
-          "{not_on_sledge}"
+          start.expect_refusal(line, not_on_sledge)
         }
-
-        expect (line, game.respond(line), game == plain) == (line, due, true)
       }
     }
 
@@ -2012,7 +1975,7 @@ const person_names: List<(Text, Person)> = Person.all.map(person => ("{person.la
 
 test "a line that would give or end a turn is refused if it names anyone else, anywhere in it" {
   set_time_limit(120s)
-  var game = game_after(helpers.to_three_turns)
+  game = game_after(helpers.to_three_turns)
   shapes = """
     ask A to take B's turn at the pump;ask A to take over from B and hold the pump
     ask A to take a turn from B, west of the pump;ask A to take B's cranks at the pump
@@ -2045,10 +2008,9 @@ test "whose a place is makes no difference to a request, and nor does a name tha
 
   for (name, _) in person_names {
     for place in places.split_in(ascii_set(";\n")) {
-      var game = copy start, plain = copy start
       line = shape.replace("P", place.replace("B", "the cat").replace("A", name.lower_ascii()))
-      expect (line, game.respond(line)) == (line, plain.respond(shape.replace("P", "the wall")))
-      expect game == plain and game != start
+      start.expect_alike(line, shape.replace("P", "the wall"))
+      expect start.after(line) != start
     }
   }
 
