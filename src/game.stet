@@ -1,5 +1,5 @@
 // The player's side of things: carries out each command, and says what came of it.
-part rules
+part game/rules
 
 import bytes { Bytes }
 import ./commands { Command, NamedMirror, Nudge, Pick, Source, refusal }
