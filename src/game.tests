@@ -1,5 +1,9 @@
+// Each subject has its tests in game/, beside its code. This file has the helpers that they share,
+// and then the tests that span every kind of command.
 import ./helpers { game_after, walked, walkthrough }
 import ./session_commands
+
+// --- Typing lines, and checking what they do ---
 
 // Types each of the commands, which are separated by semicolons, and returns the last reply.
 fn Game.play(edit self, script: Str) -> Text {
@@ -13,20 +17,26 @@ fn reply_to(script: Str) -> Text {
   game.play(script)
 }
 
-const earn_milk_pan = "aim at sill; go sill; talk to berta"
+// The game as one line would leave it.
+fn Game.after(self, line: Str) -> Game {
+  var game = copy self
+  _ = game.respond(line)
+  game
+}
 
-const earn_both_pans = "aim at pump; hold 50; {earn_milk_pan}; go pump; talk to jorun"
+// Checks that a line is refused, at no cost.
+fn Game.expect_refusal(self, line: Str, reason: Str) {
+  var game = copy self
+  expect (line, game.respond(line)[..]) == (line, reason)
+  expect game == self
+}
 
-// Ends on the bench at 9:50 on day 2.
-const make_peace = "aim at pump; aim noon at bench; down; wait; wait; wait for sun; wait; sleep; down; wait for sun; wait"
-
-// Ends on day 3 with all three pans and Hedda's mirror, and the afternoon mirror aimed at the
-// steps.
-const earn_enough =
-  "{make_peace}; sleep; wait until 9; {earn_both_pans}; up; aim afternoon at steps"
-
-const by_goat_lane =
-  "go steps; set pan south; south; set pan west; west; set mirror south; go kitchen; set pan east"
+// Checks that a line gets the same reply as a plainer one, and leaves the same game.
+fn Game.expect_alike(self, line: Str, plain_line: Str) {
+  var game = copy self, plain = copy self
+  expect (@you, line, game.respond(line)) == (@you, line, plain.respond(plain_line))
+  expect (@you, line, game == plain) == (@you, line, true)
+}
 
 // Goes after someone until they're within earshot. It has to be daytime.
 fn Game.find(edit self, person: Person) {
@@ -48,6 +58,43 @@ fn Game.bring_about(edit self, scene: Scene, spot: Spot) {
       _ = @play("talk to {scene.teller}")
     }
   }
+}
+
+fn Game.has_heard_it_all(self) -> Bool {
+  Scene.all.all(scene => scene is :glimpse or @world.story.is_told(scene))
+}
+
+// --- Scripts and games to start from ---
+
+const earn_milk_pan = "aim at sill; go sill; talk to berta"
+
+const earn_both_pans = "aim at pump; hold 50; {earn_milk_pan}; go pump; talk to jorun"
+
+// Ends on the bench at 9:50 on day 2.
+const make_peace = "aim at pump; aim noon at bench; down; wait; wait; wait for sun; wait; sleep; down; wait for sun; wait"
+
+// Ends on day 3 with all three pans and Hedda's mirror, and the afternoon mirror aimed at the
+// steps.
+const earn_enough =
+  "{make_peace}; sleep; wait until 9; {earn_both_pans}; up; aim afternoon at steps"
+
+const by_goat_lane =
+  "go steps; set pan south; south; set pan west; west; set mirror south; go kitchen; set pan east"
+
+// At the pump, with all five reflectors on the sledge.
+fn game_with_everything() -> Game {
+  var game = game_after("{earn_enough}; go steps; set pan south")
+  game.bring_about(:grave, :steps)
+  _ = game.play("go steps; take; go pump")
+  expect game.world.sledge().size == Reflector.all.size
+  game
+}
+
+// On the ridge with the noon mirror in the sun, and Hedda, who's early for the afternoon one.
+fn game_at_the_cranks() -> Game {
+  game = game_after("{make_peace}; ask Hedda to hold afternoon on the wall; up; wait until 12:55")
+  expect game.company() == [Person.hedda] and game.world.turn_in_hand() is none
+  game
 }
 
 // Something that a player might do, wisely or not.
@@ -106,40 +153,7 @@ fn game_astray(progress: u16, whims: [Whim]) -> Game {
   game
 }
 
-fn Game.has_heard_it_all(self) -> Bool {
-  Scene.all.all(scene => scene is :glimpse or @world.story.is_told(scene))
-}
-
-// Whether a place can be seen from the ridge, going by the beam and not by `sight`.
-fn Game.is_in_view(self, place: Place) -> Bool {
-  is_lit = @world.light() is some(light) and light.legs.any(leg => leg.place == place)
-  place is :ridge or (is_lit and place is not :workshop | :kitchen | :bedroom)
-}
-
-const dials = "Where? The dials are marked SILL, PUMP, BENCH, WALL and STEPS."
-
-// Checks that a line is refused, at no cost.
-fn Game.expect_refusal(self, line: Str, reason: Str) {
-  var game = copy self
-  expect (line, game.respond(line)[..]) == (line, reason)
-  expect game == self
-}
-
-// The game as one line would leave it.
-fn Game.after(self, line: Str) -> Game {
-  var game = copy self
-  _ = game.respond(line)
-  game
-}
-
-// Checks that a line gets the same reply as a plainer one, and leaves the same game.
-fn Game.expect_alike(self, line: Str, plain_line: Str) {
-  var game = copy self, plain = copy self
-  expect (@you, line, game.respond(line)) == (@you, line, plain.respond(plain_line))
-  expect (@you, line, game == plain) == (@you, line, true)
-}
-
-const not_there = "You aren't there."
+// --- Names, refusals and a model that several subjects use ---
 
 const mirror_names: List<(Text, Mirror)> = [
   ("morning", :morning),
@@ -150,58 +164,6 @@ const mirror_names: List<(Text, Mirror)> = [
   ("afternoon", :afternoon),
   ("third", :afternoon),
 ]
-
-test "an aim or a turn can't be given an end, but your own HOLD can" {
-  game = game_at_the_cranks()
-  word = each("until", "till")
-  for order in [
-    "aim at the pump",
-    "aim afternoon behind the bench",
-    "crank west",
-    "ask Hedda to hold the pump",
-    "Hedda, keep the morning mirror on the sill",
-    "tell Hedda to stop",
-  ] {
-    for end in ["noon", "12", "the afternoon", "the sun is on the wall", ""] {
-      game.expect_refusal("{order} {word.upper_ascii()} {end}", unknown(word))
-    }
-
-    game.expect_refusal("{word} noon, {order}", unknown(word))
-  }
-
-  expect reply_to("hold the pump {word} 10").contains("It's 10:00.")
-}
-
-test "SET and TAKE can't be given an end either, whatever they name" {
-  game = game_after("{earn_both_pans}; set milk pan east")
-  word = each("until", "till")
-  for order in [
-    "set the jam pan south",
-    "turn it west",
-    "point the pan at the yard",
-    "set off south",
-    "take the pan",
-    "take",
-    "take it",
-    "pick it up",
-    "take a nap",
-  ] {
-    for end in ["noon", "12", "the afternoon", "the sun is here", ""] {
-      game.expect_refusal("{order} {word.upper_ascii()} {end}", unknown(word))
-    }
-
-    game.expect_refusal("{word} noon, {order}", unknown(word))
-  }
-}
-
-// At the pump, with all five reflectors on the sledge.
-fn game_with_everything() -> Game {
-  var game = game_after("{earn_enough}; go steps; set pan south")
-  game.bring_about(:grave, :steps)
-  _ = game.play("go steps; take; go pump")
-  expect game.world.sledge().size == Reflector.all.size
-  game
-}
 
 // What a player might call something, and the reflectors that it could mean.
 const things: List<(Text, List<Reflector>)> = [
@@ -220,6 +182,45 @@ const things: List<(Text, List<Reflector>)> = [
   ("Berta's jam pan", []),
 ]
 
+const dials = "Where? The dials are marked SILL, PUMP, BENCH, WALL and STEPS."
+
+const not_there = "You aren't there."
+
+fn unknown(word: Str) -> Text { "The game doesn't know the word \"{word}\"." }
+
+// Whether a place can be seen from the ridge, going by the beam and not by `sight`.
+fn Game.is_in_view(self, place: Place) -> Bool {
+  is_lit = @world.light() is some(light) and light.legs.any(leg => leg.place == place)
+  place is :ridge or (is_lit and place is not :workshop | :kitchen | :bedroom)
+}
+
+// --- HELP, QUIT and FROM ---
+
+test "every command that HELP shows is understood" {
+  shown = """
+    LOOK;LOOK AT BERTA;NORTH;SOUTH;EAST;WEST;GO TO THE PUMP;UP;DOWN;FOLLOW;WAIT;WAIT FOR SUN;WAIT 20
+    WAIT UNTIL 13:00;TALK TO BERTA;MIRRORS;SLEEP;MAP;HINT;AIM AT THE PUMP;CRANK WEST;CRANK EAST
+    AIM NOON AT THE BENCH;HOLD;SET PAN SOUTH;TAKE;INVENTORY;ASK ORM TO HOLD THE PUMP;ASK ORM TO STOP
+    WHERE IS BERTA;GO TO BERTA
+    """
+
+  for line in shown.split_in(ascii_set(";\n")) {
+    expect help.contains(line)
+    for you in [Place.ridge, Place.pump] { _ = commands.parse(line, you) }
+  }
+
+  for line in [
+    "SAVE", "SAVE MINE", "SAVE MINE ANYWAY", "RESTORE MINE", "LOAD", "SAVES", "UNDO", "QUIT",
+    "QUIT ANYWAY",
+  ] {
+    expect help.contains(line) and session_commands.parse(line) is not none
+  }
+
+  for mirror in Mirror.all {
+    expect commands.parse("ASK ORM TO HOLD THE PUMP {mirror}", :pump) == :ask(:orm, mirror, :pump)
+  }
+}
+
 const quit_alone = "To leave the game, type QUIT by itself."
 
 test "telling Hedda to quit doesn't throw the game away" {
@@ -227,13 +228,6 @@ test "telling Hedda to quit doesn't throw the game away" {
   for line in ["Hedda, quit holding the mirror", "how do I quit?", "don't quit"] {
     game.expect_refusal(line, quit_alone)
   }
-}
-
-// On the ridge with the noon mirror in the sun, and Hedda, who's early for the afternoon one.
-fn game_at_the_cranks() -> Game {
-  game = game_after("{make_peace}; ask Hedda to hold afternoon on the wall; up; wait until 12:55")
-  expect game.company() == [Person.hedda] and game.world.turn_in_hand() is none
-  game
 }
 
 test "saying where from makes no difference to where to" {
@@ -261,7 +255,7 @@ test "saying where from makes no difference to where to" {
   }
 }
 
-fn unknown(word: Str) -> Text { "The game doesn't know the word \"{word}\"." }
+// --- Words that a command has no use for ---
 
 test "a slip of the keys turns no mirror" {
   var game = Game()
@@ -359,31 +353,6 @@ test "looking, walking, waiting and plain talk skip the words that they don't kn
   }
 }
 
-test "every command that HELP shows is understood" {
-  shown = """
-    LOOK;LOOK AT BERTA;NORTH;SOUTH;EAST;WEST;GO TO THE PUMP;UP;DOWN;FOLLOW;WAIT;WAIT FOR SUN;WAIT 20
-    WAIT UNTIL 13:00;TALK TO BERTA;MIRRORS;SLEEP;MAP;HINT;AIM AT THE PUMP;CRANK WEST;CRANK EAST
-    AIM NOON AT THE BENCH;HOLD;SET PAN SOUTH;TAKE;INVENTORY;ASK ORM TO HOLD THE PUMP;ASK ORM TO STOP
-    WHERE IS BERTA;GO TO BERTA
-    """
-
-  for line in shown.split_in(ascii_set(";\n")) {
-    expect help.contains(line)
-    for you in [Place.ridge, Place.pump] { _ = commands.parse(line, you) }
-  }
-
-  for line in [
-    "SAVE", "SAVE MINE", "SAVE MINE ANYWAY", "RESTORE MINE", "LOAD", "SAVES", "UNDO", "QUIT",
-    "QUIT ANYWAY",
-  ] {
-    expect help.contains(line) and session_commands.parse(line) is not none
-  }
-
-  for mirror in Mirror.all {
-    expect commands.parse("ASK ORM TO HOLD THE PUMP {mirror}", :pump) == :ask(:orm, mirror, :pump)
-  }
-}
-
 test "a word that means something in another command isn't skipped either" {
   var game = Game()
   game.expect_refusal("crank west 2", unknown("2"))
@@ -435,5 +404,48 @@ test "a word that's out of place in one line is still understood in another" {
       start.expect_alike(line, meant)
       expect start.after(line) != start
     }
+  }
+}
+
+test "an aim or a turn can't be given an end, but your own HOLD can" {
+  game = game_at_the_cranks()
+  word = each("until", "till")
+  for order in [
+    "aim at the pump",
+    "aim afternoon behind the bench",
+    "crank west",
+    "ask Hedda to hold the pump",
+    "Hedda, keep the morning mirror on the sill",
+    "tell Hedda to stop",
+  ] {
+    for end in ["noon", "12", "the afternoon", "the sun is on the wall", ""] {
+      game.expect_refusal("{order} {word.upper_ascii()} {end}", unknown(word))
+    }
+
+    game.expect_refusal("{word} noon, {order}", unknown(word))
+  }
+
+  expect reply_to("hold the pump {word} 10").contains("It's 10:00.")
+}
+
+test "SET and TAKE can't be given an end either, whatever they name" {
+  game = game_after("{earn_both_pans}; set milk pan east")
+  word = each("until", "till")
+  for order in [
+    "set the jam pan south",
+    "turn it west",
+    "point the pan at the yard",
+    "set off south",
+    "take the pan",
+    "take",
+    "take it",
+    "pick it up",
+    "take a nap",
+  ] {
+    for end in ["noon", "12", "the afternoon", "the sun is here", ""] {
+      game.expect_refusal("{order} {word.upper_ascii()} {end}", unknown(word))
+    }
+
+    game.expect_refusal("{word} noon, {order}", unknown(word))
   }
 }
