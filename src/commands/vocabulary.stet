@@ -183,6 +183,7 @@ fn is_request_filler(word: Str) -> Bool {
 
 // A line that turns a crank, moves a reflector, or gives or ends a turn may have no other word.
 pub fn is_known(word: Str) -> Bool {
+  // Looking for a number is the slowest, so it comes last.
   verb_named(word) is not none
     or order_named(word) is not none
     or direction_named(word) is not none
@@ -193,7 +194,7 @@ pub fn is_known(word: Str) -> Bool {
     or relation_named("", word) is not none
     or word is "and" | "away" | "back"
     or is_sun(word)
-    or waits.is_known(word)
     or is_filler(word)
     or is_request_filler(word)
+    or waits.is_known(word)
 }
