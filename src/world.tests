@@ -83,7 +83,7 @@ fn World.all_views_from_ridge(self) -> List<Text> {
     + Person.all.map(person => view.whereabouts(self, :ridge, person))
 }
 
-// This catches a leak in any words, where game.tests has to know what to look for.
+// This catches a leak in any words, where game/rules.tests has to know what to look for.
 test "nothing that happens in the dark changes a word of what's seen from the ridge" (
   told: List<Scene>,
   spot: Spot,
