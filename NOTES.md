@@ -1,8 +1,5 @@
 # Notes
 
-## Open questions
-None.
-
 ## Rules that must always hold
 RESTORE and UNDO put back a whole earlier game, so they may take back time, steps and what I've
 earned, and with them the cranks, reflectors and turns. Every other line keeps all of these.
@@ -16,58 +13,54 @@ earned, and with them the cranks, reflectors and turns. Every other line keeps a
    puts the ending out of reach.
 6. The story ends only when the sun really is on the keeper's bed, and I'm there to see it.
 7. A line that the game refuses costs me no time and changes nothing, in the game or on disk.
-8. Waiting never moves me.
+8. Waiting never moves me, and never loses me a scene that was ready when I began.
 9. No command takes a reflector or turns a mirror other than the one that I named, except that SET
-   may swap with what stands there, so long as it says so.
-10. No line with a word that the game doesn't know turns a crank, moves a reflector or changes
-    anybody's turn.
+   may swap with what stands there, so long as it says so. No line with a word that the game doesn't
+   know turns a crank, moves a reflector or changes anybody's turn.
+10. WHERE takes no time and changes nothing, and a place that it gives is where that person really
+    is. GO TO a person takes just as long as walking to that place, and never moves them to meet me.
 11. After RESTORE or UNDO, the village answers every later line exactly as it would have at that
     point.
 12. Only SAVE writes to disk, and it leaves no file changed but the one that I named. A failed or
-    interrupted SAVE leaves the old file whole.
+    interrupted SAVE leaves the old file whole. Without ANYWAY, SAVE doesn't destroy a game that
+    this run neither saved nor restored, and QUIT doesn't leave play that's no longer on disk.
 13. No file, however it was made, crashes the game or gives a village that breaks its rules.
-14. WHERE takes no time and changes nothing, and a place that it gives is where that person really
-    is.
-15. GO TO a person takes just as long as walking to that place, and never moves them to meet me.
-16. Without ANYWAY, SAVE doesn't destroy a game that this run neither saved nor restored, and QUIT
-    doesn't leave play that's no longer on disk.
-17. Waiting never loses me a scene that was ready when I began.
 
 ## Other rules
-- A step or a remark takes five minutes, and the path takes thirty. Looking, aiming, asking a favour
-  and moving a reflector take none.
+These are the ones that neither SPEC.md nor README.md gives.
+
+### Places and walking
 - A line with no known verb is a walk if it only says where to, as "north" and "run back to the pump"
   do. With any other word in it, as in "thaw the pump" or "run to Berta", it's refused.
-- WHERE, WHERE'S and FIND count only as a line's first word. Then nothing else in the line matters
-  but the first person that it names, so "find Hedda and ask her to stop" only says where she is.
-- Anywhere but on the ridge, I know where everyone is unless they've gone in for the night. Whoever
-  has gone in isn't "here", even at their door. On the ridge, rule 3 holds for WHERE and GO TO, so
-  anyone who's out of sight, even on the path, gets "You don't know where Berta is."
-- GO walks to a person only if the line gives no place or direction, and UP and DOWN count as those.
-  It's the first person after the verb, other than one that I'm going from. So "Berta, go home" and
-  "walk away from Berta" are refused.
-- The grave yard, the church yard and the chapel yard are the churchyard, in any command.
-- Just before another place's name, "village" adds nothing, in any command. "The village" and "the
-  village square" are the bench, as somewhere to go or to aim at.
+- GO TO a person goes to the first one after the verb, other than one that I'm going from. So
+  "Berta, go home" and "walk away from Berta" are refused. Whoever has gone in for the night isn't
+  "here", even at their door.
+- The grave yard, the church yard and the chapel yard are the churchyard. Just before another
+  place's name, "village" adds nothing. As somewhere to go or to aim at, "the village" and "the
+  village square" are the bench.
+- "From the bench" and "from the east" are ignored in walking, aiming, holding, asking and setting.
+
+### Waiting and sleeping
 - In WAIT and HOLD, a length is one whole number of minutes or hours, up to a day, in digits or in
   words from one to sixty. "A minute", "an hour" and "half an hour" work too. Any other fraction,
   a minus sign, days, or two numbers, as in "1 hour 30" and "a minute or two", are refused. A wait
   is rounded up to five minutes, and is cut short by a scene.
-- A wait that begins when a scene is ready tells it at once, and takes no time. If two are ready, the
-  next wait tells the other. A scene doesn't excuse a wait that's refused, such as WAIT FOR SUN in
-  the sun.
 - A time is 11, eleven, 11:30, 11.30 or noon. An am, a pm or a part of the day is obeyed, and without
   one, 1 to 7 mean the afternoon. Anything else with a number in it, such as "half past eleven", is
   refused, and so is a length together with UNTIL.
 - WAIT and HOLD refuse the time that it is now. A time that has gone means tomorrow, and a wait that
   ends on a later day than it began names the day.
-- SLEEP is refused with any length or time, even a vague one such as "a while", and with an UNTIL
-  that isn't the morning, dawn or tomorrow. "Sleep for the night" sleeps.
+- If two scenes are ready, one wait tells the first and the next tells the other. A scene doesn't
+  excuse a wait that's refused, such as WAIT FOR SUN in the sun.
 - A WAIT that names the sun, the light, the patch or the beam, other than as in "in the sun", waits
   for it, whatever length or time it gives.
 - WAIT, WATCH, LISTEN and STAY are refused at, on or in a place where I'm not, and otherwise ignore
   places. All five places of the square are "in the square", and all but the mountain is "in the
   village". SIT walks to the place that it names, unless that's what is watched or waited for.
+- SLEEP is refused with any length or time, even a vague one such as "a while", and with an UNTIL
+  that isn't the morning, dawn or tomorrow. "Sleep for the night" sleeps.
+
+### The mirrors on the ridge
 - The morning mirror has the sun from 9:00, the noon one from 11:00, and the afternoon one from 13:00
   to 15:00. They reach the five places of the square. Every day's weather is the same.
 - A mirror stays as it's left, so it does the same the next day. Aiming or holding it partway through
@@ -81,15 +74,22 @@ earned, and with them the cranks, reflectors and turns. Every other line keeps a
   "east of" is the next place east. Past either end there's only snow. A person can't be aimed at.
 - "The cranks" and "the ridge mirror" mean whichever mirror a plain AIM or HOLD would. Whose a place
   is, as in "Aksel and Hedda's bench", makes no difference to what's aimed at it.
-- "From the bench" and "from the east" are ignored in walking, aiming, holding, asking and setting.
+
+### The villagers and the story
+- People are out from 8:00 to 17:00. They follow the warmth once their work is done, which is at 10:00
+  for Orm, 11:00 for Berta, and 13:00 for Jorun and Pim.
 - The dough needs 20 minutes of sun and the pump 50, each within one day. Sun that wasn't enough is
   lost at midnight. Everything else saves its sun up.
 - Thanks for a favour come when you next talk to that person, anywhere. A confidence ripens while its
   speakers are on the sunlit bench, with you or without, and is told when you join them there. The
   bench ripens one at a time.
 - Berta, Jorun, Orm and Pim confide only after you've done them their favour.
-- People are out from 8:00 to 17:00. They follow the warmth once their work is done, which is at 10:00
-  for Orm, 11:00 for Berta, and 13:00 for Jorun and Pim.
+- The workshop is locked until Aksel and Hedda make peace. Once Jorun has her pump back, her sheets
+  stop the light in Wash Lane while she works there, but they don't stop people.
+- Drifting light gives the keeper only a glimpse, which needn't come round again once I've seen the
+  sun held steady on her. The program exits when the story ends.
+
+### Turns
 - Any adult who has confided will take one turn a day, outside their working hours, until asked to
   stop. Aksel and Hedda have to make peace first. People set off an hour before their turn, and the
   patch drifts until they arrive.
@@ -97,45 +97,38 @@ earned, and with them the cranks, reflectors and turns. Every other line keeps a
   mirror's own aim, and the reply says so. It goes there too if they're given another mirror, or are
   let off for somebody who isn't up there yet, and then the reply says so if the patch has moved,
   unless it's now on the spot that was just asked for at that mirror.
-- UNTIL and TILL are refused, as words that the game doesn't know, in a line that would aim, crank,
-  or give or end a turn, and in SET and TAKE, whatever they name. My own HOLD takes them.
 - A request begins with ASK, TELL or the person's name, and is the first HOLD or STOP after the name.
   So "hold the pump for Jorun" asks her nothing. What follows "about" is only talk, and a request
   after "not" or "don't", or with "I" anywhere in it, is refused.
-- A line that would give or end a turn is refused if it names a second person, other than as a place's
-  owner, and the reply names the first. An owner's name comes just before the place's, with or
-  without an apostrophe, or after its OF. "Berta's cranks" and "Berta's pump turn" aren't places.
-  "The neighbours" is one name, Aksel's. A word that the game doesn't know is reported first.
-- Glass throws the light until something stops it, and copper throws it one place. A place has room
-  for one reflector. None stands on the mountain or in the bedroom, and glass doesn't fit the kitchen.
+- A place's owner is named just before it, with or without an apostrophe, or after its OF. "Berta's
+  cranks" and "Berta's pump turn" aren't places. "The neighbours" is one name, Aksel's.
+- A request with several things wrong is refused first for its "I", then for a word that the game
+  doesn't know, and then for a second person. The reply names the first person in the line.
+
+### Reflectors
+- A place has room for one reflector. None stands on the mountain or in the bedroom, and glass
+  doesn't fit the kitchen.
+- The bed can be reached from the pump with two mirrors and two pans, or from the steps with one
+  mirror and three pans.
 - TAKE needs the name or the kind of the reflector that stands here, or else no name at all: TAKE,
   TAKE IT, PICK UP or PICK IT UP. A name that's at odds with itself, as "Berta's mirror" is, fits
   nothing. SET needs a name, a kind, IT or just the facing, so "set off south" turns nothing.
 - Setting or taking a reflector on or in a place where I'm not is refused. "At" a place is what SET
   aims for, unless the line gives another facing, and then it's where the reflector stands.
 - "The pump mirror" and the mirror by, near or of the pump say where it stands, so anywhere else
-  they get the refusal that "the mirror at the pump" does, even in a SET with no other facing. "Turn
-  it toward the pump mirror" still aims there.
+  they get the refusal that "the mirror at the pump" does, even in a SET with no other facing. After
+  "toward", such a name is what's aimed at.
 - A reflector from, on or in the sledge, like "the sledge pan", is never the one that stands here.
   TAKE refuses it, and SET chooses only among what's on the sledge. "Take the pan back on the sledge"
   and "to the sledge" only say where it's going.
-- The workshop is locked until Aksel and Hedda make peace. Once Jorun has her pump back, her sheets
-  stop the light in Wash Lane while she works there, but they don't stop people.
-- The bed can be reached from the pump with two mirrors and two pans, or from the steps with one
-  mirror and three pans.
-- Drifting light gives the keeper only a glimpse. The ending needs a neighbour at the crank, and then
-  the program exits. The glimpse is a near miss, and needn't come round again once I've seen the sun
-  held steady on her.
-- HINT may know what has ripened in the dark.
-- SAVE, RESTORE, LOAD, SAVES and UNDO count only as a line's first word, work anywhere and take no
-  time. Punctuation round that word is skipped, but a name is read as typed, so "save mine." is
-  refused. So is RESTORE with ANYWAY, and UNDO or SAVES with any other word.
-- A plain SAVE is refused over another run's file even if that holds just the game that I'm saving,
-  and over my own if it can no longer be read. UNDO never takes back a SAVE.
+
+### Saving, undoing and quitting
+- Punctuation round SAVE, RESTORE, LOAD, SAVES or UNDO is skipped, but a name is read as typed, so
+  "save mine." is refused. So is RESTORE with ANYWAY, and UNDO or SAVES with any other word.
+- A plain SAVE is refused over another run's file even if that holds just the game that I'm saving.
 - UNDO passes over lines that left the game as it was, even a RESTORE of the very same game. Going
   back to before such a RESTORE counts as undoing it.
 - QUIT looks only at the file of the latest SAVE or RESTORE, even a RESTORE that has been undone.
-  QUIT ANYWAY always leaves, and so does the end of the input or of the story.
 - A folder, a link or a pipe with a saved game's name is listed as one that can't be read, and SAVE
   doesn't replace it, even with ANYWAY. If the current folder can't be listed, SAVES says so.
 - If a failing disk takes the new file but won't sync it, even at a second try, it's too late to
@@ -144,5 +137,7 @@ earned, and with them the cranks, reflectors and turns. Every other line keeps a
 - A SAVE that's killed may leave a hidden, unfinished copy, which a later SAVE removes.
 - A file of over a megabyte, or from a day past 2^62, can't have been saved in play, and can't be
   read.
+
+### Printing
 - Lines are wrapped at 76 columns, and there's a prompt only at a terminal. A row of the timetable
   keeps its columns, and a stop that doesn't fit goes whole onto the next line, under the first.
