@@ -32,9 +32,10 @@ These are the ones that neither SPEC.md nor README.md gives.
 ### Places and walking
 - A line with no known verb is a walk if it only says where to, as "north" and "run back to the pump"
   do. With any other word in it, as in "thaw the pump" or "run to Berta", it's refused.
-- GO TO a person goes to the first one after the verb, other than one that I'm going from. So
-  "Berta, go home" and "walk away from Berta" are refused. Whoever has gone in for the night isn't
-  "here", even at their door.
+- UP and DOWN count as directions. A GO with no direction or place is to the first person after the
+  verb, other than one that I'm going from. So "Berta, go home" and "walk away from Berta" are
+  refused.
+- To WHERE and GO TO, whoever has gone in for the night isn't "here", even at their door.
 - The grave yard, the church yard and the chapel yard are the churchyard. Just before another
   place's name, "village" adds nothing. As somewhere to go or to aim at, "the village" and "the
   village square" are the bench.
@@ -76,8 +77,8 @@ These are the ones that neither SPEC.md nor README.md gives.
   is, as in "Aksel and Hedda's bench", makes no difference to what's aimed at it.
 
 ### The villagers and the story
-- People are out from 8:00 to 17:00. They follow the warmth once their work is done, which is at 10:00
-  for Orm, 11:00 for Berta, and 13:00 for Jorun and Pim.
+- People follow the warmth once their work is done, which is at 10:00 for Orm, 11:00 for Berta, and
+  13:00 for Jorun and Pim.
 - The dough needs 20 minutes of sun and the pump 50, each within one day. Sun that wasn't enough is
   lost at midnight. Everything else saves its sun up.
 - Thanks for a favour come when you next talk to that person, anywhere. A confidence ripens while its
